@@ -1,0 +1,94 @@
+// A group of scoring trees with its fields and threshold, and the verdict that it gives a record.
+
+import ./trees { Tree, fits, score, score_of, unknown_field }
+
+// A field can hold any whole number from low to high, including both.
+pub data Field { name: Text, low: Int, high: Int }
+
+pub type Verdict = yes | no
+
+pub type ModelError = empty_range(field: Field) | unknown_field(tree: Int, field: Int)
+
+pub ModelError is Shown {
+  fn text(self) -> Text {
+    match self {
+      :empty_range(field) => "{field.name} has no values from {field.low} to {field.high}"
+      :unknown_field(tree, field) => "tree {tree} splits on field {field}, which doesn't exist"
+    }
+  }
+}
+
+pub type RecordError = wrong_size(expected: Int, found: Int) | out_of_range(field: Field)
+
+pub RecordError is Shown {
+  fn text(self) -> Text {
+    match self {
+      :wrong_size(expected, found) => "the record's size is {found}, and should be {expected}"
+      :out_of_range(field) => "{field.name} has to be from {field.low} to {field.high}"
+    }
+  }
+}
+
+pub type Model {
+  pub readonly fields: List<Field>,
+  pub readonly trees: List<Tree>,
+  pub readonly threshold: Int,
+}
+
+pub fn Model.new(take fields: List<Field>, take trees: List<Tree>, threshold: Int) -> Model
+    fails ModelError {
+  claim succeeds
+    == ((every field in fields { field.low <= field.high })
+      and every tree in trees { fits(tree, fields.size) })
+  claim if succeeds {
+    result.fields == fields and identical(result.trees, trees) and result.threshold == threshold
+  }
+
+  for field in fields {
+    if field.low > field.high { fail :empty_range(field) }
+  }
+
+  for at, tree in trees {
+    if unknown_field(tree, fields.size) is some(field) { fail :unknown_field(at, field) }
+  }
+
+  Model { fields, trees, threshold }
+}
+
+// Adds up the trees' scores for a record, which has a value for each field, in the fields' order.
+// The total is an i128 so that no scores can overflow it.
+pub fn Model.score(self, record: [Int]) -> i128 fails RecordError {
+  claim succeeds == @allows(record)
+  claim if succeeds { result == @total_of(record) }
+
+  if record.size != @fields.size { fail :wrong_size(@fields.size, record.size) }
+  for at, field in @fields {
+    if not (field.low <= record[at] <= field.high) { fail :out_of_range(field) }
+  }
+
+  var total: i128 = 0
+  for tree in @trees { total += score(tree, record) }
+  total
+}
+
+// The verdict is yes if the score is at least the threshold.
+pub fn Model.verdict(self, record: [Int]) -> Verdict fails RecordError {
+  claim succeeds == @allows(record)
+  claim if succeeds { result == @verdict_of(record) }
+
+  if @score(record) >= @threshold { :yes } else { :no }
+}
+
+// Whether this is a possible record.
+pub spec fn Model.allows(self, record: [Int]) -> Bool {
+  record.size == @fields.size
+    and every at, field in @fields { field.low <= record[at] <= field.high }
+}
+
+pub spec fn Model.total_of(self, record: [Int]) -> Int {
+  @trees.sum(tree => score_of(tree, record))
+}
+
+pub spec fn Model.verdict_of(self, record: [Int]) -> Verdict {
+  if @total_of(record) >= @threshold { :yes } else { :no }
+}

@@ -1,0 +1,47 @@
+import reasons { Field, Model, leaf, split }
+
+fn digit(name: Str) -> Field { Field { name, low: 0, high: 9 } }
+
+fn two_trees() -> Model {
+  first = split(0, 4, leaf(-2), split(1, 6, leaf(1), leaf(5)))
+  Model.new([digit("x"), digit("y")], [first, split(1, 2, leaf(0), leaf(2))], 3)
+}
+
+test "scores are added, and a value on a cut goes left" {
+  model = two_trees()
+  expect model.score([4, 2]) == -2
+  expect model.score([5, 6]) == 3
+  expect model.score([5, 7]) == 7
+}
+
+test "a score that equals the threshold is a yes" {
+  expect two_trees().verdict([5, 6]) == :yes
+  expect two_trees().verdict([5, 2]) == :no
+}
+
+test "with no trees, the score is 0" {
+  expect Model.new([], [], 0).verdict([]) == :yes
+  expect Model.new([], [], 1).verdict([]) == :no
+}
+
+test "a total may be too large for an Int" {
+  most = Int.max_value()
+  expect Model.new([], [leaf(most), leaf(most)], 0).score([]) == i128(most) * 2
+}
+
+test "a field with no values is refused" {
+  field = Field { name: "age", low: 1, high: 0 }
+  expect Model.new([field], [], 0) fails :empty_range(Field { name: "age", .. })
+}
+
+test "a split on an unknown field is refused, however deep it is" {
+  expect Model.new([digit("x")], [split(-1, 0, leaf(0), leaf(1))], 0) fails :unknown_field(0, -1)
+  deep = split(0, 4, leaf(0), split(1, 0, leaf(0), leaf(1)))
+  expect Model.new([digit("x")], [leaf(0), deep], 0) fails :unknown_field(1, 1)
+}
+
+test "a record has to fit the fields" {
+  expect two_trees().verdict([1]) fails :wrong_size(2, 1)
+  expect two_trees().verdict([1, 2, 3]) fails :wrong_size(2, 3)
+  expect two_trees().verdict([0, each(-1, 10)]) fails :out_of_range(Field { name: "y", .. })
+}

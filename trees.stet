@@ -1,0 +1,45 @@
+// Decision trees, and the score that one gives a record.
+
+pub type Tree = leaf(Int) | split(Split)
+
+// A record goes left if its value for the field is at most the cut, and otherwise right. A field is
+// named by its position in the record.
+pub data Split { field: Int, cut: Int, left: Tree, right: Tree }
+
+pub fn score(tree: Tree, record: [Int]) -> Int {
+  claim result == score_of(tree, record)
+
+  match tree {
+    :leaf(points) => points
+    :split(split) if record[split.field] <= split.cut => score(split.left, record)
+    :split(split) => score(split.right, record)
+  }
+}
+
+// Finds a field that the tree asks about, and that a record of this size doesn't have.
+pub fn unknown_field(tree: Tree, field_count: Int) -> Int? {
+  claim (result is none) == fits(tree, field_count)
+
+  :split(split) = tree else return none
+  if not (0 <= split.field < field_count) { return split.field }
+  unknown_field(split.left, field_count) else unknown_field(split.right, field_count)
+}
+
+pub spec fn fits(tree: Tree, field_count: Int) -> Bool {
+  :split(split) = tree else return true
+  0 <= split.field < field_count
+    and fits(split.left, field_count)
+    and fits(split.right, field_count)
+}
+
+pub spec fn score_of(tree: Tree, record: [Int]) -> Int {
+  match tree {
+    :leaf(points) => points
+    :split(split) if goes_left(record, split.field, split.cut) => score_of(split.left, record)
+    :split(split) => score_of(split.right, record)
+  }
+}
+
+pub spec fn goes_left(record: [Int], field: Int, cut: Int) -> Bool {
+  0 <= field < record.size and record[field] <= cut
+}
