@@ -1,0 +1,65 @@
+// A region is a list with a range for each field. It stands for all the records whose values are in
+// those ranges.
+
+import ./trees { goes_left }
+
+// It includes both ends.
+pub data Range { low: Int, high: Int } where low <= high
+
+pub fn Range.only(value: Int) -> Range { Range { low: value, high: value } }
+
+// One side of a split: the field's value is at most the cut, or else it's above the cut.
+pub data Condition { field: Int, cut: Int, side: Side }
+
+pub type Side = left | right
+
+pub fn Condition.opposite(self) -> Condition {
+  Condition { ..self, side: if @side is :left { :right } else { :left } }
+}
+
+// Whether some record in the region meets the condition.
+pub fn Condition.is_possible(self, region: [Range]) -> Bool {
+  range = region[@field]
+  if @side is :left { range.low <= @cut } else { range.high > @cut }
+}
+
+// Whether the region has records on both sides of the cut.
+pub fn Condition.is_open(self, region: [Range]) -> Bool {
+  region[@field].low <= @cut < region[@field].high
+}
+
+// Narrows a region to the records that meet a condition. Returns the field's previous range, for
+// the caller to put back.
+pub fn narrow(edit region: List<Range>, condition: Condition) -> Range {
+  require condition.is_open(region)
+
+  claim region.size == old region.size
+  claim region.with_item_at(condition.field, result) == old region
+  claim every record: List<Int> {
+    contains(region, record) == (contains(old region, record) and condition.holds(record))
+  }
+
+  previous = region[condition.field]
+  region[condition.field] = match condition.side {
+    :left => Range { ..previous, high: condition.cut }
+    :right => Range { ..previous, low: condition.cut + 1 }
+  }
+
+  previous
+}
+
+// The record in the region that's closest to the given one.
+pub fn nearest(region: [Range], record: [Int]) -> List<Int> {
+  claim contains(region, result)
+
+  List.filled_by(region.size, field => record[field].clamp(region[field].low, region[field].high))
+}
+
+pub spec fn contains(region: [Range], record: [Int]) -> Bool {
+  record.size == region.size
+    and every field in 0..region.size { region[field].low <= record[field] <= region[field].high }
+}
+
+pub spec fn Condition.holds(self, record: [Int]) -> Bool {
+  goes_left(record, @field, @cut) == (@side is :left)
+}
