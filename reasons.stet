@@ -3,6 +3,8 @@
 
 pub module
 
+import ./explanations
+import ./facts
 import ./models
 import ./trees
 
@@ -13,6 +15,8 @@ pub type Model = models.Model
 pub type Verdict = models.Verdict
 pub type ModelError = models.ModelError
 pub type RecordError = models.RecordError
+pub type Reason = facts.Reason
+pub type Fact = facts.Fact
 
 // A tree that gives every record the same score.
 pub fn leaf(score: Int) -> Tree { :leaf(score) }
@@ -20,4 +24,9 @@ pub fn leaf(score: Int) -> Tree { :leaf(score) }
 // A tree that scores a record by `left` if record[field] <= cut, and otherwise by `right`.
 pub fn split(field: Int, cut: Int, take left: Tree, take right: Tree) -> Tree {
   :split(Split { field, cut, left, right })
+}
+
+// Returns a record's verdict, and a minimal set of its facts that guarantees that verdict.
+pub fn explain(model: Model, record: [Int]) -> Reason fails RecordError {
+  explanations.explain(model, record)
 }

@@ -1,0 +1,35 @@
+import reasons { Field, Model, Tree, explain, leaf, split }
+
+fn digits(take trees: List<Tree>, threshold: Int) -> Model {
+  Model.new(["x", "y", "z"].map(name => Field { name, low: 0, high: 9 }), trees, threshold)
+}
+
+// Each field above 4 scores a point, and two points make a yes.
+fn majority() -> Model {
+  digits(List.filled_by(3, field => split(field, 4, leaf(0), leaf(1))), 2)
+}
+
+test "two of three votes are enough, and each of the two is needed" {
+  reason = explain(majority(), [7, 8, 9])
+  expect reason.verdict == :yes
+  expect reason.facts.map(fact => fact.name) == ["y", "z"]
+  expect reason.facts[0].without == [4, 4, 9]
+  expect reason.facts[1].without == [4, 8, 4]
+}
+
+test "a no is explained as a yes is" {
+  reason = explain(majority(), [1, 8, 2])
+  expect reason.verdict == :no
+  expect reason.facts.map(fact => fact.name) == ["x", "z"]
+}
+
+test "a verdict that nothing can change needs no facts" {
+  model = digits([split(0, 4, leaf(0), leaf(5)), split(0, 4, leaf(5), leaf(0))], 5)
+  expect explain(model, [1, 2, 3]).facts.is_empty()
+  expect explain(Model.new([], [], 0), []).facts.is_empty()
+}
+
+test "an impossible record isn't explained" {
+  expect explain(majority(), []) fails :wrong_size(3, 0)
+  expect explain(majority(), [1, 10, 1]) fails :out_of_range(Field { name: "y", .. })
+}
