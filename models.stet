@@ -1,9 +1,12 @@
 // A group of scoring trees with its fields and threshold, and the verdict that it gives a record.
 
+import ./regions { Range }
 import ./trees { Tree, fits, score, score_of, unknown_field }
 
 // A field can hold any whole number from low to high, including both.
 pub data Field { name: Text, low: Int, high: Int }
+
+pub fn range_of(field: Field) -> Range { Range { low: field.low, high: field.high } }
 
 pub type Verdict = yes | no
 

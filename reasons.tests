@@ -3,20 +3,36 @@
 import random
 import ./worlds { every_record, plain_verdict, random_record, small_model }
 
+fn is_within(facts: [Fact], record: [Int]) -> Bool {
+  facts.all(fact => fact.low <= record[fact.field] <= fact.high)
+}
+
 fn check_reason(model: Model, record: [Int], reason: Reason) {
   expect reason.verdict == plain_verdict(model, record)
   flips = every_record(model).filter(other => plain_verdict(model, other) != reason.verdict)
-  expect not flips.any(other => reason.facts.all(fact => other[fact.field] == fact.value))
+  expect not flips.any(other => is_within(reason.facts, other))
 
   for fact in reason.facts {
     others = reason.facts.filter(other => other.field != fact.field)
     expect others.size == reason.facts.size - 1
     expect fact.value == record[fact.field] and fact.name == model.fields[fact.field].name
     expect flips.has(fact.without) and others.all(other => fact.without[other.field] == other.value)
+
+    field = model.fields[fact.field]
+    expect field.low <= fact.low <= fact.value <= fact.high <= field.high
+    for (edge, beyond) in [(fact.below, fact.low - 1), (fact.above, fact.high + 1)] {
+      match edge {
+        some(example) => {
+          expect flips.has(example) and is_within(others, example)
+          expect example[fact.field] == beyond
+        }
+        none => expect not (field.low <= beyond <= field.high)
+      }
+    }
   }
 }
 
-test "a reason is enough, and all of it is needed" (seed: u64) {
+test "a reason is enough, all of it is needed, and no range could be wider" (seed: u64) {
   var rng = random.new(seed)
   model = small_model(edit rng)
   record = random_record(edit rng, model)

@@ -8,10 +8,24 @@ pub data Range { low: Int, high: Int } where low <= high
 
 pub fn Range.only(value: Int) -> Range { Range { low: value, high: value } }
 
+pub fn Range.between(a: Int, b: Int) -> Range { Range { low: min(a, b), high: max(a, b) } }
+
+pub fn Range.including(self, value: Int) -> Range {
+  Range { low: min(@low, value), high: max(@high, value) }
+}
+
+pub fn Range.end(self, side: Side) -> Int {
+  if side is :left { @low } else { @high }
+}
+
+// Lower values are on the left.
+pub table Side | outward: Int {
+  left         | -1
+  right        | 1
+}
+
 // One side of a split: the field's value is at most the cut, or else it's above the cut.
 pub data Condition { field: Int, cut: Int, side: Side }
-
-pub type Side = left | right
 
 pub fn Condition.opposite(self) -> Condition {
   Condition { ..self, side: if @side is :left { :right } else { :left } }

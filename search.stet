@@ -29,9 +29,12 @@ pub fn find_flip(
   example = nearest(try explore(forest, goal, region, standings, edit ballot), near)
 
   // The example is what a person will be shown, so it's scored afresh.
-  confirmed = model.verdict(example) catch _ { panic("the search left the fields' ranges") }
-  if confirmed == verdict { panic("leaves that don't clash should all be reached") }
+  if not is_flip(model, verdict, example) { panic("leaves that don't clash should all be reached") }
   example
+}
+
+pub fn is_flip(model: Model, verdict: Verdict, example: [Int]) -> Bool {
+  (model.verdict(example) != verdict) catch _ { panic("an example is outside the fields' ranges") }
 }
 
 // The positions of a tree's two best leaves that are in reach. As a region narrows, they only move

@@ -33,3 +33,28 @@ test "an impossible record isn't explained" {
   expect explain(majority(), []) fails :wrong_size(3, 0)
   expect explain(majority(), [1, 10, 1]) fails :out_of_range(Field { name: "y", .. })
 }
+
+test "a fact is widened until the verdict could flip, and no further" {
+  band = split(0, 2, leaf(0), split(0, 6, leaf(1), split(0, 7, leaf(0), leaf(1))))
+  fact = explain(digits([band], 1), [4, 0, 0]).facts[0]
+  expect (fact.low, fact.high) == (3, 6)
+  expect fact.below == [2, 0, 0] and fact.above == [7, 0, 0]
+}
+
+test "two facts can't both spend the same spare point" {
+  model = digits(
+    List.filled_by(2, field => split(field, 2, leaf(-9), split(field, 5, leaf(1), leaf(2)))),
+    3,
+  )
+  expect explain(model, [8, 8, 8]).facts.map(fact => (fact.low, fact.high)) == [(3, 9), (6, 9)]
+}
+
+test "values, cuts, scores and thresholds may be at the ends of Int" {
+  (least, most) = (Int.min_value(), Int.max_value())
+  cut = each(least, -1, most - 1)
+  tree = split(0, cut, leaf(least), split(0, most, leaf(most), leaf(least)))
+  model =
+    Model.new([Field { name: "any", low: least, high: most }], [tree, tree], each(least, 0, most))
+  expect explain(model, [least]).facts.map(fact => (fact.low, fact.high)) == [(least, cut)]
+  expect explain(model, [most]).facts.map(fact => (fact.low, fact.high)) == [(cut + 1, most)]
+}
