@@ -18,7 +18,7 @@ pub fn explain(model: Model, record: [Int]) -> Reason fails RecordError {
     (fact.low, fact.high) = (region[fact.field].low, region[fact.field].high)
   }
 
-  Reason { verdict, facts }
+  Reason { verdict, facts, ranges: region }
 }
 
 // Frees the fields one at a time. Returns a fact for each that can't be freed without a flip.

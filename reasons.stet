@@ -6,6 +6,7 @@ pub module
 import ./explanations
 import ./facts
 import ./models
+import ./regions
 import ./trees
 
 pub type Tree = trees.Tree
@@ -17,6 +18,7 @@ pub type ModelError = models.ModelError
 pub type RecordError = models.RecordError
 pub type Reason = facts.Reason
 pub type Fact = facts.Fact
+pub type Range = regions.Range
 
 // A tree that gives every record the same score.
 pub fn leaf(score: Int) -> Tree { :leaf(score) }

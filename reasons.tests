@@ -11,6 +11,7 @@ fn check_reason(model: Model, record: [Int], reason: Reason) {
   expect reason.verdict == plain_verdict(model, record)
   flips = every_record(model).filter(other => plain_verdict(model, other) != reason.verdict)
   expect not flips.any(other => is_within(reason.facts, other))
+  expect every_record(model).all(other => reason.matches(other) == is_within(reason.facts, other))
 
   for fact in reason.facts {
     others = reason.facts.filter(other => other.field != fact.field)

@@ -6,15 +6,15 @@ import ./trees { goes_left }
 // It includes both ends.
 pub data Range { low: Int, high: Int } where low <= high
 
-pub fn Range.only(value: Int) -> Range { Range { low: value, high: value } }
+internal fn Range.only(value: Int) -> Range { Range { low: value, high: value } }
 
-pub fn Range.between(a: Int, b: Int) -> Range { Range { low: min(a, b), high: max(a, b) } }
+internal fn Range.between(a: Int, b: Int) -> Range { Range { low: min(a, b), high: max(a, b) } }
 
-pub fn Range.including(self, value: Int) -> Range {
+internal fn Range.including(self, value: Int) -> Range {
   Range { low: min(@low, value), high: max(@high, value) }
 }
 
-pub fn Range.end(self, side: Side) -> Int {
+internal fn Range.end(self, side: Side) -> Int {
   if side is :left { @low } else { @high }
 }
 

@@ -58,3 +58,20 @@ test "values, cuts, scores and thresholds may be at the ends of Int" {
   expect explain(model, [least]).facts.map(fact => (fact.low, fact.high)) == [(least, cut)]
   expect explain(model, [most]).facts.map(fact => (fact.low, fact.high)) == [(cut + 1, most)]
 }
+
+test "a reason matches only possible records that have its facts" {
+  reason = explain(majority(), [7, 8, 9])
+  expect reason.matches([0, 5, 5])
+  expect not reason.matches([9, 4, 9])
+  expect not reason.matches([10, 5, 5]) and not reason.matches([0, 5])
+}
+
+test "a reason reads as a sentence" {
+  expect "{explain(majority(), [7, 8, 9])}" == "yes, because y is at least 5 and z is at least 5"
+  expect "{explain(majority(), [1, 8, 2])}" == "no, because x is at most 4 and z is at most 4"
+  expect "{explain(digits([], 1), [0, 0, 0])}" == "no, whatever the facts are"
+
+  bands = digits([split(0, 2, leaf(0), split(0, 6, leaf(1), split(0, 7, leaf(0), leaf(1))))], 1)
+  expect "{explain(bands, [4, 0, 0])}" == "yes, because x is from 3 to 6"
+  expect "{explain(bands, [7, 0, 0])}" == "no, because x is 7"
+}
