@@ -52,10 +52,10 @@ fn explore(
   if bound(forest, region, edit standings, edit ballot) < goal { return none }
   favorite = ballot.hottest_dispute() else return common_ground(forest, standings, region)
 
-  var favored = region
+  var favored = copy region
   _ = narrow(edit favored, favorite)
   _ = narrow(edit region, favorite.opposite())
-  explore(forest, goal, favored, standings, edit ballot)
+  explore(forest, goal, favored, copy standings, edit ballot)
     else explore(forest, goal, region, standings, edit ballot)
 }
 
