@@ -34,20 +34,30 @@ pub data Fact {
   low: Int,
   high: Int,
 
-  // A record that has the value of every other fact, and gets the other verdict.
-  without: List<Int>,
+  // Why the fact is necessary. The example has the value of every other fact.
+  without: Evidence,
 
-  // Records that are just 1 outside this range, are inside those of the other facts, and get the
-  // other verdict. There's none where the range goes to the end of the field's own.
-  below: List<Int>?,
-  above: List<Int>?,
+  // Why the range stops where it does. An example is just 1 outside it, and is inside the range of
+  // every other fact. There's none where the range goes to the end of the field's own.
+  below: Evidence? = :undecided,
+  above: Evidence? = :undecided,
 }
+
+pub type Evidence =
+  // A possible record that gets the other verdict.
+  | flips(List<Int>)
+  // The search ran out of steps, so there may or may not be such a record.
+  | undecided
 
 pub Fact is Shown {
   fn text(self) -> Text {
-    if @low == @high { return "{@name} is {@low}" }
-    if @below is none { return "{@name} is at most {@high}" }
-    if @above is none { return "{@name} is at least {@low}" }
-    "{@name} is from {@low} to {@high}"
+    if @without is :undecided { "{@statement()} (which may not be needed)" } else { @statement() }
   }
+}
+
+fn Fact.statement(self) -> Text {
+  if @low == @high { return "{@name} is {@low}" }
+  if @below is none { return "{@name} is at most {@high}" }
+  if @above is none { return "{@name} is at least {@low}" }
+  "{@name} is from {@low} to {@high}"
 }

@@ -9,6 +9,8 @@ import ./models
 import ./regions
 import ./trees
 
+pub type Evidence = facts.Evidence
+
 pub type Tree = trees.Tree
 pub type Split = trees.Split
 pub type Field = models.Field
@@ -29,6 +31,9 @@ pub fn split(field: Int, cut: Int, take left: Tree, take right: Tree) -> Tree {
 }
 
 // Returns a record's verdict, and a minimal set of its facts that guarantees that verdict.
-pub fn explain(model: Model, record: [Int]) -> Reason fails RecordError {
-  explanations.explain(model, record)
+//
+// A large model can take very long. With max_steps, each search gives up after that many steps. The
+// reason still guarantees the verdict, but its evidence says :undecided where a search gave up.
+pub fn explain(model: Model, record: [Int], max_steps: Size? = none) -> Reason fails RecordError {
+  explanations.explain(model, record, max_steps)
 }

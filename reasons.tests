@@ -17,13 +17,17 @@ fn check_reason(model: Model, record: [Int], reason: Reason) {
     others = reason.facts.filter(other => other.field != fact.field)
     expect others.size == reason.facts.size - 1
     expect fact.value == record[fact.field] and fact.name == model.fields[fact.field].name
-    expect flips.has(fact.without) and others.all(other => fact.without[other.field] == other.value)
+    if fact.without is :flips(example) {
+      expect flips.has(example) and others.all(other => example[other.field] == other.value)
+    }
 
     field = model.fields[fact.field]
     expect field.low <= fact.low <= fact.value <= fact.high <= field.high
+    expect (fact.low, fact.high) != (field.low, field.high)
     for (edge, beyond) in [(fact.below, fact.low - 1), (fact.above, fact.high + 1)] {
       match edge {
-        some(example) => {
+        some(:undecided) => expect field.low <= beyond <= field.high
+        some(:flips(example)) => {
           expect flips.has(example) and is_within(others, example)
           expect example[fact.field] == beyond
         }
@@ -37,5 +41,18 @@ test "a reason is enough, all of it is needed, and no range could be wider" (see
   var rng = random.new(seed)
   model = small_model(edit rng)
   record = random_record(edit rng, model)
-  check_reason(model, record, explain(model, record))
+  reason = explain(model, record)
+  check_reason(model, record, reason)
+  for fact in reason.facts {
+    expect fact.without != :undecided and fact.below != :undecided and fact.above != :undecided
+  }
+}
+
+test "a reason is still enough when searches give up" (seed: u64) {
+  var rng = random.new(seed)
+  model = small_model(edit rng)
+  record = random_record(edit rng, model)
+  for max_steps in 0..5 {
+    check_reason(model, record, explain(model, record, max_steps))
+  }
 }

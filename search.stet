@@ -10,31 +10,34 @@ import ./leaves { Aim, Leaf, next_reachable, ranked_leaves }
 import ./models { Model, Verdict }
 import ./regions { Range, contains, narrow, nearest }
 
-// Returns a record in the region that doesn't get the given verdict, or none if they all do. Where
-// its values are free to, they stay close to those of `near`.
-pub fn find_flip(
-  model: Model,
-  verdict: Verdict,
-  take region: List<Range>,
-  near: [Int],
-) -> List<Int>? {
-  aim: Aim = if verdict is :yes { :lower } else { :raise }
+// What all the searches for one reason have in common. A flip is a record that doesn't get this
+// verdict. A step is one region's bound, and each search may take max_steps of them.
+pub data Question { model: read Model, record: [Int], verdict: Verdict, max_steps: Size? }
+
+pub data OutOfSteps {}
+
+// Returns a flip that's in the region, or none if there isn't one. Where its values are free to,
+// they stay close to the record's.
+pub fn Question.find_flip(self, take region: List<Range>) -> List<Int>? fails OutOfSteps {
+  aim: Aim = if @verdict is :yes { :lower } else { :raise }
   var forest = List<List<Leaf>>()
-  for tree in model.trees { forest.push(ranked_leaves(tree, aim, edit region)) }
+  for tree in @model.trees { forest.push(ranked_leaves(tree, aim, edit region)) }
 
   // Reaching the threshold is enough to flip a no, but a yes has to fall below it.
-  goal = aim.gain(model.threshold) + Int(verdict is :yes)
+  goal = aim.gain(@model.threshold) + Int(@verdict is :yes)
   standings = List.filled(forest.size, Standing { best: 0, runner_up: 1 })
-  var ballot = Ballot.new(region.size)
-  example = nearest(try explore(forest, goal, region, standings, edit ballot), near)
+  var ballot = Ballot.new(region.size), steps_left = @max_steps
+  part = try explore(forest, goal, region, standings, edit ballot, edit steps_left)
 
   // The example is what a person will be shown, so it's scored afresh.
-  if not is_flip(model, verdict, example) { panic("leaves that don't clash should all be reached") }
+  example = nearest(part, @record)
+  if not @is_flip(example) { panic("leaves that don't clash should all be reached") }
   example
 }
 
-pub fn is_flip(model: Model, verdict: Verdict, example: [Int]) -> Bool {
-  (model.verdict(example) != verdict) catch _ { panic("an example is outside the fields' ranges") }
+pub fn Question.is_flip(self, example: [Int]) -> Bool {
+  verdict = @model.verdict(example) catch _ { panic("an example is outside the fields' ranges") }
+  verdict != @verdict
 }
 
 // The positions of a tree's two best leaves that are in reach. As a region narrows, they only move
@@ -48,15 +51,17 @@ fn explore(
   take region: List<Range>,
   take standings: List<Standing>,
   edit ballot: Ballot,
-) -> List<Range>? {
+  edit steps_left: Size?,
+) -> List<Range>? fails OutOfSteps {
+  if steps_left is some(steps) { steps_left = Size.of(steps - 1) else fail OutOfSteps {} }
   if bound(forest, region, edit standings, edit ballot) < goal { return none }
   favorite = ballot.hottest_dispute() else return common_ground(forest, standings, region)
 
   var favored = copy region
   _ = narrow(edit favored, favorite)
   _ = narrow(edit region, favorite.opposite())
-  explore(forest, goal, favored, copy standings, edit ballot)
-    else explore(forest, goal, region, standings, edit ballot)
+  explore(forest, goal, favored, copy standings, edit ballot, edit steps_left)
+    else explore(forest, goal, region, standings, edit ballot, edit steps_left)
 }
 
 // Returns a total gain that no record in the region exceeds, and leaves the trees' votes in the

@@ -2,6 +2,15 @@ import random
 import ./reasons { Field, Tree, leaf, split }
 import ./worlds { every_record, plain_score, plain_verdict, random_record, small_model }
 
+fn find_flip(
+  model: Model,
+  verdict: Verdict,
+  take region: List<Range>,
+  record: [Int],
+) -> List<Int>? {
+  Question { model, record, verdict, max_steps: none }.find_flip(region)
+}
+
 fn whole(model: Model) -> List<Range> {
   model.fields.map(field => Range { low: field.low, high: field.high })
 }

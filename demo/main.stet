@@ -29,7 +29,7 @@ fn tell(name: Str, model: Model, record: [Int]) {
   reason = reasons.explain(model, record)
   Console.print("{name} {record}: {reason}.")
   for fact in reason.facts {
-    example = fact.without
+    :flips(example) = fact.without else continue  // There always is one, unless you set max_steps.
     Console.print(
       "  Without {fact.name}, it would also cover {example}, which gets {model.verdict(example).name}."
     )

@@ -17,6 +17,15 @@ fn main() {
     run("{tree_count} trees of depth {depth}, {field_count} fields", model, records, edit rng)
   }
 
+  hard = boosted(edit rng, 50, 500, 6)
+  run(
+    "500 trees of depth 6, 50 fields, 500 steps",
+    hard,
+    [random_record(edit rng, 50)],
+    edit rng,
+    500,
+  )
+
   votes = List.filled_by(1000, field => split(field, 15, leaf(-1), leaf(1)))
   run(
     "1000 fields",
@@ -34,11 +43,11 @@ fn main() {
   run("a tree of depth 5000", Model.new(line, [chain], 2500), [[3], [9000]], edit rng)
 }
 
-fn run(title: Str, model: Model, records: [List<Int>], edit rng: Rng) {
+fn run(title: Str, model: Model, records: [List<Int>], edit rng: Rng, max_steps: Size? = none) {
   var times = List<Duration>()
   for record in records {
     start = Clock.monotonic()
-    reason = explain(model, record)
+    reason = explain(model, record, max_steps)
     times.push(Clock.monotonic() - start)
     if not reason.matches(record) { panic("a reason doesn't match its own record") }
     check_reason(model, reason, edit rng)
@@ -55,7 +64,8 @@ fn check_reason(model: Model, reason: Reason, edit rng: Rng) {
 
   for fact in reason.facts {
     for evidence in [some(fact.without), fact.below, fact.above] {
-      var example = copy evidence else continue
+      some(:flips(flip)) = evidence else continue
+      var example = copy flip
       if model.verdict(example) == reason.verdict { panic("an example doesn't flip") }
       example[fact.field] = fact.value
       if not reason.matches(example) { panic("an example breaks another fact") }

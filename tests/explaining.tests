@@ -13,8 +13,8 @@ test "two of three votes are enough, and each of the two is needed" {
   reason = explain(majority(), [7, 8, 9])
   expect reason.verdict == :yes
   expect reason.facts.map(fact => fact.name) == ["y", "z"]
-  expect reason.facts[0].without == [4, 4, 9]
-  expect reason.facts[1].without == [4, 8, 4]
+  expect reason.facts[0].without == :flips([4, 4, 9])
+  expect reason.facts[1].without == :flips([4, 8, 4])
 }
 
 test "a no is explained as a yes is" {
@@ -38,7 +38,7 @@ test "a fact is widened until the verdict could flip, and no further" {
   band = split(0, 2, leaf(0), split(0, 6, leaf(1), split(0, 7, leaf(0), leaf(1))))
   fact = explain(digits([band], 1), [4, 0, 0]).facts[0]
   expect (fact.low, fact.high) == (3, 6)
-  expect fact.below == [2, 0, 0] and fact.above == [7, 0, 0]
+  expect fact.below == :flips([2, 0, 0]) and fact.above == :flips([7, 0, 0])
 }
 
 test "two facts can't both spend the same spare point" {
@@ -74,4 +74,10 @@ test "a reason reads as a sentence" {
   bands = digits([split(0, 2, leaf(0), split(0, 6, leaf(1), split(0, 7, leaf(0), leaf(1))))], 1)
   expect "{explain(bands, [4, 0, 0])}" == "yes, because x is from 3 to 6"
   expect "{explain(bands, [7, 0, 0])}" == "no, because x is 7"
+}
+
+test "a fact that the search gives up on is kept, and isn't called necessary" {
+  reason = explain(majority(), [7, 8, 9], max_steps: 0)
+  expect reason.facts.size == 3 and reason.facts.all(fact => fact.without is :undecided)
+  expect "{reason.facts[0]}" == "x is 7 (which may not be needed)"
 }
