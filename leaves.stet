@@ -16,6 +16,12 @@ pub fn Aim.gain(self, score: Int) -> i128 {
 pub data Leaf { gain: i128, path: List<Condition> }
 
 pub fn ranked_leaves(tree: Tree, aim: Aim, edit region: List<Range>) -> List<Leaf> {
+  claim region == old region
+  claim is_ranked(result)
+  claim every record: List<Int> {
+    if contains(region, record) { reaches_gain(result, record, aim.gain_of(tree, record)) }
+  }
+
   var leaves = List<Leaf>()
   collect(tree, aim, edit region, [], edit leaves)
   leaves.sort_with((a, b) => a.gain > b.gain)
@@ -29,6 +35,14 @@ fn collect(
   take path: List<Condition>,
   edit leaves: List<Leaf>,
 ) {
+  claim region == old region
+  claim (old leaves).is_prefix_of(leaves)
+  claim every record: List<Int> {
+    if contains(old region, record) and meets(old path, record) {
+      reaches_gain(leaves, record, aim.gain_of(tree, record))
+    }
+  }
+
   match tree {
     :leaf(score) => leaves.push(Leaf { gain: aim.gain(score), path })
     :split(split) => {
@@ -56,6 +70,10 @@ fn collect(
 // The new condition replaces any looser one on the same side of its field, which keeps a deep
 // tree's paths short.
 fn extended(path: [Condition], next: Condition) -> List<Condition> {
+  claim every record: List<Int> {
+    if meets(path, record) and next.holds(record) { meets(result, record) }
+  }
+
   var conditions = path.filter(earlier => earlier.field != next.field or earlier.side != next.side)
   conditions.push(next)
   conditions
@@ -64,9 +82,36 @@ fn extended(path: [Condition], next: Condition) -> List<Condition> {
 // Returns the position of the first leaf, from `start` on, that the region can still reach, or the
 // number of leaves if there's none.
 pub fn next_reachable(leaves: [Leaf], start: Size, region: [Range]) -> Size {
+  claim min(start, leaves.size) <= result <= leaves.size
+  claim every at in start..result { is_out_of_reach(leaves[at], region) }
+
   for at in start..leaves.size {
     if leaves[at].path.all(condition => condition.is_possible(region)) { return at }
   }
 
   leaves.size
+}
+
+pub spec fn Aim.gain_of(self, tree: Tree, record: [Int]) -> Int {
+  if self is :raise { score_of(tree, record) } else { -score_of(tree, record) }
+}
+
+pub spec fn meets(path: [Condition], record: [Int]) -> Bool {
+  every condition in path { condition.holds(record) }
+}
+
+pub spec fn reaches_gain(leaves: [Leaf], record: [Int], gain: Int) -> Bool {
+  any leaf in leaves { meets(leaf.path, record) and leaf.gain == gain }
+}
+
+pub spec fn is_ranked(leaves: [Leaf]) -> Bool {
+  every j in 0..leaves.size {
+    every i in 0..j { leaves[i].gain >= leaves[j].gain }
+  }
+}
+
+pub spec fn is_out_of_reach(leaf: Leaf, region: [Range]) -> Bool {
+  every record: List<Int> {
+    if contains(region, record) { not meets(leaf.path, record) }
+  }
 }

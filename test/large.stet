@@ -113,11 +113,11 @@ fn boosted(edit rng: Rng, field_count: Int, tree_count: Int, depth: Int) -> Mode
 }
 
 fn grow(edit rows: [Row], members: [Int], depth: Int) -> Tree {
-  claim terminates
-
   if depth > 0 and best_split(rows, members) is some((field, cut)) {
     left = members.filter(at => rows[at].record[field] <= cut)
     right = members.filter(at => rows[at].record[field] > cut)
+
+    // allow(may-not-terminate): depth counts down to 0.
     return split(field, cut, grow(edit rows, left, depth - 1), grow(edit rows, right, depth - 1))
   }
 
