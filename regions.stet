@@ -74,6 +74,15 @@ pub spec fn contains(region: [Range], record: [Int]) -> Bool {
     and every field in 0..region.size { region[field].low <= record[field] <= region[field].high }
 }
 
+pub spec fn is_within(part: [Range], whole: [Range]) -> Bool {
+  part.size == whole.size and every field in 0..part.size {
+    whole[field].low <= part[field].low and part[field].high <= whole[field].high
+  }
+}
+
+// It shrinks whenever the region is narrowed.
+pub spec fn extent(region: [Range]) -> Int { region.sum(range => range.high - range.low) }
+
 pub spec fn Condition.holds(self, record: [Int]) -> Bool {
   goes_left(record, @field, @cut) == (@side is :left)
 }

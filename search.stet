@@ -6,9 +6,11 @@
 // cut in two.
 
 import ./ballots { Ballot }
-import ./leaves { Aim, Leaf, next_reachable, ranked_leaves }
+import ./leaves {
+  Aim, Leaf, is_out_of_reach, is_ranked, meets, next_reachable, ranked_leaves, reaches_gain,
+}
 import ./models { Model, Verdict }
-import ./regions { Range, contains, narrow, nearest }
+import ./regions { Range, contains, extent, is_within, narrow, nearest }
 
 // What all the searches for one reason have in common. A flip is a record that doesn't get this
 // verdict. A step is one region's bound, and each search may take max_steps of them.
@@ -19,9 +21,28 @@ pub data OutOfSteps {}
 // Returns a flip that's in the region, or none if there isn't one. Where its values are free to,
 // they stay close to the record's.
 pub fn Question.find_flip(self, take region: List<Range>) -> List<Int>? fails OutOfSteps {
+  claim if succeeds and result is none { @is_safe(old region) }
+  claim if succeeds and result is some(flip) { contains(old region, flip) and @flips(flip) }
+  claim if @max_steps is none { succeeds }
+
   aim: Aim = if @verdict is :yes { :lower } else { :raise }
   var forest = List<List<Leaf>>()
-  for tree in @model.trees { forest.push(ranked_leaves(tree, aim, edit region)) }
+  for at, tree in @model.trees {
+    invariant region == old region and forest.size == at
+    invariant every leaves in forest { is_ranked(leaves) }
+    invariant every record: List<Int> {
+      if contains(region, record) {
+        @model.trees[..at].sum(each => aim.gain_of(each, record)) <= total_gain(forest, record)
+      }
+    }
+
+    leaves = ranked_leaves(tree, aim, edit region)
+    prove every record: List<Int> {
+      if contains(region, record) { aim.gain_of(tree, record) <= gain_at(leaves, record) }
+    }
+
+    forest.push(leaves)
+  }
 
   // Reaching the threshold is enough to flip a no, but a yes has to fall below it.
   goal = aim.gain(@model.threshold) + Int(@verdict is :yes)
@@ -36,6 +57,8 @@ pub fn Question.find_flip(self, take region: List<Range>) -> List<Int>? fails Ou
 }
 
 pub fn Question.is_flip(self, example: [Int]) -> Bool {
+  claim result == @flips(example)
+
   verdict = @model.verdict(example) catch _ { panic("an example is outside the fields' ranges") }
   verdict != @verdict
 }
@@ -53,6 +76,13 @@ fn explore(
   edit ballot: Ballot,
   edit steps_left: Size?,
 ) -> List<Range>? fails OutOfSteps {
+  proved require are_valid(forest, standings, region)
+  claim if succeeds and result is none { falls_short(forest, old region, goal) }
+  claim if succeeds and result is some(part) { is_within(part, old region) }
+  claim if old steps_left is none { succeeds and steps_left is none }
+  claim terminates
+  decreases extent(region)
+
   if steps_left is some(steps) { steps_left = Size.of(steps - 1) else fail OutOfSteps {} }
   if bound(forest, region, edit standings, edit ballot) < goal { return none }
   favorite = ballot.hottest_dispute() else return common_ground(forest, standings, region)
@@ -60,6 +90,8 @@ fn explore(
   var favored = copy region
   _ = narrow(edit favored, favorite)
   _ = narrow(edit region, favorite.opposite())
+
+  // allow(deep-input): each level settles one of the cuts in the model.
   explore(forest, goal, favored, copy standings, edit ballot, edit steps_left)
     else explore(forest, goal, region, standings, edit ballot, edit steps_left)
 }
@@ -72,9 +104,20 @@ fn bound(
   edit standings: List<Standing>,
   edit ballot: Ballot,
 ) -> i128 {
+  proved require are_valid(forest, standings, region)
+  claim are_valid(forest, standings, region)
+  claim falls_short(forest, region, result + 1)
+
   ballot.clear()
   var total: i128 = 0
   for tree, leaves in forest {
+    invariant are_valid(forest, standings, region)
+    invariant every record: List<Int> {
+      if contains(region, record) {
+        total_gain(forest[..tree], record) + ballot.loss(record) <= total
+      }
+    }
+
     standings[tree] = advanced(leaves, standings[tree], region)
     total += leaves[standings[tree].best].gain
     cast_votes(leaves, standings[tree], region, edit ballot)
@@ -84,6 +127,9 @@ fn bound(
 }
 
 fn advanced(leaves: [Leaf], standing: Standing, region: [Range]) -> Standing {
+  proved require is_valid(leaves, standing, region)
+  claim is_valid(leaves, result, region) and result.best < leaves.size
+
   best = next_reachable(leaves, standing.best, region)
   if best == leaves.size { panic("every record reaches a leaf") }
   Standing { best, runner_up: next_reachable(leaves, max(best + 1, standing.runner_up), region) }
@@ -92,11 +138,28 @@ fn advanced(leaves: [Leaf], standing: Standing, region: [Range]) -> Standing {
 // A record that misses the best leaf loses at least its lead over the runner-up. The lead is shared
 // among the open conditions, so that a record that breaks several isn't charged for it twice.
 fn cast_votes(leaves: [Leaf], standing: Standing, region: [Range], edit ballot: Ballot) {
+  proved require is_valid(leaves, standing, region) and standing.best < leaves.size
+  claim every record: List<Int> {
+    if contains(region, record) {
+      ballot.loss(record) - (old ballot).loss(record)
+        <= leaves[standing.best].gain - gain_at(leaves, record)
+    }
+  }
+
   runner_up = leaves.get(standing.runner_up) else return
   best = leaves[standing.best]
   share =
     u64(best.gain - runner_up.gain) / u64(best.path.count(condition => condition.is_open(region)))
-  for condition in best.path {
+  for at, condition in best.path {
+    invariant every record: List<Int> {
+      ballot.loss(record) - (old ballot).loss(record)
+        <= if meets(best.path, record) {
+          0
+        } else {
+          share * best.path[..at].count(each => each.is_open(region))
+        }
+    }
+
     if condition.is_open(region) { ballot.vote(condition, share) }
   }
 }
@@ -107,6 +170,8 @@ fn common_ground(
   standings: [Standing],
   take region: List<Range>,
 ) -> List<Range> {
+  claim is_within(result, old region)
+
   for tree, leaves in forest {
     for condition in leaves[standings[tree].best].path {
       if condition.is_open(region) { _ = narrow(edit region, condition) }
@@ -114,4 +179,45 @@ fn common_ground(
   }
 
   region
+}
+
+pub spec fn Question.flips(self, record: [Int]) -> Bool {
+  @model.allows(record) and @model.verdict_of(record) != @verdict
+}
+
+// Whether every record in the region gets the verdict.
+pub spec fn Question.is_safe(self, region: [Range]) -> Bool {
+  every record: List<Int> {
+    if contains(region, record) { @model.verdict_of(record) == @verdict }
+  }
+}
+
+// The gain of the first leaf that a record reaches. One that reaches none counts as the last.
+spec fn gain_at(leaves: [Leaf], record: [Int]) -> Int {
+  if leaves.is_empty() { return 0 }
+  leaves[leaves.find_where(leaf => meets(leaf.path, record)) else (leaves.size - 1)].gain
+}
+
+spec fn total_gain(forest: [List<Leaf>], record: [Int]) -> Int {
+  forest.sum(leaves => gain_at(leaves, record))
+}
+
+spec fn falls_short(forest: [List<Leaf>], region: [Range], goal: Int) -> Bool {
+  every record: List<Int> {
+    if contains(region, record) { total_gain(forest, record) < goal }
+  }
+}
+
+// A standing has only passed over leaves that are out of reach.
+spec fn is_valid(leaves: [Leaf], standing: Standing, region: [Range]) -> Bool {
+  is_ranked(leaves)
+    and standing.best < standing.runner_up
+    and every at in 0..min(standing.runner_up, leaves.size) {
+      at == standing.best or is_out_of_reach(leaves[at], region)
+    }
+}
+
+spec fn are_valid(forest: [List<Leaf>], standings: [Standing], region: [Range]) -> Bool {
+  standings.size == forest.size
+    and every tree in 0..forest.size { is_valid(forest[tree], standings[tree], region) }
 }
