@@ -39,8 +39,8 @@ pub data Fact {
 
   // Why the range stops where it does. An example is just 1 outside it, and is inside the range of
   // every other fact. There's none where the range goes to the end of the field's own.
-  below: Evidence? = :undecided,
-  above: Evidence? = :undecided,
+  below: Evidence?,
+  above: Evidence?,
 }
 
 pub type Evidence =

@@ -3,11 +3,12 @@
 
 pub module
 
-import ./explanations
 import ./facts
-import ./models
+import ./models { range_of }
 import ./regions
+import ./search { OutOfSteps, Question }
 import ./trees
+import ./widening { stretch }
 
 pub type Evidence = facts.Evidence
 
@@ -35,5 +36,48 @@ pub fn split(field: Int, cut: Int, take left: Tree, take right: Tree) -> Tree {
 // A large model can take very long. With max_steps, each search gives up after that many steps. The
 // reason still guarantees the verdict, but its evidence says :undecided where a search gave up.
 pub fn explain(model: Model, record: [Int], max_steps: Size? = none) -> Reason fails RecordError {
-  explanations.explain(model, record, max_steps)
+  question = Question { model, record, verdict: model.verdict(record), max_steps }
+
+  // The region starts as just this record, and only grows to take in others with its verdict.
+  var region = record.map(value => Range.only(value))
+  needs = free_fields(question, edit region)
+  widened = widen_facts(question, needs, edit region)
+  Reason { verdict: question.verdict, facts: widened, ranges: region }
+}
+
+// Tries to free each field in turn. Returns why each one is needed, or none for one that was freed.
+fn free_fields(question: Question, edit region: List<Range>) -> List<Evidence?> {
+  var needs = List<Evidence?>()
+  for field in 0..question.record.size { needs.push(try_to_free(question, edit region, field)) }
+  needs
+}
+
+// Gives a field its whole range if that lets in no flip. Otherwise it returns what's in the way.
+fn try_to_free(question: Question, edit region: List<Range>, field: Int) -> Evidence? {
+  var freed = copy region
+  freed[field] = range_of(question.model.fields[field])
+  found = question.find_flip(freed) catch OutOfSteps {} { return :undecided }
+  if found is some(flip) { return :flips(flip) }
+  region = freed
+  none
+}
+
+// Widens each field that's needed in turn, and returns their facts.
+fn widen_facts(question: Question, needs: [Evidence?], edit region: List<Range>) -> List<Fact> {
+  var widened = List<Fact>()
+  for field, need in needs {
+    without = need else continue
+    below = stretch(question, edit region, field, :left)
+    above = stretch(question, edit region, field, :right)
+
+    // An undecided fact has turned out not to be needed if it reached both ends of its field.
+    if below is none and above is none { continue }
+
+    name = question.model.fields[field].name
+    value = question.record[field]
+    Range { low, high } = region[field]
+    widened.push(Fact { field, name, value, low, high, without, below, above })
+  }
+
+  widened
 }
