@@ -88,6 +88,13 @@ pub spec fn Model.allows(self, record: [Int]) -> Bool {
     and every at, field in @fields { field.low <= record[at] <= field.high }
 }
 
+// Whether a region has only possible records.
+internal spec fn Model.encloses(self, region: [Range]) -> Bool {
+  region.size == @fields.size and every at, field in @fields {
+    field.low <= region[at].low and region[at].high <= field.high
+  }
+}
+
 pub spec fn Model.total_of(self, record: [Int]) -> Int {
   @trees.sum(tree => score_of(tree, record))
 }

@@ -3,12 +3,14 @@
 
 pub module
 
+part promises, proofs/reasons
+
 import ./facts
 import ./models { range_of }
-import ./regions
+import ./regions { contains }
 import ./search { OutOfSteps, Question }
 import ./trees
-import ./widening { stretch }
+import ./widening { is_edge, stretch }
 
 pub type Evidence = facts.Evidence
 
@@ -36,6 +38,50 @@ pub fn split(field: Int, cut: Int, take left: Tree, take right: Tree) -> Tree {
 // A large model can take very long. With max_steps, each search gives up after that many steps. The
 // reason still guarantees the verdict, but its evidence says :undecided where a search gave up.
 pub fn explain(model: Model, record: [Int], max_steps: Size? = none) -> Reason fails RecordError {
+  claim terminates
+
+  // Every possible record is explained, and gets the verdict that the trees give it.
+  claim succeeds == model.allows(record)
+  claim if succeeds { result.verdict == model.verdict_of(record) }
+
+  // Every possible record that has the stated facts gets the same verdict.
+  claim if succeeds {
+    every other: List<Int> {
+      if model.allows(other) and has_facts(other, result.facts) {
+        model.verdict_of(other) == result.verdict
+      }
+    }
+  }
+
+  // Those are exactly the records that the reason matches.
+  claim if succeeds {
+    every other: List<Int> {
+      result.matches(other) == (model.allows(other) and has_facts(other, result.facts))
+    }
+  }
+
+  // Each fact is true of the record, and no field has two.
+  claim if succeeds {
+    every fact in result.facts { is_true_of(fact, model, record) }
+  }
+
+  claim if succeeds { are_in_field_order(result.facts) }
+
+  // Each example of why a fact is necessary flips the verdict without it.
+  claim if succeeds {
+    every fact in result.facts { shows_need(fact, model, result) }
+  }
+
+  // Each range goes to its field's end, or up to an example that flips, or is marked undecided.
+  claim if succeeds {
+    every fact in result.facts { shows_ends(fact, model, result) }
+  }
+
+  // Nothing is undecided unless the caller set a limit.
+  claim if succeeds and max_steps is none {
+    every fact in result.facts { is_decided(fact) }
+  }
+
   question = Question { model, record, verdict: model.verdict(record), max_steps }
 
   // The region starts as just this record, and only grows to take in others with its verdict.
@@ -47,8 +93,16 @@ pub fn explain(model: Model, record: [Int], max_steps: Size? = none) -> Reason f
 
 // Tries to free each field in turn. Returns why each one is needed, or none for one that was freed.
 fn free_fields(question: Question, edit region: List<Range>) -> List<Evidence?> {
+  proved require is_freed(question, [], region)
+  claim result.size == region.size and is_freed(question, result, region)
+
   var needs = List<Evidence?>()
-  for field in 0..question.record.size { needs.push(try_to_free(question, edit region, field)) }
+  for field in 0..question.record.size {
+    invariant needs.size == field and is_freed(question, needs, region)
+
+    needs.push(try_to_free(question, edit region, field))
+  }
+
   needs
 }
 
@@ -64,8 +118,13 @@ fn try_to_free(question: Question, edit region: List<Range>, field: Int) -> Evid
 
 // Widens each field that's needed in turn, and returns their facts.
 fn widen_facts(question: Question, needs: [Evidence?], edit region: List<Range>) -> List<Fact> {
+  proved require needs.size == region.size and is_freed(question, needs, region)
+  claim is_widened(question, needs, needs.size, result, region)
+
   var widened = List<Fact>()
   for field, need in needs {
+    invariant is_widened(question, needs, field, widened, region)
+
     without = need else continue
     below = stretch(question, edit region, field, :left)
     above = stretch(question, edit region, field, :right)

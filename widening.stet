@@ -2,7 +2,7 @@
 
 import ./facts { Evidence }
 import ./models { range_of }
-import ./regions { Range, Side }
+import ./regions { Range, Side, is_within }
 import ./search { OutOfSteps, Question }
 
 // Moves one end of a field's range as far out as it can go with no flip in the region. Returns what
@@ -11,9 +11,31 @@ import ./search { OutOfSteps, Question }
 // It tries all the remaining values at once, and backs away from each flip that it finds. That
 // takes only one search that has to rule everything out, which is the slow kind.
 pub fn stretch(question: Question, edit region: List<Range>, field: Int, side: Side) -> Evidence? {
+  proved require question.model.encloses(region) and question.is_safe(region)
+  claim question.model.encloses(region) and question.is_safe(region)
+  claim is_within(old region, region) and region == (old region).with_item_at(field, region[field])
+  claim if side is :left {
+    region[field].high == old region[field].high
+  } else {
+    region[field].low == old region[field].low
+  }
+
+  claim is_edge(question, region, field, side, result)
+
   safe_end = region[field].end(side)
   var end = range_of(question.model.fields[field]).end(side), obstacle: Evidence? = none
   while end != safe_end {
+    spec whole = question.model.fields[field]
+
+    invariant if side is :left {
+      whole.low <= end <= safe_end
+    } else {
+      safe_end <= end <= whole.high
+    }
+
+    invariant stops_at(question, region, field, side, end, obstacle)
+    decreases if side is :left { safe_end - end } else { end - safe_end }
+
     var beyond = copy region
     beyond[field] = Range.between(safe_end + side.outward, end)
     found = question.find_flip(beyond) catch OutOfSteps {} {
@@ -34,8 +56,15 @@ pub fn stretch(question: Question, edit region: List<Range>, field: Int, side: S
 // Moves one of a flip's values toward a safe one, by bisection, so that it's still a flip. Scoring
 // a record is far cheaper than the searches that this saves.
 fn pulled_toward(question: Question, take flip: List<Int>, field: Int, target: Int) -> List<Int> {
+  proved require question.flips(flip) and 0 <= field < flip.size and flip[field] != target
+  claim is_pulled(question, old flip, result, field, target)
+
   var safe = target
   while halfway(safe, flip[field]) != safe {
+    invariant is_pulled(question, old flip, flip, field, target)
+    invariant target <= safe < flip[field] or flip[field] < safe <= target
+    decreases max(safe - flip[field], flip[field] - safe)
+
     flipping = flip[field]
     flip[field] = halfway(safe, flipping)
     if not question.is_flip(flip) { (safe, flip[field]) = (flip[field], flipping) }
@@ -46,3 +75,49 @@ fn pulled_toward(question: Question, take flip: List<Int>, field: Int, target: I
 
 // It rounds toward `from`.
 fn halfway(from: Int, to: Int) -> Int { Int(from + (i128(to) - from) / 2) }
+
+// Whether the obstacle accounts for where this side of a field's range ends.
+pub spec fn is_edge(
+  question: Question,
+  region: [Range],
+  field: Int,
+  side: Side,
+  obstacle: Evidence?,
+) -> Bool {
+  0 <= field < region.size
+    and stops_at(question, region, field, side, region[field].end(side), obstacle)
+}
+
+spec fn stops_at(
+  question: Question,
+  region: [Range],
+  field: Int,
+  side: Side,
+  end: Int,
+  obstacle: Evidence?,
+) -> Bool {
+  whole = question.model.fields.get(field) else return false
+  beyond = end + side.outward
+  match obstacle {
+    none => not (whole.low <= beyond <= whole.high)
+    some(:undecided) => whole.low <= beyond <= whole.high and question.max_steps is not none
+    some(:flips(flip)) => question.flips(flip)
+      and flip[field] == beyond
+      and flip.size == region.size
+      and every other, range in region { other == field or range.low <= flip[other] <= range.high }
+  }
+}
+
+spec fn is_pulled(
+  question: Question,
+  before: [Int],
+  after: [Int],
+  field: Int,
+  target: Int,
+) -> Bool {
+  question.flips(after)
+    and 0 <= field < after.size
+    and after.size == before.size
+    and after == before.with_item_at(field, after[field])
+    and (target < after[field] <= before[field] or before[field] <= after[field] < target)
+}
