@@ -164,9 +164,10 @@ proof fn is_past_some_cuts(tallies: [Tally], record: [Int], field: Int) {
   }
 
   count = tallies.find_where(tally => goes_left(record, field, tally.cut)) else tallies.size
+
+  // The value goes against the left side of each cut that it has passed, and the right of the rest.
   prove field_loss(tallies[..count], record, field)
     == tallies[..count].sum(tally => tally.left.stake)
   prove field_loss(tallies[count..], record, field)
     == tallies[count..].sum(tally => tally.right.stake)
-  prove field_loss(tallies, record, field) == loss_past(tallies, count)
 }

@@ -97,12 +97,7 @@ fn free_fields(question: Question, edit region: List<Range>) -> List<Evidence?> 
   claim result.size == region.size and is_freed(question, result, region)
 
   var needs = List<Evidence?>()
-  for field in 0..question.record.size {
-    invariant needs.size == field and is_freed(question, needs, region)
-
-    needs.push(try_to_free(question, edit region, field))
-  }
-
+  for field in 0..question.record.size { needs.push(try_to_free(question, edit region, field)) }
   needs
 }
 

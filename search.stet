@@ -6,9 +6,7 @@
 // cut in two.
 
 import ./ballots { Ballot }
-import ./leaves {
-  Aim, Leaf, is_out_of_reach, is_ranked, meets, next_reachable, ranked_leaves, reaches_gain,
-}
+import ./leaves { Aim, Leaf, is_out_of_reach, is_ranked, meets, next_reachable, ranked_leaves }
 import ./models { Model, Verdict }
 import ./regions { Range, contains, extent, is_within, narrow, nearest }
 
@@ -29,19 +27,13 @@ pub fn Question.find_flip(self, take region: List<Range>) -> List<Int>? fails Ou
   var forest = List<List<Leaf>>()
   for at, tree in @model.trees {
     invariant region == old region and forest.size == at
-    invariant every leaves in forest { is_ranked(leaves) }
     invariant every record: List<Int> {
       if contains(region, record) {
         @model.trees[..at].sum(each => aim.gain_of(each, record)) <= total_gain(forest, record)
       }
     }
 
-    leaves = ranked_leaves(tree, aim, edit region)
-    prove every record: List<Int> {
-      if contains(region, record) { aim.gain_of(tree, record) <= gain_at(leaves, record) }
-    }
-
-    forest.push(leaves)
+    forest.push(ranked_leaves(tree, aim, edit region))
   }
 
   // Reaching the threshold is enough to flip a no, but a yes has to fall below it.

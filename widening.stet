@@ -33,6 +33,7 @@ pub fn stretch(question: Question, edit region: List<Range>, field: Int, side: S
       safe_end <= end <= whole.high
     }
 
+    // The obstacle is just beyond the end that will be tried next.
     invariant stops_at(question, region, field, side, end, obstacle)
     decreases if side is :left { safe_end - end } else { end - safe_end }
 
@@ -61,7 +62,6 @@ fn pulled_toward(question: Question, take flip: List<Int>, field: Int, target: I
 
   var safe = target
   while halfway(safe, flip[field]) != safe {
-    invariant is_pulled(question, old flip, flip, field, target)
     invariant target <= safe < flip[field] or flip[field] < safe <= target
     decreases max(safe - flip[field], flip[field] - safe)
 
