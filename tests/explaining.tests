@@ -81,3 +81,26 @@ test "a fact that the search gives up on is kept, and isn't called necessary" {
   expect reason.facts.size == 3 and reason.facts.all(fact => fact.without is :undecided)
   expect "{reason.facts[0]}" == "x is 7 (which may not be needed)"
 }
+
+// One tree scores high if x and y are on the same side of 4, and the other if they aren't. So the
+// total never changes, but no single bound shows that.
+fn seesaw(low: Int, high: Int, threshold: Int) -> Model {
+  rising = split(1, 4, leaf(low), leaf(high))
+  falling = split(1, 4, leaf(high), leaf(low))
+  digits([split(0, 4, falling, rising), split(0, 4, rising, falling)], threshold)
+}
+
+test "trees with the widest scores cancel exactly" {
+  model = seesaw(Int.min_value(), Int.max_value(), each(-1, 0))
+  expect explain(model, [1, 1, 1]).facts.is_empty()
+}
+
+test "a range that's too hard to check whole is widened part of the way" {
+  fact = explain(seesaw(0, 1, 1), [1, 1, 1], max_steps: 1).facts[0]
+  expect (fact.name, fact.low, fact.high) == ("y", 0, 3)
+  expect fact.below is none and fact.above == :undecided
+}
+
+test "an undecided fact is dropped if widening covers its whole field" {
+  expect explain(seesaw(0, 1, 1), [1, 4, 1], max_steps: 1).facts.is_empty()
+}
