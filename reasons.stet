@@ -9,10 +9,8 @@ import ./facts
 import ./models { range_of }
 import ./regions { contains }
 import ./search { OutOfSteps, Question }
-import ./trees
+import ./trees { score_of }
 import ./widening { is_edge, stretch }
-
-pub type Evidence = facts.Evidence
 
 pub type Tree = trees.Tree
 pub type Split = trees.Split
@@ -23,13 +21,24 @@ pub type ModelError = models.ModelError
 pub type RecordError = models.RecordError
 pub type Reason = facts.Reason
 pub type Fact = facts.Fact
+pub type Evidence = facts.Evidence
 pub type Range = regions.Range
 
 // A tree that gives every record the same score.
-pub fn leaf(score: Int) -> Tree { :leaf(score) }
+pub fn leaf(score: Int) -> Tree {
+  claim every record: List<Int> { score_of(result, record) == score }
+
+  :leaf(score)
+}
 
 // A tree that scores a record by `left` if record[field] <= cut, and otherwise by `right`.
 pub fn split(field: Int, cut: Int, take left: Tree, take right: Tree) -> Tree {
+  claim every record: List<Int> {
+    if record.get(field) is some(value) {
+      score_of(result, record) == score_of(if value <= cut { old left } else { old right }, record)
+    }
+  }
+
   :split(Split { field, cut, left, right })
 }
 
