@@ -6,6 +6,8 @@
   is what freeing fields one at a time gives. A shorter reason may exist.
 - **What can a field hold?** A whole number, from a range that includes both ends. Every combination
   of values counts as a possible record. There are no missing values.
+- **What if a search would take too long?** By default it runs to the end. If the caller sets a limit,
+  a fact that the search gives up on is kept, and is called undecided and not necessary.
 
 ## Rules that must always hold
 1. The verdict is the trees' own: yes exactly when their scores add up to the threshold or more.
@@ -15,3 +17,9 @@
    and gets the other verdict.
 5. No fact could be left out, and no range could be wider, unless the reason says it's undecided.
 6. A model or a record that makes no sense is refused, and nothing else is.
+
+## Other rules
+- Facts are listed in the fields' order.
+- A field's name is only a label, so two may share one.
+- A cut may lie outside its field's range. A branch that no possible record reaches is ignored.
+- An example may differ from the record in any field that has no fact.
