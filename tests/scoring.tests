@@ -1,4 +1,4 @@
-import reasons { Field, Model, leaf, split }
+import reasons { Field, Model, ModelError, RecordError, leaf, split }
 
 fn digit(name: Str) -> Field { Field { name, low: 0, high: 9 } }
 
@@ -44,4 +44,12 @@ test "a record has to fit the fields" {
   expect two_trees().verdict([1]) fails :wrong_size(2, 1)
   expect two_trees().verdict([1, 2, 3]) fails :wrong_size(2, 3)
   expect two_trees().verdict([0, each(-1, 10)]) fails :out_of_range(Field { name: "y", .. })
+}
+
+test "a refusal says what's wrong" {
+  expect "{ModelError.empty_range(Field { name: "age", low: 1, high: 0 })}"
+    == "age has no values from 1 to 0"
+  expect "{ModelError.unknown_field(2, 7)}" == "tree 2 splits on field 7, which doesn't exist"
+  expect "{RecordError.wrong_size(2, 3)}" == "the record's size is 3, and should be 2"
+  expect "{RecordError.out_of_range(digit("y"))}" == "y has to be from 0 to 9"
 }
