@@ -1,6 +1,6 @@
 // What a reason says.
 
-import ./models { Verdict }
+import ./models { Field, Verdict }
 import ./regions { Range }
 
 // Every possible record that matches all the facts gets this verdict.
@@ -20,6 +20,10 @@ pub fn Reason.matches(self, record: [Int]) -> Bool {
 
 pub Reason is Shown {
   fn text(self) -> Text {
+    claim every fields: List<Field> {
+      if every fact in @facts { knows_ends(fact, fields) } { result == sentence_for(self, fields) }
+    }
+
     if @facts.is_empty() { return "{@verdict.name}, whatever the facts are" }
     "{@verdict.name}, because {@facts.map(fact => fact.text()).join(" and ")}"
   }
@@ -51,6 +55,10 @@ pub type Evidence =
 
 pub Fact is Shown {
   fn text(self) -> Text {
+    claim every fields: List<Field> {
+      if knows_ends(self, fields) { result == clause_for(self, fields) }
+    }
+
     if @without is :undecided { "{@statement()} (which may not be needed)" } else { @statement() }
   }
 }
@@ -60,4 +68,35 @@ fn Fact.statement(self) -> Text {
   if @below is none { return "{@name} is at most {@high}" }
   if @above is none { return "{@name} is at least {@low}" }
   "{@name} is from {@low} to {@high}"
+}
+
+pub spec fn sentence_for(reason: Reason, fields: [Field]) -> [u8] {
+  answer = if reason.verdict is :yes { "yes" } else { "no" }
+  if reason.facts.is_empty() { return answer + ", whatever the facts are" }
+  answer + ", because " + reason.facts.map(fact => clause_for(fact, fields)).join(" and ")
+}
+
+// These words go by the field's own range, where the code's go by the fact's evidence.
+pub spec fn clause_for(fact: Fact, fields: [Field]) -> [u8] {
+  field = fields.get(fact.field) else return ""
+  (low, high) = (signed_decimal(fact.low), signed_decimal(fact.high))
+  values = if fact.low == fact.high {
+    low
+  } else if fact.low == field.low {
+    "at most " + high
+  } else if fact.high == field.high {
+    "at least " + low
+  } else {
+    "from " + low + " to " + high
+  }
+
+  doubt = if fact.without is :undecided { " (which may not be needed)" } else { "" }
+  fact.name + " is " + values + doubt
+}
+
+// Whether a fact has evidence for just those ends that aren't its field's own.
+pub spec fn knows_ends(fact: Fact, fields: [Field]) -> Bool {
+  field = fields.get(fact.field) else return false
+  (fact.below is none) == (fact.low == field.low)
+    and (fact.above is none) == (fact.high == field.high)
 }

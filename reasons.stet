@@ -5,7 +5,7 @@ pub module
 
 part promises, proofs/reasons
 
-import ./facts
+import ./facts { sentence_for }
 import ./models { range_of }
 import ./regions { contains }
 import ./search { OutOfSteps, Question }
@@ -90,6 +90,9 @@ pub fn explain(model: Model, record: [Int], max_steps: Size? = none) -> Reason f
   claim if succeeds and max_steps is none {
     every fact in result.facts { is_decided(fact) }
   }
+
+  // The printed sentence has every fact, and leaves out only an end that's the field's own.
+  claim if succeeds { result.text() == sentence_for(result, model.fields) }
 
   question = Question { model, record, verdict: model.verdict(record), max_steps }
 
