@@ -91,6 +91,9 @@ pub fn explain(model: Model, record: [Int], max_steps: Size? = none) -> Reason f
     every fact in result.facts { is_decided(fact) }
   }
 
+  // Every search has the caller's limit, which find_flip claims to keep to.
+  claim before Question.find_flip(asked, _) { asked.max_steps == max_steps }
+
   // The printed sentence has every fact, and leaves out only an end that's the field's own.
   claim if succeeds { result.text() == sentence_for(result, model.fields) }
 

@@ -23,6 +23,11 @@ pub fn Question.find_flip(self, take region: List<Range>) -> List<Int>? fails Ou
   claim if succeeds and result is some(flip) { contains(old region, flip) and @flips(flip) }
   claim if @max_steps is none { succeeds }
 
+  // It never takes more than max_steps, and only gives up once it has taken them all.
+  claim if @max_steps is some(limit) {
+    if fails { bound.calls.size == limit } else { bound.calls.size <= limit }
+  }
+
   aim: Aim = if @verdict is :yes { :lower } else { :raise }
   var forest = List<List<Leaf>>()
   for at, tree in @model.trees {
@@ -72,6 +77,11 @@ fn explore(
   claim if succeeds and result is none { falls_short(forest, old region, goal) }
   claim if succeeds and result is some(part) { is_within(part, old region) }
   claim if old steps_left is none { succeeds and steps_left is none }
+  claim if old steps_left is some(before) { bound.calls.size <= before }
+  claim if old steps_left is some(before) {
+    steps_left is some(after) and bound.calls.size == before - after and (succeeds or after == 0)
+  }
+
   claim terminates
   decreases extent(region)
 

@@ -104,3 +104,33 @@ test "a range that's too hard to check whole is widened part of the way" {
 test "an undecided fact is dropped if widening covers its whole field" {
   expect explain(seesaw(0, 1, 1), [1, 4, 1], max_steps: 1).facts.is_empty()
 }
+
+// Every record gets a yes, which is plain to see while the last field is 0. Otherwise a search
+// splits on all the other fields but one, on every branch, and so takes 4^count - 1 steps.
+fn seesaws(count: Int) -> Model {
+  var trees: List<Tree> = [split(2 * count, 0, leaf(count), leaf(0))]
+  for x in 0..2 * count by 2 {
+    rising = split(x + 1, 0, leaf(0), leaf(1))
+    falling = split(x + 1, 0, leaf(1), leaf(0))
+    trees.extend([split(x, 0, falling, rising), split(x, 0, rising, falling)])
+  }
+
+  Model.new(List.filled(2 * count + 1, Field { name: "bit", low: 0, high: 1 }), trees, count)
+}
+
+test "a search takes all of max_steps, and not one more" {
+  count = each(1, 2, 3, 5, 7)
+  (model, record) = (seesaws(count), List.filled(2 * count + 1, 0))
+  steps = (1 << (2 * count)) - 1
+  expect explain(model, record).facts.is_empty()
+  expect explain(model, record, max_steps: steps).facts.is_empty()
+
+  facts = explain(model, record, max_steps: steps - 1).facts
+  expect facts.map(fact => fact.field) == [2 * count]
+  expect facts[0].without == :undecided and facts[0].above == :undecided
+}
+
+test "max_steps ends a search that would take years" {
+  reason = explain(seesaws(50), List.filled(101, 0), max_steps: each(6, 500))
+  expect "{reason}" == "yes, because bit is 0 (which may not be needed)"
+}
