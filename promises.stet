@@ -59,6 +59,42 @@ pub spec fn shows_end(
   }
 }
 
+// A fact is needed even if no later field is freed, and its ends are where they are even if no
+// later fact is widened.
+pub spec fn had_its_turn(fact: Fact, record: [Int], reason: Reason) -> Bool {
+  keeps_later_fields(fact.without, fact.field, record)
+    and keeps_later_facts(fact.below, fact.field, reason)
+    and keeps_later_facts(fact.above, fact.field, reason)
+}
+
+pub spec fn keeps_later_fields(evidence: Evidence, field: Int, record: [Int]) -> Bool {
+  :flips(example) = evidence else return true
+  every later, value in record { later <= field or example.get(later) == value }
+}
+
+pub spec fn keeps_later_facts(evidence: Evidence?, field: Int, reason: Reason) -> Bool {
+  some(:flips(example)) = evidence else return true
+  every later in reason.facts {
+    later.field <= field or example.get(later.field) == later.value
+  }
+}
+
+// Whether the record's values for just these fields guarantee its verdict.
+pub spec fn settles_verdict(fields: [Int], model: Model, record: [Int]) -> Bool {
+  every other: List<Int> {
+    if model.allows(other) and every field in fields { other.get(field) == record.get(field) } {
+      model.verdict_of(other) == model.verdict_of(record)
+    }
+  }
+}
+
+// Whether one of the fields comes before the fact's, and is left out of the reason.
+pub spec fn has_earlier(fields: [Int], fact: Fact, reason: Reason) -> Bool {
+  any field in fields {
+    field < fact.field and every each in reason.facts { each.field != field }
+  }
+}
+
 pub spec fn is_decided(fact: Fact) -> Bool {
   fact.without is not :undecided
     and fact.below is not some(:undecided)

@@ -86,6 +86,22 @@ pub fn explain(model: Model, record: [Int], max_steps: Size? = none) -> Reason f
     every fact in result.facts { shows_ends(fact, model, result) }
   }
 
+  // Fields are freed, and then widened, in their order. So a field is never kept, and a range never
+  // stops short, for the sake of a field that comes after it.
+  claim if succeeds {
+    every fact in result.facts { had_its_turn(fact, record, result) }
+  }
+
+  // So any other choice of fields that's enough, and leaves out one of these, has to use an earlier
+  // field that this reason leaves out.
+  claim if succeeds and max_steps is none {
+    every rival: List<Int> {
+      if settles_verdict(rival, model, record) {
+        every fact in result.facts { rival.has(fact.field) or has_earlier(rival, fact, result) }
+      }
+    }
+  }
+
   // Nothing is undecided unless the caller set a limit.
   claim if succeeds and max_steps is none {
     every fact in result.facts { is_decided(fact) }

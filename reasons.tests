@@ -56,3 +56,50 @@ test "a reason is still enough when searches give up" (seed: u64) {
     check_reason(model, record, explain(model, record, max_steps))
   }
 }
+
+// The README's method, done by trying every record. It returns each field's lowest and highest
+// value, and takes one value at a time when it widens.
+fn plain_ranges(model: Model, record: [Int]) -> List<(Int, Int)> {
+  verdict = plain_verdict(model, record)
+  flips = every_record(model).filter(other => plain_verdict(model, other) != verdict)
+  var ranges = record.map(value => (value, value))
+  for at, field in model.fields { _ = try_range(flips, edit ranges, at, field.low, field.high) }
+
+  for at, field in model.fields {
+    for low in reverse field.low..ranges[at].0 {
+      if not try_range(flips, edit ranges, at, low, ranges[at].1) { break }
+    }
+
+    for high in ranges[at].1 + 1..=field.high {
+      if not try_range(flips, edit ranges, at, ranges[at].0, high) { break }
+    }
+  }
+
+  ranges
+}
+
+// Gives a field a new range, unless that would let in one of the flips.
+fn try_range(
+  flips: [List<Int>],
+  edit ranges: List<(Int, Int)>,
+  at: Int,
+  low: Int,
+  high: Int,
+) -> Bool {
+  var wider = copy ranges
+  wider[at] = (low, high)
+  if flips.any(flip => every field, (from, to) in wider { from <= flip[field] <= to }) {
+    return false
+  }
+
+  ranges = wider
+  true
+}
+
+test "fields are freed, and then widened, in their order" (seed: u64) {
+  var rng = random.new(seed)
+  model = small_model(edit rng)
+  record = random_record(edit rng, model)
+  expect explain(model, record).ranges.map(range => (range.low, range.high))
+    == plain_ranges(model, record)
+}

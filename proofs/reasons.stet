@@ -34,7 +34,17 @@ spec fn is_whole(range: Range, field: Field) -> Bool {
 spec fn is_need(question: Question, needs: [Evidence?], field: Int, evidence: Evidence) -> Bool {
   :flips(flip) = evidence else return question.max_steps is not none
   question.flips(flip) and flip.size == question.record.size and every other in 0..flip.size {
-    other == field or is_free(needs, other) or flip[other] == question.record[other]
+    other == field
+      or (other < field and is_free(needs, other))
+      or flip[other] == question.record[other]
+  }
+}
+
+// Whether the obstacle was found before any later field was widened.
+spec fn is_early(question: Question, needs: [Evidence?], field: Int, obstacle: Evidence?) -> Bool {
+  some(:flips(flip)) = obstacle else return true
+  every later, value in question.record {
+    later <= field or is_free(needs, later) or flip.get(later) == value
   }
 }
 
@@ -54,6 +64,8 @@ spec fn is_widened(
     and (every field, range in region {
       if field < end or is_free(needs, field) {
         is_whole(range, question.model.fields[field]) or any fact in widened { fact.field == field }
+      } else {
+        range.low == range.high
       }
     })
 }
@@ -67,4 +79,6 @@ spec fn is_finished(question: Question, needs: [Evidence?], fact: Fact, region: 
     and is_need(question, needs, fact.field, fact.without)
     and is_edge(question, region, fact.field, :left, fact.below)
     and is_edge(question, region, fact.field, :right, fact.above)
+    and is_early(question, needs, fact.field, fact.below)
+    and is_early(question, needs, fact.field, fact.above)
 }
