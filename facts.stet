@@ -14,12 +14,15 @@ pub data Reason {
 
 // Whether the reason holds for this record too. It never does for an impossible record.
 pub fn Reason.matches(self, record: [Int]) -> Bool {
+  claim never panics
+
   record.size == @ranges.size
     and every field, range in @ranges { range.low <= record[field] <= range.high }
 }
 
 pub Reason is Shown {
   fn text(self) -> Text {
+    claim never panics
     claim every fields: List<Field> {
       if every fact in @facts { knows_ends(fact, fields) } { result == sentence_for(self, fields) }
     }

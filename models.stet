@@ -37,9 +37,12 @@ pub type Model {
   pub readonly trees: List<Tree>,
   pub readonly threshold: Int,
 }
+  claim every field in @fields { field.low <= field.high }
+  claim every tree in @trees { fits(tree, @fields.size) }
 
 pub fn Model.new(take fields: List<Field>, take trees: List<Tree>, threshold: Int) -> Model
     fails ModelError {
+  claim never panics except ["deep recursion"]
   claim succeeds
     == ((every field in fields { field.low <= field.high })
       and every tree in trees { fits(tree, fields.size) })
@@ -61,6 +64,7 @@ pub fn Model.new(take fields: List<Field>, take trees: List<Tree>, threshold: In
 // Adds up the trees' scores for a record, which has a value for each field, in the fields' order.
 // The total is an i128 so that no scores can overflow it.
 pub fn Model.score(self, record: [Int]) -> i128 fails RecordError {
+  claim never panics except ["deep recursion"]
   claim succeeds == @allows(record)
   claim if succeeds { result == @total_of(record) }
 
@@ -76,6 +80,7 @@ pub fn Model.score(self, record: [Int]) -> i128 fails RecordError {
 
 // The verdict is yes if the score is at least the threshold.
 pub fn Model.verdict(self, record: [Int]) -> Verdict fails RecordError {
+  claim never panics except ["deep recursion"]
   claim succeeds == @allows(record)
   claim if succeeds { result == @verdict_of(record) }
 

@@ -7,6 +7,7 @@ pub type Tree = leaf(Int) | split(Split)
 pub data Split { field: Int, cut: Int, left: Tree, right: Tree }
 
 pub fn score(tree: Tree, record: [Int]) -> Int {
+  proved require fits(tree, record.size)
   claim result == score_of(tree, record)
 
   match tree {
