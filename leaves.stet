@@ -1,7 +1,7 @@
 // Lists the leaves of a tree that the records in a region can reach, best first.
 
 import ./regions { Condition, Range, contains, narrow }
-import ./trees { Tree, score_of }
+import ./trees { Tree, fits, score_of }
 
 // Whether a search wants the score to be high or low.
 pub type Aim = raise | lower
@@ -16,8 +16,11 @@ pub fn Aim.gain(self, score: Int) -> i128 {
 pub data Leaf { gain: i128, path: List<Condition> }
 
 pub fn ranked_leaves(tree: Tree, aim: Aim, edit region: List<Range>) -> List<Leaf> {
+  proved require fits(tree, region.size)
+  claim never panics except ["deep recursion"]
   claim region == old region
-  claim is_ranked(result)
+  claim is_ranked(result) and are_apart(result, 0)
+  claim every leaf in result { is_in_bounds(leaf, aim, region) }
   claim every record: List<Int> {
     if contains(region, record) { reaches_gain(result, record, aim.gain_of(tree, record)) }
   }
@@ -35,8 +38,15 @@ fn collect(
   take path: List<Condition>,
   edit leaves: List<Leaf>,
 ) {
+  proved require fits(tree, region.size)
+  proved require every condition in path { condition.is_settled(region) }
+  claim never panics except ["deep recursion"]
   claim region == old region
-  claim (old leaves).is_prefix_of(leaves)
+  claim (old leaves).is_prefix_of(leaves) and are_apart(leaves, old leaves.size)
+  claim every at in old leaves.size..leaves.size {
+    is_in_bounds(leaves[at], aim, region) and is_stricter(leaves[at].path, old path)
+  }
+
   claim every record: List<Int> {
     if contains(old region, record) and meets(old path, record) {
       reaches_gain(leaves, record, aim.gain_of(tree, record))
@@ -73,6 +83,9 @@ fn extended(path: [Condition], next: Condition) -> List<Condition> {
   claim every record: List<Int> {
     if meets(path, record) and next.holds(record) { meets(result, record) }
   }
+
+  claim result.has(next) and every condition in result { condition == next or path.has(condition) }
+  claim if every earlier in path { not earlier.implies(next) } { is_stricter(result, path) }
 
   var conditions = path.filter(earlier => earlier.field != next.field or earlier.side != next.side)
   conditions.push(next)
@@ -114,4 +127,32 @@ pub spec fn is_out_of_reach(leaf: Leaf, region: [Range]) -> Bool {
   every record: List<Int> {
     if contains(region, record) { not meets(leaf.path, record) }
   }
+}
+
+// A leaf's gain comes from an Int, and its path only asks about fields that there are.
+pub spec fn is_in_bounds(leaf: Leaf, aim: Aim, region: [Range]) -> Bool {
+  score = if aim is :raise { leaf.gain } else { -leaf.gain }
+  Int.min_value() <= score <= Int.max_value()
+    and every condition in leaf.path { condition.is_about(region) }
+}
+
+// Whether every two of the leaves, from `start` on, have paths that clash.
+pub spec fn are_apart(leaves: [Leaf], start: Int) -> Bool {
+  every j in max(start, 0)..leaves.size {
+    every i in max(start, 0)..j { paths_clash(leaves[i].path, leaves[j].path) }
+  }
+}
+
+pub spec fn paths_clash(first: [Condition], second: [Condition]) -> Bool {
+  any a in first {
+    any b in second { a.clashes(b) }
+  }
+}
+
+spec fn is_stricter(path: [Condition], looser: [Condition]) -> Bool {
+  every condition in looser { implies(path, condition) }
+}
+
+spec fn implies(path: [Condition], condition: Condition) -> Bool {
+  any each in path { each.implies(condition) }
 }

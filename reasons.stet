@@ -134,6 +134,8 @@ fn free_fields(question: Question, edit region: List<Range>) -> List<Evidence?> 
 
 // Gives a field its whole range if that lets in no flip. Otherwise it returns what's in the way.
 fn try_to_free(question: Question, edit region: List<Range>, field: Int) -> Evidence? {
+  proved require question.model.encloses(region) and 0 <= field < region.size
+
   var freed = copy region
   freed[field] = range_of(question.model.fields[field])
   found = question.find_flip(freed) catch OutOfSteps {} { return :undecided }

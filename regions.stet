@@ -86,3 +86,25 @@ pub spec fn extent(region: [Range]) -> Int { region.sum(range => range.high - ra
 pub spec fn Condition.holds(self, record: [Int]) -> Bool {
   goes_left(record, @field, @cut) == (@side is :left)
 }
+
+pub spec fn Condition.is_about(self, region: [Range]) -> Bool { 0 <= @field < region.size }
+
+// Whether every record in the region meets the condition.
+pub spec fn Condition.is_settled(self, region: [Range]) -> Bool {
+  range = region.get(@field) else return false
+  if @side is :left { range.high <= @cut } else { range.low > @cut }
+}
+
+// Whether every value that meets this condition meets the other.
+pub spec fn Condition.implies(self, other: Condition) -> Bool {
+  @field == other.field
+    and @side == other.side
+    and if @side is :left { @cut <= other.cut } else { @cut >= other.cut }
+}
+
+// Whether no value meets both conditions.
+pub spec fn Condition.clashes(self, other: Condition) -> Bool {
+  @field == other.field
+    and @side != other.side
+    and if @side is :left { @cut <= other.cut } else { @cut >= other.cut }
+}

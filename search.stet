@@ -19,6 +19,7 @@ pub data OutOfSteps {}
 // Returns a flip that's in the region, or none if there isn't one. Where its values are free to,
 // they stay close to the record's.
 pub fn Question.find_flip(self, take region: List<Range>) -> List<Int>? fails OutOfSteps {
+  proved require @model.encloses(region)
   claim if succeeds and result is none { @is_safe(old region) }
   claim if succeeds and result is some(flip) { contains(old region, flip) and @flips(flip) }
   claim if @max_steps is none { succeeds }

@@ -12,6 +12,7 @@ import ./search { OutOfSteps, Question }
 // takes only one search that has to rule everything out, which is the slow kind.
 pub fn stretch(question: Question, edit region: List<Range>, field: Int, side: Side) -> Evidence? {
   proved require question.model.encloses(region) and question.is_safe(region)
+  proved require 0 <= field < region.size
   claim question.model.encloses(region) and question.is_safe(region)
   claim is_within(old region, region) and region == (old region).with_item_at(field, region[field])
   claim if side is :left {
