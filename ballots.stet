@@ -3,12 +3,21 @@
 // Each tree votes for the conditions that lead to its best leaf, and stakes on each one some of the
 // score that it would lose without it. Two votes clash if no value of their field satisfies both.
 
+part proofs/ballots
+
 import ./regions { Condition, Side }
 import ./trees { goes_left }
 
 // Each field has a tally for each cut that was voted on, in rising order of the cuts.
 pub type Ballot { tallies: List<List<Tally>> }
-  claim every tallies in @tallies { is_rising(tallies) }
+  claim every tallies in @tallies {
+    is_rising(tallies) and are_counts(tallies) and has_few_votes(tallies)
+  }
+  claim stake_of(@tallies) <= max_stake
+
+// Within these, no sum overflows. A search is proved to stay below them, whatever the model.
+const max_stake: i128 = 1 << 126
+const max_votes = 1 << 62
 
 data Tally { cut: Int, left: Support = Support {}, right: Support = Support {} }
 
@@ -22,34 +31,63 @@ fn Support.minus(self, other: Support) -> Support {
   Support { votes: @votes - other.votes, stake: @stake - other.stake }
 }
 
-// A vote with nothing at stake still has some weight, so that no clash is overlooked.
+// A vote with nothing at stake still has some weight.
 fn Support.weight(self) -> F64 { F64(@stake + @votes) }
 
-pub fn Ballot.new(field_count: Size) -> Ballot { Ballot { tallies: List.filled(field_count, []) } }
+pub fn Ballot.new(field_count: Size) -> Ballot {
+  claim result.field_count() == field_count
+
+  Ballot { tallies: List.filled(field_count, []) }
+}
 
 pub fn Ballot.clear(edit self) {
   claim every record: List<Int> { @loss(record) == 0 }
+  claim @field_count() == (old self).field_count() and @stake() == 0
+  claim every condition: Condition { not @has_vote(condition) and @votes_like(condition) == 0 }
 
   for edit tallies in @tallies { tallies.clear() }
 }
 
 pub fn Ballot.vote(edit self, condition: Condition, stake: u64) {
+  proved require 0 <= condition.field < @field_count()
+  proved require @stake() + stake <= max_stake and @votes_like(condition) < max_votes
+  claim never panics
+  claim @field_count() == (old self).field_count() and @stake() == (old self).stake() + stake
+  claim every other: Condition {
+    @has_vote(other) == ((old self).has_vote(other) or other == condition)
+      and @votes_like(other) == (old self).votes_like(other) + Int(other.is_like(condition))
+  }
+
   claim every record: List<Int> {
     @loss(record) == (old self).loss(record) + if condition.holds(record) { 0 } else { stake }
   }
 
+  proof has_small_fields(@tallies, condition.field)
   add_vote(edit @tallies[condition.field], condition, stake)
 }
 
 fn add_vote(edit tallies: List<Tally>, condition: Condition, stake: u64) {
-  proved require is_rising(tallies)
-  claim is_rising(tallies)
+  proved require is_rising(tallies) and are_counts(tallies)
+  proved require field_stake(tallies) + stake <= max_stake
+    and votes_for(tallies, condition.side) < max_votes
+  claim never panics
+  claim is_rising(tallies) and are_counts(tallies)
+  claim field_stake(tallies) == field_stake(old tallies) + stake
+  claim votes_for(tallies, :left) == votes_for(old tallies, :left) + Int(condition.side is :left)
+  claim votes_for(tallies, :right) == votes_for(old tallies, :right) + Int(condition.side is :right)
+  claim every other: Condition {
+    is_voted(tallies, other)
+      == (is_voted(old tallies, other)
+        or (other.cut == condition.cut and other.side == condition.side))
+  }
+
   claim every record: List<Int> {
     field_loss(tallies, record, condition.field)
       == field_loss(old tallies, record, condition.field)
         + if condition.holds(record) { 0 } else { stake }
   }
 
+  proof has_small_sums(tallies)
   at = tallies.partition_point(tally => tally.cut < condition.cut)
   if at == tallies.size or tallies[at].cut != condition.cut {
     tallies.insert(at, Tally { cut: condition.cut })
@@ -62,12 +100,16 @@ fn add_vote(edit tallies: List<Tally>, condition: Condition, stake: u64) {
 // The least that any record loses, where a record loses the stakes of the votes that it goes
 // against.
 pub fn Ballot.least_loss(self) -> i128 {
+  claim never panics
+  claim 0 <= result <= @stake()
   claim every record: List<Int> { result <= @loss(record) }
 
   var total: i128 = 0
   for field, tallies in @tallies {
+    invariant 0 <= total <= stake_of(@tallies[..field])
     invariant every record: List<Int> { total <= loss_before(@tallies, field, record) }
 
+    proof has_small_fields(@tallies, field)
     total += least_field_loss(tallies)
   }
 
@@ -76,19 +118,31 @@ pub fn Ballot.least_loss(self) -> i128 {
 
 // Starts with a value that's left of every cut, and moves it past one cut at a time.
 fn least_field_loss(tallies: [Tally]) -> i128 {
-  proved require is_rising(tallies)
+  proved require is_rising(tallies) and are_counts(tallies) and field_stake(tallies) <= max_stake
+  claim never panics
+  claim 0 <= result <= field_stake(tallies)
   claim every record: List<Int> {
     every field: Int { result <= field_loss(tallies, record, field) }
   }
 
   var loss: i128 = 0
-  for tally in tallies { loss += tally.right.stake }
+  for at, tally in tallies {
+    invariant loss == tallies[..at].sum(each => each.right.stake)
 
+    proof has_small_sums(tallies[..at + 1])
+    proof has_small_sums(tallies[at + 1..])
+    loss += tally.right.stake
+  }
+
+  proof has_small_sums(tallies[..0])
+  proof has_small_sums(tallies[0..])
   var least = loss
   for at, tally in tallies {
-    invariant loss == loss_past(tallies, at)
+    invariant loss == loss_past(tallies, at) and 0 <= least <= field_stake(tallies)
     invariant every passed in 0..=at { least <= loss_past(tallies, passed) }
 
+    proof has_small_sums(tallies[..at + 1])
+    proof has_small_sums(tallies[at + 1..])
     loss += tally.left.stake - tally.right.stake
     least = min(least, loss)
   }
@@ -105,17 +159,48 @@ fn least_field_loss(tallies: [Tally]) -> i128 {
 // Finds the cut where the most is at stake on both sides, since splitting there lowers the bounds
 // of both halves. Returns its better supported side, or none if no votes clash.
 pub fn Ballot.hottest_dispute(self) -> Condition? {
+  claim never panics
+  claim if result is some(chosen) { @has_vote(chosen) or @has_vote(chosen.opposite()) }
+  claim if result is none {
+    every a: Condition {
+      every b: Condition { not (@has_vote(a) and @has_vote(b) and a.clashes(b)) }
+    }
+  }
+
   var hottest: Condition? = none, most_heat = 0.0
   for field, tallies in @tallies {
+    invariant if hottest is some(chosen) { @has_vote(chosen) or @has_vote(chosen.opposite()) }
+    invariant if hottest is none {
+      every each in @tallies[..field] { is_calm(each, each.size) }
+    }
+
+    proof has_small_fields(@tallies, field)
+
     // These are the votes that need the value to be left of the current cut, and right of it.
     var left = Support {}, right = Support {}
-    for tally in tallies { right = right.plus(tally.right) }
+    for at, tally in tallies {
+      invariant is_right_total(right, tallies[..at])
 
-    for tally in tallies {
+      proof has_small_sums(tallies[..at + 1])
+      proof has_small_sums(tallies[at + 1..])
+      right = right.plus(tally.right)
+    }
+
+    for at, tally in tallies {
+      invariant is_left_total(left, tallies[..at]) and is_right_total(right, tallies[at..])
+      invariant if hottest is some(chosen) { @has_vote(chosen) or @has_vote(chosen.opposite()) }
+      invariant if hottest is none {
+        is_calm(tallies, at) and every each in @tallies[..field] { is_calm(each, each.size) }
+      }
+
+      proof has_small_sums(tallies[..at])
+      proof has_small_sums(tallies[at..])
+      proof has_small_sums(tallies[..at + 1])
+      proof has_small_sums(tallies[at + 1..])
       left = left.plus(tally.left)
       if left.votes > 0 and right.votes > 0 {
         heat = left.weight() * right.weight()
-        if heat > most_heat {
+        if hottest is none or heat > most_heat {
           side: Side = if left.stake > right.stake { :left } else { :right }
           hottest = Condition { field, cut: tally.cut, side }
           most_heat = heat
@@ -127,6 +212,55 @@ pub fn Ballot.hottest_dispute(self) -> Condition? {
   }
 
   hottest
+}
+
+pub spec fn Ballot.field_count(self) -> Int { @tallies.size }
+
+pub spec fn Ballot.has_vote(self, condition: Condition) -> Bool {
+  0 <= condition.field < @tallies.size and is_voted(@tallies[condition.field], condition)
+}
+
+spec fn is_voted(tallies: [Tally], condition: Condition) -> Bool {
+  any tally in tallies {
+    tally.cut == condition.cut
+      and (if condition.side is :left { tally.left.votes } else { tally.right.votes }) > 0
+  }
+}
+
+// The number of votes for the same side of any cut in the same field.
+pub spec fn Ballot.votes_like(self, condition: Condition) -> Int {
+  tallies = @tallies.get(condition.field) else return 0
+  votes_for(tallies, condition.side)
+}
+
+spec fn votes_for(tallies: [Tally], side: Side) -> Int {
+  if side is :left {
+    tallies.sum(tally => tally.left.votes)
+  } else {
+    tallies.sum(tally => tally.right.votes)
+  }
+}
+
+// The stakes of all the votes.
+pub spec fn Ballot.stake(self) -> Int { stake_of(@tallies) }
+
+spec fn stake_of(tallies: [List<Tally>]) -> Int { tallies.sum(each => field_stake(each)) }
+
+spec fn field_stake(tallies: [Tally]) -> Int {
+  tallies.sum(tally => tally.left.stake + tally.right.stake)
+}
+
+// Nothing is negative, and each cut has had a vote.
+spec fn are_counts(tallies: [Tally]) -> Bool {
+  every tally in tallies {
+    min(tally.left.votes, tally.right.votes) >= 0
+      and min(tally.left.stake, tally.right.stake) >= 0
+      and tally.left.votes + tally.right.votes > 0
+  }
+}
+
+spec fn has_few_votes(tallies: [Tally]) -> Bool {
+  votes_for(tallies, :left) <= max_votes and votes_for(tallies, :right) <= max_votes
 }
 
 // The stakes of all the votes that a record goes against.
@@ -155,19 +289,4 @@ spec fn is_rising(tallies: [Tally]) -> Bool {
   every j in 0..tallies.size {
     every i in 0..j { tallies[i].cut < tallies[j].cut }
   }
-}
-
-proof fn is_past_some_cuts(tallies: [Tally], record: [Int], field: Int) {
-  require is_rising(tallies)
-  claim any count in 0..=tallies.size {
-    field_loss(tallies, record, field) == loss_past(tallies, count)
-  }
-
-  count = tallies.find_where(tally => goes_left(record, field, tally.cut)) else tallies.size
-
-  // The value goes against the left side of each cut that it has passed, and the right of the rest.
-  prove field_loss(tallies[..count], record, field)
-    == tallies[..count].sum(tally => tally.left.stake)
-  prove field_loss(tallies[count..], record, field)
-    == tallies[count..].sum(tally => tally.right.stake)
 }

@@ -40,6 +40,7 @@ fn collect(
 ) {
   proved require fits(tree, region.size)
   proved require every condition in path { condition.is_settled(region) }
+  proved require is_short(path)
   claim never panics except ["deep recursion"]
   claim region == old region
   claim (old leaves).is_prefix_of(leaves) and are_apart(leaves, old leaves.size)
@@ -84,6 +85,7 @@ fn extended(path: [Condition], next: Condition) -> List<Condition> {
     if meets(path, record) and next.holds(record) { meets(result, record) }
   }
 
+  claim if is_short(path) { is_short(result) }
   claim result.has(next) and every condition in result { condition == next or path.has(condition) }
   claim if every earlier in path { not earlier.implies(next) } { is_stricter(result, path) }
 
@@ -95,6 +97,12 @@ fn extended(path: [Condition], next: Condition) -> List<Condition> {
 // Returns the position of the first leaf, from `start` on, that the region can still reach, or the
 // number of leaves if there's none.
 pub fn next_reachable(leaves: [Leaf], start: Size, region: [Range]) -> Size {
+  proved require every leaf in leaves {
+    every condition in leaf.path { condition.is_about(region) }
+  }
+
+  claim never panics
+  claim result == leaves.size or can_hold(leaves[result].path, region)
   claim min(start, leaves.size) <= result <= leaves.size
   claim every at in start..result { is_out_of_reach(leaves[at], region) }
 
@@ -113,6 +121,11 @@ pub spec fn meets(path: [Condition], record: [Int]) -> Bool {
   every condition in path { condition.holds(record) }
 }
 
+// Whether each condition, taken alone, is met by some record in the region.
+pub spec fn can_hold(path: [Condition], region: [Range]) -> Bool {
+  every condition in path { condition.is_about(region) and condition.is_possible(region) }
+}
+
 pub spec fn reaches_gain(leaves: [Leaf], record: [Int], gain: Int) -> Bool {
   any leaf in leaves { meets(leaf.path, record) and leaf.gain == gain }
 }
@@ -129,11 +142,19 @@ pub spec fn is_out_of_reach(leaf: Leaf, region: [Range]) -> Bool {
   }
 }
 
-// A leaf's gain comes from an Int, and its path only asks about fields that there are.
+// A leaf's gain comes from an Int, and its path is short and only asks about fields that there are.
 pub spec fn is_in_bounds(leaf: Leaf, aim: Aim, region: [Range]) -> Bool {
   score = if aim is :raise { leaf.gain } else { -leaf.gain }
   Int.min_value() <= score <= Int.max_value()
+    and is_short(leaf.path)
     and every condition in leaf.path { condition.is_about(region) }
+}
+
+// A short path has at most one condition on each side of a field.
+pub spec fn is_short(path: [Condition]) -> Bool {
+  every j in 0..path.size {
+    every i in 0..j { not path[i].is_like(path[j]) }
+  }
 }
 
 // Whether every two of the leaves, from `start` on, have paths that clash.

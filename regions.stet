@@ -95,11 +95,13 @@ pub spec fn Condition.is_settled(self, region: [Range]) -> Bool {
   if @side is :left { range.high <= @cut } else { range.low > @cut }
 }
 
+pub spec fn Condition.is_like(self, other: Condition) -> Bool {
+  @field == other.field and @side == other.side
+}
+
 // Whether every value that meets this condition meets the other.
 pub spec fn Condition.implies(self, other: Condition) -> Bool {
-  @field == other.field
-    and @side == other.side
-    and if @side is :left { @cut <= other.cut } else { @cut >= other.cut }
+  @is_like(other) and if @side is :left { @cut <= other.cut } else { @cut >= other.cut }
 }
 
 // Whether no value meets both conditions.

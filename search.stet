@@ -5,10 +5,15 @@
 // region is ruled out. If no leaves clash, some record reaches them all. Otherwise the region is
 // cut in two.
 
+part proofs/search
+
 import ./ballots { Ballot }
-import ./leaves { Aim, Leaf, is_out_of_reach, is_ranked, meets, next_reachable, ranked_leaves }
+import ./leaves {
+  Aim, Leaf, are_apart, can_hold, is_in_bounds, is_out_of_reach, is_ranked, meets, paths_clash,
+  next_reachable, ranked_leaves,
+}
 import ./models { Model, Verdict }
-import ./regions { Range, contains, extent, is_within, narrow, nearest }
+import ./regions { Condition, Range, contains, extent, is_within, narrow, nearest }
 
 // What all the searches for one reason have in common. A flip is a record that doesn't get this
 // verdict. A step is one region's bound, and each search may take max_steps of them.
@@ -33,6 +38,7 @@ pub fn Question.find_flip(self, take region: List<Range>) -> List<Int>? fails Ou
   var forest = List<List<Leaf>>()
   for at, tree in @model.trees {
     invariant region == old region and forest.size == at
+    invariant every leaves in forest { is_ranked(leaves) and is_partition(leaves, region) }
     invariant every record: List<Int> {
       if contains(region, record) {
         @model.trees[..at].sum(each => aim.gain_of(each, record)) <= total_gain(forest, record)
@@ -74,7 +80,9 @@ fn explore(
   edit ballot: Ballot,
   edit steps_left: Size?,
 ) -> List<Range>? fails OutOfSteps {
-  proved require are_valid(forest, standings, region)
+  proved require are_valid(forest, standings, region) and are_partitions(forest, region)
+  proved require ballot.field_count() == region.size
+  claim ballot.field_count() == (old ballot).field_count()
   claim if succeeds and result is none { falls_short(forest, old region, goal) }
   claim if succeeds and result is some(part) { is_within(part, old region) }
   claim if old steps_left is none { succeeds and steps_left is none }
@@ -107,14 +115,19 @@ fn bound(
   edit standings: List<Standing>,
   edit ballot: Ballot,
 ) -> i128 {
-  proved require are_valid(forest, standings, region)
+  proved require are_valid(forest, standings, region) and are_partitions(forest, region)
+  proved require ballot.field_count() == region.size
+  claim never panics
+  claim ballot.field_count() == region.size
   claim are_valid(forest, standings, region)
   claim falls_short(forest, region, result + 1)
 
   ballot.clear()
   var total: i128 = 0
   for tree, leaves in forest {
-    invariant are_valid(forest, standings, region)
+    invariant are_valid(forest, standings, region) and ballot.field_count() == region.size
+    invariant ballot.stake() <= tree << 64 and -(tree << 63) <= total <= tree << 63
+    invariant every condition: Condition { ballot.votes_like(condition) <= tree }
     invariant every record: List<Int> {
       if contains(region, record) {
         total_gain(forest[..tree], record) + ballot.loss(record) <= total
@@ -130,18 +143,28 @@ fn bound(
 }
 
 fn advanced(leaves: [Leaf], standing: Standing, region: [Range]) -> Standing {
-  proved require is_valid(leaves, standing, region)
-  claim is_valid(leaves, result, region) and result.best < leaves.size
+  proved require is_valid(leaves, standing, region) and is_partition(leaves, region)
+  claim never panics
+  claim is_valid(leaves, result, region) and is_current(leaves, result, region)
 
   best = next_reachable(leaves, standing.best, region)
-  if best == leaves.size { panic("every record reaches a leaf") }
+  prove best < leaves.size by { has_a_leaf_in_reach(leaves, region) }
   Standing { best, runner_up: next_reachable(leaves, max(best + 1, standing.runner_up), region) }
 }
 
 // A record that misses the best leaf loses at least its lead over the runner-up. The lead is shared
 // among the open conditions, so that a record that breaks several isn't charged for it twice.
 fn cast_votes(leaves: [Leaf], standing: Standing, region: [Range], edit ballot: Ballot) {
-  proved require is_valid(leaves, standing, region) and standing.best < leaves.size
+  proved require is_valid(leaves, standing, region) and is_current(leaves, standing, region)
+  proved require is_partition(leaves, region)
+  proved require ballot.field_count() == region.size and ballot.stake() <= 1 << 120
+  proved require every condition: Condition { ballot.votes_like(condition) <= 1 << 56 }
+  claim never panics
+  claim ballot.field_count() == region.size and ballot.stake() <= (old ballot).stake() + (1 << 64)
+  claim every condition: Condition {
+    ballot.votes_like(condition) <= (old ballot).votes_like(condition) + 1
+  }
+
   claim every record: List<Int> {
     if contains(region, record) {
       ballot.loss(record) - (old ballot).loss(record)
@@ -151,9 +174,21 @@ fn cast_votes(leaves: [Leaf], standing: Standing, region: [Range], edit ballot: 
 
   runner_up = leaves.get(standing.runner_up) else return
   best = leaves[standing.best]
+  prove best.path.count(condition => condition.is_open(region)) > 0 by {
+    leaves_a_choice(best.path, runner_up.path, region)
+  }
+
   share =
     u64(best.gain - runner_up.gain) / u64(best.path.count(condition => condition.is_open(region)))
   for at, condition in best.path {
+    invariant ballot.field_count() == region.size
+    invariant ballot.stake()
+      <= (old ballot).stake() + share * best.path[..at].count(each => each.is_open(region))
+    invariant every other: Condition {
+      ballot.votes_like(other)
+        <= (old ballot).votes_like(other) + Int(any each in best.path[..at] { each.is_like(other) })
+    }
+
     invariant every record: List<Int> {
       ballot.loss(record) - (old ballot).loss(record)
         <= if meets(best.path, record) {

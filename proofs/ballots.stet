@@ -1,0 +1,58 @@
+// Lemmas about a ballot's sums, and the terms for its loops.
+
+part of ballots
+
+spec fn is_left_total(total: Support, tallies: [Tally]) -> Bool {
+  total.votes == tallies.sum(tally => tally.left.votes)
+    and total.stake == tallies.sum(tally => tally.left.stake)
+}
+
+spec fn is_right_total(total: Support, tallies: [Tally]) -> Bool {
+  total.votes == tallies.sum(tally => tally.right.votes)
+    and total.stake == tallies.sum(tally => tally.right.stake)
+}
+
+// No vote for the left of one of the first `count` cuts clashes with another.
+spec fn is_calm(tallies: [Tally], count: Int) -> Bool {
+  every i in 0..min(count, tallies.size) {
+    every j in i..tallies.size { tallies[i].left.votes == 0 or tallies[j].right.votes == 0 }
+  }
+}
+
+proof fn has_small_fields(tallies: [List<Tally>], field: Int) {
+  require 0 <= field < tallies.size, every each in tallies { are_counts(each) }
+  claim 0 <= stake_of(tallies[..field])
+  claim stake_of(tallies[..field]) + field_stake(tallies[field]) <= stake_of(tallies)
+
+  prove every each in tallies { field_stake(each) >= 0 }
+}
+
+proof fn has_small_sums(tallies: [Tally]) {
+  require are_counts(tallies)
+
+  spec left_stake = tallies.sum(tally => tally.left.stake)
+  spec right_stake = tallies.sum(tally => tally.right.stake)
+
+  claim left_stake >= 0 and right_stake >= 0 and left_stake + right_stake == field_stake(tallies)
+  claim votes_for(tallies, :left) >= 0 and votes_for(tallies, :right) >= 0
+  claim every tally in tallies {
+    tally.left.votes <= votes_for(tallies, :left)
+      and tally.right.votes <= votes_for(tallies, :right)
+      and tally.left.stake + tally.right.stake <= field_stake(tallies)
+  }
+}
+
+proof fn is_past_some_cuts(tallies: [Tally], record: [Int], field: Int) {
+  require is_rising(tallies)
+  claim any count in 0..=tallies.size {
+    field_loss(tallies, record, field) == loss_past(tallies, count)
+  }
+
+  count = tallies.find_where(tally => goes_left(record, field, tally.cut)) else tallies.size
+
+  // The value goes against the left side of each cut that it has passed, and the right of the rest.
+  prove field_loss(tallies[..count], record, field)
+    == tallies[..count].sum(tally => tally.left.stake)
+  prove field_loss(tallies[count..], record, field)
+    == tallies[count..].sum(tally => tally.right.stake)
+}
