@@ -47,7 +47,14 @@ pub fn Condition.is_open(self, region: [Range]) -> Bool {
 pub fn narrow(edit region: List<Range>, condition: Condition) -> Range {
   require condition.is_open(region)
 
-  claim region.size == old region.size
+  claim region.size == old region.size and is_within(region, old region)
+  claim condition.is_settled(region)
+  claim every other: Condition {
+    if other.is_about(region) and other.is_possible(old region) and not other.clashes(condition) {
+      other.is_possible(region)
+    }
+  }
+
   claim region.with_item_at(condition.field, result) == old region
   claim every record: List<Int> {
     contains(region, record) == (contains(old region, record) and condition.holds(record))

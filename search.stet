@@ -41,7 +41,7 @@ pub fn Question.find_flip(self, take region: List<Range>) -> List<Int>? fails Ou
     invariant every leaves in forest { is_ranked(leaves) and is_partition(leaves, region) }
     invariant every record: List<Int> {
       if contains(region, record) {
-        @model.trees[..at].sum(each => aim.gain_of(each, record)) <= total_gain(forest, record)
+        @model.trees[..at].sum(each => aim.gain_of(each, record)) == total_gain(forest, record)
       }
     }
 
@@ -53,11 +53,7 @@ pub fn Question.find_flip(self, take region: List<Range>) -> List<Int>? fails Ou
   standings = List.filled(forest.size, Standing { best: 0, runner_up: 1 })
   var ballot = Ballot.new(region.size), steps_left = @max_steps
   part = try explore(forest, goal, region, standings, edit ballot, edit steps_left)
-
-  // The example is what a person will be shown, so it's scored afresh.
-  example = nearest(part, @record)
-  if not @is_flip(example) { panic("leaves that don't clash should all be reached") }
-  example
+  nearest(part, @record)
 }
 
 pub fn Question.is_flip(self, example: [Int]) -> Bool {
@@ -84,7 +80,10 @@ fn explore(
   proved require ballot.field_count() == region.size
   claim ballot.field_count() == (old ballot).field_count()
   claim if succeeds and result is none { falls_short(forest, old region, goal) }
-  claim if succeeds and result is some(part) { is_within(part, old region) }
+  claim if succeeds and result is some(part) {
+    is_within(part, old region) and reaches(forest, part, goal)
+  }
+
   claim if old steps_left is none { succeeds and steps_left is none }
   claim if old steps_left is some(before) { bound.calls.size <= before }
   claim if old steps_left is some(before) {
@@ -121,6 +120,11 @@ fn bound(
   claim ballot.field_count() == region.size
   claim are_valid(forest, standings, region)
   claim falls_short(forest, region, result + 1)
+  claim every tree in 0..forest.size { has_voted(forest[tree], standings[tree], region, ballot) }
+  claim has_open_votes(ballot, region)
+  claim every record: List<Int> {
+    if meets_best(forest, standings, forest.size, record) { result <= total_gain(forest, record) }
+  }
 
   ballot.clear()
   var total: i128 = 0
@@ -128,6 +132,12 @@ fn bound(
     invariant are_valid(forest, standings, region) and ballot.field_count() == region.size
     invariant ballot.stake() <= tree << 64 and -(tree << 63) <= total <= tree << 63
     invariant every condition: Condition { ballot.votes_like(condition) <= tree }
+    invariant every done in 0..tree { has_voted(forest[done], standings[done], region, ballot) }
+    invariant has_open_votes(ballot, region)
+    invariant every record: List<Int> {
+      if meets_best(forest, standings, tree, record) { total == total_gain(forest[..tree], record) }
+    }
+
     invariant every record: List<Int> {
       if contains(region, record) {
         total_gain(forest[..tree], record) + ballot.loss(record) <= total
@@ -161,6 +171,13 @@ fn cast_votes(leaves: [Leaf], standing: Standing, region: [Range], edit ballot: 
   proved require every condition: Condition { ballot.votes_like(condition) <= 1 << 56 }
   claim never panics
   claim ballot.field_count() == region.size and ballot.stake() <= (old ballot).stake() + (1 << 64)
+  claim has_voted(leaves, standing, region, ballot)
+  claim every condition: Condition {
+    ballot.has_vote(condition)
+      == ((old ballot).has_vote(condition)
+        or (leaves[standing.best].path.has(condition) and condition.is_open(region)))
+  }
+
   claim every condition: Condition {
     ballot.votes_like(condition) <= (old ballot).votes_like(condition) + 1
   }
@@ -172,6 +189,7 @@ fn cast_votes(leaves: [Leaf], standing: Standing, region: [Range], edit ballot: 
     }
   }
 
+  proof is_sure_if_alone(leaves, standing, region)
   runner_up = leaves.get(standing.runner_up) else return
   best = leaves[standing.best]
   prove best.path.count(condition => condition.is_open(region)) > 0 by {
@@ -182,6 +200,11 @@ fn cast_votes(leaves: [Leaf], standing: Standing, region: [Range], edit ballot: 
     u64(best.gain - runner_up.gain) / u64(best.path.count(condition => condition.is_open(region)))
   for at, condition in best.path {
     invariant ballot.field_count() == region.size
+    invariant every other: Condition {
+      ballot.has_vote(other)
+        == ((old ballot).has_vote(other) or (best.path[..at].has(other) and other.is_open(region)))
+    }
+
     invariant ballot.stake()
       <= (old ballot).stake() + share * best.path[..at].count(each => each.is_open(region))
     invariant every other: Condition {
@@ -208,10 +231,21 @@ fn common_ground(
   standings: [Standing],
   take region: List<Range>,
 ) -> List<Range> {
+  proved require are_agreed(forest, standings, region)
+  claim never panics
   claim is_within(result, old region)
+  claim every tree in 0..forest.size { is_sure(best_path(forest, standings, tree), result) }
 
   for tree, leaves in forest {
-    for condition in leaves[standings[tree].best].path {
+    invariant is_within(region, old region) and are_agreed(forest, standings, region)
+    invariant every done in 0..tree { is_sure(best_path(forest, standings, done), region) }
+
+    path = leaves[standings[tree].best].path
+    for at, condition in path {
+      invariant is_within(region, old region) and are_agreed(forest, standings, region)
+      invariant every done in 0..tree { is_sure(best_path(forest, standings, done), region) }
+      invariant is_sure(path[..at], region)
+
       if condition.is_open(region) { _ = narrow(edit region, condition) }
     }
   }
@@ -243,6 +277,12 @@ spec fn total_gain(forest: [List<Leaf>], record: [Int]) -> Int {
 spec fn falls_short(forest: [List<Leaf>], region: [Range], goal: Int) -> Bool {
   every record: List<Int> {
     if contains(region, record) { total_gain(forest, record) < goal }
+  }
+}
+
+spec fn reaches(forest: [List<Leaf>], region: [Range], goal: Int) -> Bool {
+  every record: List<Int> {
+    if contains(region, record) { total_gain(forest, record) >= goal }
   }
 }
 
