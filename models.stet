@@ -14,6 +14,8 @@ pub type ModelError = empty_range(field: Field) | unknown_field(tree: Int, field
 
 pub ModelError is Shown {
   fn text(self) -> Text {
+    claim never panics
+
     match self {
       :empty_range(field) => "{field.name} has no values from {field.low} to {field.high}"
       :unknown_field(tree, field) => "tree {tree} splits on field {field}, which doesn't exist"
@@ -25,6 +27,8 @@ pub type RecordError = wrong_size(expected: Int, found: Int) | out_of_range(fiel
 
 pub RecordError is Shown {
   fn text(self) -> Text {
+    claim never panics
+
     match self {
       :wrong_size(expected, found) => "the record's size is {found}, and should be {expected}"
       :out_of_range(field) => "{field.name} has to be from {field.low} to {field.high}"

@@ -47,6 +47,7 @@ pub fn split(field: Int, cut: Int, take left: Tree, take right: Tree) -> Tree {
 // A large model can take very long. With max_steps, each search gives up after that many steps. The
 // reason still guarantees the verdict, but its evidence says :undecided where a search gave up.
 pub fn explain(model: Model, record: [Int], max_steps: Size? = none) -> Reason fails RecordError {
+  claim never panics except ["deep recursion"]
   claim terminates
 
   // Every possible record is explained, and gets the verdict that the trees give it.
@@ -135,6 +136,7 @@ fn free_fields(question: Question, edit region: List<Range>) -> List<Evidence?> 
 // Gives a field its whole range if that lets in no flip. Otherwise it returns what's in the way.
 fn try_to_free(question: Question, edit region: List<Range>, field: Int) -> Evidence? {
   proved require question.model.encloses(region) and 0 <= field < region.size
+  proved require question.record.size == region.size
 
   var freed = copy region
   freed[field] = range_of(question.model.fields[field])

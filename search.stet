@@ -24,7 +24,8 @@ pub data OutOfSteps {}
 // Returns a flip that's in the region, or none if there isn't one. Where its values are free to,
 // they stay close to the record's.
 pub fn Question.find_flip(self, take region: List<Range>) -> List<Int>? fails OutOfSteps {
-  proved require @model.encloses(region)
+  proved require @model.encloses(region) and @record.size == region.size
+  claim never panics except ["deep recursion"]
   claim if succeeds and result is none { @is_safe(old region) }
   claim if succeeds and result is some(flip) { contains(old region, flip) and @flips(flip) }
   claim if @max_steps is none { succeeds }
@@ -57,6 +58,8 @@ pub fn Question.find_flip(self, take region: List<Range>) -> List<Int>? fails Ou
 }
 
 pub fn Question.is_flip(self, example: [Int]) -> Bool {
+  proved require @model.allows(example)
+  claim never panics except ["deep recursion"]
   claim result == @flips(example)
 
   verdict = @model.verdict(example) catch _ { panic("an example is outside the fields' ranges") }
@@ -78,6 +81,7 @@ fn explore(
 ) -> List<Range>? fails OutOfSteps {
   proved require are_valid(forest, standings, region) and are_partitions(forest, region)
   proved require ballot.field_count() == region.size
+  claim never panics except ["deep recursion"]
   claim ballot.field_count() == (old ballot).field_count()
   claim if succeeds and result is none { falls_short(forest, old region, goal) }
   claim if succeeds and result is some(part) {

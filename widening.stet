@@ -12,7 +12,8 @@ import ./search { OutOfSteps, Question }
 // takes only one search that has to rule everything out, which is the slow kind.
 pub fn stretch(question: Question, edit region: List<Range>, field: Int, side: Side) -> Evidence? {
   proved require question.model.encloses(region) and question.is_safe(region)
-  proved require 0 <= field < region.size
+  proved require 0 <= field < region.size and question.record.size == region.size
+  claim never panics except ["deep recursion"]
   claim question.model.encloses(region) and question.is_safe(region)
   claim is_within(old region, region) and region == (old region).with_item_at(field, region[field])
   claim if side is :left {
@@ -59,6 +60,8 @@ pub fn stretch(question: Question, edit region: List<Range>, field: Int, side: S
 // a record is far cheaper than the searches that this saves.
 fn pulled_toward(question: Question, take flip: List<Int>, field: Int, target: Int) -> List<Int> {
   proved require question.flips(flip) and 0 <= field < flip.size and flip[field] != target
+  proved require question.model.fields[field].low <= target <= question.model.fields[field].high
+  claim never panics except ["deep recursion"]
   claim is_pulled(question, old flip, result, field, target)
 
   var safe = target

@@ -41,6 +41,16 @@ fn main() {
   var chain = leaf(5000)
   for cut in reverse 0..5000 { chain = split(0, cut, leaf(cut), chain) }
   run("a tree of depth 5000", Model.new(line, [chain], 2500), [[3], [9000]], edit rng)
+
+  // The proofs don't cover running out of stack, so these try the depth that the README promises.
+  var rising = leaf(100_000), falling = leaf(0)
+  for cut in 0..100_000 {
+    rising = split(0, 99_999 - cut, leaf(99_999 - cut), rising)
+    falling = split(0, cut, falling, leaf(cut + 1))
+  }
+
+  deep = Model.new(line, [rising, falling], 100_000)
+  run("2 trees of depth 100000", deep, [[3], [200_000]], edit rng)
 }
 
 fn run(title: Str, model: Model, records: [List<Int>], edit rng: Rng, max_steps: Size? = none) {
