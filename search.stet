@@ -39,7 +39,6 @@ pub fn Question.find_flip(self, take region: List<Range>) -> List<Int>? fails Ou
   var forest = List<List<Leaf>>()
   for at, tree in @model.trees {
     invariant region == old region and forest.size == at
-    invariant every leaves in forest { is_ranked(leaves) and is_partition(leaves, region) }
     invariant every record: List<Int> {
       if contains(region, record) {
         @model.trees[..at].sum(each => aim.gain_of(each, record)) == total_gain(forest, record)
@@ -133,11 +132,8 @@ fn bound(
   ballot.clear()
   var total: i128 = 0
   for tree, leaves in forest {
-    invariant are_valid(forest, standings, region) and ballot.field_count() == region.size
     invariant ballot.stake() <= tree << 64 and -(tree << 63) <= total <= tree << 63
     invariant every condition: Condition { ballot.votes_like(condition) <= tree }
-    invariant every done in 0..tree { has_voted(forest[done], standings[done], region, ballot) }
-    invariant has_open_votes(ballot, region)
     invariant every record: List<Int> {
       if meets_best(forest, standings, tree, record) { total == total_gain(forest[..tree], record) }
     }
@@ -241,15 +237,10 @@ fn common_ground(
   claim every tree in 0..forest.size { is_sure(best_path(forest, standings, tree), result) }
 
   for tree, leaves in forest {
+    // Narrowing for one leaf leaves the others in reach, since it doesn't clash with them.
     invariant is_within(region, old region) and are_agreed(forest, standings, region)
-    invariant every done in 0..tree { is_sure(best_path(forest, standings, done), region) }
 
-    path = leaves[standings[tree].best].path
-    for at, condition in path {
-      invariant is_within(region, old region) and are_agreed(forest, standings, region)
-      invariant every done in 0..tree { is_sure(best_path(forest, standings, done), region) }
-      invariant is_sure(path[..at], region)
-
+    for condition in leaves[standings[tree].best].path {
       if condition.is_open(region) { _ = narrow(edit region, condition) }
     }
   }

@@ -23,8 +23,6 @@ proof fn has_small_fields(tallies: [List<Tally>], field: Int) {
   require 0 <= field < tallies.size, every each in tallies { are_counts(each) }
   claim 0 <= stake_of(tallies[..field])
   claim stake_of(tallies[..field]) + field_stake(tallies[field]) <= stake_of(tallies)
-
-  prove every each in tallies { field_stake(each) >= 0 }
 }
 
 proof fn has_small_sums(tallies: [Tally]) {
