@@ -129,20 +129,17 @@ fn least_field_loss(tallies: [Tally]) -> i128 {
   for at, tally in tallies {
     invariant loss == tallies[..at].sum(each => each.right.stake)
 
-    proof has_small_sums(tallies[..at + 1])
-    proof has_small_sums(tallies[at + 1..])
+    proof has_small_parts(tallies, at + 1)
     loss += tally.right.stake
   }
 
-  proof has_small_sums(tallies[..0])
-  proof has_small_sums(tallies[0..])
+  proof has_small_parts(tallies, 0)
   var least = loss
   for at, tally in tallies {
     invariant loss == loss_past(tallies, at) and 0 <= least <= field_stake(tallies)
     invariant every passed in 0..=at { least <= loss_past(tallies, passed) }
 
-    proof has_small_sums(tallies[..at + 1])
-    proof has_small_sums(tallies[at + 1..])
+    proof has_small_parts(tallies, at + 1)
     loss += tally.left.stake - tally.right.stake
     least = min(least, loss)
   }
@@ -181,8 +178,7 @@ pub fn Ballot.hottest_dispute(self) -> Condition? {
     for at, tally in tallies {
       invariant is_right_total(right, tallies[..at])
 
-      proof has_small_sums(tallies[..at + 1])
-      proof has_small_sums(tallies[at + 1..])
+      proof has_small_parts(tallies, at + 1)
       right = right.plus(tally.right)
     }
 
@@ -193,10 +189,8 @@ pub fn Ballot.hottest_dispute(self) -> Condition? {
         is_calm(tallies, at) and every each in @tallies[..field] { is_calm(each, each.size) }
       }
 
-      proof has_small_sums(tallies[..at])
-      proof has_small_sums(tallies[at..])
-      proof has_small_sums(tallies[..at + 1])
-      proof has_small_sums(tallies[at + 1..])
+      proof has_small_parts(tallies, at)
+      proof has_small_parts(tallies, at + 1)
       left = left.plus(tally.left)
       if left.votes > 0 and right.votes > 0 {
         heat = left.weight() * right.weight()

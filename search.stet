@@ -9,8 +9,8 @@ part proofs/search
 
 import ./ballots { Ballot }
 import ./leaves {
-  Aim, Leaf, are_apart, can_hold, is_in_bounds, is_out_of_reach, is_ranked, meets, paths_clash,
-  next_reachable, ranked_leaves,
+  Aim, Leaf, are_apart, can_hold, is_in_bounds, is_out_of_reach, is_ranked, meets, next_reachable,
+  paths_clash, ranked_leaves,
 }
 import ./models { Model, Verdict }
 import ./regions { Condition, Range, contains, extent, is_within, narrow, nearest }
@@ -123,6 +123,8 @@ fn bound(
   claim ballot.field_count() == region.size
   claim are_valid(forest, standings, region)
   claim falls_short(forest, region, result + 1)
+
+  // If no votes clash, these show that some record reaches the bound.
   claim every tree in 0..forest.size { has_voted(forest[tree], standings[tree], region, ballot) }
   claim has_open_votes(ballot, region)
   claim every record: List<Int> {
@@ -167,10 +169,17 @@ fn advanced(leaves: [Leaf], standing: Standing, region: [Range]) -> Standing {
 fn cast_votes(leaves: [Leaf], standing: Standing, region: [Range], edit ballot: Ballot) {
   proved require is_valid(leaves, standing, region) and is_current(leaves, standing, region)
   proved require is_partition(leaves, region)
+
+  // There are at most 2^56 trees. Each stakes under 2^64, and votes once on each side of a field.
   proved require ballot.field_count() == region.size and ballot.stake() <= 1 << 120
   proved require every condition: Condition { ballot.votes_like(condition) <= 1 << 56 }
   claim never panics
   claim ballot.field_count() == region.size and ballot.stake() <= (old ballot).stake() + (1 << 64)
+  claim every condition: Condition {
+    ballot.votes_like(condition) <= (old ballot).votes_like(condition) + 1
+  }
+
+  // It votes for just the open conditions of its best leaf.
   claim has_voted(leaves, standing, region, ballot)
   claim every condition: Condition {
     ballot.has_vote(condition)
@@ -178,10 +187,7 @@ fn cast_votes(leaves: [Leaf], standing: Standing, region: [Range], edit ballot: 
         or (leaves[standing.best].path.has(condition) and condition.is_open(region)))
   }
 
-  claim every condition: Condition {
-    ballot.votes_like(condition) <= (old ballot).votes_like(condition) + 1
-  }
-
+  // No record is charged more than the tree really loses.
   claim every record: List<Int> {
     if contains(region, record) {
       ballot.loss(record) - (old ballot).loss(record)

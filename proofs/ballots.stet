@@ -25,19 +25,31 @@ proof fn has_small_fields(tallies: [List<Tally>], field: Int) {
   claim stake_of(tallies[..field]) + field_stake(tallies[field]) <= stake_of(tallies)
 }
 
+// No sum is negative, and none is less than one of its terms.
+spec fn are_small(tallies: [Tally]) -> Bool {
+  left_stake = tallies.sum(tally => tally.left.stake)
+  right_stake = tallies.sum(tally => tally.right.stake)
+  min(left_stake, right_stake) >= 0
+    and left_stake + right_stake == field_stake(tallies)
+    and min(votes_for(tallies, :left), votes_for(tallies, :right)) >= 0
+    and every tally in tallies {
+      tally.left.votes <= votes_for(tallies, :left)
+        and tally.right.votes <= votes_for(tallies, :right)
+        and tally.left.stake + tally.right.stake <= field_stake(tallies)
+    }
+}
+
 proof fn has_small_sums(tallies: [Tally]) {
   require are_counts(tallies)
+  claim are_small(tallies)
+}
 
-  spec left_stake = tallies.sum(tally => tally.left.stake)
-  spec right_stake = tallies.sum(tally => tally.right.stake)
+proof fn has_small_parts(tallies: [Tally], at: Int) {
+  require are_counts(tallies), 0 <= at <= tallies.size
+  claim are_small(tallies[..at]) and are_small(tallies[at..])
 
-  claim left_stake >= 0 and right_stake >= 0 and left_stake + right_stake == field_stake(tallies)
-  claim votes_for(tallies, :left) >= 0 and votes_for(tallies, :right) >= 0
-  claim every tally in tallies {
-    tally.left.votes <= votes_for(tallies, :left)
-      and tally.right.votes <= votes_for(tallies, :right)
-      and tally.left.stake + tally.right.stake <= field_stake(tallies)
-  }
+  has_small_sums(tallies[..at])
+  has_small_sums(tallies[at..])
 }
 
 proof fn is_past_some_cuts(tallies: [Tally], record: [Int], field: Int) {
