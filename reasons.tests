@@ -103,3 +103,12 @@ test "fields are freed, and then widened, in their order" (seed: u64) {
   expect explain(model, record).ranges.map(range => (range.low, range.high))
     == plain_ranges(model, record)
 }
+
+test "a limit that no search reaches changes nothing" (seed: u64) {
+  var rng = random.new(seed)
+  model = small_model(edit rng)
+  record = random_record(edit rng, model)
+
+  // Each step looks at a new part of the region, so there are fewer than two for each record.
+  expect explain(model, record, max_steps: 2 * every_record(model).size) == explain(model, record)
+}
