@@ -17,9 +17,14 @@
    and gets the other verdict.
 5. No fact could be left out, and no range could be wider, unless the reason says it's undecided.
 6. A model or a record that makes no sense is refused, and nothing else is.
+7. The sentence that I'm told promises no more, and no less, than my reason does.
+8. Fields are freed, and then widened, in their order.
+9. No search takes more than `max_steps`, or gives up before it has taken them all.
+10. No call panics, unless it runs out of stack or memory.
 
 ## Other rules
 - Facts are listed in the fields' order.
-- A field's name is only a label, so two may share one.
+- A field's name is only a label, so two may share one. The sentence doesn't tell them apart.
+- The sentence prints an undecided end of a range as it does any other, and doesn't mark it.
 - A cut may lie outside its field's range. A branch that no possible record reaches is ignored.
 - An example may differ from the record in any field that has no fact.

@@ -78,8 +78,8 @@ of `:flips(example)`.
 
 ## What's proved
 
-These hold for every model and record, whenever a call returns. The claims are on `explain` in
-reasons.stet, and in models.stet.
+These hold for every model and record. The claims are on `explain` in reasons.stet, on `find_flip`
+in search.stet, and in models.stet and facts.stet. None of them rests on a check at run time.
 
 - The verdict is yes exactly when the trees' scores add up to the threshold or more.
 - Every possible record that has the stated facts gets the same verdict, even with `max_steps`.
@@ -88,13 +88,27 @@ reasons.stet, and in models.stet.
 - Unless it's marked `:undecided`, each fact has an example that flips the verdict without it, and
   each end of its range is the field's own or has such an example just beyond it.
 - Without `max_steps`, nothing is undecided. So no fact could be left out, and no range could be wider.
+- Earlier fields go first. A fact's example has the record's value for every later field, and an
+  end's example has it for every later fact. So without `max_steps`, no field is kept to free a
+  later one, and no range is cut short to widen a later one.
+- Every search has the caller's `max_steps`. It never takes more, and only gives up once it has
+  taken them all.
+- The printed sentence has the verdict and every fact. It only leaves out an end of a range that's
+  the field's own, and it says so if a fact may not be needed.
 - A model or a record is refused just in the cases that the table gives.
-- `explain` never runs forever.
+- `explain` never runs forever. It never panics, and nor does building a model, scoring, matching or
+  printing, unless it runs out of stack or memory.
 
-That a new example flips the verdict is **checked on every call**: the search scores it afresh, and
-would panic if it didn't. The proofs about examples rely on that check.
+**Where the proofs stop.** Trees and searches are walked by recursion, and the stack isn't covered.
+A tree that's 100,000 levels deep is tested, and a deeper one can exhaust it. A search goes one level
+deeper for each cut that it settles. `max_steps` limits each search, and nothing is proved about how
+many searches a reason takes, or how long. The sentence's proof is for a reason as `explain` returns
+it, and takes the fields' names as they are, even if two are the same.
 
-It's **only tested** that no call panics, that a search stops at `max_steps`, and that the printed
-sentences say what the facts do. The tests also compare reasons on small random models with trying
-every record. Trees are walked by recursion, so one that's over 100,000 levels deep can
-exhaust the stack.
+It's **only tested** that:
+- `:undecided` only appears where a search gave up, so a limit that none reaches changes nothing.
+- With `max_steps`, a range that's too hard to check whole is still widened part of the way.
+- A refusal names the right field or tree, and is worded properly.
+
+The tests also compare reasons on small random models with trying every record, in the fields' order,
+and read the printed sentences back to see which records they cover.
