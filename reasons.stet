@@ -26,6 +26,7 @@ pub type Range = regions.Range
 
 // A tree that gives every record the same score.
 pub fn leaf(score: Int) -> Tree {
+  claim never panics
   claim every record: List<Int> { score_of(result, record) == score }
 
   :leaf(score)
@@ -33,6 +34,7 @@ pub fn leaf(score: Int) -> Tree {
 
 // A tree that scores a record by `left` if record[field] <= cut, and otherwise by `right`.
 pub fn split(field: Int, cut: Int, take left: Tree, take right: Tree) -> Tree {
+  claim never panics
   claim every record: List<Int> {
     if record.get(field) is some(value) {
       score_of(result, record) == score_of(if value <= cut { old left } else { old right }, record)
