@@ -37,7 +37,11 @@ fn Support.weight(self) -> F64 { F64(@stake + @votes) }
 pub fn Ballot.new(field_count: Size) -> Ballot {
   claim result.field_count() == field_count
 
-  Ballot { tallies: List.filled(field_count, []) }
+  tallies = List.filled(field_count, List<Tally>())
+
+  // The prover finds this by itself here, but not in a project that imports the package.
+  proof sum_bounds(tallies, each => field_stake(each), 0, 0)
+  Ballot { tallies }
 }
 
 pub fn Ballot.clear(edit self) {

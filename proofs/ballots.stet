@@ -48,6 +48,7 @@ proof fn has_small_parts(tallies: [Tally], at: Int) {
   require are_counts(tallies), 0 <= at <= tallies.size
   claim are_small(tallies[..at]) and are_small(tallies[at..])
 
+  // Each part is a list of tallies in its own right.
   has_small_sums(tallies[..at])
   has_small_sums(tallies[at..])
 }
