@@ -134,3 +134,23 @@ test "max_steps ends a search that would take years" {
   reason = explain(seesaws(50), List.filled(101, 0), max_steps: each(6, 500))
   expect "{reason}" == "yes, because bit is 0 (which may not be needed)"
 }
+
+// Scores 1 for the ids that are these multiples of a million, and 0 for all the others.
+fn blocklist(first: Int, last: Int) -> Tree {
+  middle = (first + last) / 2
+  id = middle * 1_000_000
+  if first == last {
+    return split(0, id - 1, leaf(0), split(0, id, leaf(1), leaf(0)))
+  }
+
+  split(0, id + 500_000, blocklist(first, middle), blocklist(middle + 1, last))
+}
+
+test "a range is widened toward a long list of flips without a search for each" {
+  ids: List<Field> = [Field { name: "id", low: 0, high: 1 << 60 }]
+  model = Model.new(ids, [blocklist(1, 10_000)], 1)
+  limits: List<Size?> = [none, 1]
+  for max_steps in limits {
+    expect "{explain(model, [1 << 59], max_steps)}" == "no, because id is at least 10000000001"
+  }
+}
