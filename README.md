@@ -93,6 +93,7 @@ in search.stet, and in models.stet and facts.stet. None of them rests on a check
   later one, and no range is cut short to widen a later one.
 - Every search has the caller's `max_steps`. It never takes more, and only gives up once it has
   taken them all.
+- A reason takes at most 161 searches for each field, however many cuts or values it has.
 - The printed sentence has the verdict and every fact. It only leaves out an end of a range that's
   the field's own, and it says so if a fact may not be needed.
 - A model or a record is refused just in the cases that the table gives.
@@ -101,8 +102,8 @@ in search.stet, and in models.stet and facts.stet. None of them rests on a check
 
 **Where the proofs stop.** Trees and searches are walked by recursion, and the stack isn't covered.
 A tree that's 100,000 levels deep is tested, and a deeper one can exhaust it. A search goes one level
-deeper for each cut that it settles. `max_steps` limits each search, and nothing is proved about how
-many searches a reason takes, or how long. The sentence's proof is for a reason as `explain` returns
+deeper for each cut that it settles. Searches and their steps are counted, but nothing is proved about
+how long one takes. The sentence's proof is for a reason as `explain` returns
 it, and takes the fields' names as they are, even if two are the same.
 
 It's **only tested** that:

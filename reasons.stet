@@ -132,9 +132,15 @@ pub fn explain(model: Model, record: [Int], max_steps: Size? = none) -> Reason f
 fn free_fields(question: Question, edit region: List<Range>) -> List<Evidence?> {
   proved require is_freed(question, [], region)
   claim result.size == region.size and is_freed(question, result, region)
+  claim Question.find_flip.calls.size <= question.record.size
 
   var needs = List<Evidence?>()
-  for field in 0..question.record.size { needs.push(try_to_free(question, edit region, field)) }
+  for field in 0..question.record.size {
+    invariant Question.find_flip.calls.size <= field
+
+    needs.push(try_to_free(question, edit region, field))
+  }
+
   needs
 }
 
@@ -155,10 +161,12 @@ fn try_to_free(question: Question, edit region: List<Range>, field: Int) -> Evid
 fn widen_facts(question: Question, needs: [Evidence?], edit region: List<Range>) -> List<Fact> {
   proved require needs.size == region.size and is_freed(question, needs, region)
   claim is_widened(question, needs, needs.size, result, region)
+  claim Question.find_flip.calls.size <= 160 * needs.size
 
   var widened = List<Fact>()
   for field, need in needs {
     invariant is_widened(question, needs, field, widened, region)
+    invariant Question.find_flip.calls.size <= 160 * field
 
     without = need else continue
     below = stretch(question, edit region, field, :left)

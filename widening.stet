@@ -5,11 +5,15 @@ import ./models { range_of }
 import ./regions { Range, Side, is_within }
 import ./search { OutOfSteps, Question }
 
+// Trained models seldom need more than a few.
+const max_retreats = 16
+
 // Moves one end of a field's range as far out as it can go with no flip in the region. Returns what
 // stopped it, or none if it reached the end of the field.
 //
 // It tries all the remaining values at once, and backs away from each flip that it finds. That
-// takes only one search that has to rule everything out, which is the slow kind.
+// takes only one search that has to rule everything out, which is the slow kind. But there may be a
+// flip for every cut, so after max_retreats of them it tries just the nearer half each time.
 pub fn stretch(question: Question, edit region: List<Range>, field: Int, side: Side) -> Evidence? {
   proved require question.model.encloses(region) and question.is_safe(region)
   proved require 0 <= field < region.size and question.record.size == region.size
@@ -23,36 +27,56 @@ pub fn stretch(question: Question, edit region: List<Range>, field: Int, side: S
   }
 
   claim is_edge(question, region, field, side, result)
+  claim Question.find_flip.calls.size <= max_retreats + 64
 
-  safe_end = region[field].end(side)
+  var safe_end = region[field].end(side), retreats = 0
   var end = range_of(question.model.fields[field]).end(side), obstacle: Evidence? = none
   while end != safe_end {
     spec whole = question.model.fields[field]
+    spec gap = if side is :left { safe_end - end } else { end - safe_end }
 
+    invariant gap >= 0 and whole.low <= end <= whole.high and safe_end == region[field].end(side)
+    invariant question.model.encloses(region) and question.is_safe(region)
+    invariant is_within(old region, region)
+      and region == (old region).with_item_at(field, region[field])
     invariant if side is :left {
-      whole.low <= end <= safe_end
+      region[field].high == old region[field].high
     } else {
-      safe_end <= end <= whole.high
+      region[field].low == old region[field].low
     }
 
-    // The obstacle is just beyond the end that will be tried next.
+    // The obstacle is just beyond the furthest end that's still possible.
     invariant stops_at(question, region, field, side, end, obstacle)
-    decreases if side is :left { safe_end - end } else { end - safe_end }
 
+    // Every search but a retreat halves the gap.
+    invariant 0 <= retreats <= max_retreats
+    invariant 0 <= Question.find_flip.calls.size - retreats <= 64
+    invariant gap < 1 << (64 - (Question.find_flip.calls.size - retreats))
+    decreases gap
+
+    reach = if retreats < max_retreats { end } else { halfway(end, safe_end) }
     var beyond = copy region
-    beyond[field] = Range.between(safe_end + side.outward, end)
+    beyond[field] = Range.between(safe_end + side.outward, reach)
     found = question.find_flip(beyond) catch OutOfSteps {} {
-      end = halfway(safe_end, end)
+      end = halfway(safe_end, reach)
       obstacle = :undecided
       continue
     }
 
-    flip = pulled_toward(question, found else break, field, safe_end)
-    end = flip[field] - side.outward
-    obstacle = :flips(flip)
+    match take found {
+      none => {
+        region[field] = region[field].including(reach)
+        safe_end = reach
+      }
+      some(far_flip) => {
+        flip = pulled_toward(question, far_flip, field, safe_end)
+        end = flip[field] - side.outward
+        obstacle = :flips(flip)
+        if retreats < max_retreats { retreats += 1 }
+      }
+    }
   }
 
-  region[field] = region[field].including(end)
   obstacle
 }
 

@@ -137,7 +137,7 @@ test "max_steps ends a search that would take years" {
 
 // Scores 1 for the ids that are these multiples of a million, and 0 for all the others.
 fn blocklist(first: Int, last: Int) -> Tree {
-  middle = (first + last) / 2
+  middle = first + (last - first) / 2
   id = middle * 1_000_000
   if first == last {
     return split(0, id - 1, leaf(0), split(0, id, leaf(1), leaf(0)))
@@ -153,4 +153,14 @@ test "a range is widened toward a long list of flips without a search for each" 
   for max_steps in limits {
     expect "{explain(model, [1 << 59], max_steps)}" == "no, because id is at least 10000000001"
   }
+}
+
+test "a range between two of many flips reaches both of them" {
+  ids: List<Field> = [Field { name: "id", low: Int.min_value(), high: Int.max_value() }]
+  model = Model.new(ids, [blocklist(-50, 50)], 1)
+  previous = each(-50..50) * 1_000_000
+  next = previous + 1_000_000
+  fact = explain(model, [each(previous + 1, previous + 123_456, next - 1)]).facts[0]
+  expect (fact.low, fact.high) == (previous + 1, next - 1)
+  expect fact.below == :flips([previous]) and fact.above == :flips([next])
 }
