@@ -164,3 +164,13 @@ test "a range between two of many flips reaches both of them" {
   expect (fact.low, fact.high) == (previous + 1, next - 1)
   expect fact.below == :flips([previous]) and fact.above == :flips([next])
 }
+
+test "fields that no tree asks about don't each cost a search" {
+  words = List.filled_by(200_000, at => Field { name: "word {at}", low: 0, high: 1 })
+  model = Model.new(words, [split(123_456, 0, leaf(0), leaf(1))], 1)
+  limits: List<Size?> = [none, 1]
+  for max_steps in limits {
+    reason = explain(model, List.filled(words.size, 1), max_steps)
+    expect "{reason}" == "yes, because word 123456 is 1"
+  }
+}
