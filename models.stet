@@ -1,7 +1,7 @@
 // A group of scoring trees with its fields and threshold, and the verdict that it gives a record.
 
 import ./regions { Range }
-import ./trees { Tree, fits, score, score_of, unknown_field }
+import ./trees { Tree, asks, fits, score, score_of, unknown_field }
 
 // A field can hold any whole number from low to high, including both.
 pub data Field { name: Text, low: Int, high: Int }
@@ -102,6 +102,16 @@ internal spec fn Model.encloses(self, region: [Range]) -> Bool {
   region.size == @fields.size and every at, field in @fields {
     field.low <= region[at].low and region[at].high <= field.high
   }
+}
+
+// Whether some tree splits on the field.
+pub spec fn Model.asks_about(self, field: Int) -> Bool {
+  any tree in @trees { asks(tree, field) }
+}
+
+// How many of the fields before `end` some tree splits on.
+pub spec fn Model.asked_count(self, end: Int) -> Int {
+  range_list(0, end).count(field => @asks_about(field))
 }
 
 pub spec fn Model.total_of(self, record: [Int]) -> Int {

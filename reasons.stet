@@ -113,8 +113,9 @@ pub fn explain(model: Model, record: [Int], max_steps: Size? = none) -> Reason f
   // Every search has the caller's limit, which find_flip claims to keep to.
   claim before Question.find_flip(asked, _) { asked.max_steps == max_steps }
 
-  // No model can multiply that limit by its number of cuts, or by the size of its ranges.
-  claim Question.find_flip.calls.size <= 161 * model.fields.size
+  // No model can multiply that limit by its number of cuts, by the size of its ranges, or by fields
+  // that it doesn't use.
+  claim Question.find_flip.calls.size <= 161 * model.asked_count(model.fields.size)
 
   // The printed sentence has every fact, and leaves out only an end that's the field's own.
   claim if succeeds { result.text() == sentence_for(result, model.fields) }

@@ -33,6 +33,11 @@ pub spec fn fits(tree: Tree, field_count: Int) -> Bool {
     and fits(split.right, field_count)
 }
 
+pub spec fn asks(tree: Tree, field: Int) -> Bool {
+  :split(split) = tree else return false
+  split.field == field or asks(split.left, field) or asks(split.right, field)
+}
+
 pub spec fn score_of(tree: Tree, record: [Int]) -> Int {
   match tree {
     :leaf(points) => points
