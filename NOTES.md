@@ -27,4 +27,5 @@
 - A field's name is only a label, so two may share one. The sentence doesn't tell them apart.
 - The sentence prints an undecided end of a range as it does any other, and doesn't mark it.
 - A cut may lie outside its field's range. A branch that no possible record reaches is ignored.
+- A field that no tree splits on is freed without a search, so it's never a fact, even with `max_steps: 0`.
 - An example may differ from the record in any field that has no fact.

@@ -93,7 +93,8 @@ in search.stet, and in models.stet and facts.stet. None of them rests on a check
   later one, and no range is cut short to widen a later one.
 - Every search has the caller's `max_steps`. It never takes more, and only gives up once it has
   taken them all.
-- A reason takes at most 161 searches for each field, however many cuts or values it has.
+- A reason takes at most 161 searches for each field that a tree splits on, however many cuts or
+  values it has, and other fields add none.
 - The printed sentence has the verdict and every fact. It only leaves out an end of a range that's
   the field's own, and it says so if a fact may not be needed.
 - A model or a record is refused just in the cases that the table gives.

@@ -1,7 +1,7 @@
 // A group of scoring trees with its fields and threshold, and the verdict that it gives a record.
 
 import ./regions { Range }
-import ./trees { Tree, asks, fits, score, score_of, unknown_field }
+import ./trees { Tree, asks, fits, ignores_unasked, mark_fields, score, score_of, unknown_field }
 
 // A field can hold any whole number from low to high, including both.
 pub data Field { name: Text, low: Int, high: Int }
@@ -91,6 +91,24 @@ pub fn Model.verdict(self, record: [Int]) -> Verdict fails RecordError {
   if @score(record) >= @threshold { :yes } else { :no }
 }
 
+// For each field, whether some tree splits on it.
+internal fn Model.asked_fields(self) -> List<Bool> {
+  claim result.size == @fields.size
+  claim every field, is_asked in result { is_asked == @asks_about(field) }
+
+  var is_asked = List.filled(@fields.size, false)
+  for at, tree in @trees {
+    invariant is_asked.size == @fields.size
+    invariant every field in 0..is_asked.size {
+      is_asked[field] == any each in @trees[..at] { asks(each, field) }
+    }
+
+    mark_fields(tree, edit is_asked)
+  }
+
+  is_asked
+}
+
 // Whether this is a possible record.
 pub spec fn Model.allows(self, record: [Int]) -> Bool {
   record.size == @fields.size
@@ -120,4 +138,15 @@ pub spec fn Model.total_of(self, record: [Int]) -> Int {
 
 pub spec fn Model.verdict_of(self, record: [Int]) -> Verdict {
   if @total_of(record) >= @threshold { :yes } else { :no }
+}
+
+pub proof fn keeps_verdict(model: Model, record: [Int], field: Int, value: Int) {
+  require not model.asks_about(field), 0 <= field < record.size
+  claim model.verdict_of(record.with_item_at(field, value)) == model.verdict_of(record)
+
+  prove every tree in model.trees {
+    score_of(tree, record.with_item_at(field, value)) == score_of(tree, record)
+  } by {
+    ignores_unasked(tree, record, field, value)
+  }
 }

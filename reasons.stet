@@ -6,7 +6,7 @@ pub module
 part promises, proofs/reasons
 
 import ./facts { sentence_for }
-import ./models { range_of }
+import ./models { keeps_verdict, range_of }
 import ./regions { contains }
 import ./search { OutOfSteps, Question }
 import ./trees { score_of }
@@ -133,16 +133,39 @@ pub fn explain(model: Model, record: [Int], max_steps: Size? = none) -> Reason f
 fn free_fields(question: Question, edit region: List<Range>) -> List<Evidence?> {
   proved require is_freed(question, [], region)
   claim result.size == region.size and is_freed(question, result, region)
-  claim Question.find_flip.calls.size <= question.record.size
+  claim every field, need in result { need is none or question.model.asks_about(field) }
+  claim Question.find_flip.calls.size <= question.model.asked_count(region.size)
 
   var needs = List<Evidence?>()
-  for field in 0..question.record.size {
-    invariant Question.find_flip.calls.size <= field
+  for field, is_asked in question.model.asked_fields() {
+    invariant Question.find_flip.calls.size <= question.model.asked_count(field)
 
-    needs.push(try_to_free(question, edit region, field))
+    if is_asked {
+      needs.push(try_to_free(question, edit region, field))
+    } else {
+      free_unasked(question, edit region, field)
+      needs.push(none)
+    }
   }
 
   needs
+}
+
+// A field that no tree asks about can't change the verdict, so it's freed with no search.
+fn free_unasked(question: Question, edit region: List<Range>, field: Int) {
+  proved require question.model.encloses(region) and question.is_safe(region)
+  proved require 0 <= field < region.size and not question.model.asks_about(field)
+  claim region == (old region).with_item_at(field, range_of(question.model.fields[field]))
+  claim question.is_safe(region)
+
+  spec before = region
+  region[field] = range_of(question.model.fields[field])
+  prove every record: List<Int> {
+    if contains(region, record) { question.model.verdict_of(record) == question.verdict }
+  } by {
+    keeps_verdict(question.model, record, field, before[field].low)
+    prove contains(before, record.with_item_at(field, before[field].low))
+  }
 }
 
 // Gives a field its whole range if that lets in no flip. Otherwise it returns what's in the way.
@@ -161,13 +184,14 @@ fn try_to_free(question: Question, edit region: List<Range>, field: Int) -> Evid
 // Widens each field that's needed in turn, and returns their facts.
 fn widen_facts(question: Question, needs: [Evidence?], edit region: List<Range>) -> List<Fact> {
   proved require needs.size == region.size and is_freed(question, needs, region)
+  proved require every field, need in needs { need is none or question.model.asks_about(field) }
   claim is_widened(question, needs, needs.size, result, region)
-  claim Question.find_flip.calls.size <= 160 * needs.size
+  claim Question.find_flip.calls.size <= 160 * question.model.asked_count(needs.size)
 
   var widened = List<Fact>()
   for field, need in needs {
     invariant is_widened(question, needs, field, widened, region)
-    invariant Question.find_flip.calls.size <= 160 * field
+    invariant Question.find_flip.calls.size <= 160 * question.model.asked_count(field)
 
     without = need else continue
     below = stretch(question, edit region, field, :left)

@@ -26,6 +26,20 @@ pub fn unknown_field(tree: Tree, field_count: Int) -> Int? {
   unknown_field(split.left, field_count) else unknown_field(split.right, field_count)
 }
 
+// Marks each field that the tree asks about.
+pub fn mark_fields(tree: Tree, edit is_asked: List<Bool>) {
+  proved require fits(tree, is_asked.size)
+  claim is_asked.size == old is_asked.size
+  claim every field in 0..is_asked.size {
+    is_asked[field] == (old is_asked[field] or asks(tree, field))
+  }
+
+  :split(split) = tree else return
+  is_asked[split.field] = true
+  mark_fields(split.left, edit is_asked)
+  mark_fields(split.right, edit is_asked)
+}
+
 pub spec fn fits(tree: Tree, field_count: Int) -> Bool {
   :split(split) = tree else return true
   0 <= split.field < field_count
@@ -48,4 +62,14 @@ pub spec fn score_of(tree: Tree, record: [Int]) -> Int {
 
 pub spec fn goes_left(record: [Int], field: Int, cut: Int) -> Bool {
   0 <= field < record.size and record[field] <= cut
+}
+
+pub proof fn ignores_unasked(tree: Tree, record: [Int], field: Int, value: Int) {
+  require not asks(tree, field), 0 <= field < record.size
+  claim score_of(tree, record.with_item_at(field, value)) == score_of(tree, record)
+
+  if tree is :split(split) {
+    ignores_unasked(split.left, record, field, value)
+    ignores_unasked(split.right, record, field, value)
+  }
 }

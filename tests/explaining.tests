@@ -174,3 +174,8 @@ test "fields that no tree asks about don't each cost a search" {
     expect "{reason}" == "yes, because word 123456 is 1"
   }
 }
+
+test "a field that no tree asks about is freed even with no steps" {
+  reason = explain(digits([split(1, 4, leaf(0), leaf(1))], 1), [7, 8, 9], max_steps: 0)
+  expect "{reason}" == "yes, because y is 8 (which may not be needed)"
+}
