@@ -97,7 +97,8 @@ in search.stet, and in models.stet and facts.stet. None of them rests on a check
   values it has, and other fields add none.
 - The printed sentence has the verdict and every fact. It only leaves out an end of a range that's
   the field's own, and it says so if a fact may not be needed.
-- A model or a record is refused just in the cases that the table gives.
+- A model or a record is refused just in the cases that the table gives, and the error names a
+  field, tree or size that's really at fault.
 - `explain` never runs forever. It never panics, and nor does building a model, scoring, matching or
   printing, unless it runs out of stack or memory.
 
@@ -110,7 +111,7 @@ it, and takes the fields' names as they are, even if two are the same.
 It's **only tested** that:
 - `:undecided` only appears where a search gave up, so a limit that none reaches changes nothing.
 - With `max_steps`, a range that's too hard to check whole is still widened part of the way.
-- A refusal names the right field or tree, and is worded properly.
+- A refusal is worded properly.
 
 The tests also compare reasons on small random models with trying every record, in the fields' order,
 and read the printed sentences back to see which records they cover.

@@ -54,6 +54,12 @@ pub fn Model.new(take fields: List<Field>, take trees: List<Tree>, threshold: In
     result.fields == fields and identical(result.trees, trees) and result.threshold == threshold
   }
 
+  // A refusal names something that's really wrong.
+  claim if fails :empty_range(field) { fields.has(field) and field.low > field.high }
+  claim if fails :unknown_field(at, field) {
+    0 <= at < trees.size and asks(trees[at], field) and not (0 <= field < fields.size)
+  }
+
   for field in fields {
     if field.low > field.high { fail :empty_range(field) }
   }
@@ -71,6 +77,7 @@ pub fn Model.score(self, record: [Int]) -> i128 fails RecordError {
   claim never panics except ["deep recursion"]
   claim succeeds == @allows(record)
   claim if succeeds { result == @total_of(record) }
+  claim if fails RecordError(error) { @is_fault(record, error) }
 
   if record.size != @fields.size { fail :wrong_size(@fields.size, record.size) }
   for at, field in @fields {
@@ -87,6 +94,7 @@ pub fn Model.verdict(self, record: [Int]) -> Verdict fails RecordError {
   claim never panics except ["deep recursion"]
   claim succeeds == @allows(record)
   claim if succeeds { result == @verdict_of(record) }
+  claim if fails RecordError(error) { @is_fault(record, error) }
 
   if @score(record) >= @threshold { :yes } else { :no }
 }
@@ -113,6 +121,17 @@ internal fn Model.asked_fields(self) -> List<Bool> {
 pub spec fn Model.allows(self, record: [Int]) -> Bool {
   record.size == @fields.size
     and every at, field in @fields { field.low <= record[at] <= field.high }
+}
+
+// Whether the error is true of the record.
+pub spec fn Model.is_fault(self, record: [Int], error: RecordError) -> Bool {
+  match error {
+    :wrong_size(expected, found) =>
+      expected == @fields.size and found == record.size and found != expected
+    :out_of_range(field) => record.size == @fields.size and any at in 0..record.size {
+      @fields[at] == field and not (field.low <= record[at] <= field.high)
+    }
+  }
 }
 
 // Whether a region has only possible records.

@@ -55,6 +55,7 @@ pub fn explain(model: Model, record: [Int], max_steps: Size? = none) -> Reason f
   // Every possible record is explained, and gets the verdict that the trees give it.
   claim succeeds == model.allows(record)
   claim if succeeds { result.verdict == model.verdict_of(record) }
+  claim if fails RecordError(error) { model.is_fault(record, error) }
 
   // Every possible record that has the stated facts gets the same verdict.
   claim if succeeds {

@@ -20,6 +20,7 @@ pub fn score(tree: Tree, record: [Int]) -> Int {
 // Finds a field that the tree asks about, and that a record of this size doesn't have.
 pub fn unknown_field(tree: Tree, field_count: Int) -> Int? {
   claim (result is none) == fits(tree, field_count)
+  claim if result is some(field) { asks(tree, field) and not (0 <= field < field_count) }
 
   :split(split) = tree else return none
   if not (0 <= split.field < field_count) { return split.field }
