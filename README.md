@@ -92,7 +92,7 @@ in search.stet, and in models.stet and facts.stet. None of them rests on a check
   end's example has it for every later fact. So without `max_steps`, no field is kept to free a
   later one, and no range is cut short to widen a later one.
 - Every search has the caller's `max_steps`. It never takes more, and only gives up once it has
-  taken them all.
+  taken them all. Unless one gives up, nothing is undecided.
 - A reason takes at most 161 searches for each field that a tree splits on, however many cuts or
   values it has, and other fields add none.
 - The printed sentence has the verdict and every fact. It only leaves out an end of a range that's
@@ -109,7 +109,7 @@ how long one takes. The sentence's proof is for a reason as `explain` returns
 it, and takes the fields' names as they are, even if two are the same.
 
 It's **only tested** that:
-- `:undecided` only appears where a search gave up, so a limit that none reaches changes nothing.
+- A limit that no search reaches changes nothing.
 - With `max_steps`, a range that's too hard to check whole is still widened part of the way.
 - A refusal is worded properly.
 

@@ -111,6 +111,11 @@ pub fn explain(model: Model, record: [Int], max_steps: Size? = none) -> Reason f
     every fact in result.facts { is_decided(fact) }
   }
 
+  // Nor is it unless a search gave up.
+  claim if succeeds {
+    (every fact in result.facts { is_decided(fact) }) or Question.find_flip failed _
+  }
+
   // Every search has the caller's limit, which find_flip claims to keep to.
   claim before Question.find_flip(asked, _) { asked.max_steps == max_steps }
 
@@ -136,10 +141,12 @@ fn free_fields(question: Question, edit region: List<Range>) -> List<Evidence?> 
   claim result.size == region.size and is_freed(question, result, region)
   claim every field, need in result { need is none or question.model.asks_about(field) }
   claim Question.find_flip.calls.size <= question.model.asked_count(region.size)
+  claim not result.has(:undecided) or Question.find_flip failed _
 
   var needs = List<Evidence?>()
   for field, is_asked in question.model.asked_fields() {
     invariant Question.find_flip.calls.size <= question.model.asked_count(field)
+    invariant not needs.has(:undecided) or Question.find_flip failed _
 
     if is_asked {
       needs.push(try_to_free(question, edit region, field))
@@ -188,11 +195,17 @@ fn widen_facts(question: Question, needs: [Evidence?], edit region: List<Range>)
   proved require every field, need in needs { need is none or question.model.asks_about(field) }
   claim is_widened(question, needs, needs.size, result, region)
   claim Question.find_flip.calls.size <= 160 * question.model.asked_count(needs.size)
+  claim (every fact in result { is_decided(fact) })
+    or needs.has(:undecided)
+    or Question.find_flip failed _
 
   var widened = List<Fact>()
   for field, need in needs {
     invariant is_widened(question, needs, field, widened, region)
     invariant Question.find_flip.calls.size <= 160 * question.model.asked_count(field)
+    invariant (every fact in widened { is_decided(fact) })
+      or needs.has(:undecided)
+      or Question.find_flip failed _
 
     without = need else continue
     below = stretch(question, edit region, field, :left)

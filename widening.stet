@@ -28,6 +28,7 @@ pub fn stretch(question: Question, edit region: List<Range>, field: Int, side: S
 
   claim is_edge(question, region, field, side, result)
   claim Question.find_flip.calls.size <= max_retreats + 64
+  claim result is not some(:undecided) or Question.find_flip failed _
 
   var safe_end = region[field].end(side), retreats = 0
   var end = range_of(question.model.fields[field]).end(side), obstacle: Evidence? = none
@@ -47,6 +48,7 @@ pub fn stretch(question: Question, edit region: List<Range>, field: Int, side: S
 
     // The obstacle is just beyond the furthest end that's still possible.
     invariant stops_at(question, region, field, side, end, obstacle)
+    invariant obstacle is not some(:undecided) or Question.find_flip failed _
 
     // Every search but a retreat halves the gap.
     invariant 0 <= retreats <= max_retreats
