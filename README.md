@@ -109,7 +109,8 @@ how long one takes. The sentence's proof is for a reason as `explain` returns
 it, and takes the fields' names as they are, even if two are the same.
 
 It's **only tested** that:
-- A limit that no search reaches changes nothing.
+- A limit that no search reaches changes nothing, and a search that gives up doesn't discard the
+  examples that others find.
 - With `max_steps`, a range that's too hard to check whole is still widened part of the way.
 - A refusal is worded properly.
 

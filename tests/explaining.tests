@@ -105,6 +105,23 @@ test "an undecided fact is dropped if widening covers its whole field" {
   expect explain(seesaw(0, 1, 1), [1, 4, 1], max_steps: 1).facts.is_empty()
 }
 
+test "a search that gives up doesn't cost a later fact its examples" {
+  model = digits(seesaw(0, 1, 1).trees + [split(2, 4, leaf(-9), leaf(0))], 1)
+  facts = explain(model, [1, 1, 7], max_steps: 2).facts
+  expect facts.map(fact => fact.name) == ["y", "z"] and facts[0].without == :undecided
+  expect facts[1].without is :flips([_, 1, 4]) and facts[1].below is some(:flips([_, _, 4]))
+}
+
+test "an end is decided if a flip turns up after a search of more values gave up" {
+  // These two only clash where y is above 6, and any y above 2 flips the verdict.
+  rising = split(1, 6, leaf(1), split(0, 4, leaf(0), leaf(2)))
+  falling = split(1, 6, leaf(1), split(0, 4, leaf(2), leaf(0)))
+  model = digits([rising, falling, split(1, 2, leaf(0), leaf(-1))], 2)
+  fact = explain(model, [1, 1, 1], max_steps: 1).facts[0]
+  expect (fact.name, fact.low, fact.high) == ("y", 0, 2)
+  expect fact.above == :flips([1, 3, 1])
+}
+
 // Every record gets a yes, which is plain to see while the last field is 0. Otherwise a search
 // splits on all the other fields but one, on every branch, and so takes 4^count - 1 steps.
 fn seesaws(count: Int) -> Model {
