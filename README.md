@@ -116,3 +116,6 @@ It's **only tested** that:
 
 The tests also compare reasons on small random models with trying every record, in the fields' order,
 and read the printed sentences back to see which records they cover.
+
+slow/importing.sh runs the example above, and proves the claims, in a project that imports the
+package. The gate doesn't run it, so run it after you change a proof.
