@@ -8,6 +8,17 @@
   of values counts as a possible record. There are no missing values.
 - **What if a search would take too long?** By default it runs to the end. If the caller sets a limit,
   a fact that the search gives up on is kept, and is called undecided and not necessary.
+- **Should there be a limit on a whole reason?** `max_steps` is for each search, and there's none by
+  default. One budget for all the searches would be easier to choose, but the first fields could use
+  it all up.
+- **Should a very deep tree be refused?** Any depth is accepted, and one of about half a million
+  levels panics when the stack runs out, or sooner on a smaller stack. A limit in `Model.new` would
+  make that an error, but the spec gives none.
+- **May two fields share a name?** They may, since a name is only a label. But the sentence doesn't
+  tell them apart, so its reader can take a fact to be about the wrong one. `Model.new` could refuse
+  them instead.
+- **Should the sentence mark an undecided end of a range?** It prints one as it does any other. The
+  range is still enough, but a reader may take its end for the point where the verdict can flip.
 
 ## Rules that must always hold
 1. The verdict is the trees' own: yes exactly when their scores add up to the threshold or more.
@@ -19,13 +30,13 @@
 6. A model or a record that makes no sense is refused, and nothing else is.
 7. The sentence that I'm told promises no more, and no less, than my reason does.
 8. Fields are freed, and then widened, in their order.
-9. No search takes more than `max_steps`, or gives up before it has taken them all.
+9. No search takes more than `max_steps`, or gives up before it has taken them all. The number of
+   searches is limited by the number of fields that the trees split on.
 10. No call panics, unless it runs out of stack or memory.
 
 ## Other rules
 - Facts are listed in the fields' order.
-- A field's name is only a label, so two may share one. The sentence doesn't tell them apart.
-- The sentence prints an undecided end of a range as it does any other, and doesn't mark it.
 - A cut may lie outside its field's range. A branch that no possible record reaches is ignored.
-- A field that no tree splits on is freed without a search, so it's never a fact, even with `max_steps: 0`.
+- A field that no tree splits on is freed without a search, so it's never a fact, even with
+  `max_steps: 0`.
 - An example may differ from the record in any field that has no fact.

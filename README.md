@@ -76,6 +76,10 @@ which is one pass over the trees. The reason still guarantees the verdict. But i
 that isn't needed, or a range that could be wider, and the evidence there is `:undecided` in place
 of `:flips(example)`.
 
+Without a limit, time can also grow with the square of the number of cuts on one field, and memory
+with the number of trees times the depth of a search. Two trees that cancel over 40,000 cuts take
+about 15 s, and 8,000 stumps that cancel over 4,000 fields take 760 MB.
+
 ## What's proved
 
 These hold for every model and record. The claims are on `explain` in reasons.stet, on `find_flip`
@@ -103,10 +107,11 @@ in search.stet, and in models.stet and facts.stet. None of them rests on a check
   printing, unless it runs out of stack or memory.
 
 **Where the proofs stop.** Trees and searches are walked by recursion, and the stack isn't covered.
-A tree that's 100,000 levels deep is tested, and a deeper one can exhaust it. A search goes one level
-deeper for each cut that it settles. Searches and their steps are counted, but nothing is proved about
-how long one takes. The sentence's proof is for a reason as `explain` returns
-it, and takes the fields' names as they are, even if two are the same.
+A tree that's 100,000 levels deep is tested in a native program. A deeper one can exhaust the stack,
+and a browser or another language's host has far less of it. A search goes one level deeper for each
+cut that it settles. Searches and their steps are counted, but nothing is proved about how long one
+takes. The sentence's proof is for a reason as `explain` returns it, and takes the fields' names as
+they are, even if two are the same.
 
 It's **only tested** that:
 - A limit that no search reaches changes nothing, and a search that gives up doesn't discard the
