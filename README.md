@@ -78,7 +78,7 @@ of `:flips(example)`.
 
 Without a limit, time can also grow with the square of the number of cuts on one field, and memory
 with the number of trees times the depth of a search. Two trees that cancel over 40,000 cuts take
-about 15 s, and 8,000 stumps that cancel over 4,000 fields take 760 MB.
+10 to 15 s, and 8,000 stumps that cancel over 4,000 fields take 760 MB.
 
 ## What's proved
 

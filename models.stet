@@ -105,15 +105,7 @@ internal fn Model.asked_fields(self) -> List<Bool> {
   claim every field, is_asked in result { is_asked == @asks_about(field) }
 
   var is_asked = List.filled(@fields.size, false)
-  for at, tree in @trees {
-    invariant is_asked.size == @fields.size
-    invariant every field in 0..is_asked.size {
-      is_asked[field] == any each in @trees[..at] { asks(each, field) }
-    }
-
-    mark_fields(tree, edit is_asked)
-  }
-
+  for tree in @trees { mark_fields(tree, edit is_asked) }
   is_asked
 }
 

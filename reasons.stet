@@ -120,7 +120,7 @@ pub fn explain(model: Model, record: [Int], max_steps: Size? = none) -> Reason f
   claim before Question.find_flip(asked, _) { asked.max_steps == max_steps }
 
   // No model can multiply that limit by its number of cuts, by the size of its ranges, or by fields
-  // that it doesn't use.
+  // that it doesn't use. A field takes one search to free, and at most 80 for each end.
   claim Question.find_flip.calls.size <= 161 * model.asked_count(model.fields.size)
 
   // The printed sentence has every fact, and leaves out only an end that's the field's own.
@@ -146,7 +146,6 @@ fn free_fields(question: Question, edit region: List<Range>) -> List<Evidence?> 
   var needs = List<Evidence?>()
   for field, is_asked in question.model.asked_fields() {
     invariant Question.find_flip.calls.size <= question.model.asked_count(field)
-    invariant not needs.has(:undecided) or Question.find_flip failed _
 
     if is_asked {
       needs.push(try_to_free(question, edit region, field))
@@ -171,8 +170,9 @@ fn free_unasked(question: Question, edit region: List<Range>, field: Int) {
   prove every record: List<Int> {
     if contains(region, record) { question.model.verdict_of(record) == question.verdict }
   } by {
-    keeps_verdict(question.model, record, field, before[field].low)
+    // With this field put back, the record is one that's known to be safe.
     prove contains(before, record.with_item_at(field, before[field].low))
+    keeps_verdict(question.model, record, field, before[field].low)
   }
 }
 
@@ -201,11 +201,9 @@ fn widen_facts(question: Question, needs: [Evidence?], edit region: List<Range>)
 
   var widened = List<Fact>()
   for field, need in needs {
+    // The earlier facts stay finished as this one is widened.
     invariant is_widened(question, needs, field, widened, region)
     invariant Question.find_flip.calls.size <= 160 * question.model.asked_count(field)
-    invariant (every fact in widened { is_decided(fact) })
-      or needs.has(:undecided)
-      or Question.find_flip failed _
 
     without = need else continue
     below = stretch(question, edit region, field, :left)

@@ -48,11 +48,9 @@ pub fn stretch(question: Question, edit region: List<Range>, field: Int, side: S
 
     // The obstacle is just beyond the furthest end that's still possible.
     invariant stops_at(question, region, field, side, end, obstacle)
-    invariant obstacle is not some(:undecided) or Question.find_flip failed _
 
     // Every search but a retreat halves the gap.
     invariant 0 <= retreats <= max_retreats
-    invariant 0 <= Question.find_flip.calls.size - retreats <= 64
     invariant gap < 1 << (64 - (Question.find_flip.calls.size - retreats))
     decreases gap
 
