@@ -5,7 +5,7 @@ import ./models { range_of }
 import ./regions { Range, Side, is_within }
 import ./search { OutOfSteps, Question }
 
-// Trained models seldom need more than a few.
+// How many flips an end backs away from before it bisects, which takes at most 64 more searches.
 const max_retreats = 16
 
 // Moves one end of a field's range as far out as it can go with no flip in the region. Returns what
