@@ -45,7 +45,7 @@ demo/main.stet is a longer example: `stet build demo/main.stet -o tmp/demo && tm
 
 | Name | What it is |
 |-|-|
-| `Model.new(fields, trees, threshold)` | A model. It fails with a `ModelError` for an empty range or a split on an unknown field. |
+| `Model.new(fields, trees, threshold)` | A model. It fails with a `ModelError` for an empty range, a split on an unknown field, or two fields with exactly the same name. |
 | `model.score(record)`, `model.verdict(record)` | The total, and `:yes` or `:no`. They fail with a `RecordError` unless the record is *possible*: it has one value for each field, in that field's range. |
 | `explain(model, record)` | A `Reason`, with its `verdict`, its `facts`, and the `ranges` that it allows for all the fields. It fails as `score` does. |
 | `reason.matches(record)` | Whether the reason holds for another record. |

@@ -10,7 +10,11 @@ pub fn range_of(field: Field) -> Range { Range { low: field.low, high: field.hig
 
 pub type Verdict = yes | no
 
-pub type ModelError = empty_range(field: Field) | unknown_field(tree: Int, field: Int)
+pub type ModelError =
+  | empty_range(field: Field)
+  | unknown_field(tree: Int, field: Int)
+  // `later` is the position of the first field that repeats a name, which `earlier` already has.
+  | repeated_name(name: Text, earlier: Int, later: Int)
 
 pub ModelError is Shown {
   fn text(self) -> Text {
@@ -19,6 +23,7 @@ pub ModelError is Shown {
     match self {
       :empty_range(field) => "{field.name} has no values from {field.low} to {field.high}"
       :unknown_field(tree, field) => "tree {tree} splits on field {field}, which doesn't exist"
+      :repeated_name(name, earlier, later) => "fields {earlier} and {later} are both named {name}"
     }
   }
 }
@@ -43,13 +48,12 @@ pub type Model {
 }
   claim every field in @fields { field.low <= field.high }
   claim every tree in @trees { fits(tree, @fields.size) }
+  claim have_distinct_names(@fields)
 
 pub fn Model.new(take fields: List<Field>, take trees: List<Tree>, threshold: Int) -> Model
     fails ModelError {
   claim never panics except ["deep recursion"]
-  claim succeeds
-    == ((every field in fields { field.low <= field.high })
-      and every tree in trees { fits(tree, fields.size) })
+  claim succeeds == (is_scorable(fields, trees) and have_distinct_names(fields))
   claim if succeeds {
     result.fields == fields and identical(result.trees, trees) and result.threshold == threshold
   }
@@ -60,12 +64,30 @@ pub fn Model.new(take fields: List<Field>, take trees: List<Tree>, threshold: In
     0 <= at < trees.size and asks(trees[at], field) and not (0 <= field < fields.size)
   }
 
+  claim if fails :repeated_name(name, earlier, later) {
+    0 <= earlier < later < fields.size
+      and fields[earlier].name == name
+      and fields[later].name == name
+  }
+
+  // It's the first repeat, and the model has no other kind of fault.
+  claim if fails :repeated_name(_, _, later) {
+    have_distinct_names(fields[..later]) and is_scorable(fields, trees)
+  }
+
   for field in fields {
     if field.low > field.high { fail :empty_range(field) }
   }
 
   for at, tree in trees {
     if unknown_field(tree, fields.size) is some(field) { fail :unknown_field(at, field) }
+  }
+
+  var positions = Map<Str, Int>()
+  for at, field in fields {
+    if positions.put(field.name, at) is some(earlier) {
+      fail :repeated_name(field.name, earlier, at)
+    }
   }
 
   Model { fields, trees, threshold }
@@ -107,6 +129,18 @@ internal fn Model.asked_fields(self) -> List<Bool> {
   var is_asked = List.filled(@fields.size, false)
   for tree in @trees { mark_fields(tree, edit is_asked) }
   is_asked
+}
+
+// Whether every field has values, and every split is on one of the fields.
+pub spec fn is_scorable(fields: [Field], trees: [Tree]) -> Bool {
+  (every field in fields { field.low <= field.high })
+    and every tree in trees { fits(tree, fields.size) }
+}
+
+pub spec fn have_distinct_names(fields: [Field]) -> Bool {
+  every later in 0..fields.size {
+    every earlier in 0..later { fields[earlier].name != fields[later].name }
+  }
 }
 
 // Whether this is a possible record.

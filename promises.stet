@@ -19,6 +19,10 @@ pub spec fn is_true_of(fact: Fact, model: Model, record: [Int]) -> Bool {
     and fact.high <= field.high
 }
 
+pub spec fn names_one_field(fact: Fact, model: Model) -> Bool {
+  every at, field in model.fields { (field.name == fact.name) == (at == fact.field) }
+}
+
 pub spec fn are_in_field_order(stated: [Fact]) -> Bool {
   every j in 0..stated.size {
     every i in 0..j { stated[i].field < stated[j].field }

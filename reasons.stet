@@ -80,6 +80,11 @@ pub fn explain(model: Model, record: [Int], max_steps: Size? = none) -> Reason f
 
   claim if succeeds { are_in_field_order(result.facts) }
 
+  // A fact's name is its own field's, and no other's.
+  claim if succeeds {
+    every fact in result.facts { names_one_field(fact, model) }
+  }
+
   // Each example of why a fact is necessary flips the verdict without it.
   claim if succeeds {
     every fact in result.facts { shows_need(fact, model, result) }

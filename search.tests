@@ -61,6 +61,7 @@ test "trees that cancel each other are ruled out together" {
     trees.push(split(field, 0, leaf(0), leaf(1)))
   }
 
-  model = Model.new(List.filled(60, Field { name: "bit", low: 0, high: 1 }), trees, 61)
+  bits = List.filled_by(60, at => Field { name: "bit {at}", low: 0, high: 1 })
+  model = Model.new(bits, trees, 61)
   expect find_flip(model, :no, whole(model), List.filled(60, 0)) is none
 }

@@ -51,6 +51,28 @@ fn main() {
 
   deep = Model.new(line, [rising, falling], 100_000)
   run("2 trees of depth 100000", deep, [[3], [200_000]], edit rng)
+
+  run_million_names()
+}
+
+// Comparing every pair of these names would take hours.
+fn run_million_names() {
+  start = Clock.monotonic()
+  var fields = List.filled_by(1_000_000, at => Field { name: "f{at}", low: 0, high: 9 })
+  tree = split(0, 4, leaf(0), leaf(1))
+  reason = explain(Model.new(fields, [tree], 1), List.filled(fields.size, 9))
+  if "{reason}" != "yes, because f0 is at least 5" { panic("a million fields gave {reason}") }
+
+  fields[999_999].name = "f0"
+  _ = Model.new(fields, [tree], 1) catch error {
+    if "{error}" != "fields 0 and 999999 are both named f0" { panic("a repeat gave {error}") }
+    Console.print(
+      "1000000 fields, accepted and then refused: {(Clock.monotonic() - start).ms()} ms"
+    )
+    return
+  }
+
+  panic("a repeated name was accepted")
 }
 
 fn run(title: Str, model: Model, records: [List<Int>], edit rng: Rng, max_steps: Size? = none) {

@@ -132,7 +132,8 @@ fn seesaws(count: Int) -> Model {
     trees.extend([split(x, 0, falling, rising), split(x, 0, rising, falling)])
   }
 
-  Model.new(List.filled(2 * count + 1, Field { name: "bit", low: 0, high: 1 }), trees, count)
+  bits = List.filled_by(2 * count + 1, at => Field { name: "bit {at}", low: 0, high: 1 })
+  Model.new(bits, trees, count)
 }
 
 test "a search takes all of max_steps, and not one more" {
@@ -149,7 +150,7 @@ test "a search takes all of max_steps, and not one more" {
 
 test "max_steps ends a search that would take years" {
   reason = explain(seesaws(50), List.filled(101, 0), max_steps: each(6, 500))
-  expect "{reason}" == "yes, because bit is 0 (which may not be needed)"
+  expect "{reason}" == "yes, because bit 100 is 0 (which may not be needed)"
 }
 
 // Scores 1 for the ids that are these multiples of a million, and 0 for all the others.

@@ -40,6 +40,32 @@ test "a split on an unknown field is refused, however deep it is" {
   expect Model.new([digit("x")], [leaf(0), deep], 0) fails :unknown_field(1, 1)
 }
 
+test "the first field that repeats a name is refused, even if no tree uses it" {
+  fields = ["income", "debt", "debt", "income"].map(name => digit(name))
+  expect Model.new(fields, [], 0) fails :repeated_name("debt", 1, 2)
+  expect Model.new(
+    [digit("income"), digit("income")],
+    [split(1, 4, leaf(0), leaf(1))],
+    1,
+  ) fails :repeated_name("income", 0, 1)
+}
+
+test "names are compared exactly" {
+  expect Model.new(["income", "Debt", "debt"].map(name => digit(name)), [], 0).fields.size == 3
+
+  // The last two are the same letter, with its accent built in and apart.
+  alike = ["debt", "debt ", "", " ", "\u{e9}", "e\u{301}"].map(name => digit(name))
+  expect Model.new(alike, [], 0).fields == alike
+  expect Model.new(alike + [digit("")], [], 0) fails :repeated_name("", 2, 6)
+}
+
+test "any other fault is reported before a repeated name" {
+  (income, empty) = (digit("income"), Field { name: "income", low: 1, high: 0 })
+  expect Model.new([income, empty], [], 1) fails :empty_range(Field { low: 1, high: 0, .. })
+  expect Model.new([income, income, empty], [], 1) fails :empty_range(Field { low: 1, high: 0, .. })
+  expect Model.new([income, income], [split(2, 4, leaf(0), leaf(1))], 1) fails :unknown_field(0, 2)
+}
+
 test "a record has to fit the fields" {
   expect two_trees().verdict([1]) fails :wrong_size(2, 1)
   expect two_trees().verdict([1, 2, 3]) fails :wrong_size(2, 3)
@@ -50,6 +76,7 @@ test "a refusal says what's wrong" {
   expect "{ModelError.empty_range(Field { name: "age", low: 1, high: 0 })}"
     == "age has no values from 1 to 0"
   expect "{ModelError.unknown_field(2, 7)}" == "tree 2 splits on field 7, which doesn't exist"
+  expect "{ModelError.repeated_name("debt", 1, 2)}" == "fields 1 and 2 are both named debt"
   expect "{RecordError.wrong_size(2, 3)}" == "the record's size is 3, and should be 2"
   expect "{RecordError.out_of_range(digit("y"))}" == "y has to be from 0 to 9"
 }
