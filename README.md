@@ -74,7 +74,14 @@ for one reason, from the gradient-boosted models in test/large.stet:
 `explain(model, record, max_steps: 500)` makes each of its searches give up after 500 steps, each of
 which is one pass over the trees. The reason still guarantees the verdict. But it may keep a fact
 that isn't needed, or a range that could be wider, and the evidence there is `:undecided` in place
-of `:flips(example)`.
+of `:flips(example)`. The sentence follows such a fact with a note:
+
+| Undecided | Note |
+|-|-|
+| `without`, whatever the ends are | (which may not be needed) |
+| Only `below` | (the range may reach lower) |
+| Only `above` | (the range may reach higher) |
+| `below` and `above` | (the range may reach lower or higher) |
 
 Without a limit, time can also grow with the square of the number of cuts on one field, and memory
 with the number of trees times the depth of a search. Two trees that cancel over 40,000 cuts take

@@ -62,7 +62,11 @@ pub Fact is Shown {
       if knows_ends(self, fields) { result == clause_for(self, fields) }
     }
 
-    if @without is :undecided { "{@statement()} (which may not be needed)" } else { @statement() }
+    // It has a note just when some of its evidence is undecided.
+    claim (result != @statement())
+      == (@without is :undecided or @below is some(:undecided) or @above is some(:undecided))
+
+    @statement() + @note()
   }
 }
 
@@ -71,6 +75,16 @@ fn Fact.statement(self) -> Text {
   if @below is none { return "{@name} is at most {@high}" }
   if @above is none { return "{@name} is at least {@low}" }
   "{@name} is from {@low} to {@high}"
+}
+
+fn Fact.note(self) -> Str {
+  if @without is :undecided { return " (which may not be needed)" }
+  match (@below, @above) {
+    (some(:undecided), some(:undecided)) => " (the range may reach lower or higher)"
+    (some(:undecided), _) => " (the range may reach lower)"
+    (_, some(:undecided)) => " (the range may reach higher)"
+    else => ""
+  }
 }
 
 pub spec fn sentence_for(reason: Reason, fields: [Field]) -> [u8] {
@@ -93,8 +107,15 @@ pub spec fn clause_for(fact: Fact, fields: [Field]) -> [u8] {
     "from " + low + " to " + high
   }
 
-  doubt = if fact.without is :undecided { " (which may not be needed)" } else { "" }
-  fact.name + " is " + values + doubt
+  fact.name + " is " + values + doubt_for(fact)
+}
+
+pub spec fn doubt_for(fact: Fact) -> [u8] {
+  if fact.without is :undecided { return " (which may not be needed)" }
+  (lower, higher) = (fact.below is some(:undecided), fact.above is some(:undecided))
+  if not (lower or higher) { return "" }
+  ways = if not higher { "lower" } else if not lower { "higher" } else { "lower or higher" }
+  " (the range may reach " + ways + ")"
 }
 
 // Whether a fact has evidence for just those ends that aren't its field's own.

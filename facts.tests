@@ -9,24 +9,36 @@ data Clause {
   name: Text,
   low: Int = Int.min_value(),
   high: Int = Int.max_value(),
-  is_doubted: Bool,
+  is_doubted: Bool = false,
+  may_reach_lower: Bool = false,
+  may_reach_higher: Bool = false,
 }
 
 fn number(word: Str) -> Int { word.to_int() else panic("{word} isn't a number") }
 
 fn read_clause(text: Str) -> Clause {
-  plain = text.trim_suffix(" (which may not be needed)")
-  is_doubted = plain != text
-  match plain.words().list() {
-    [name, "is", value] => Clause { name, low: number(value), high: number(value), is_doubted }
-    [name, "is", "at", "least", low] => Clause { name, low: number(low), is_doubted }
-    [name, "is", "at", "most", high] => Clause { name, high: number(high), is_doubted }
-    [name, "is", "from", low, "to", high] => Clause {
-      name,
-      low: number(low),
-      high: number(high),
-      is_doubted,
+  (statement, note) = text.cut_text(" (")
+  clause = read_statement(statement)
+  match note {
+    none => clause
+    some("which may not be needed)") => Clause { ..clause, is_doubted: true }
+    some("the range may reach lower)") => Clause { ..clause, may_reach_lower: true }
+    some("the range may reach higher)") => Clause { ..clause, may_reach_higher: true }
+    some("the range may reach lower or higher)") => Clause {
+      ..clause,
+      may_reach_lower: true,
+      may_reach_higher: true,
     }
+    else => panic("can't read {text}")
+  }
+}
+
+fn read_statement(text: Str) -> Clause {
+  match text.words().list() {
+    [name, "is", value] => Clause { name, low: number(value), high: number(value) }
+    [name, "is", "at", "least", low] => Clause { name, low: number(low) }
+    [name, "is", "at", "most", high] => Clause { name, high: number(high) }
+    [name, "is", "from", low, "to", high] => Clause { name, low: number(low), high: number(high) }
     else => panic("can't read {text}")
   }
 }
@@ -70,11 +82,55 @@ test "a sentence has every fact, however many there are" {
   expect clauses == fields.map(field => Clause { name: field.name, low: 5, is_doubted: false })
 }
 
-test "an undecided end is printed, as one that has an example is" {
-  (below, above) = (each(Evidence.undecided, :flips([2])), each(Evidence.undecided, :flips([7])))
-  fact = Fact { field: 0, name: "x", value: 4, low: 3, high: 6, without: :flips([0]), below, above }
-  expect "{fact}" == "x is from 3 to 6"
-  expect "{Fact { ..fact, below: none }}" == "x is at most 6"
-  expect "{Fact { ..fact, above: none }}" == "x is at least 3"
-  expect "{Fact { ..fact, without: :undecided }}" == "x is from 3 to 6 (which may not be needed)"
+test "an end that a sentence gives as settled is where the verdict can flip" (seed: u64) {
+  var rng = random.new(seed)
+  model = small_model(edit rng)
+  record = random_record(edit rng, model)
+  verdict = plain_verdict(model, record)
+  flips = every_record(model).filter(other => plain_verdict(model, other) != verdict)
+  limits: List<Size?> = [none, 0, 1, 2]
+  for max_steps in limits {
+    reason = explain(model, record, max_steps)
+    clauses = read_sentence("{reason}", verdict)
+    for at, clause in clauses {
+      if clause.is_doubted { continue }
+      fact = reason.facts[at]
+      expect clause.may_reach_lower == (fact.below == :undecided)
+      expect clause.may_reach_higher == (fact.above == :undecided)
+
+      others = clauses.filter(other => other.name != clause.name)
+      flipping = flips
+        .filter(flip => others.all(other => other.describes(model, flip)))
+        .map(flip => flip[fact.field])
+      field = model.fields[fact.field]
+      expect clause.may_reach_lower or clause.low <= field.low or flipping.has(clause.low - 1)
+      expect clause.may_reach_higher or clause.high >= field.high or flipping.has(clause.high + 1)
+    }
+  }
+}
+
+test "an undecided end is marked in every form of a fact, unless the fact may not be needed" {
+  (flips, undecided) = (Evidence.flips([0]), Evidence.undecided)
+  cases: List<(Int, Evidence?, Evidence?, Text, Text)> = [
+    (6, flips, flips, "x is from 3 to 6", ""),
+    (6, undecided, flips, "x is from 3 to 6", " (the range may reach lower)"),
+    (6, flips, undecided, "x is from 3 to 6", " (the range may reach higher)"),
+    (6, undecided, undecided, "x is from 3 to 6", " (the range may reach lower or higher)"),
+    (6, none, flips, "x is at most 6", ""),
+    (6, none, undecided, "x is at most 6", " (the range may reach higher)"),
+    (6, flips, none, "x is at least 3", ""),
+    (6, undecided, none, "x is at least 3", " (the range may reach lower)"),
+    (3, flips, flips, "x is 3", ""),
+    (3, undecided, flips, "x is 3", " (the range may reach lower)"),
+    (3, undecided, none, "x is 3", " (the range may reach lower)"),
+    (3, flips, undecided, "x is 3", " (the range may reach higher)"),
+    (3, none, undecided, "x is 3", " (the range may reach higher)"),
+    (3, undecided, undecided, "x is 3", " (the range may reach lower or higher)"),
+  ]
+
+  for (high, below, above, statement, note) in cases {
+    fact = Fact { field: 0, name: "x", value: 3, low: 3, high, without: flips, below, above }
+    expect "{fact}" == "{statement}{note}"
+    expect "{Fact { ..fact, without: :undecided }}" == "{statement} (which may not be needed)"
+  }
 }

@@ -128,7 +128,8 @@ pub fn explain(model: Model, record: [Int], max_steps: Size? = none) -> Reason f
   // that it doesn't use. A field takes one search to free, and at most 80 for each end.
   claim Question.find_flip.calls.size <= 161 * model.asked_count(model.fields.size)
 
-  // The printed sentence has every fact, and leaves out only an end that's the field's own.
+  // The printed sentence has every fact, leaves out only an end that's the field's own, and notes
+  // what's undecided.
   claim if succeeds { result.text() == sentence_for(result, model.fields) }
 
   question = Question { model, record, verdict: model.verdict(record), max_steps }

@@ -82,6 +82,48 @@ test "a fact that the search gives up on is kept, and isn't called necessary" {
   expect "{reason.facts[0]}" == "x is 7 (which may not be needed)"
 }
 
+fn years_and_cards(take trees: List<Tree>) -> Model {
+  Model.new(["years", "cards"].map(name => Field { name, low: 0, high: 9 }), trees, 1)
+}
+
+fn stump(field: Int, cut: Int, left: Int, right: Int) -> Tree {
+  split(field, cut, leaf(left), leaf(right))
+}
+
+test "a sentence marks a low end that the search gave up on" {
+  model = years_and_cards([stump(1, 3, 0, 0), split(0, 4, stump(1, 3, 1, 0), leaf(1))])
+  expect "{explain(model, [7, 4], max_steps: 1)}"
+    == "yes, because years is at least 6 (the range may reach lower)"
+  expect "{explain(model, [7, 4])}" == "yes, because years is at least 5"
+}
+
+test "a sentence marks a high end that the search gave up on" {
+  model = years_and_cards([stump(0, 7, -1, 0), split(0, 1, leaf(-1), stump(0, 8, 2, 0))])
+  expect "{explain(model, [6, 0], max_steps: 1)}"
+    == "yes, because years is from 2 to 7 (the range may reach higher)"
+  expect "{explain(model, [6, 0])}" == "yes, because years is from 2 to 8"
+}
+
+test "a sentence marks both ends if the search gave up on both" {
+  model = years_and_cards([stump(1, 2, 2, 0), split(1, 0, stump(0, 1, -1, -1), stump(0, 8, 2, 0))])
+  expect "{explain(model, [4, 4], max_steps: 1)}"
+    == "yes, because years is from 2 to 6 (the range may reach lower or higher)"
+  expect "{explain(model, [4, 4])}" == "yes, because years is at most 8"
+}
+
+test "each fact in a sentence has its own note" {
+  model = years_and_cards([split(1, 7, stump(0, 5, 2, 0), stump(0, 7, 2, 2)), stump(0, 7, -1, 0)])
+  expect "{explain(model, [6, 5], max_steps: 1)}"
+    == "no, because years is at least 6 (which may not be needed)"
+      + " and cards is at most 7 (the range may reach higher)"
+}
+
+test "a fact that may not be needed has no note on its ends" {
+  reason = explain(years_and_cards([stump(0, 4, 0, 1)]), [7, 0], max_steps: 0)
+  expect reason.facts[0].below == :undecided and reason.facts[0].above == :undecided
+  expect "{reason}" == "yes, because years is 7 (which may not be needed)"
+}
+
 // One tree scores high if x and y are on the same side of 4, and the other if they aren't. So the
 // total never changes, but no single bound shows that.
 fn seesaw(low: Int, high: Int, threshold: Int) -> Model {
