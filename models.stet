@@ -85,6 +85,10 @@ pub fn Model.new(take fields: List<Field>, take trees: List<Tree>, threshold: In
 
   var positions = Map<Str, Int>()
   for at, field in fields {
+    invariant every name, position in positions {
+      0 <= position < at and fields[position].name == name
+    }
+
     if positions.put(field.name, at) is some(earlier) {
       fail :repeated_name(field.name, earlier, at)
     }
