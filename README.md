@@ -107,9 +107,12 @@ in search.stet, and in models.stet and facts.stet. None of them rests on a check
 - A reason takes at most 161 searches for each field that a tree splits on, however many cuts or
   values it has, and other fields add none.
 - The printed sentence has the verdict and every fact. It only leaves out an end of a range that's
-  the field's own, and it says so if a fact may not be needed.
+  the field's own. It says so if a fact may not be needed, and otherwise marks each undecided end. A
+  fact whose evidence is all decided has no note.
+- Each fact's name belongs to its own field, and to no other.
 - A model or a record is refused just in the cases that the table gives, and the error names a
-  field, tree or size that's really at fault.
+  field, tree or size that's really at fault. A repeated name is only reported if the model has no
+  other fault, and it's the first repeat.
 - `explain` never runs forever. It never panics, and nor does building a model, scoring, matching or
   printing, unless it runs out of stack or memory.
 
@@ -118,13 +121,14 @@ A tree that's 100,000 levels deep is tested in a native program. A deeper one ca
 and a browser or another language's host has far less of it. A search goes one level deeper for each
 cut that it settles. Searches and their steps are counted, but nothing is proved about how long one
 takes. The sentence's proof is for a reason as `explain` returns it, and takes the fields' names as
-they are, even if two are the same.
+they are, even one that reads like part of a sentence.
 
 It's **only tested** that:
 - A limit that no search reaches changes nothing, and a search that gives up doesn't discard the
   examples that others find.
 - With `max_steps`, a range that's too hard to check whole is still widened part of the way.
-- A refusal is worded properly.
+- A refusal is worded properly, and an empty range is reported before an unknown field.
+- A model with a million fields is quick to build. It takes under a second.
 
 The tests also compare reasons on small random models with trying every record, in the fields' order,
 and read the printed sentences back to see which records they cover.

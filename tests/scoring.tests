@@ -66,6 +66,11 @@ test "any other fault is reported before a repeated name" {
   expect Model.new([income, income], [split(2, 4, leaf(0), leaf(1))], 1) fails :unknown_field(0, 2)
 }
 
+test "an empty range is reported before an unknown field" {
+  empty = Field { name: "age", low: 1, high: 0 }
+  expect Model.new([empty], [split(1, 4, leaf(0), leaf(1))], 1) fails :empty_range(_)
+}
+
 test "a record has to fit the fields" {
   expect two_trees().verdict([1]) fails :wrong_size(2, 1)
   expect two_trees().verdict([1, 2, 3]) fails :wrong_size(2, 3)
