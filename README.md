@@ -83,9 +83,18 @@ of `:flips(example)`. The sentence follows such a fact with a note:
 | Only `above` | (the range may reach higher) |
 | `below` and `above` | (the range may reach lower or higher) |
 
+There's no budget for a whole reason. One call makes at most 161 searches for each field that a tree
+splits on, so it takes at most 161 × those fields × `max_steps` steps. With 50 such fields and
+`max_steps: 500`, that's 4,025,000. Each search also ranks the trees' leaves once, before its first
+step.
+
 Without a limit, time can also grow with the square of the number of cuts on one field, and memory
 with the number of trees times the depth of a search. Two trees that cancel over 40,000 cuts take
 10 to 15 s, and 8,000 stumps that cancel over 4,000 fields take 760 MB.
+
+A tree of any depth is accepted, but one that's too deep panics when the stack runs out. In a native
+program, 550,000 levels worked and 600,000 ran out. A browser or another language's host has far less
+stack.
 
 ## What's proved
 
@@ -117,11 +126,10 @@ in search.stet, and in models.stet and facts.stet. None of them rests on a check
   printing, unless it runs out of stack or memory.
 
 **Where the proofs stop.** Trees and searches are walked by recursion, and the stack isn't covered.
-A tree that's 100,000 levels deep is tested in a native program. A deeper one can exhaust the stack,
-and a browser or another language's host has far less of it. A search goes one level deeper for each
-cut that it settles. Searches and their steps are counted, but nothing is proved about how long one
-takes. The sentence's proof is for a reason as `explain` returns it, and takes the fields' names as
-they are, even one that reads like part of a sentence.
+A tree that's 100,000 levels deep is tested in a native program. A search goes one level deeper for
+each cut that it settles. Searches and their steps are counted, but nothing is proved about how long
+one takes. The sentence's proof is for a reason as `explain` returns it, and takes the fields' names
+as they are, even one that reads like part of a sentence.
 
 It's **only tested** that:
 - A limit that no search reaches changes nothing, and a search that gives up doesn't discard the
