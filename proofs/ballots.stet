@@ -50,7 +50,7 @@ proof fn has_small_parts(tallies: [Tally], at: Int) {
 
   // Each part is a list of tallies in its own right.
   has_small_sums(tallies[..at])
-  has_small_sums(tallies[at..])
+  has_small_sums(tallies[at..])  // The part from `at` on is small for the same reason.
 }
 
 proof fn is_past_some_cuts(tallies: [Tally], record: [Int], field: Int) {
