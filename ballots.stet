@@ -5,8 +5,7 @@
 
 part proofs/ballots
 
-import ./regions { Condition, Side }
-import ./trees { goes_left }
+import ./regions { Condition, Side, Value }
 
 // Each field has a tally for each cut that was voted on, in rising order of the cuts.
 pub type Ballot { tallies: List<List<Tally>> }
@@ -45,7 +44,7 @@ pub fn Ballot.new(field_count: Size) -> Ballot {
 }
 
 pub fn Ballot.clear(edit self) {
-  claim every record: List<Int> { @loss(record) == 0 }
+  claim every point: List<Value> { @loss(point) == 0 }
   claim @field_count() == (old self).field_count() and @stake() == 0
   claim every condition: Condition { not @has_vote(condition) and @votes_like(condition) == 0 }
 
@@ -58,12 +57,15 @@ pub fn Ballot.vote(edit self, condition: Condition, stake: u64) {
   claim never panics
   claim @field_count() == (old self).field_count() and @stake() == (old self).stake() + stake
   claim every other: Condition {
-    @has_vote(other) == ((old self).has_vote(other) or other == condition)
+    @has_vote(other)
+        == ((old self).has_vote(other) or (other.is_like(condition) and other.cut == condition.cut))
       and @votes_like(other) == (old self).votes_like(other) + Int(other.is_like(condition))
   }
 
-  claim every record: List<Int> {
-    @loss(record) == (old self).loss(record) + if condition.holds(record) { 0 } else { stake }
+  claim every point: List<Value> {
+    if point.get(condition.field) is some(:number(_)) {
+      @loss(point) == (old self).loss(point) + if condition.holds(point) { 0 } else { stake }
+    }
   }
 
   proof has_small_fields(@tallies, condition.field)
@@ -85,10 +87,10 @@ fn add_vote(edit tallies: List<Tally>, condition: Condition, stake: u64) {
         or (other.cut == condition.cut and other.side == condition.side))
   }
 
-  claim every record: List<Int> {
-    field_loss(tallies, record, condition.field)
-      == field_loss(old tallies, record, condition.field)
-        + if condition.holds(record) { 0 } else { stake }
+  claim every number: Int {
+    field_loss(tallies, number)
+      == field_loss(old tallies, number)
+        + if (number <= condition.cut) == (condition.side is :left) { 0 } else { stake }
   }
 
   proof has_small_sums(tallies)
@@ -106,12 +108,12 @@ fn add_vote(edit tallies: List<Tally>, condition: Condition, stake: u64) {
 pub fn Ballot.least_loss(self) -> i128 {
   claim never panics
   claim 0 <= result <= @stake()
-  claim every record: List<Int> { result <= @loss(record) }
+  claim every point: List<Value> { result <= @loss(point) }
 
   var total: i128 = 0
   for field, tallies in @tallies {
     invariant 0 <= total <= stake_of(@tallies[..field])
-    invariant every record: List<Int> { total <= loss_before(@tallies, field, record) }
+    invariant every point: List<Value> { total <= loss_before(@tallies, field, point) }
 
     proof has_small_fields(@tallies, field)
     total += least_field_loss(tallies)
@@ -125,9 +127,7 @@ fn least_field_loss(tallies: [Tally]) -> i128 {
   proved require is_rising(tallies) and are_counts(tallies) and field_stake(tallies) <= max_stake
   claim never panics
   claim 0 <= result <= field_stake(tallies)
-  claim every record: List<Int> {
-    every field: Int { result <= field_loss(tallies, record, field) }
-  }
+  claim every number: Int { result <= field_loss(tallies, number) }
 
   var loss: i128 = 0
   for at, tally in tallies {
@@ -148,10 +148,8 @@ fn least_field_loss(tallies: [Tally]) -> i128 {
     least = min(least, loss)
   }
 
-  prove every record: List<Int> {
-    every field: Int { least <= field_loss(tallies, record, field) }
-  } by {
-    is_past_some_cuts(tallies, record, field)
+  prove every number: Int { least <= field_loss(tallies, number) } by {
+    is_past_some_cuts(tallies, number)
   }
 
   least
@@ -161,7 +159,7 @@ fn least_field_loss(tallies: [Tally]) -> i128 {
 // of both halves. Returns its better supported side, or none if no votes clash.
 pub fn Ballot.hottest_dispute(self) -> Condition? {
   claim never panics
-  claim if result is some(chosen) { @has_vote(chosen) or @has_vote(chosen.opposite()) }
+  claim if result is some(chosen) { @has_cut(chosen) }
   claim if result is none {
     every a: Condition {
       every b: Condition { not (@has_vote(a) and @has_vote(b) and a.clashes(b)) }
@@ -170,7 +168,7 @@ pub fn Ballot.hottest_dispute(self) -> Condition? {
 
   var hottest: Condition? = none, most_heat = 0.0
   for field, tallies in @tallies {
-    invariant if hottest is some(chosen) { @has_vote(chosen) or @has_vote(chosen.opposite()) }
+    invariant if hottest is some(chosen) { @has_cut(chosen) }
     invariant if hottest is none {
       every each in @tallies[..field] { is_calm(each, each.size) }
     }
@@ -188,7 +186,7 @@ pub fn Ballot.hottest_dispute(self) -> Condition? {
 
     for at, tally in tallies {
       invariant is_left_total(left, tallies[..at]) and is_right_total(right, tallies[at..])
-      invariant if hottest is some(chosen) { @has_vote(chosen) or @has_vote(chosen.opposite()) }
+      invariant if hottest is some(chosen) { @has_cut(chosen) }
       invariant if hottest is none {
         is_calm(tallies, at) and every each in @tallies[..field] { is_calm(each, each.size) }
       }
@@ -216,6 +214,12 @@ pub spec fn Ballot.field_count(self) -> Int { @tallies.size }
 
 pub spec fn Ballot.has_vote(self, condition: Condition) -> Bool {
   0 <= condition.field < @tallies.size and is_voted(@tallies[condition.field], condition)
+}
+
+// Whether either side of the condition's cut has a vote.
+pub spec fn Ballot.has_cut(self, condition: Condition) -> Bool {
+  tallies = @tallies.get(condition.field) else return false
+  any tally in tallies { tally.cut == condition.cut }
 }
 
 spec fn is_voted(tallies: [Tally], condition: Condition) -> Bool {
@@ -262,18 +266,17 @@ spec fn has_few_votes(tallies: [Tally]) -> Bool {
 }
 
 // The stakes of all the votes that a record goes against.
-pub spec fn Ballot.loss(self, record: [Int]) -> Int { loss_before(@tallies, @tallies.size, record) }
+pub spec fn Ballot.loss(self, point: [Value]) -> Int { loss_before(@tallies, @tallies.size, point) }
 
-spec fn loss_before(tallies: [List<Tally>], end: Int, record: [Int]) -> Int {
-  range_list(0, min(end, tallies.size)).sum(field => field_loss(tallies[field], record, field))
+spec fn loss_before(tallies: [List<Tally>], end: Int, point: [Value]) -> Int {
+  range_list(0, min(end, tallies.size)).sum(field => match point.get(field) {
+    some(:number(number)) => field_loss(tallies[field], number)
+    else => field_stake(tallies[field])
+  })
 }
 
-spec fn field_loss(tallies: [Tally], record: [Int], field: Int) -> Int {
-  tallies.sum(tally => if goes_left(record, field, tally.cut) {
-    tally.right.stake
-  } else {
-    tally.left.stake
-  })
+spec fn field_loss(tallies: [Tally], number: Int) -> Int {
+  tallies.sum(tally => if number <= tally.cut { tally.right.stake } else { tally.left.stake })
 }
 
 // The loss of a value that's to the right of just this many cuts.

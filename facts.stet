@@ -1,7 +1,7 @@
 // What a reason says.
 
-import ./models { Field, Verdict }
-import ./regions { Range }
+import ./fields { Field }
+import ./models { Verdict }
 
 // Every possible record that matches all the facts gets this verdict.
 pub data Reason {
@@ -11,6 +11,9 @@ pub data Reason {
   // What the reason allows for each field. That's the field's whole range if it has no fact.
   ranges: List<Range>,
 }
+
+// It includes both ends.
+pub data Range { low: Int, high: Int } where low <= high
 
 // Whether the reason holds for this record too. It never does for an impossible record.
 pub fn Reason.matches(self, record: [Int]) -> Bool {

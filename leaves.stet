@@ -1,6 +1,6 @@
 // Lists the leaves of a tree that the records in a region can reach, best first.
 
-import ./regions { Condition, Range, contains, narrow }
+import ./regions { Condition, Domain, Value, covers, narrow }
 import ./trees { Tree, fits, score_of }
 
 // Whether a search wants the score to be high or low.
@@ -15,14 +15,14 @@ pub fn Aim.gain(self, score: Int) -> i128 {
 // that the whole region meets.
 pub data Leaf { gain: i128, path: List<Condition> }
 
-pub fn ranked_leaves(tree: Tree, aim: Aim, edit region: List<Range>) -> List<Leaf> {
+pub fn ranked_leaves(tree: Tree, aim: Aim, edit region: List<Domain>) -> List<Leaf> {
   proved require fits(tree, region.size)
   claim never panics except ["deep recursion"]
   claim region == old region
   claim is_ranked(result) and are_apart(result, 0)
   claim every leaf in result { is_in_bounds(leaf, aim, region) }
-  claim every record: List<Int> {
-    if contains(region, record) { reaches_gain(result, record, aim.gain_of(tree, record)) }
+  claim every point: List<Value> {
+    if covers(region, point) { reaches_gain(result, point, aim.gain_of(tree, point)) }
   }
 
   var leaves = List<Leaf>()
@@ -34,7 +34,7 @@ pub fn ranked_leaves(tree: Tree, aim: Aim, edit region: List<Range>) -> List<Lea
 fn collect(
   tree: Tree,
   aim: Aim,
-  edit region: List<Range>,
+  edit region: List<Domain>,
   take path: List<Condition>,
   edit leaves: List<Leaf>,
 ) {
@@ -48,9 +48,9 @@ fn collect(
     is_in_bounds(leaves[at], aim, region) and is_stricter(leaves[at].path, old path)
   }
 
-  claim every record: List<Int> {
-    if contains(old region, record) and meets(old path, record) {
-      reaches_gain(leaves, record, aim.gain_of(tree, record))
+  claim every point: List<Value> {
+    if covers(old region, point) and meets(old path, point) {
+      reaches_gain(leaves, point, aim.gain_of(tree, point))
     }
   }
 
@@ -58,7 +58,7 @@ fn collect(
     :leaf(score) => leaves.push(Leaf { gain: aim.gain(score), path })
     :split(split) => {
       left = Condition { field: split.field, cut: split.cut, side: :left }
-      right = left.opposite()
+      right = left.opposite(region)
       if not right.is_possible(region) {
         return collect(split.left, aim, edit region, path, edit leaves)
       }
@@ -78,25 +78,39 @@ fn collect(
   }
 }
 
-// The new condition replaces any looser one on the same side of its field, which keeps a deep
+// The new condition is merged with any other on the same side of its field, which keeps a deep
 // tree's paths short.
 fn extended(path: [Condition], next: Condition) -> List<Condition> {
-  claim every record: List<Int> {
-    if meets(path, record) and next.holds(record) { meets(result, record) }
+  proved require is_short(path)
+  proved require every earlier in path {
+    if earlier.is_like(next) { earlier.labels.has_all(next.labels) }
   }
 
-  claim if is_short(path) { is_short(result) }
-  claim result.has(next) and every condition in result { condition == next or path.has(condition) }
-  claim if every earlier in path { not earlier.implies(next) } { is_stricter(result, path) }
+  claim every point: List<Value> {
+    if meets(path, point) and next.holds(point) { meets(result, point) }
+  }
 
-  var conditions = path.filter(earlier => earlier.field != next.field or earlier.side != next.side)
-  conditions.push(next)
+  claim is_short(result) and implies(result, next) and is_stricter(result, path)
+  claim every condition in result { path.has(condition) or is_merged(condition, path, next) }
+
+  var conditions = List<Condition>(), cut = next.cut
+  conditions.reserve(path.size + 1)
+  for earlier in path {
+    if earlier.is_like(next) {
+      // The new cut may be the looser one, if the split only divides numbers from labels.
+      cut = if next.side is :left { min(cut, earlier.cut) } else { max(cut, earlier.cut) }
+    } else {
+      conditions.push(earlier)
+    }
+  }
+
+  conditions.push(Condition { ..next, cut })
   conditions
 }
 
 // Returns the position of the first leaf, from `start` on, that the region can still reach, or the
 // number of leaves if there's none.
-pub fn next_reachable(leaves: [Leaf], start: Size, region: [Range]) -> Size {
+pub fn next_reachable(leaves: [Leaf], start: Size, region: [Domain]) -> Size {
   proved require every leaf in leaves {
     every condition in leaf.path { condition.is_about(region) }
   }
@@ -113,21 +127,21 @@ pub fn next_reachable(leaves: [Leaf], start: Size, region: [Range]) -> Size {
   leaves.size
 }
 
-pub spec fn Aim.gain_of(self, tree: Tree, record: [Int]) -> Int {
-  if self is :raise { score_of(tree, record) } else { -score_of(tree, record) }
+pub spec fn Aim.gain_of(self, tree: Tree, point: [Value]) -> Int {
+  if self is :raise { score_of(tree, point) } else { -score_of(tree, point) }
 }
 
-pub spec fn meets(path: [Condition], record: [Int]) -> Bool {
-  every condition in path { condition.holds(record) }
+pub spec fn meets(path: [Condition], point: [Value]) -> Bool {
+  every condition in path { condition.holds(point) }
 }
 
 // Whether each condition, taken alone, is met by some record in the region.
-pub spec fn can_hold(path: [Condition], region: [Range]) -> Bool {
+pub spec fn can_hold(path: [Condition], region: [Domain]) -> Bool {
   every condition in path { condition.is_about(region) and condition.is_possible(region) }
 }
 
-pub spec fn reaches_gain(leaves: [Leaf], record: [Int], gain: Int) -> Bool {
-  any leaf in leaves { meets(leaf.path, record) and leaf.gain == gain }
+pub spec fn reaches_gain(leaves: [Leaf], point: [Value], gain: Int) -> Bool {
+  any leaf in leaves { meets(leaf.path, point) and leaf.gain == gain }
 }
 
 pub spec fn is_ranked(leaves: [Leaf]) -> Bool {
@@ -136,14 +150,14 @@ pub spec fn is_ranked(leaves: [Leaf]) -> Bool {
   }
 }
 
-pub spec fn is_out_of_reach(leaf: Leaf, region: [Range]) -> Bool {
-  every record: List<Int> {
-    if contains(region, record) { not meets(leaf.path, record) }
+pub spec fn is_out_of_reach(leaf: Leaf, region: [Domain]) -> Bool {
+  every point: List<Value> {
+    if covers(region, point) { not meets(leaf.path, point) }
   }
 }
 
 // A leaf's gain comes from an Int, and its path is short and only asks about fields that there are.
-pub spec fn is_in_bounds(leaf: Leaf, aim: Aim, region: [Range]) -> Bool {
+pub spec fn is_in_bounds(leaf: Leaf, aim: Aim, region: [Domain]) -> Bool {
   score = if aim is :raise { leaf.gain } else { -leaf.gain }
   Int.min_value() <= score <= Int.max_value()
     and is_short(leaf.path)
@@ -176,4 +190,12 @@ spec fn is_stricter(path: [Condition], looser: [Condition]) -> Bool {
 
 spec fn implies(path: [Condition], condition: Condition) -> Bool {
   any each in path { each.implies(condition) }
+}
+
+// Whether the condition is `next`, or is `next` with the cut of one like it in the path.
+spec fn is_merged(condition: Condition, path: [Condition], next: Condition) -> Bool {
+  condition.is_like(next)
+    and condition.labels.list() == next.labels.list()
+    and (condition.cut == next.cut
+      or any earlier in path { earlier.is_like(next) and earlier.cut == condition.cut })
 }

@@ -5,7 +5,7 @@ fn sample() -> Tree {
   split(0, 4, leaf(1), split(0, 2, leaf(99), split(1, 6, leaf(-3), leaf(5))))
 }
 
-fn digits() -> List<Range> { List.filled(2, Range { low: 0, high: 9 }) }
+fn digits() -> List<Domain> { List.filled(2, Domain.between(0, 9)) }
 
 test "the leaves that can be reached are ranked for the aim" {
   var region = digits()
@@ -16,7 +16,7 @@ test "the leaves that can be reached are ranked for the aim" {
 
 test "a path leaves out what the region has settled" {
   var region = digits()
-  region[1] = Range.only(7)
+  region[1] = Domain.only(7)
   expect ranked_leaves(sample(), :raise, edit region) == [
     Leaf { gain: 5, path: [Condition { field: 0, cut: 4, side: :right }] },
     Leaf { gain: 1, path: [Condition { field: 0, cut: 4, side: :left }] },

@@ -1,12 +1,8 @@
 // A group of scoring trees with its fields and threshold, and the verdict that it gives a record.
 
-import ./regions { Range }
+import ./fields { Field, point_of }
+import ./regions { Domain }
 import ./trees { Tree, asks, fits, ignores_unasked, mark_fields, score, score_of, unknown_field }
-
-// A field can hold any whole number from low to high, including both.
-pub data Field { name: Text, low: Int, high: Int }
-
-pub fn range_of(field: Field) -> Range { Range { low: field.low, high: field.high } }
 
 pub type Verdict = yes | no
 
@@ -111,7 +107,7 @@ pub fn Model.score(self, record: [Int]) -> i128 fails RecordError {
   }
 
   var total: i128 = 0
-  for tree in @trees { total += score(tree, record) }
+  for tree in @trees { total += score(tree, @fields, record) }
   total
 }
 
@@ -165,9 +161,9 @@ pub spec fn Model.is_fault(self, record: [Int], error: RecordError) -> Bool {
 }
 
 // Whether a region has only possible records.
-internal spec fn Model.encloses(self, region: [Range]) -> Bool {
+internal spec fn Model.encloses(self, region: [Domain]) -> Bool {
   region.size == @fields.size and every at, field in @fields {
-    field.low <= region[at].low and region[at].high <= field.high
+    field.low <= region[at].low <= region[at].high <= field.high and region[at].labels.is_empty()
   }
 }
 
@@ -182,7 +178,7 @@ pub spec fn Model.asked_count(self, end: Int) -> Int {
 }
 
 pub spec fn Model.total_of(self, record: [Int]) -> Int {
-  @trees.sum(tree => score_of(tree, record))
+  @trees.sum(tree => score_of(tree, point_of(@fields, record)))
 }
 
 pub spec fn Model.verdict_of(self, record: [Int]) -> Verdict {
@@ -193,9 +189,10 @@ pub proof fn keeps_verdict(model: Model, record: [Int], field: Int, value: Int) 
   require not model.asks_about(field), 0 <= field < record.size
   claim model.verdict_of(record.with_item_at(field, value)) == model.verdict_of(record)
 
-  prove every tree in model.trees {
-    score_of(tree, record.with_item_at(field, value)) == score_of(tree, record)
-  } by {
-    ignores_unasked(tree, record, field, value)
+  before = point_of(model.fields, record)
+  after = point_of(model.fields, record.with_item_at(field, value))
+  prove after == before.with_item_at(field, after[field])
+  prove every tree in model.trees { score_of(tree, after) == score_of(tree, before) } by {
+    ignores_unasked(tree, before, field, after[field])
   }
 }

@@ -6,15 +6,16 @@ pub module
 part promises, proofs/reasons
 
 import ./facts { sentence_for }
-import ./models { keeps_verdict, range_of }
-import ./regions { contains }
+import ./fields { domain_of }
+import ./models { keeps_verdict }
+import ./regions { Domain, Value, contains }
 import ./search { OutOfSteps, Question }
 import ./trees { score_of }
 import ./widening { is_edge, stretch }
 
 pub type Tree = trees.Tree
 pub type Split = trees.Split
-pub type Field = models.Field
+pub type Field = fields.Field
 pub type Model = models.Model
 pub type Verdict = models.Verdict
 pub type ModelError = models.ModelError
@@ -22,12 +23,12 @@ pub type RecordError = models.RecordError
 pub type Reason = facts.Reason
 pub type Fact = facts.Fact
 pub type Evidence = facts.Evidence
-pub type Range = regions.Range
+pub type Range = facts.Range
 
 // A tree that gives every record the same score.
 pub fn leaf(score: Int) -> Tree {
   claim never panics
-  claim every record: List<Int> { score_of(result, record) == score }
+  claim every point: List<Value> { score_of(result, point) == score }
 
   :leaf(score)
 }
@@ -35,9 +36,9 @@ pub fn leaf(score: Int) -> Tree {
 // A tree that scores a record by `left` if record[field] <= cut, and otherwise by `right`.
 pub fn split(field: Int, cut: Int, take left: Tree, take right: Tree) -> Tree {
   claim never panics
-  claim every record: List<Int> {
-    if record.get(field) is some(value) {
-      score_of(result, record) == score_of(if value <= cut { old left } else { old right }, record)
+  claim every point: List<Value> {
+    if point.get(field) is some(:number(value)) {
+      score_of(result, point) == score_of(if value <= cut { old left } else { old right }, point)
     }
   }
 
@@ -135,14 +136,15 @@ pub fn explain(model: Model, record: [Int], max_steps: Size? = none) -> Reason f
   question = Question { model, record, verdict: model.verdict(record), max_steps }
 
   // The region starts as just this record, and only grows to take in others with its verdict.
-  var region = record.map(value => Range.only(value))
+  var region = record.map(value => Domain.only(value))
   needs = free_fields(question, edit region)
   widened = widen_facts(question, needs, edit region)
-  Reason { verdict: question.verdict, facts: widened, ranges: region }
+  ranges = region.map(domain => Range { low: domain.low, high: domain.high })
+  Reason { verdict: question.verdict, facts: widened, ranges }
 }
 
 // Tries to free each field in turn. Returns why each one is needed, or none for one that was freed.
-fn free_fields(question: Question, edit region: List<Range>) -> List<Evidence?> {
+fn free_fields(question: Question, edit region: List<Domain>) -> List<Evidence?> {
   proved require is_freed(question, [], region)
   claim result.size == region.size and is_freed(question, result, region)
   claim every field, need in result { need is none or question.model.asks_about(field) }
@@ -165,14 +167,14 @@ fn free_fields(question: Question, edit region: List<Range>) -> List<Evidence?> 
 }
 
 // A field that no tree asks about can't change the verdict, so it's freed with no search.
-fn free_unasked(question: Question, edit region: List<Range>, field: Int) {
+fn free_unasked(question: Question, edit region: List<Domain>, field: Int) {
   proved require question.model.encloses(region) and question.is_safe(region)
   proved require 0 <= field < region.size and not question.model.asks_about(field)
-  claim region == (old region).with_item_at(field, range_of(question.model.fields[field]))
+  claim region == (old region).with_item_at(field, domain_of(question.model.fields[field]))
   claim question.is_safe(region)
 
   spec before = region
-  region[field] = range_of(question.model.fields[field])
+  region[field] = domain_of(question.model.fields[field])
   prove every record: List<Int> {
     if contains(region, record) { question.model.verdict_of(record) == question.verdict }
   } by {
@@ -183,12 +185,12 @@ fn free_unasked(question: Question, edit region: List<Range>, field: Int) {
 }
 
 // Gives a field its whole range if that lets in no flip. Otherwise it returns what's in the way.
-fn try_to_free(question: Question, edit region: List<Range>, field: Int) -> Evidence? {
+fn try_to_free(question: Question, edit region: List<Domain>, field: Int) -> Evidence? {
   proved require question.model.encloses(region) and 0 <= field < region.size
   proved require question.record.size == region.size
 
   var freed = copy region
-  freed[field] = range_of(question.model.fields[field])
+  freed[field] = domain_of(question.model.fields[field])
   found = question.find_flip(freed) catch OutOfSteps {} { return :undecided }
   if found is some(flip) { return :flips(flip) }
   region = freed
@@ -196,7 +198,7 @@ fn try_to_free(question: Question, edit region: List<Range>, field: Int) -> Evid
 }
 
 // Widens each field that's needed in turn, and returns their facts.
-fn widen_facts(question: Question, needs: [Evidence?], edit region: List<Range>) -> List<Fact> {
+fn widen_facts(question: Question, needs: [Evidence?], edit region: List<Domain>) -> List<Fact> {
   proved require needs.size == region.size and is_freed(question, needs, region)
   proved require every field, need in needs { need is none or question.model.asks_about(field) }
   claim is_widened(question, needs, needs.size, result, region)
@@ -220,7 +222,7 @@ fn widen_facts(question: Question, needs: [Evidence?], edit region: List<Range>)
 
     name = question.model.fields[field].name
     value = question.record[field]
-    Range { low, high } = region[field]
+    Domain { low, high, .. } = region[field]
     widened.push(Fact { field, name, value, low, high, without, below, above })
   }
 

@@ -1,20 +1,37 @@
-// A region is a list with a range for each field. It stands for all the records whose values are in
-// those ranges.
+// A region is a list with a domain for each field. It stands for all the records whose values are
+// in those domains.
+//
+// A search's claims are about points, which are records whose values say whether they're numbers or
+// labels. So the search needn't know which code or choices a field has.
 
-import ./trees { goes_left }
+import ./labels { Labels }
 
-// It includes both ends.
-pub data Range { low: Int, high: Int } where low <= high
+pub type Value = number(Int) | label(Int)
 
-internal fn Range.only(value: Int) -> Range { Range { low: value, high: value } }
+// The numbers from low to high, including both, and the labels. It may lack either, but not both.
+pub data Domain { low: Int, high: Int, labels: Labels } where low <= high or not labels.is_empty()
 
-internal fn Range.between(a: Int, b: Int) -> Range { Range { low: min(a, b), high: max(a, b) } }
+pub fn Domain.only(number: Int) -> Domain { Domain.between(number, number) }
 
-internal fn Range.including(self, value: Int) -> Range {
-  Range { low: min(@low, value), high: max(@high, value) }
+pub fn Domain.between(a: Int, b: Int) -> Domain {
+  Domain { low: min(a, b), high: max(a, b), labels: Labels.empty() }
 }
 
-internal fn Range.end(self, side: Side) -> Int {
+pub fn Domain.of_labels(take labels: Labels) -> Domain {
+  proved require not labels.is_empty()
+
+  Domain { low: 1, high: 0, labels }
+}
+
+pub fn Domain.has_numbers(self) -> Bool { @low <= @high }
+
+pub fn Domain.including(self, number: Int) -> Domain {
+  proved require @has_numbers()
+
+  Domain { ..self, low: min(@low, number), high: max(@high, number) }
+}
+
+pub fn Domain.end(self, side: Side) -> Int {
   if side is :left { @low } else { @high }
 }
 
@@ -24,96 +41,140 @@ pub table Side | outward: Int {
   right        | 1
 }
 
-// One side of a split: the field's value is at most the cut, or else it's above the cut.
-pub data Condition { field: Int, cut: Int, side: Side }
+// One side of a split. A number meets it by being at most the cut, or else above the cut. A label
+// meets it by being one of these.
+pub data Condition { field: Int, cut: Int, side: Side, labels: Labels = Labels.empty() }
 
-pub fn Condition.opposite(self) -> Condition {
-  Condition { ..self, side: if @side is :left { :right } else { :left } }
+// The condition that the rest of the region meets.
+pub fn Condition.opposite(self, region: [Domain]) -> Condition {
+  proved require @is_about(region)
+
+  side: Side = if @side is :left { :right } else { :left }
+  Condition { field: @field, cut: @cut, side, labels: region[@field].labels.difference(@labels) }
 }
+
+// Whether one of the domain's numbers meets the condition.
+pub fn Condition.takes_numbers(self, domain: Domain) -> Bool {
+  domain.has_numbers() and if @side is :left { domain.low <= @cut } else { domain.high > @cut }
+}
+
+// Whether the domain has numbers on both sides of the cut.
+pub fn Condition.divides_numbers(self, domain: Domain) -> Bool { domain.low <= @cut < domain.high }
 
 // Whether some record in the region meets the condition.
-pub fn Condition.is_possible(self, region: [Range]) -> Bool {
-  range = region[@field]
-  if @side is :left { range.low <= @cut } else { range.high > @cut }
+pub fn Condition.is_possible(self, region: [Domain]) -> Bool {
+  domain = region[@field]
+  @takes_numbers(domain) or @labels.overlaps(domain.labels)
 }
 
-// Whether the region has records on both sides of the cut.
-pub fn Condition.is_open(self, region: [Range]) -> Bool {
-  region[@field].low <= @cut < region[@field].high
+// Whether some records in the region meet the condition, and some don't.
+pub fn Condition.is_open(self, region: [Domain]) -> Bool {
+  domain = region[@field]
+  if @divides_numbers(domain) { return true }
+  if @takes_numbers(domain) { return not @labels.has_all(domain.labels) }
+  @labels.overlaps(domain.labels) and (domain.has_numbers() or not @labels.has_all(domain.labels))
 }
 
-// Narrows a region to the records that meet a condition. Returns the field's previous range, for
+// Narrows a region to the records that meet a condition. Returns the field's previous domain, for
 // the caller to put back.
-pub fn narrow(edit region: List<Range>, condition: Condition) -> Range {
-  require condition.is_open(region)
+pub fn narrow(edit region: List<Domain>, condition: Condition) -> Domain {
+  proved require condition.is_about(region) and condition.is_open(region)
 
   claim region.size == old region.size and is_within(region, old region)
   claim condition.is_settled(region)
-  claim every other: Condition {
-    if other.is_about(region) and other.is_possible(old region) and not other.clashes(condition) {
-      other.is_possible(region)
-    }
-  }
-
   claim region.with_item_at(condition.field, result) == old region
-  claim every record: List<Int> {
-    contains(region, record) == (contains(old region, record) and condition.holds(record))
+  claim every point: List<Value> {
+    covers(region, point) == (covers(old region, point) and condition.holds(point))
   }
 
   previous = region[condition.field]
+  labels = previous.labels.intersection(condition.labels)
   region[condition.field] = match condition.side {
-    :left => Range { ..previous, high: condition.cut }
-    :right => Range { ..previous, low: condition.cut + 1 }
+    _ if not condition.takes_numbers(previous) => Domain.of_labels(labels)
+    :left => Domain { low: previous.low, high: min(previous.high, condition.cut), labels }
+    :right => Domain { low: max(previous.low, condition.cut + 1), high: previous.high, labels }
   }
 
   previous
 }
 
 // The record in the region that's closest to the given one.
-pub fn nearest(region: [Range], record: [Int]) -> List<Int> {
+pub fn nearest(region: [Domain], record: [Int]) -> List<Int> {
   claim contains(region, result)
 
-  List.filled_by(region.size, field => record[field].clamp(region[field].low, region[field].high))
+  List.filled_by(region.size, field => region[field].nearest(record[field]))
 }
 
-pub spec fn contains(region: [Range], record: [Int]) -> Bool {
-  record.size == region.size
-    and every field in 0..region.size { region[field].low <= record[field] <= region[field].high }
+fn Domain.nearest(self, value: Int) -> Int {
+  if @labels.has(value) { return value }
+  if @has_numbers() { value.clamp(@low, @high) } else { @labels.list()[0] }
 }
 
-pub spec fn is_within(part: [Range], whole: [Range]) -> Bool {
-  part.size == whole.size and every field in 0..part.size {
-    whole[field].low <= part[field].low and part[field].high <= whole[field].high
+pub spec fn Domain.has(self, value: Int) -> Bool {
+  @low <= value <= @high or @labels.list().has(value)
+}
+
+pub spec fn Domain.covers(self, value: Value) -> Bool {
+  match value {
+    :number(number) => @low <= number <= @high
+    :label(label) => @labels.list().has(label)
   }
 }
 
-// It shrinks whenever the region is narrowed.
-pub spec fn extent(region: [Range]) -> Int { region.sum(range => range.high - range.low) }
-
-pub spec fn Condition.holds(self, record: [Int]) -> Bool {
-  goes_left(record, @field, @cut) == (@side is :left)
+pub spec fn Domain.is_within(self, whole: Domain) -> Bool {
+  (@low > @high or (whole.low <= @low and @high <= whole.high))
+    and every label in @labels.list() { whole.labels.list().has(label) }
 }
 
-pub spec fn Condition.is_about(self, region: [Range]) -> Bool { 0 <= @field < region.size }
+pub spec fn contains(region: [Domain], record: [Int]) -> Bool {
+  record.size == region.size and every field in 0..region.size { region[field].has(record[field]) }
+}
+
+pub spec fn covers(region: [Domain], point: [Value]) -> Bool {
+  point.size == region.size and every field in 0..region.size { region[field].covers(point[field]) }
+}
+
+pub spec fn is_within(part: [Domain], whole: [Domain]) -> Bool {
+  part.size == whole.size and every field in 0..part.size { part[field].is_within(whole[field]) }
+}
+
+// It shrinks whenever the region is narrowed.
+pub spec fn extent(region: [Domain]) -> Int {
+  region.sum(domain => max(domain.high - domain.low + 1, 0) + domain.labels.list().size)
+}
+
+pub spec fn Condition.holds(self, point: [Value]) -> Bool {
+  value = point.get(@field) else return false
+  match value {
+    :number(number) => (number <= @cut) == (@side is :left)
+    :label(label) => @labels.list().has(label)
+  }
+}
+
+pub spec fn Condition.is_about(self, region: [Domain]) -> Bool { 0 <= @field < region.size }
 
 // Whether every record in the region meets the condition.
-pub spec fn Condition.is_settled(self, region: [Range]) -> Bool {
-  range = region.get(@field) else return false
-  if @side is :left { range.high <= @cut } else { range.low > @cut }
+pub spec fn Condition.is_settled(self, region: [Domain]) -> Bool {
+  domain = region.get(@field) else return false
+  (domain.low > domain.high or if @side is :left { domain.high <= @cut } else { domain.low > @cut })
+    and every label in domain.labels.list() { @labels.list().has(label) }
 }
 
-pub spec fn Condition.is_like(self, other: Condition) -> Bool {
+pub fn Condition.is_like(self, other: Condition) -> Bool {
   @field == other.field and @side == other.side
 }
 
 // Whether every value that meets this condition meets the other.
 pub spec fn Condition.implies(self, other: Condition) -> Bool {
-  @is_like(other) and if @side is :left { @cut <= other.cut } else { @cut >= other.cut }
+  @is_like(other)
+    and (if @side is :left { @cut <= other.cut } else { @cut >= other.cut })
+    and every label in @labels.list() { other.labels.list().has(label) }
 }
 
 // Whether no value meets both conditions.
 pub spec fn Condition.clashes(self, other: Condition) -> Bool {
   @field == other.field
     and @side != other.side
-    and if @side is :left { @cut <= other.cut } else { @cut >= other.cut }
+    and (if @side is :left { @cut <= other.cut } else { @cut >= other.cut })
+    and every label in @labels.list() { not other.labels.list().has(label) }
 }

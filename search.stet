@@ -2,8 +2,8 @@
 //
 // No record can do better than the sum of each tree's best leaf that's still in reach, less what
 // the clashes between those leaves have to cost. If that isn't enough to flip the verdict, the
-// region is ruled out. If no leaves clash, some record reaches them all. Otherwise the region is
-// cut in two.
+// region is ruled out. If some record reaches all those leaves, it's a flip. Otherwise the region
+// is cut in two.
 
 part proofs/search
 
@@ -13,7 +13,7 @@ import ./leaves {
   paths_clash, ranked_leaves,
 }
 import ./models { Model, Verdict }
-import ./regions { Condition, Range, contains, extent, is_within, narrow, nearest }
+import ./regions { Condition, Domain, Value, contains, covers, extent, is_within, narrow, nearest }
 
 // What all the searches for one reason have in common. A flip is a record that doesn't get this
 // verdict. A step is one region's bound, and each search may take max_steps of them.
@@ -23,7 +23,7 @@ pub data OutOfSteps {}
 
 // Returns a flip that's in the region, or none if there isn't one. Where its values are free to,
 // they stay close to the record's.
-pub fn Question.find_flip(self, take region: List<Range>) -> List<Int>? fails OutOfSteps {
+pub fn Question.find_flip(self, take region: List<Domain>) -> List<Int>? fails OutOfSteps {
   proved require @model.encloses(region) and @record.size == region.size
   claim never panics except ["deep recursion"]
   claim if succeeds and result is none { @is_safe(old region) }
@@ -39,9 +39,9 @@ pub fn Question.find_flip(self, take region: List<Range>) -> List<Int>? fails Ou
   var forest = List<List<Leaf>>()
   for at, tree in @model.trees {
     invariant region == old region and forest.size == at
-    invariant every record: List<Int> {
-      if contains(region, record) {
-        @model.trees[..at].sum(each => aim.gain_of(each, record)) == total_gain(forest, record)
+    invariant every point: List<Value> {
+      if covers(region, point) {
+        @model.trees[..at].sum(each => aim.gain_of(each, point)) == total_gain(forest, point)
       }
     }
 
@@ -73,11 +73,11 @@ data Standing { best: Size, runner_up: Size }
 fn explore(
   forest: [List<Leaf>],
   goal: i128,
-  take region: List<Range>,
+  take region: List<Domain>,
   take standings: List<Standing>,
   edit ballot: Ballot,
   edit steps_left: Size?,
-) -> List<Range>? fails OutOfSteps {
+) -> List<Domain>? fails OutOfSteps {
   proved require are_valid(forest, standings, region) and are_partitions(forest, region)
   proved require ballot.field_count() == region.size
   claim never panics except ["deep recursion"]
@@ -98,13 +98,19 @@ fn explore(
 
   if steps_left is some(steps) { steps_left = Size.of(steps - 1) else fail OutOfSteps {} }
   if bound(forest, region, edit standings, edit ballot) < goal { return none }
-  favorite = ballot.hottest_dispute() else return common_ground(forest, standings, region)
+  favorite = match ballot.hottest_dispute() {
+    some(disputed) => disputed
+    none => match take common_ground(forest, standings, region) {
+      :found(part) => return part
+      :blocked(condition) => condition
+    }
+  }
 
   var favored = copy region
   _ = narrow(edit favored, favorite)
-  _ = narrow(edit region, favorite.opposite())
+  _ = narrow(edit region, favorite.opposite(region))
 
-  // allow(deep-input): each level settles one of the cuts in the model.
+  // allow(deep-input): each level settles one of the splits in the model.
   explore(forest, goal, favored, copy standings, edit ballot, edit steps_left)
     else explore(forest, goal, region, standings, edit ballot, edit steps_left)
 }
@@ -113,7 +119,7 @@ fn explore(
 // ballot.
 fn bound(
   forest: [List<Leaf>],
-  region: [Range],
+  region: [Domain],
   edit standings: List<Standing>,
   edit ballot: Ballot,
 ) -> i128 {
@@ -124,11 +130,12 @@ fn bound(
   claim are_valid(forest, standings, region)
   claim falls_short(forest, region, result + 1)
 
-  // If no votes clash, these show that some record reaches the bound.
-  claim every tree in 0..forest.size { has_voted(forest[tree], standings[tree], region, ballot) }
   claim has_open_votes(ballot, region)
-  claim every record: List<Int> {
-    if meets_best(forest, standings, forest.size, record) { result <= total_gain(forest, record) }
+
+  // A record that reaches every tree's best leaf reaches the bound.
+  claim every tree in 0..forest.size { is_current(forest[tree], standings[tree], region) }
+  claim every point: List<Value> {
+    if meets_best(forest, standings, forest.size, point) { result <= total_gain(forest, point) }
   }
 
   ballot.clear()
@@ -136,13 +143,13 @@ fn bound(
   for tree, leaves in forest {
     invariant ballot.stake() <= tree << 64 and -(tree << 63) <= total <= tree << 63
     invariant every condition: Condition { ballot.votes_like(condition) <= tree }
-    invariant every record: List<Int> {
-      if meets_best(forest, standings, tree, record) { total == total_gain(forest[..tree], record) }
+    invariant every point: List<Value> {
+      if meets_best(forest, standings, tree, point) { total == total_gain(forest[..tree], point) }
     }
 
-    invariant every record: List<Int> {
-      if contains(region, record) {
-        total_gain(forest[..tree], record) + ballot.loss(record) <= total
+    invariant every point: List<Value> {
+      if covers(region, point) {
+        total_gain(forest[..tree], point) + ballot.loss(point) <= total
       }
     }
 
@@ -154,7 +161,7 @@ fn bound(
   total - ballot.least_loss()
 }
 
-fn advanced(leaves: [Leaf], standing: Standing, region: [Range]) -> Standing {
+fn advanced(leaves: [Leaf], standing: Standing, region: [Domain]) -> Standing {
   proved require is_valid(leaves, standing, region) and is_partition(leaves, region)
   claim never panics
   claim is_valid(leaves, result, region) and is_current(leaves, result, region)
@@ -166,7 +173,7 @@ fn advanced(leaves: [Leaf], standing: Standing, region: [Range]) -> Standing {
 
 // A record that misses the best leaf loses at least its lead over the runner-up. The lead is shared
 // among the open conditions, so that a record that breaks several isn't charged for it twice.
-fn cast_votes(leaves: [Leaf], standing: Standing, region: [Range], edit ballot: Ballot) {
+fn cast_votes(leaves: [Leaf], standing: Standing, region: [Domain], edit ballot: Ballot) {
   proved require is_valid(leaves, standing, region) and is_current(leaves, standing, region)
   proved require is_partition(leaves, region)
 
@@ -179,23 +186,16 @@ fn cast_votes(leaves: [Leaf], standing: Standing, region: [Range], edit ballot: 
     ballot.votes_like(condition) <= (old ballot).votes_like(condition) + 1
   }
 
-  // It votes for just the open conditions of its best leaf.
-  claim has_voted(leaves, standing, region, ballot)
-  claim every condition: Condition {
-    ballot.has_vote(condition)
-      == ((old ballot).has_vote(condition)
-        or (leaves[standing.best].path.has(condition) and condition.is_open(region)))
-  }
+  claim if has_open_votes(old ballot, region) { has_open_votes(ballot, region) }
 
   // No record is charged more than the tree really loses.
-  claim every record: List<Int> {
-    if contains(region, record) {
-      ballot.loss(record) - (old ballot).loss(record)
-        <= leaves[standing.best].gain - gain_at(leaves, record)
+  claim every point: List<Value> {
+    if covers(region, point) {
+      ballot.loss(point) - (old ballot).loss(point)
+        <= leaves[standing.best].gain - gain_at(leaves, point)
     }
   }
 
-  proof is_sure_if_alone(leaves, standing, region)
   runner_up = leaves.get(standing.runner_up) else return
   best = leaves[standing.best]
   prove best.path.count(condition => condition.is_open(region)) > 0 by {
@@ -206,11 +206,7 @@ fn cast_votes(leaves: [Leaf], standing: Standing, region: [Range], edit ballot: 
     u64(best.gain - runner_up.gain) / u64(best.path.count(condition => condition.is_open(region)))
   for at, condition in best.path {
     invariant ballot.field_count() == region.size
-    invariant every other: Condition {
-      ballot.has_vote(other)
-        == ((old ballot).has_vote(other) or (best.path[..at].has(other) and other.is_open(region)))
-    }
-
+    invariant if has_open_votes(old ballot, region) { has_open_votes(ballot, region) }
     invariant ballot.stake()
       <= (old ballot).stake() + share * best.path[..at].count(each => each.is_open(region))
     invariant every other: Condition {
@@ -218,40 +214,48 @@ fn cast_votes(leaves: [Leaf], standing: Standing, region: [Range], edit ballot: 
         <= (old ballot).votes_like(other) + Int(any each in best.path[..at] { each.is_like(other) })
     }
 
-    invariant every record: List<Int> {
-      ballot.loss(record) - (old ballot).loss(record)
-        <= if meets(best.path, record) {
+    invariant every point: List<Value> {
+      ballot.loss(point) - (old ballot).loss(point)
+        <= if meets(best.path, point) {
           0
         } else {
           share * best.path[..at].count(each => each.is_open(region))
         }
     }
 
-    if condition.is_open(region) { ballot.vote(condition, share) }
+    if condition.is_open(region) and region[condition.field].labels.is_empty() {
+      ballot.vote(condition, share)
+    }
   }
 }
 
-// The part of a region that reaches every tree's best leaf, given that none of them clash.
-fn common_ground(
-  forest: [List<Leaf>],
-  standings: [Standing],
-  take region: List<Range>,
-) -> List<Range> {
-  proved require are_agreed(forest, standings, region)
+type Ground = found(List<Domain>) | blocked(Condition)
+
+// Returns the part of a region that reaches every tree's best leaf, or else an open condition that
+// the ones before it rule out. Three sets of labels can have nothing in common though every two of
+// them do, so it isn't enough that no votes clash.
+fn common_ground(forest: [List<Leaf>], standings: [Standing], region: [Domain]) -> Ground {
+  proved require standings.size == forest.size
+  proved require every tree in 0..forest.size { is_current(forest[tree], standings[tree], region) }
   claim never panics
-  claim is_within(result, old region)
-  claim every tree in 0..forest.size { is_sure(best_path(forest, standings, tree), result) }
+  claim if result is :found(part) {
+    is_within(part, region)
+      and every tree in 0..forest.size { is_sure(best_path(forest, standings, tree), part) }
+  }
 
+  claim if result is :blocked(condition) {
+    condition.is_about(region) and condition.is_open(region)
+  }
+
+  var part = copy region
   for tree, leaves in forest {
-    // Narrowing for one leaf leaves the others in reach, since it doesn't clash with them.
-    invariant is_within(region, old region) and are_agreed(forest, standings, region)
-
     for condition in leaves[standings[tree].best].path {
-      if condition.is_open(region) { _ = narrow(edit region, condition) }
+      if not condition.is_possible(part) { return :blocked(condition) }
+      if condition.is_open(part) { _ = narrow(edit part, condition) }
     }
   }
 
-  region
+  :found(part)
 }
 
 pub spec fn Question.flips(self, record: [Int]) -> Bool {
@@ -259,36 +263,36 @@ pub spec fn Question.flips(self, record: [Int]) -> Bool {
 }
 
 // Whether every record in the region gets the verdict.
-pub spec fn Question.is_safe(self, region: [Range]) -> Bool {
+pub spec fn Question.is_safe(self, region: [Domain]) -> Bool {
   every record: List<Int> {
     if contains(region, record) { @model.verdict_of(record) == @verdict }
   }
 }
 
 // The gain of the first leaf that a record reaches. One that reaches none counts as the last.
-spec fn gain_at(leaves: [Leaf], record: [Int]) -> Int {
+spec fn gain_at(leaves: [Leaf], point: [Value]) -> Int {
   if leaves.is_empty() { return 0 }
-  leaves[leaves.find_where(leaf => meets(leaf.path, record)) else (leaves.size - 1)].gain
+  leaves[leaves.find_where(leaf => meets(leaf.path, point)) else (leaves.size - 1)].gain
 }
 
-spec fn total_gain(forest: [List<Leaf>], record: [Int]) -> Int {
-  forest.sum(leaves => gain_at(leaves, record))
+spec fn total_gain(forest: [List<Leaf>], point: [Value]) -> Int {
+  forest.sum(leaves => gain_at(leaves, point))
 }
 
-spec fn falls_short(forest: [List<Leaf>], region: [Range], goal: Int) -> Bool {
-  every record: List<Int> {
-    if contains(region, record) { total_gain(forest, record) < goal }
+spec fn falls_short(forest: [List<Leaf>], region: [Domain], goal: Int) -> Bool {
+  every point: List<Value> {
+    if covers(region, point) { total_gain(forest, point) < goal }
   }
 }
 
-spec fn reaches(forest: [List<Leaf>], region: [Range], goal: Int) -> Bool {
-  every record: List<Int> {
-    if contains(region, record) { total_gain(forest, record) >= goal }
+spec fn reaches(forest: [List<Leaf>], region: [Domain], goal: Int) -> Bool {
+  every point: List<Value> {
+    if covers(region, point) { total_gain(forest, point) >= goal }
   }
 }
 
 // A standing has only passed over leaves that are out of reach.
-spec fn is_valid(leaves: [Leaf], standing: Standing, region: [Range]) -> Bool {
+spec fn is_valid(leaves: [Leaf], standing: Standing, region: [Domain]) -> Bool {
   is_ranked(leaves)
     and standing.best < standing.runner_up
     and every at in 0..min(standing.runner_up, leaves.size) {
@@ -296,7 +300,7 @@ spec fn is_valid(leaves: [Leaf], standing: Standing, region: [Range]) -> Bool {
     }
 }
 
-spec fn are_valid(forest: [List<Leaf>], standings: [Standing], region: [Range]) -> Bool {
+spec fn are_valid(forest: [List<Leaf>], standings: [Standing], region: [Domain]) -> Bool {
   standings.size == forest.size
     and every tree in 0..forest.size { is_valid(forest[tree], standings[tree], region) }
 }

@@ -5,14 +5,14 @@ import ./worlds { every_record, plain_score, plain_verdict, random_record, small
 fn find_flip(
   model: Model,
   verdict: Verdict,
-  take region: List<Range>,
+  take region: List<Domain>,
   record: [Int],
 ) -> List<Int>? {
   Question { model, record, verdict, max_steps: none }.find_flip(region)
 }
 
-fn whole(model: Model) -> List<Range> {
-  model.fields.map(field => Range { low: field.low, high: field.high })
+fn whole(model: Model) -> List<Domain> {
+  model.fields.map(field => Domain.between(field.low, field.high))
 }
 
 test "a flip is found exactly when the region has one" (seed: u64, verdict: Verdict) {
@@ -20,7 +20,7 @@ test "a flip is found exactly when the region has one" (seed: u64, verdict: Verd
   model = small_model(edit rng)
   a = random_record(edit rng, model)
   b = random_record(edit rng, model)
-  region = List.filled_by(a.size, at => Range { low: min(a[at], b[at]), high: max(a[at], b[at]) })
+  region = List.filled_by(a.size, at => Domain.between(a[at], b[at]))
   var flips = every_record(model)
   for at, range in region {
     flips.retain(record => range.low <= record[at] <= range.high)

@@ -1,19 +1,22 @@
 // Decision trees, and the score that one gives a record.
 
+import ./fields { Field, point_of }
+import ./regions { Value }
+
 pub type Tree = leaf(Int) | split(Split)
 
 // A record goes left if its value for the field is at most the cut, and otherwise right. A field is
 // named by its position in the record.
 pub data Split { field: Int, cut: Int, left: Tree, right: Tree }
 
-pub fn score(tree: Tree, record: [Int]) -> Int {
-  proved require fits(tree, record.size)
-  claim result == score_of(tree, record)
+pub fn score(tree: Tree, fields: [Field], record: [Int]) -> Int {
+  proved require fits(tree, fields.size) and record.size == fields.size
+  claim result == score_of(tree, point_of(fields, record))
 
   match tree {
     :leaf(points) => points
-    :split(split) if record[split.field] <= split.cut => score(split.left, record)
-    :split(split) => score(split.right, record)
+    :split(split) if record[split.field] <= split.cut => score(split.left, fields, record)
+    :split(split) => score(split.right, fields, record)
   }
 }
 
@@ -53,24 +56,24 @@ pub spec fn asks(tree: Tree, field: Int) -> Bool {
   split.field == field or asks(split.left, field) or asks(split.right, field)
 }
 
-pub spec fn score_of(tree: Tree, record: [Int]) -> Int {
+pub spec fn score_of(tree: Tree, point: [Value]) -> Int {
   match tree {
     :leaf(points) => points
-    :split(split) if goes_left(record, split.field, split.cut) => score_of(split.left, record)
-    :split(split) => score_of(split.right, record)
+    :split(split) if goes_left(split, point) => score_of(split.left, point)
+    :split(split) => score_of(split.right, point)
   }
 }
 
-pub spec fn goes_left(record: [Int], field: Int, cut: Int) -> Bool {
-  0 <= field < record.size and record[field] <= cut
+pub spec fn goes_left(split: Split, point: [Value]) -> Bool {
+  point.get(split.field) is some(:number(number)) and number <= split.cut
 }
 
-pub proof fn ignores_unasked(tree: Tree, record: [Int], field: Int, value: Int) {
-  require not asks(tree, field), 0 <= field < record.size
-  claim score_of(tree, record.with_item_at(field, value)) == score_of(tree, record)
+pub proof fn ignores_unasked(tree: Tree, point: [Value], field: Int, value: Value) {
+  require not asks(tree, field), 0 <= field < point.size
+  claim score_of(tree, point.with_item_at(field, value)) == score_of(tree, point)
 
   if tree is :split(split) {
-    ignores_unasked(split.left, record, field, value)
-    ignores_unasked(split.right, record, field, value)
+    ignores_unasked(split.left, point, field, value)
+    ignores_unasked(split.right, point, field, value)
   }
 }

@@ -1,8 +1,8 @@
 // Widens a fact into the range of values that keep the verdict.
 
 import ./facts { Evidence }
-import ./models { range_of }
-import ./regions { Range, Side, is_within }
+import ./fields { domain_of }
+import ./regions { Domain, Side, is_within }
 import ./search { OutOfSteps, Question }
 
 // How many flips an end backs away from before it bisects, which takes at most 64 more searches.
@@ -14,7 +14,7 @@ const max_retreats = 16
 // It tries all the remaining values at once, and backs away from each flip that it finds. That
 // takes only one search that has to rule everything out, which is the slow kind. But there may be a
 // flip for every cut, so after max_retreats of them it tries just the nearer half each time.
-pub fn stretch(question: Question, edit region: List<Range>, field: Int, side: Side) -> Evidence? {
+pub fn stretch(question: Question, edit region: List<Domain>, field: Int, side: Side) -> Evidence? {
   proved require question.model.encloses(region) and question.is_safe(region)
   proved require 0 <= field < region.size and question.record.size == region.size
   claim never panics except ["deep recursion"]
@@ -31,7 +31,7 @@ pub fn stretch(question: Question, edit region: List<Range>, field: Int, side: S
   claim result is not some(:undecided) or Question.find_flip failed _
 
   var safe_end = region[field].end(side), retreats = 0
-  var end = range_of(question.model.fields[field]).end(side), obstacle: Evidence? = none
+  var end = domain_of(question.model.fields[field]).end(side), obstacle: Evidence? = none
   while end != safe_end {
     spec whole = question.model.fields[field]
     spec gap = if side is :left { safe_end - end } else { end - safe_end }
@@ -56,7 +56,7 @@ pub fn stretch(question: Question, edit region: List<Range>, field: Int, side: S
 
     reach = if retreats < max_retreats { end } else { halfway(end, safe_end) }
     var beyond = copy region
-    beyond[field] = Range.between(safe_end + side.outward, reach)
+    beyond[field] = Domain.between(safe_end + side.outward, reach)
     found = question.find_flip(beyond) catch OutOfSteps {} {
       end = halfway(safe_end, reach)
       obstacle = :undecided
@@ -107,7 +107,7 @@ fn halfway(from: Int, to: Int) -> Int { Int(from + (i128(to) - from) / 2) }
 // Whether the obstacle accounts for where this side of a field's range ends.
 pub spec fn is_edge(
   question: Question,
-  region: [Range],
+  region: [Domain],
   field: Int,
   side: Side,
   obstacle: Evidence?,
@@ -118,7 +118,7 @@ pub spec fn is_edge(
 
 spec fn stops_at(
   question: Question,
-  region: [Range],
+  region: [Domain],
   field: Int,
   side: Side,
   end: Int,
@@ -132,7 +132,7 @@ spec fn stops_at(
     some(:flips(flip)) => question.flips(flip)
       and flip[field] == beyond
       and flip.size == region.size
-      and every other, range in region { other == field or range.low <= flip[other] <= range.high }
+      and every other, domain in region { other == field or domain.has(flip[other]) }
   }
 }
 

@@ -53,17 +53,13 @@ proof fn has_small_parts(tallies: [Tally], at: Int) {
   has_small_sums(tallies[at..])  // The part from `at` on is small for the same reason.
 }
 
-proof fn is_past_some_cuts(tallies: [Tally], record: [Int], field: Int) {
+proof fn is_past_some_cuts(tallies: [Tally], number: Int) {
   require is_rising(tallies)
-  claim any count in 0..=tallies.size {
-    field_loss(tallies, record, field) == loss_past(tallies, count)
-  }
+  claim any count in 0..=tallies.size { field_loss(tallies, number) == loss_past(tallies, count) }
 
-  count = tallies.find_where(tally => goes_left(record, field, tally.cut)) else tallies.size
+  count = tallies.find_where(tally => number <= tally.cut) else tallies.size
 
   // The value goes against the left side of each cut that it has passed, and the right of the rest.
-  prove field_loss(tallies[..count], record, field)
-    == tallies[..count].sum(tally => tally.left.stake)
-  prove field_loss(tallies[count..], record, field)
-    == tallies[count..].sum(tally => tally.right.stake)
+  prove field_loss(tallies[..count], number) == tallies[..count].sum(tally => tally.left.stake)
+  prove field_loss(tallies[count..], number) == tallies[count..].sum(tally => tally.right.stake)
 }

@@ -3,12 +3,12 @@
 part of reasons
 
 // The region has the record in it, and only possible records that get its verdict.
-spec fn is_enough(question: Question, region: [Range]) -> Bool {
+spec fn is_enough(question: Question, region: [Domain]) -> Bool {
   contains(region, question.record) and question.model.encloses(region) and question.is_safe(region)
 }
 
 // The state of a region once the first needs.size fields have been tried.
-spec fn is_freed(question: Question, needs: [Evidence?], region: [Range]) -> Bool {
+spec fn is_freed(question: Question, needs: [Evidence?], region: [Domain]) -> Bool {
   is_enough(question, region)
     and needs.size <= region.size
     and (every field, range in region {
@@ -27,7 +27,7 @@ spec fn is_free(needs: [Evidence?], field: Int) -> Bool {
   0 <= field < needs.size and needs[field] is none
 }
 
-spec fn is_whole(range: Range, field: Field) -> Bool {
+spec fn is_whole(range: Domain, field: Field) -> Bool {
   range.low == field.low and range.high == field.high
 }
 
@@ -54,7 +54,7 @@ spec fn is_widened(
   needs: [Evidence?],
   end: Int,
   widened: [Fact],
-  region: [Range],
+  region: [Domain],
 ) -> Bool {
   is_enough(question, region)
     and are_in_field_order(widened)
@@ -70,7 +70,7 @@ spec fn is_widened(
     })
 }
 
-spec fn is_finished(question: Question, needs: [Evidence?], fact: Fact, region: [Range]) -> Bool {
+spec fn is_finished(question: Question, needs: [Evidence?], fact: Fact, region: [Domain]) -> Bool {
   is_true_of(fact, question.model, question.record)
     and fact.field < region.size
     and fact.low == region[fact.field].low
