@@ -8,26 +8,31 @@ pub data Reason {
   verdict: Verdict,
   facts: List<Fact>,
 
-  // What the reason allows for each field. That's the field's whole range if it has no fact.
+  // What the reason allows for each field. That's all that the field can hold if it has no fact.
   ranges: List<Range>,
 }
 
-// It includes both ends.
-pub data Range { low: Int, high: Int } where low <= high
+// The values from low to high, including both, and `also` some others.
+pub data Range { low: Int, high: Int, also: List<Int> = [] } where low <= high
+
+pub fn Range.has(self, value: Int) -> Bool {
+  claim never panics
+
+  @low <= value <= @high or @also.has(value)
+}
 
 // Whether the reason holds for this record too. It never does for an impossible record.
 pub fn Reason.matches(self, record: [Int]) -> Bool {
   claim never panics
 
-  record.size == @ranges.size
-    and every field, range in @ranges { range.low <= record[field] <= range.high }
+  record.size == @ranges.size and every field, range in @ranges { range.has(record[field]) }
 }
 
 pub Reason is Shown {
   fn text(self) -> Text {
     claim never panics
     claim every fields: List<Field> {
-      if every fact in @facts { knows_ends(fact, fields) } { result == sentence_for(self, fields) }
+      if every fact in @facts { knows_field(fact, fields) } { result == sentence_for(self, fields) }
     }
 
     if @facts.is_empty() { return "{@verdict.name}, whatever the facts are" }
@@ -40,7 +45,8 @@ pub data Fact {
   name: Text,
   value: Int,
 
-  // The value could be anything from low to high, including both.
+  // The value could be anything from low to high, including both. If it's missing, both are the
+  // code.
   low: Int,
   high: Int,
 
@@ -51,7 +57,45 @@ pub data Fact {
   // every other fact. There's none where the range goes to the end of the field's own.
   below: Evidence?,
   above: Evidence?,
+
+  // Whether the value could be missing. It's none if the field has no code.
+  missing: Missing? = none,
 }
+
+// `against` is none if the fact allows a missing value. An example has the code, and fits every
+// other fact.
+pub data Missing { code: Int, against: Evidence? }
+
+// Whether the record's own value is missing.
+pub fn Fact.is_missing(self) -> Bool { @missing is some(missing) and missing.code == @value }
+
+// Whether a record that has this value for the field fits the fact.
+pub fn Fact.allows(self, value: Int) -> Bool {
+  claim never panics
+  claim result == is_allowed(self, value)
+
+  @low <= value <= @high or @missing == Missing { code: value, against: none }
+}
+
+internal fn Fact.range(self) -> Range {
+  proved require @low <= @high
+  claim never panics
+  claim every value: Int { result.has(value) == is_allowed(self, value) }
+
+  var also = List<Int>()
+  if @missing is some(missing) and missing.against is none and not @is_missing() {
+    also.push(missing.code)
+  }
+
+  Range { low: @low, high: @high, also }
+}
+
+// Whether the fact leaves out nothing that its field can hold.
+internal fn Fact.allows_all(self) -> Bool {
+  not @is_missing() and @below is none and @above is none and @against_missing() is none
+}
+
+fn Fact.against_missing(self) -> read Evidence? { (try @missing).against }
 
 pub type Evidence =
   // A possible record that gets the other verdict.
@@ -62,26 +106,37 @@ pub type Evidence =
 pub Fact is Shown {
   fn text(self) -> Text {
     claim every fields: List<Field> {
-      if knows_ends(self, fields) { result == clause_for(self, fields) }
+      if knows_field(self, fields) { result == clause_for(self, fields) }
     }
 
     // It has a note just when some of its evidence is undecided.
-    claim (result != @statement())
-      == (@without is :undecided or @below is some(:undecided) or @above is some(:undecided))
+    claim (result == @statement()) == is_decided(self)
 
     @statement() + @note()
   }
 }
 
 fn Fact.statement(self) -> Text {
+  missing = @missing else return @range_statement()
+  if @is_missing() { return "{@name} is missing" }
+  if @below is none and @above is none { return "{@name} is not missing" }
+  @range_statement() + if missing.against is none { " or missing" } else { "" }
+}
+
+fn Fact.range_statement(self) -> Text {
   if @low == @high { return "{@name} is {@low}" }
   if @below is none { return "{@name} is at most {@high}" }
   if @above is none { return "{@name} is at least {@low}" }
   "{@name} is from {@low} to {@high}"
 }
 
-fn Fact.note(self) -> Str {
+fn Fact.note(self) -> Text {
   if @without is :undecided { return " (which may not be needed)" }
+  @range_note()
+    + if @against_missing() is some(:undecided) { " (missing may be enough)" } else { "" }
+}
+
+fn Fact.range_note(self) -> Str {
   match (@below, @above) {
     (some(:undecided), some(:undecided)) => " (the range may reach lower or higher)"
     (some(:undecided), _) => " (the range may reach lower)"
@@ -90,17 +145,44 @@ fn Fact.note(self) -> Str {
   }
 }
 
+pub spec fn is_allowed(fact: Fact, value: Int) -> Bool {
+  fact.low <= value <= fact.high
+    or (fact.missing is some(missing) and missing.code == value and missing.against is none)
+}
+
+pub spec fn is_decided(fact: Fact) -> Bool {
+  fact.without is not :undecided
+    and fact.below is not some(:undecided)
+    and fact.above is not some(:undecided)
+    and not doubts_missing(fact)
+}
+
+pub spec fn doubts_missing(fact: Fact) -> Bool {
+  fact.missing is some(missing) and missing.against is some(:undecided)
+}
+
 pub spec fn sentence_for(reason: Reason, fields: [Field]) -> [u8] {
   answer = if reason.verdict is :yes { "yes" } else { "no" }
   if reason.facts.is_empty() { return answer + ", whatever the facts are" }
   answer + ", because " + reason.facts.map(fact => clause_for(fact, fields)).join(" and ")
 }
 
-// These words go by the field's own range, where the code's go by the fact's evidence.
+// These words go by the field itself, where the code's go by the fact's evidence.
 pub spec fn clause_for(fact: Fact, fields: [Field]) -> [u8] {
   field = fields.get(fact.field) else return ""
+  fact.name + " is " + values_for(fact, field) + doubt_for(fact)
+}
+
+pub spec fn values_for(fact: Fact, field: Field) -> [u8] {
+  code = field.missing else return range_for(fact, field)
+  if fact.value == code { return "missing" }
+  if fact.low == field.low and fact.high == field.high { return "not missing" }
+  range_for(fact, field) + if is_allowed(fact, code) { " or missing" } else { "" }
+}
+
+pub spec fn range_for(fact: Fact, field: Field) -> [u8] {
   (low, high) = (signed_decimal(fact.low), signed_decimal(fact.high))
-  values = if fact.low == fact.high {
+  if fact.low == fact.high {
     low
   } else if fact.low == field.low {
     "at most " + high
@@ -109,21 +191,40 @@ pub spec fn clause_for(fact: Fact, fields: [Field]) -> [u8] {
   } else {
     "from " + low + " to " + high
   }
-
-  fact.name + " is " + values + doubt_for(fact)
 }
 
 pub spec fn doubt_for(fact: Fact) -> [u8] {
   if fact.without is :undecided { return " (which may not be needed)" }
+  range_doubt_for(fact) + if doubts_missing(fact) { " (missing may be enough)" } else { "" }
+}
+
+pub spec fn range_doubt_for(fact: Fact) -> [u8] {
   (lower, higher) = (fact.below is some(:undecided), fact.above is some(:undecided))
   if not (lower or higher) { return "" }
   ways = if not higher { "lower" } else if not lower { "higher" } else { "lower or higher" }
   " (the range may reach " + ways + ")"
 }
 
-// Whether a fact has evidence for just those ends that aren't its field's own.
-pub spec fn knows_ends(fact: Fact, fields: [Field]) -> Bool {
+// Whether a fact has its field's code, and evidence for just those ends that aren't the field's
+// own. A fact whose value isn't a number has no range.
+pub spec fn knows_field(fact: Fact, fields: [Field]) -> Bool {
   field = fields.get(fact.field) else return false
-  (fact.below is none) == (fact.low == field.low)
-    and (fact.above is none) == (fact.high == field.high)
+  has_code = match fact.missing {
+    some(missing) => field.missing == missing.code
+    none => field.missing is none
+  }
+
+  has_code
+    and if field.has_label(fact.value) {
+      fact.low == fact.value
+        and fact.high == fact.value
+        and fact.below is none
+        and fact.above is none
+    } else {
+      field.low <= fact.low
+        and fact.high <= field.high
+        and not field.has_code_in_range()
+        and (fact.below is none) == (fact.low == field.low)
+        and (fact.above is none) == (fact.high == field.high)
+    }
 }

@@ -4,19 +4,31 @@ import random
 import ./reasons { Field, Model, explain, leaf, split }
 import ./worlds { every_record, plain_verdict, random_record, small_model }
 
-// What one clause tells a reader, who takes an end that isn't mentioned to be unlimited.
+// What one clause tells a reader, who takes an end that isn't mentioned to be unlimited, and
+// missing to be left out unless it's mentioned.
 data Clause {
   name: Text,
   low: Int = Int.min_value(),
   high: Int = Int.max_value(),
+  has_numbers: Bool = true,
+  has_missing: Bool = false,
   is_doubted: Bool = false,
   may_reach_lower: Bool = false,
   may_reach_higher: Bool = false,
+  may_take_missing: Bool = false,
 }
 
 fn number(word: Str) -> Int { word.to_int() else panic("{word} isn't a number") }
 
 fn read_clause(text: Str) -> Clause {
+  if text.strip_suffix(" (missing may be enough)") is some(rest) {
+    return Clause { ..read_up_to_range_note(rest), may_take_missing: true }
+  }
+
+  read_up_to_range_note(text)
+}
+
+fn read_up_to_range_note(text: Str) -> Clause {
   (statement, note) = text.cut_text(" (")
   clause = read_statement(statement)
   match note {
@@ -34,6 +46,18 @@ fn read_clause(text: Str) -> Clause {
 }
 
 fn read_statement(text: Str) -> Clause {
+  if text.strip_suffix(" or missing") is some(range) {
+    return Clause { ..read_range(range), has_missing: true }
+  }
+
+  match text.words().list() {
+    [name, "is", "missing"] => Clause { name, has_numbers: false, has_missing: true }
+    [name, "is", "not", "missing"] => Clause { name }
+    else => read_range(text)
+  }
+}
+
+fn read_range(text: Str) -> Clause {
   match text.words().list() {
     [name, "is", value] => Clause { name, low: number(value), high: number(value) }
     [name, "is", "at", "least", low] => Clause { name, low: number(low) }
@@ -52,12 +76,13 @@ fn read_sentence(sentence: Str, verdict: Verdict) -> List<Clause> {
 
 fn Clause.describes(self, model: Model, record: [Int]) -> Bool {
   field = model.fields.find_where(each => each.name == @name) else panic("no field is {@name}")
-  @low <= record[field] <= @high
+  if model.fields[field].missing == record[field] { return @has_missing }
+  @has_numbers and @low <= record[field] <= @high
 }
 
 test "a sentence promises a verdict to just the records that its reason matches" (seed: u64) {
   var rng = random.new(seed)
-  model = small_model(edit rng)
+  model = small_model(edit rng, has_labels: each(false, true))
   record = random_record(edit rng, model)
   verdict = plain_verdict(model, record)
   limits: List<Size?> = [none, 0, 1, 2]
@@ -82,9 +107,9 @@ test "a sentence has every fact, however many there are" {
   expect clauses == fields.map(field => Clause { name: field.name, low: 5, is_doubted: false })
 }
 
-test "an end that a sentence gives as settled is where the verdict can flip" (seed: u64) {
+test "what a sentence gives as settled is where the verdict can flip" (seed: u64) {
   var rng = random.new(seed)
-  model = small_model(edit rng)
+  model = small_model(edit rng, has_labels: each(false, true))
   record = random_record(edit rng, model)
   verdict = plain_verdict(model, record)
   flips = every_record(model).filter(other => plain_verdict(model, other) != verdict)
@@ -97,6 +122,7 @@ test "an end that a sentence gives as settled is where the verdict can flip" (se
       fact = reason.facts[at]
       expect clause.may_reach_lower == (fact.below == :undecided)
       expect clause.may_reach_higher == (fact.above == :undecided)
+      expect clause.may_take_missing == (fact.missing?.against == :undecided)
 
       others = clauses.filter(other => other.name != clause.name)
       flipping = flips
@@ -105,6 +131,9 @@ test "an end that a sentence gives as settled is where the verdict can flip" (se
       field = model.fields[fact.field]
       expect clause.may_reach_lower or clause.low <= field.low or flipping.has(clause.low - 1)
       expect clause.may_reach_higher or clause.high >= field.high or flipping.has(clause.high + 1)
+      if field.missing is some(code) {
+        expect clause.may_take_missing or clause.has_missing or flipping.has(code)
+      }
     }
   }
 }
@@ -130,6 +159,40 @@ test "an undecided end is marked in every form of a fact, unless the fact may no
 
   for (high, below, above, statement, note) in cases {
     fact = Fact { field: 0, name: "x", value: 3, low: 3, high, without: flips, below, above }
+    expect "{fact}" == "{statement}{note}"
+    expect "{Fact { ..fact, without: :undecided }}" == "{statement} (which may not be needed)"
+  }
+}
+
+test "undecided missing is noted after the range, unless the fact may not be needed" {
+  (flips, undecided) = (Evidence.flips([0]), Evidence.undecided)
+  cases: List<(Evidence?, Evidence?, Text, Text)> = [
+    (flips, undecided, "x is at least 3", " (missing may be enough)"),
+    (
+      undecided,
+      undecided,
+      "x is at least 3",
+      " (the range may reach lower) (missing may be enough)",
+    ),
+    (undecided, flips, "x is at least 3", " (the range may reach lower)"),
+    (undecided, none, "x is at least 3 or missing", " (the range may reach lower)"),
+    (none, undecided, "x is not missing", " (missing may be enough)"),
+  ]
+
+  for (below, against, statement, note) in cases {
+    missing = Missing { code: -1, against }
+    fact = Fact {
+      field: 0,
+      name: "x",
+      value: 3,
+      low: 3,
+      high: 6,
+      without: flips,
+      below,
+      above: none,
+      missing,
+    }
+
     expect "{fact}" == "{statement}{note}"
     expect "{Fact { ..fact, without: :undecided }}" == "{statement} (which may not be needed)"
   }

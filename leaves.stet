@@ -1,7 +1,8 @@
 // Lists the leaves of a tree that the records in a region can reach, best first.
 
+import ./labels { Labels }
 import ./regions { Condition, Domain, Value, covers, narrow }
-import ./trees { Tree, fits, score_of }
+import ./trees { Split, Tree, fits, score_of }
 
 // Whether a search wants the score to be high or low.
 pub type Aim = raise | lower
@@ -57,7 +58,7 @@ fn collect(
   match tree {
     :leaf(score) => leaves.push(Leaf { gain: aim.gain(score), path })
     :split(split) => {
-      left = Condition { field: split.field, cut: split.cut, side: :left }
+      left = left_side(split, region)
       right = left.opposite(region)
       if not right.is_possible(region) {
         return collect(split.left, aim, edit region, path, edit leaves)
@@ -76,6 +77,14 @@ fn collect(
       region[split.field] = whole
     }
   }
+}
+
+// The condition that the region's records meet if they go left.
+fn left_side(split: Split, region: [Domain]) -> Condition {
+  proved require 0 <= split.field < region.size
+
+  labels = region[split.field].labels.list().filter(label => split.sends_left(:label(label)))
+  Condition { field: split.field, cut: split.cut, side: :left, labels: Labels.of(labels) }
 }
 
 // The new condition is merged with any other on the same side of its field, which keeps a deep

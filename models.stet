@@ -11,6 +11,7 @@ pub type ModelError =
   | unknown_field(tree: Int, field: Int)
   // `later` is the position of the first field that repeats a name, which `earlier` already has.
   | repeated_name(name: Text, earlier: Int, later: Int)
+  | code_in_range(name: Text, code: Int)
 
 pub ModelError is Shown {
   fn text(self) -> Text {
@@ -20,6 +21,7 @@ pub ModelError is Shown {
       :empty_range(field) => "{field.name} has no values from {field.low} to {field.high}"
       :unknown_field(tree, field) => "tree {tree} splits on field {field}, which doesn't exist"
       :repeated_name(name, earlier, later) => "fields {earlier} and {later} are both named {name}"
+      :code_in_range(name, code) => "{name} uses {code} for missing, which is in its range"
     }
   }
 }
@@ -32,7 +34,10 @@ pub RecordError is Shown {
 
     match self {
       :wrong_size(expected, found) => "the record's size is {found}, and should be {expected}"
-      :out_of_range(field) => "{field.name} has to be from {field.low} to {field.high}"
+      :out_of_range(field) => {
+        or_missing: Text = if field.missing is some(code) { ", or {code} for missing" } else { "" }
+        "{field.name} has to be from {field.low} to {field.high}{or_missing}"
+      }
     }
   }
 }
@@ -42,14 +47,17 @@ pub type Model {
   pub readonly trees: List<Tree>,
   pub readonly threshold: Int,
 }
-  claim every field in @fields { field.low <= field.high }
+  claim every field in @fields { field.is_sound() }
   claim every tree in @trees { fits(tree, @fields.size) }
   claim have_distinct_names(@fields)
 
 pub fn Model.new(take fields: List<Field>, take trees: List<Tree>, threshold: Int) -> Model
     fails ModelError {
   claim never panics except ["deep recursion"]
-  claim succeeds == (is_scorable(fields, trees) and have_distinct_names(fields))
+  claim succeeds
+    == (is_scorable(fields, trees)
+      and have_distinct_names(fields)
+      and every field in fields { field.is_sound() })
   claim if succeeds {
     result.fields == fields and identical(result.trees, trees) and result.threshold == threshold
   }
@@ -66,9 +74,15 @@ pub fn Model.new(take fields: List<Field>, take trees: List<Tree>, threshold: In
       and fields[later].name == name
   }
 
-  // It's the first repeat, and the model has no other kind of fault.
+  // It's the first repeat, and the model has no earlier kind of fault.
   claim if fails :repeated_name(_, _, later) {
     have_distinct_names(fields[..later]) and is_scorable(fields, trees)
+  }
+
+  claim if fails :code_in_range(name, code) {
+    any field in fields {
+      field.name == name and field.missing == code and field.has_code_in_range()
+    }
   }
 
   for field in fields {
@@ -90,6 +104,12 @@ pub fn Model.new(take fields: List<Field>, take trees: List<Tree>, threshold: In
     }
   }
 
+  for field in fields {
+    if field.missing is some(code) and field.low <= code <= field.high {
+      fail :code_in_range(field.name, code)
+    }
+  }
+
   Model { fields, trees, threshold }
 }
 
@@ -103,7 +123,7 @@ pub fn Model.score(self, record: [Int]) -> i128 fails RecordError {
 
   if record.size != @fields.size { fail :wrong_size(@fields.size, record.size) }
   for at, field in @fields {
-    if not (field.low <= record[at] <= field.high) { fail :out_of_range(field) }
+    if not field.allows(record[at]) { fail :out_of_range(field) }
   }
 
   var total: i128 = 0
@@ -145,8 +165,7 @@ pub spec fn have_distinct_names(fields: [Field]) -> Bool {
 
 // Whether this is a possible record.
 pub spec fn Model.allows(self, record: [Int]) -> Bool {
-  record.size == @fields.size
-    and every at, field in @fields { field.low <= record[at] <= field.high }
+  record.size == @fields.size and every at, field in @fields { field.has(record[at]) }
 }
 
 // Whether the error is true of the record.
@@ -154,17 +173,14 @@ pub spec fn Model.is_fault(self, record: [Int], error: RecordError) -> Bool {
   match error {
     :wrong_size(expected, found) =>
       expected == @fields.size and found == record.size and found != expected
-    :out_of_range(field) => record.size == @fields.size and any at in 0..record.size {
-      @fields[at] == field and not (field.low <= record[at] <= field.high)
-    }
+    :out_of_range(field) => record.size == @fields.size
+      and any at in 0..record.size { @fields[at] == field and not field.has(record[at]) }
   }
 }
 
 // Whether a region has only possible records.
 internal spec fn Model.encloses(self, region: [Domain]) -> Bool {
-  region.size == @fields.size and every at, field in @fields {
-    field.low <= region[at].low <= region[at].high <= field.high and region[at].labels.is_empty()
-  }
+  region.size == @fields.size and every at, field in @fields { field.encloses(region[at]) }
 }
 
 // Whether some tree splits on the field.
@@ -175,6 +191,12 @@ pub spec fn Model.asks_about(self, field: Int) -> Bool {
 // How many of the fields before `end` some tree splits on.
 pub spec fn Model.asked_count(self, end: Int) -> Int {
   range_list(0, end).count(field => @asks_about(field))
+}
+
+// How many labels those fields have.
+pub spec fn Model.asked_labels(self, end: Int) -> Int {
+  range_list(0, min(end, @fields.size))
+    .sum(field => if @asks_about(field) { @fields[field].label_count() } else { 0 })
 }
 
 pub spec fn Model.total_of(self, record: [Int]) -> Int {

@@ -3,7 +3,7 @@
 part of reasons
 
 pub spec fn has_fact(record: [Int], fact: Fact) -> Bool {
-  0 <= fact.field < record.size and fact.low <= record[fact.field] <= fact.high
+  0 <= fact.field < record.size and is_allowed(fact, record[fact.field])
 }
 
 pub spec fn has_facts(record: [Int], stated: [Fact]) -> Bool {
@@ -15,8 +15,8 @@ pub spec fn is_true_of(fact: Fact, model: Model, record: [Int]) -> Bool {
   has_fact(record, fact)
     and fact.value == record[fact.field]
     and fact.name == field.name
-    and field.low <= fact.low
-    and fact.high <= field.high
+    and fact.low <= fact.value <= fact.high
+    and every value: Int { field.has(value) or not is_allowed(fact, value) }
 }
 
 pub spec fn names_one_field(fact: Fact, model: Model) -> Bool {
@@ -41,8 +41,48 @@ pub spec fn shows_need(fact: Fact, model: Model, reason: Reason) -> Bool {
 }
 
 pub spec fn shows_ends(fact: Fact, model: Model, reason: Reason) -> Bool {
+  whole = model.fields.get(fact.field) else return false
+
+  // A fact whose own value is missing has no range.
+  if whole.has_label(fact.value) {
+    return fact.low == fact.high and fact.below is none and fact.above is none
+  }
+
   shows_end(fact.below, fact.field, fact.low - 1, model, reason)
     and shows_end(fact.above, fact.field, fact.high + 1, model, reason)
+}
+
+pub spec fn shows_labels(fact: Fact, model: Model, reason: Reason) -> Bool {
+  whole = model.fields.get(fact.field) else return false
+  missing = fact.missing else return whole.missing is none
+  whole.missing == missing.code and shows_label(missing.against, fact, missing.code, model, reason)
+}
+
+// Whether there's evidence just if the fact leaves the value out, and any example bears that out.
+pub spec fn shows_label(
+  against: Evidence?,
+  fact: Fact,
+  value: Int,
+  model: Model,
+  reason: Reason,
+) -> Bool {
+  (against is none) == is_allowed(fact, value) and match against {
+    some(:flips(example)) => rules_out(example, fact.field, value, model, reason)
+    else => true
+  }
+}
+
+// Whether the example has this value, fits the other fields' facts and gets the other verdict.
+pub spec fn rules_out(
+  example: [Int],
+  field: Int,
+  value: Int,
+  model: Model,
+  reason: Reason,
+) -> Bool {
+  overturns(example, model, reason)
+    and example.get(field) == value
+    and every other in reason.facts { other.field == field or has_fact(example, other) }
 }
 
 // Whether the evidence accounts for a range leaving out the value that's just beyond it.
@@ -57,18 +97,22 @@ pub spec fn shows_end(
   match evidence {
     none => not (whole.low <= beyond <= whole.high)
     some(:undecided) => whole.low <= beyond <= whole.high
-    some(:flips(example)) => overturns(example, model, reason)
-      and example[field] == beyond
-      and every other in reason.facts { other.field == field or has_fact(example, other) }
+    some(:flips(example)) =>
+      whole.low <= beyond <= whole.high and rules_out(example, field, beyond, model, reason)
   }
 }
 
-// A fact is needed even if no later field is freed, and its ends are where they are even if no
+// A fact is needed even if no later field is freed, and it leaves out what it does even if no
 // later fact is widened.
 pub spec fn had_its_turn(fact: Fact, record: [Int], reason: Reason) -> Bool {
   keeps_later_fields(fact.without, fact.field, record)
     and keeps_later_facts(fact.below, fact.field, reason)
     and keeps_later_facts(fact.above, fact.field, reason)
+    and (if fact.missing is some(missing) {
+      keeps_later_facts(missing.against, fact.field, reason)
+    } else {
+      true
+    })
 }
 
 pub spec fn keeps_later_fields(evidence: Evidence, field: Int, record: [Int]) -> Bool {
@@ -97,10 +141,4 @@ pub spec fn has_earlier(fields: [Int], fact: Fact, reason: Reason) -> Bool {
   any field in fields {
     field < fact.field and every each in reason.facts { each.field != field }
   }
-}
-
-pub spec fn is_decided(fact: Fact) -> Bool {
-  fact.without is not :undecided
-    and fact.below is not some(:undecided)
-    and fact.above is not some(:undecided)
 }

@@ -5,13 +5,13 @@ pub module
 
 part promises, proofs/reasons
 
-import ./facts { sentence_for }
-import ./fields { domain_of }
+import ./facts { is_allowed, is_decided, sentence_for }
+import ./fields { is_whole }
 import ./models { keeps_verdict }
 import ./regions { Domain, Value, contains }
 import ./search { OutOfSteps, Question }
 import ./trees { score_of }
-import ./widening { is_edge, stretch }
+import ./widening { is_edge, stretch, take_in_labels }
 
 pub type Tree = trees.Tree
 pub type Split = trees.Split
@@ -22,6 +22,7 @@ pub type ModelError = models.ModelError
 pub type RecordError = models.RecordError
 pub type Reason = facts.Reason
 pub type Fact = facts.Fact
+pub type Missing = facts.Missing
 pub type Evidence = facts.Evidence
 pub type Range = facts.Range
 
@@ -33,16 +34,26 @@ pub fn leaf(score: Int) -> Tree {
   :leaf(score)
 }
 
-// A tree that scores a record by `left` if record[field] <= cut, and otherwise by `right`.
-pub fn split(field: Int, cut: Int, take left: Tree, take right: Tree) -> Tree {
+// A tree that scores a record by `left` if record[field] <= cut, and otherwise by `right`. A
+// missing value goes right, whatever its code is, unless you say that it goes left.
+pub fn split(
+  field: Int,
+  cut: Int,
+  take left: Tree,
+  take right: Tree,
+  missing_goes_left: Bool = false,
+) -> Tree {
   claim never panics
   claim every point: List<Value> {
-    if point.get(field) is some(:number(value)) {
-      score_of(result, point) == score_of(if value <= cut { old left } else { old right }, point)
+    if point.get(field) is some(value) {
+      score_of(result, point) == match value {
+        :number(number) => score_of(if number <= cut { old left } else { old right }, point)
+        :label(_) => score_of(if missing_goes_left { old left } else { old right }, point)
+      }
     }
   }
 
-  :split(Split { field, cut, left, right })
+  :split(Split { field, cut, left, right, missing_goes_left })
 }
 
 // Returns a record's verdict, and a minimal set of its facts that guarantees that verdict.
@@ -96,6 +107,11 @@ pub fn explain(model: Model, record: [Int], max_steps: Size? = none) -> Reason f
     every fact in result.facts { shows_ends(fact, model, result) }
   }
 
+  // Missing is allowed, or has an example that flips, or is marked undecided.
+  claim if succeeds {
+    every fact in result.facts { shows_labels(fact, model, result) }
+  }
+
   // Fields are freed, and then widened, in their order. So a field is never kept, and a range never
   // stops short, for the sake of a field that comes after it.
   claim if succeeds {
@@ -126,8 +142,10 @@ pub fn explain(model: Model, record: [Int], max_steps: Size? = none) -> Reason f
   claim before Question.find_flip(asked, _) { asked.max_steps == max_steps }
 
   // No model can multiply that limit by its number of cuts, by the size of its ranges, or by fields
-  // that it doesn't use. A field takes one search to free, and at most 80 for each end.
-  claim Question.find_flip.calls.size <= 161 * model.asked_count(model.fields.size)
+  // that it doesn't use. A field takes one search to free, and at most 80 for each end, and one for
+  // its code.
+  claim Question.find_flip.calls.size
+    <= 161 * model.asked_count(model.fields.size) + model.asked_labels(model.fields.size)
 
   // The printed sentence has every fact, leaves out only an end that's the field's own, and notes
   // what's undecided.
@@ -136,11 +154,25 @@ pub fn explain(model: Model, record: [Int], max_steps: Size? = none) -> Reason f
   question = Question { model, record, verdict: model.verdict(record), max_steps }
 
   // The region starts as just this record, and only grows to take in others with its verdict.
-  var region = record.map(value => Domain.only(value))
+  var region = List.filled_by(record.size, field => model.fields[field].only(record[field]))
   needs = free_fields(question, edit region)
   widened = widen_facts(question, needs, edit region)
-  ranges = region.map(domain => Range { low: domain.low, high: domain.high })
-  Reason { verdict: question.verdict, facts: widened, ranges }
+  Reason { verdict: question.verdict, facts: widened, ranges: ranges_of(model, widened) }
+}
+
+// What the facts allow for each field.
+fn ranges_of(model: Model, stated: [Fact]) -> List<Range> {
+  var ranges = model.fields.map(field => whole_range(field))
+  for fact in stated { ranges[fact.field] = fact.range() }
+  ranges
+}
+
+fn whole_range(field: Field) -> Range {
+  Range {
+    low: field.low,
+    high: field.high,
+    also: if field.missing is some(code) { [code] } else { [] },
+  }
 }
 
 // Tries to free each field in turn. Returns why each one is needed, or none for one that was freed.
@@ -168,29 +200,30 @@ fn free_fields(question: Question, edit region: List<Domain>) -> List<Evidence?>
 
 // A field that no tree asks about can't change the verdict, so it's freed with no search.
 fn free_unasked(question: Question, edit region: List<Domain>, field: Int) {
-  proved require question.model.encloses(region) and question.is_safe(region)
+  proved require is_enough(question, region)
   proved require 0 <= field < region.size and not question.model.asks_about(field)
-  claim region == (old region).with_item_at(field, domain_of(question.model.fields[field]))
+  claim region == (old region).with_item_at(field, region[field])
+    and is_whole(region[field], question.model.fields[field])
   claim question.is_safe(region)
 
   spec before = region
-  region[field] = domain_of(question.model.fields[field])
+  region[field] = question.model.fields[field].domain()
   prove every record: List<Int> {
     if contains(region, record) { question.model.verdict_of(record) == question.verdict }
   } by {
     // With this field put back, the record is one that's known to be safe.
-    prove contains(before, record.with_item_at(field, before[field].low))
-    keeps_verdict(question.model, record, field, before[field].low)
+    prove contains(before, record.with_item_at(field, question.record[field]))
+    keeps_verdict(question.model, record, field, question.record[field])
   }
 }
 
-// Gives a field its whole range if that lets in no flip. Otherwise it returns what's in the way.
+// Gives a field all its values if that lets in no flip. Otherwise it returns what's in the way.
 fn try_to_free(question: Question, edit region: List<Domain>, field: Int) -> Evidence? {
   proved require question.model.encloses(region) and 0 <= field < region.size
   proved require question.record.size == region.size
 
   var freed = copy region
-  freed[field] = domain_of(question.model.fields[field])
+  freed[field] = question.model.fields[field].domain()
   found = question.find_flip(freed) catch OutOfSteps {} { return :undecided }
   if found is some(flip) { return :flips(flip) }
   region = freed
@@ -202,7 +235,8 @@ fn widen_facts(question: Question, needs: [Evidence?], edit region: List<Domain>
   proved require needs.size == region.size and is_freed(question, needs, region)
   proved require every field, need in needs { need is none or question.model.asks_about(field) }
   claim is_widened(question, needs, needs.size, result, region)
-  claim Question.find_flip.calls.size <= 160 * question.model.asked_count(needs.size)
+  claim Question.find_flip.calls.size
+    <= 160 * question.model.asked_count(needs.size) + question.model.asked_labels(needs.size)
   claim (every fact in result { is_decided(fact) })
     or needs.has(:undecided)
     or Question.find_flip failed _
@@ -211,20 +245,45 @@ fn widen_facts(question: Question, needs: [Evidence?], edit region: List<Domain>
   for field, need in needs {
     // The earlier facts stay finished as this one is widened.
     invariant is_widened(question, needs, field, widened, region)
-    invariant Question.find_flip.calls.size <= 160 * question.model.asked_count(field)
+    invariant Question.find_flip.calls.size
+      <= 160 * question.model.asked_count(field) + question.model.asked_labels(field)
 
     without = need else continue
-    below = stretch(question, edit region, field, :left)
-    above = stretch(question, edit region, field, :right)
+    fact = widen_fact(question, edit region, field, without)
 
-    // An undecided fact has turned out not to be needed if it reached both ends of its field.
-    if below is none and above is none { continue }
-
-    name = question.model.fields[field].name
-    value = question.record[field]
-    Domain { low, high, .. } = region[field]
-    widened.push(Fact { field, name, value, low, high, without, below, above })
+    // An undecided fact has turned out not to be needed if it took in all of its field.
+    if not fact.allows_all() { widened.push(fact) }
   }
 
   widened
+}
+
+fn widen_fact(
+  question: Question,
+  edit region: List<Domain>,
+  field: Int,
+  without: Evidence,
+) -> Fact {
+  whole = question.model.fields[field]
+  value = question.record[field]
+  var fact = Fact {
+    field,
+    name: whole.name,
+    value,
+    low: value,
+    high: value,
+    without,
+    below: none,
+    above: none,
+  }
+
+  if region[field].has_numbers() {
+    fact.below = stretch(question, edit region, field, :left)
+    fact.above = stretch(question, edit region, field, :right)
+    (fact.low, fact.high) = (region[field].low, region[field].high)
+  }
+
+  obstacles = take_in_labels(question, edit region, field, without)
+  if whole.missing is some(code) { fact.missing = Missing { code, against: obstacles[0] } }
+  fact
 }

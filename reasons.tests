@@ -1,10 +1,16 @@
 // Checks the rules in NOTES.md on small models, by trying every record.
 
 import random
-import ./worlds { every_record, plain_verdict, random_record, small_model }
+import ./worlds {
+  every_label, every_number, every_record, every_value, plain_verdict, random_record, small_model,
+}
 
 fn is_within(facts: [Fact], record: [Int]) -> Bool {
-  facts.all(fact => fact.low <= record[fact.field] <= fact.high)
+  facts.all(fact => fact.allows(record[fact.field]))
+}
+
+fn label_evidence(fact: Fact) -> List<(Int, Evidence?)> {
+  if fact.missing is some(missing) { [(missing.code, missing.against)] } else { [] }
 }
 
 fn check_reason(model: Model, record: [Int], reason: Reason) {
@@ -22,8 +28,21 @@ fn check_reason(model: Model, record: [Int], reason: Reason) {
     }
 
     field = model.fields[fact.field]
+    expect fact.allows(fact.value) and not every_value(field).all(value => fact.allows(value))
+    expect label_evidence(fact).map(((label, _)) => label) == every_label(field)
+    for (label, against) in label_evidence(fact) {
+      expect (against is none) == fact.allows(label)
+      if against is some(:flips(example)) {
+        expect flips.has(example) and is_within(others, example) and example[fact.field] == label
+      }
+    }
+
+    if every_label(field).has(fact.value) {
+      expect fact.low == fact.value == fact.high and fact.below is none and fact.above is none
+      continue
+    }
+
     expect field.low <= fact.low <= fact.value <= fact.high <= field.high
-    expect (fact.low, fact.high) != (field.low, field.high)
     for (edge, beyond) in [(fact.below, fact.low - 1), (fact.above, fact.high + 1)] {
       match edge {
         some(:undecided) => expect field.low <= beyond <= field.high
@@ -39,74 +58,73 @@ fn check_reason(model: Model, record: [Int], reason: Reason) {
 
 test "a reason is enough, all of it is needed, and no range could be wider" (seed: u64) {
   var rng = random.new(seed)
-  model = small_model(edit rng)
+  model = small_model(edit rng, has_labels: each(false, true))
   record = random_record(edit rng, model)
   reason = explain(model, record)
   check_reason(model, record, reason)
   for fact in reason.facts {
     expect fact.without != :undecided and fact.below != :undecided and fact.above != :undecided
+    expect label_evidence(fact).all(((_, against)) => against != :undecided)
   }
 }
 
 test "a reason is still enough when searches give up" (seed: u64) {
   var rng = random.new(seed)
-  model = small_model(edit rng)
+  model = small_model(edit rng, has_labels: each(false, true))
   record = random_record(edit rng, model)
   for max_steps in 0..5 {
     check_reason(model, record, explain(model, record, max_steps))
   }
 }
 
-// The README's method, done by trying every record. It returns each field's lowest and highest
-// value, and takes one value at a time when it widens.
-fn plain_ranges(model: Model, record: [Int]) -> List<(Int, Int)> {
+// The README's method, done by trying every record. It returns the values that each field is
+// allowed, and takes one value at a time when it widens.
+fn plain_values(model: Model, record: [Int]) -> List<List<Int>> {
   verdict = plain_verdict(model, record)
   flips = every_record(model).filter(other => plain_verdict(model, other) != verdict)
-  var ranges = record.map(value => (value, value))
-  for at, field in model.fields { _ = try_range(flips, edit ranges, at, field.low, field.high) }
+  var allowed: List<List<Int>> = record.map(value => [value])
+  for at, field in model.fields { _ = try_values(flips, edit allowed, at, every_value(field)) }
 
   for at, field in model.fields {
-    for low in reverse field.low..ranges[at].0 {
-      if not try_range(flips, edit ranges, at, low, ranges[at].1) { break }
+    if field.missing == record[at] { continue }
+    for number in reverse every_number(field) {
+      if number < record[at] and not try_values(flips, edit allowed, at, [number]) { break }
     }
 
-    for high in ranges[at].1 + 1..=field.high {
-      if not try_range(flips, edit ranges, at, ranges[at].0, high) { break }
+    for number in every_number(field) {
+      if number > record[at] and not try_values(flips, edit allowed, at, [number]) { break }
     }
+
+    for label in every_label(field) { _ = try_values(flips, edit allowed, at, [label]) }
   }
 
-  ranges
+  allowed
 }
 
-// Gives a field a new range, unless that would let in one of the flips.
-fn try_range(
-  flips: [List<Int>],
-  edit ranges: List<(Int, Int)>,
-  at: Int,
-  low: Int,
-  high: Int,
-) -> Bool {
-  var wider = copy ranges
-  wider[at] = (low, high)
-  if flips.any(flip => every field, (from, to) in wider { from <= flip[field] <= to }) {
-    return false
-  }
-
-  ranges = wider
+// Allows a field some more values, unless that would let in one of the flips.
+fn try_values(flips: [List<Int>], edit allowed: List<List<Int>>, at: Int, more: [Int]) -> Bool {
+  var wider = copy allowed
+  for value in more { _ = wider[at].push_unique(value) }
+  if flips.any(flip => every field, values in wider { values.has(flip[field]) }) { return false }
+  allowed = wider
   true
+}
+
+fn values_of(range: Range) -> List<Int> {
+  List.filled_by(range.high - range.low + 1, at => range.low + at) + range.also
 }
 
 test "fields are freed, and then widened, in their order" (seed: u64) {
   var rng = random.new(seed)
-  model = small_model(edit rng)
+  model = small_model(edit rng, has_labels: each(false, true))
   record = random_record(edit rng, model)
-  expect explain(model, record).ranges.map(range => (range.low, range.high))
-    == plain_ranges(model, record)
+  expect explain(model, record).ranges.map(range => values_of(range).sorted())
+    == plain_values(model, record).map(values => values.sorted())
 }
 
 test "a limit that no search reaches changes nothing" (seed: u64) {
   var rng = random.new(seed)
-  model = small_model(edit rng)
+  model = small_model(edit rng, has_labels: each(false, true))
   record = random_record(edit rng, model)
 
   // Each step looks at a new part of the region, so there are fewer than two for each record.

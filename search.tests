@@ -1,6 +1,10 @@
-import random
+import random { Rng }
+import ./labels { Labels }
 import ./reasons { Field, Tree, leaf, split }
-import ./worlds { every_record, plain_score, plain_verdict, random_record, small_model }
+import ./worlds {
+  every_label, every_number, every_record, every_value, plain_score, plain_verdict, random_record,
+  small_model,
+}
 
 fn find_flip(
   model: Model,
@@ -11,19 +15,26 @@ fn find_flip(
   Question { model, record, verdict, max_steps: none }.find_flip(region)
 }
 
-fn whole(model: Model) -> List<Domain> {
-  model.fields.map(field => Domain.between(field.low, field.high))
+fn whole(model: Model) -> List<Domain> { model.fields.map(field => field.domain()) }
+
+// It has two random values, the numbers between them, and maybe more labels.
+fn random_domain(edit rng: Rng, field: Field) -> Domain {
+  values = every_value(field)
+  chosen = [values[rng.below(values.size)], values[rng.below(values.size)]]
+  labels = Labels.of(every_label(field).filter(label => chosen.has(label) or rng.below(2) == 0))
+  numbers = every_number(field).filter(number => chosen.has(number))
+  Domain { low: numbers.first() else 1, high: numbers.last() else 0, labels }
 }
 
 test "a flip is found exactly when the region has one" (seed: u64, verdict: Verdict) {
   var rng = random.new(seed)
-  model = small_model(edit rng)
-  a = random_record(edit rng, model)
-  b = random_record(edit rng, model)
-  region = List.filled_by(a.size, at => Domain.between(a[at], b[at]))
+  model = small_model(edit rng, has_labels: each(false, true))
+  region = model.fields.map(field => random_domain(edit rng, field))
   var flips = every_record(model)
-  for at, range in region {
-    flips.retain(record => range.low <= record[at] <= range.high)
+  for at, domain in region {
+    flips.retain(
+      record => domain.low <= record[at] <= domain.high or domain.labels.list().has(record[at])
+    )
   }
 
   flips.retain(record => plain_verdict(model, record) != verdict)
@@ -37,7 +48,7 @@ test "a flip is found exactly when the region has one" (seed: u64, verdict: Verd
 // A bound that's too low by just 1 would lose these records.
 test "the very highest and lowest scores are found, and nothing beyond them" (seed: u64) {
   var rng = random.new(seed)
-  model = small_model(edit rng)
+  model = small_model(edit rng, has_labels: each(false, true))
   near = random_record(edit rng, model)
   scores = every_record(model).map(record => plain_score(model, record)).sorted()
   (lowest, highest) = (scores[0], scores[scores.size - 1])

@@ -5,9 +5,19 @@ import ./regions { Value }
 
 pub type Tree = leaf(Int) | split(Split)
 
-// A record goes left if its value for the field is at most the cut, and otherwise right. A field is
-// named by its position in the record.
-pub data Split { field: Int, cut: Int, left: Tree, right: Tree }
+// A record goes left if its number for the field is at most the cut, and otherwise right. A field
+// is named by its position in the record.
+pub data Split { field: Int, cut: Int, left: Tree, right: Tree, missing_goes_left: Bool = false }
+
+internal fn Split.sends_left(self, value: Value) -> Bool {
+  claim never panics
+  claim result == goes_left(self, value)
+
+  match value {
+    :number(number) => number <= @cut
+    :label(_) => @missing_goes_left
+  }
+}
 
 pub fn score(tree: Tree, fields: [Field], record: [Int]) -> Int {
   proved require fits(tree, fields.size) and record.size == fields.size
@@ -15,7 +25,8 @@ pub fn score(tree: Tree, fields: [Field], record: [Int]) -> Int {
 
   match tree {
     :leaf(points) => points
-    :split(split) if record[split.field] <= split.cut => score(split.left, fields, record)
+    :split(split) if split.sends_left(fields[split.field].value_of(record[split.field])) =>
+      score(split.left, fields, record)
     :split(split) => score(split.right, fields, record)
   }
 }
@@ -59,13 +70,17 @@ pub spec fn asks(tree: Tree, field: Int) -> Bool {
 pub spec fn score_of(tree: Tree, point: [Value]) -> Int {
   match tree {
     :leaf(points) => points
-    :split(split) if goes_left(split, point) => score_of(split.left, point)
+    :split(split) if point.get(split.field) is some(value) and goes_left(split, value) =>
+      score_of(split.left, point)
     :split(split) => score_of(split.right, point)
   }
 }
 
-pub spec fn goes_left(split: Split, point: [Value]) -> Bool {
-  point.get(split.field) is some(:number(number)) and number <= split.cut
+pub spec fn goes_left(split: Split, value: Value) -> Bool {
+  match value {
+    :number(number) => number <= split.cut
+    :label(_) => split.missing_goes_left
+  }
 }
 
 pub proof fn ignores_unasked(tree: Tree, point: [Value], field: Int, value: Value) {

@@ -1,7 +1,7 @@
-// Widens a fact into the range of values that keep the verdict.
+// Widens a fact into the range of numbers, and the labels, that keep the verdict.
 
 import ./facts { Evidence }
-import ./fields { domain_of }
+import ./labels { Labels }
 import ./regions { Domain, Side, is_within }
 import ./search { OutOfSteps, Question }
 
@@ -17,6 +17,7 @@ const max_retreats = 16
 pub fn stretch(question: Question, edit region: List<Domain>, field: Int, side: Side) -> Evidence? {
   proved require question.model.encloses(region) and question.is_safe(region)
   proved require 0 <= field < region.size and question.record.size == region.size
+  proved require region[field].has_numbers() and region[field].labels.is_empty()
   claim never panics except ["deep recursion"]
   claim question.model.encloses(region) and question.is_safe(region)
   claim is_within(old region, region) and region == (old region).with_item_at(field, region[field])
@@ -26,12 +27,13 @@ pub fn stretch(question: Question, edit region: List<Domain>, field: Int, side: 
     region[field].low == old region[field].low
   }
 
+  claim region[field].labels.is_empty()
   claim is_edge(question, region, field, side, result)
   claim Question.find_flip.calls.size <= max_retreats + 64
   claim result is not some(:undecided) or Question.find_flip failed _
 
   var safe_end = region[field].end(side), retreats = 0
-  var end = domain_of(question.model.fields[field]).end(side), obstacle: Evidence? = none
+  var end = question.model.fields[field].domain().end(side), obstacle: Evidence? = none
   while end != safe_end {
     spec whole = question.model.fields[field]
     spec gap = if side is :left { safe_end - end } else { end - safe_end }
@@ -45,6 +47,8 @@ pub fn stretch(question: Question, edit region: List<Domain>, field: Int, side: 
     } else {
       region[field].low == old region[field].low
     }
+
+    invariant region[field].has_numbers() and region[field].labels.is_empty()
 
     // The obstacle is just beyond the furthest end that's still possible.
     invariant stops_at(question, region, field, side, end, obstacle)
@@ -103,6 +107,45 @@ fn pulled_toward(question: Question, take flip: List<Int>, field: Int, target: I
 
 // It rounds toward `from`.
 fn halfway(from: Int, to: Int) -> Int { Int(from + (i128(to) - from) / 2) }
+
+// Adds each of a field's labels that lets in no flip to the region. Returns what stopped each of
+// them, in their order, or none for one that the region now has. `without` is why the field is
+// needed.
+pub fn take_in_labels(
+  question: Question,
+  edit region: List<Domain>,
+  field: Int,
+  without: Evidence,
+) -> List<Evidence?> {
+  whole = question.model.fields[field].domain().labels
+  var obstacles = List<Evidence?>(), allowed = List<Int>()
+  for label in whole.list() {
+    obstacle = obstacle_to(question, region, field, label, without)
+    if obstacle is none { allowed.push(label) }
+    obstacles.push(obstacle)
+  }
+
+  region[field].labels = Labels.of(allowed)
+  obstacles
+}
+
+fn obstacle_to(
+  question: Question,
+  region: [Domain],
+  field: Int,
+  label: Int,
+  without: Evidence,
+) -> Evidence? {
+  if region[field].labels.has(label) { return none }
+
+  // A search might give up on a label that's already known to flip the verdict.
+  if without is :flips(flip) and flip[field] == label { return without }
+
+  var moved = copy region
+  moved[field] = Domain.of_labels(Labels.of([label]))
+  found = question.find_flip(moved) catch OutOfSteps {} { return :undecided }
+  :flips(try found)
+}
 
 // Whether the obstacle accounts for where this side of a field's range ends.
 pub spec fn is_edge(

@@ -6,17 +6,23 @@ import ./reasons { Field, Model, Tree, Verdict, leaf, split }
 
 pub fn between(edit rng: Rng, low: Int, high: Int) -> Int { low + rng.below(high - low + 1) }
 
-// Small scores make for ties, and large ones for bounds that are tight.
-pub fn small_model(edit rng: Rng) -> Model {
+// Small scores make for ties, and large ones for bounds that are tight. With has_labels, some
+// fields have a code for missing.
+pub fn small_model(edit rng: Rng, has_labels: Bool) -> Model {
   var fields = List<Field>(), trees = List<Tree>()
-  for at in 0..between(edit rng, 1, 5) {
-    low = between(edit rng, -2, 0)
-    fields.push(Field { name: "f{at}", low, high: between(edit rng, 0, 2) })
-  }
+  for at in 0..between(edit rng, 1, 5) { fields.push(random_field(edit rng, "f{at}", has_labels)) }
 
   scale = if rng.below(2) == 0 { 2 } else { 50 }
   for _ in 0..rng.below(12) { trees.push(random_tree(edit rng, fields.size, scale, 4)) }
   Model.new(fields, trees, between(edit rng, -scale, scale))
+}
+
+// A code may be next to the range, or far from it, on either side.
+fn random_field(edit rng: Rng, name: Str, has_labels: Bool) -> Field {
+  low = between(edit rng, -2, 0)
+  field = Field { name, low, high: between(edit rng, 0, 2) }
+  if not has_labels or rng.below(3) == 0 { return field }
+  Field { ..field, missing: [-9, field.low - 1, field.high + 1, 9][rng.below(4)] }
 }
 
 // Some cuts are outside their field's range, and some branches can't be reached.
@@ -25,19 +31,30 @@ fn random_tree(edit rng: Rng, field_count: Int, scale: Int, depth: Int) -> Tree 
   field = rng.below(field_count)
   cut = between(edit rng, -2, 1)
   left = random_tree(edit rng, field_count, scale, depth - 1)
-  split(field, cut, left, random_tree(edit rng, field_count, scale, depth - 1))
+  right = random_tree(edit rng, field_count, scale, depth - 1)
+  split(field, cut, left, right, missing_goes_left: rng.below(2) == 0)
 }
 
 pub fn random_record(edit rng: Rng, model: Model) -> List<Int> {
-  model.fields.map(field => between(edit rng, field.low, field.high))
+  model.fields.map(field => every_value(field)[rng.below(every_value(field).size)])
 }
+
+pub fn every_number(field: Field) -> List<Int> {
+  List.filled_by(field.high - field.low + 1, at => field.low + at)
+}
+
+pub fn every_label(field: Field) -> List<Int> {
+  if field.missing is some(code) { [code] } else { [] }
+}
+
+pub fn every_value(field: Field) -> List<Int> { every_number(field) + every_label(field) }
 
 pub fn every_record(model: Model) -> List<List<Int>> {
   var records: List<List<Int>> = [[]]
   for field in model.fields {
     var longer = List<List<Int>>()
     for record in records {
-      for value in field.low..=field.high { longer.push(record + [value]) }
+      for value in every_value(field) { longer.push(record + [value]) }
     }
 
     records = longer
@@ -47,17 +64,25 @@ pub fn every_record(model: Model) -> List<List<Int>> {
 }
 
 pub fn plain_score(model: Model, record: [Int]) -> Int {
-  model.trees.sum(tree => plain_tree_score(tree, record))
+  model.trees.sum(tree => plain_tree_score(model, tree, record))
 }
 
 pub fn plain_verdict(model: Model, record: [Int]) -> Verdict {
   if plain_score(model, record) < model.threshold { :no } else { :yes }
 }
 
-fn plain_tree_score(tree: Tree, record: [Int]) -> Int {
+fn plain_tree_score(model: Model, tree: Tree, record: [Int]) -> Int {
   match tree {
     :leaf(score) => score
-    :split(fork) if record[fork.field] > fork.cut => plain_tree_score(fork.right, record)
-    :split(fork) => plain_tree_score(fork.left, record)
+    :split(fork) => {
+      value = record[fork.field]
+      goes_right = if model.fields[fork.field].missing == value {
+        not fork.missing_goes_left
+      } else {
+        value > fork.cut
+      }
+
+      plain_tree_score(model, if goes_right { fork.right } else { fork.left }, record)
+    }
   }
 }

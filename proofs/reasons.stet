@@ -27,10 +27,6 @@ spec fn is_free(needs: [Evidence?], field: Int) -> Bool {
   0 <= field < needs.size and needs[field] is none
 }
 
-spec fn is_whole(range: Domain, field: Field) -> Bool {
-  range.low == field.low and range.high == field.high
-}
-
 spec fn is_need(question: Question, needs: [Evidence?], field: Int, evidence: Evidence) -> Bool {
   :flips(flip) = evidence else return question.max_steps is not none
   question.flips(flip) and flip.size == question.record.size and every other in 0..flip.size {
