@@ -45,8 +45,8 @@ pub data Fact {
   name: Text,
   value: Int,
 
-  // The value could be anything from low to high, including both. If it's missing, both are the
-  // code.
+  // The value could be anything from low to high, including both. If it's missing or a choice, both
+  // are the value itself.
   low: Int,
   high: Int,
 
@@ -60,7 +60,13 @@ pub data Fact {
 
   // Whether the value could be missing. It's none if the field has no code.
   missing: Missing? = none,
+
+  // All of the field's choices, if it has any, in their order.
+  choices: List<Choice> = [],
 }
+
+// `against` is none if the fact allows this choice. An example has it, and fits every other fact.
+pub data Choice { name: Text, against: Evidence? }
 
 // `against` is none if the fact allows a missing value. An example has the code, and fits every
 // other fact.
@@ -74,7 +80,9 @@ pub fn Fact.allows(self, value: Int) -> Bool {
   claim never panics
   claim result == is_allowed(self, value)
 
-  @low <= value <= @high or @missing == Missing { code: value, against: none }
+  @low <= value <= @high
+    or @missing == Missing { code: value, against: none }
+    or (@choices.get(value) is some(choice) and choice.against is none)
 }
 
 internal fn Fact.range(self) -> Range {
@@ -87,12 +95,20 @@ internal fn Fact.range(self) -> Range {
     also.push(missing.code)
   }
 
+  for at, choice in @choices {
+    if choice.against is none and at != @value { also.push(at) }
+  }
+
   Range { low: @low, high: @high, also }
 }
 
 // Whether the fact leaves out nothing that its field can hold.
 internal fn Fact.allows_all(self) -> Bool {
-  not @is_missing() and @below is none and @above is none and @against_missing() is none
+  not @is_missing()
+    and @below is none
+    and @above is none
+    and @against_missing() is none
+    and @choices.all(choice => choice.against is none)
 }
 
 fn Fact.against_missing(self) -> read Evidence? { (try @missing).against }
@@ -117,10 +133,24 @@ pub Fact is Shown {
 }
 
 fn Fact.statement(self) -> Text {
+  if not @choices.is_empty() { return "{@name} is {@choice_words()}" }
   missing = @missing else return @range_statement()
   if @is_missing() { return "{@name} is missing" }
   if @below is none and @above is none { return "{@name} is not missing" }
   @range_statement() + if missing.against is none { " or missing" } else { "" }
+}
+
+fn Fact.choice_words(self) -> Text {
+  allowed = @choices.filter(choice => choice.against is none).map(choice => choice.name)
+  left_out = @choices.filter(choice => choice.against is not none).map(choice => choice.name)
+  if left_out.size < allowed.size { "anything but {one_of(left_out)}" } else { one_of(allowed) }
+}
+
+fn one_of(names: [Text]) -> Text {
+  claim result == list_for(names)
+
+  if names.size < 2 { return names.join(", ") }
+  "{names[..names.size - 1].join(", ")} or {names[names.size - 1]}"
 }
 
 fn Fact.range_statement(self) -> Text {
@@ -132,6 +162,10 @@ fn Fact.range_statement(self) -> Text {
 
 fn Fact.note(self) -> Text {
   if @without is :undecided { return " (which may not be needed)" }
+  if @choices.any(choice => choice.against is some(:undecided)) {
+    return " (other choices may be enough)"
+  }
+
   @range_note()
     + if @against_missing() is some(:undecided) { " (missing may be enough)" } else { "" }
 }
@@ -148,6 +182,7 @@ fn Fact.range_note(self) -> Str {
 pub spec fn is_allowed(fact: Fact, value: Int) -> Bool {
   fact.low <= value <= fact.high
     or (fact.missing is some(missing) and missing.code == value and missing.against is none)
+    or (0 <= value < fact.choices.size and fact.choices[value].against is none)
 }
 
 pub spec fn is_decided(fact: Fact) -> Bool {
@@ -155,6 +190,11 @@ pub spec fn is_decided(fact: Fact) -> Bool {
     and fact.below is not some(:undecided)
     and fact.above is not some(:undecided)
     and not doubts_missing(fact)
+    and not doubts_choices(fact)
+}
+
+pub spec fn doubts_choices(fact: Fact) -> Bool {
+  any choice in fact.choices { choice.against is some(:undecided) }
 }
 
 pub spec fn doubts_missing(fact: Fact) -> Bool {
@@ -174,10 +214,26 @@ pub spec fn clause_for(fact: Fact, fields: [Field]) -> [u8] {
 }
 
 pub spec fn values_for(fact: Fact, field: Field) -> [u8] {
+  if field.choices is not none { return choices_for(fact) }
   code = field.missing else return range_for(fact, field)
   if fact.value == code { return "missing" }
   if fact.low == field.low and fact.high == field.high { return "not missing" }
   range_for(fact, field) + if is_allowed(fact, code) { " or missing" } else { "" }
+}
+
+pub spec fn choices_for(fact: Fact) -> [u8] {
+  allowed = fact.choices.filter(choice => choice.against is none).map(choice => choice.name)
+  left_out = fact.choices.filter(choice => choice.against is not none).map(choice => choice.name)
+  if left_out.size < allowed.size {
+    "anything but " + list_for(left_out)
+  } else {
+    list_for(allowed)
+  }
+}
+
+pub spec fn list_for(names: [Text]) -> [u8] {
+  last = names.last() else return ""
+  if names.size == 1 { last } else { names[..names.size - 1].join(", ") + " or " + last }
 }
 
 pub spec fn range_for(fact: Fact, field: Field) -> [u8] {
@@ -195,6 +251,7 @@ pub spec fn range_for(fact: Fact, field: Field) -> [u8] {
 
 pub spec fn doubt_for(fact: Fact) -> [u8] {
   if fact.without is :undecided { return " (which may not be needed)" }
+  if doubts_choices(fact) { return " (other choices may be enough)" }
   range_doubt_for(fact) + if doubts_missing(fact) { " (missing may be enough)" } else { "" }
 }
 
@@ -205,8 +262,8 @@ pub spec fn range_doubt_for(fact: Fact) -> [u8] {
   " (the range may reach " + ways + ")"
 }
 
-// Whether a fact has its field's code, and evidence for just those ends that aren't the field's
-// own. A fact whose value isn't a number has no range.
+// Whether a fact has its field's code or choices, and evidence for just those ends that aren't the
+// field's own. A fact whose value isn't a number has no range.
 pub spec fn knows_field(fact: Fact, fields: [Field]) -> Bool {
   field = fields.get(fact.field) else return false
   has_code = match fact.missing {
@@ -215,6 +272,7 @@ pub spec fn knows_field(fact: Fact, fields: [Field]) -> Bool {
   }
 
   has_code
+    and has_names(fact, field)
     and if field.has_label(fact.value) {
       fact.low == fact.value
         and fact.high == fact.value
@@ -227,4 +285,11 @@ pub spec fn knows_field(fact: Fact, fields: [Field]) -> Bool {
         and (fact.below is none) == (fact.low == field.low)
         and (fact.above is none) == (fact.high == field.high)
     }
+}
+
+pub spec fn has_names(fact: Fact, field: Field) -> Bool {
+  names = field.choices else return fact.choices.is_empty()
+  fact.choices.size == names.size
+    and field.has_choice(fact.value)
+    and every at, choice in fact.choices { choice.name == names[at] }
 }

@@ -4,13 +4,43 @@ import ./labels { Labels }
 import ./regions { Domain, Value }
 
 // A field can hold any whole number from low to high, including both. It may also have a code,
-// outside that range, that means missing.
-pub data Field { name: Text, low: Int, high: Int, missing: Int? = none }
+// outside that range, that means missing. Or it has named choices, and holds one's position.
+pub data Field {
+  name: Text,
+  low: Int,
+  high: Int,
+  missing: Int? = none,
+  choices: List<Text>? = none,
+}
+  where if choices is some(names) {
+    low == 0 and high == names.size - 1 and missing is none
+  } else {
+    true
+  }
+
+// A field that holds the position of one of these choices, from 0.
+pub fn Field.with_choices(take name: Text, take choices: List<Text>) -> Field {
+  claim never panics
+  claim result.name == old name and result.choices == old choices
+
+  Field { name, low: 0, high: choices.size - 1, choices }
+}
 
 internal fn Field.allows(self, value: Int) -> Bool { @low <= value <= @high or @missing == value }
 
 internal fn Field.value_of(self, value: Int) -> Value {
-  if @missing == value { :label(value) } else { :number(value) }
+  if @choices is not none or @missing == value { :label(value) } else { :number(value) }
+}
+
+// The positions of its choices, or its code.
+internal fn Field.labels(self) -> Labels {
+  claim never panics
+  claim result.list().size == @label_count()
+  claim every at, label in result.list() { label == (@missing else at) }
+  claim every label: Int { result.list().has(label) == @has_label(label) }
+
+  if @choices is some(names) { return Labels.of(List.filled_by(names.size, at => Int(at))) }
+  if @missing is some(code) { Labels.of([code]) } else { Labels.empty() }
 }
 
 // All the values that the field can hold.
@@ -19,8 +49,8 @@ internal fn Field.domain(self) -> Domain {
   claim never panics
   claim is_whole(result, self)
 
-  labels = if @missing is some(code) { Labels.of([code]) } else { Labels.empty() }
-  Domain { low: @low, high: @high, labels }
+  if @choices is not none { return Domain.of_labels(@labels()) }
+  Domain { low: @low, high: @high, labels: @labels() }
 }
 
 // The domain that has just this value.
@@ -31,20 +61,63 @@ internal fn Field.only(self, value: Int) -> Domain {
   }
 }
 
+// Finds the first choice that repeats an earlier one's name.
+internal fn Field.repeated_choice(self) -> Str? {
+  claim never panics
+  claim (result is none) == @has_distinct_choices()
+  claim if result is some(name) { @repeats_choice(name) }
+
+  names = try @choices
+  var seen = Set<Str>()
+  for at, name in names {
+    invariant every each in seen {
+      any earlier in 0..at { names[earlier] == each }
+    }
+
+    if not seen.add(name) { return name }
+  }
+
+  none
+}
+
+internal spec fn Field.repeats_choice(self, name: Str) -> Bool {
+  names = @choices else return false
+  any later in 0..names.size {
+    names[later] == name and any earlier in 0..later { names[earlier] == name }
+  }
+}
+
 internal spec fn Field.is_sound(self) -> Bool { @low <= @high and not @has_code_in_range() }
 
 internal spec fn Field.has_code_in_range(self) -> Bool {
   @missing is some(code) and @low <= code <= @high
 }
 
+internal spec fn Field.has_distinct_choices(self) -> Bool {
+  names = @choices else return true
+  every later in 0..names.size {
+    every earlier in 0..later { names[earlier] != names[later] }
+  }
+}
+
 // Whether the value is one that the field can hold.
 internal spec fn Field.has(self, value: Int) -> Bool { @low <= value <= @high or @missing == value }
 
-internal spec fn Field.has_number(self, value: Int) -> Bool { @low <= value <= @high }
+internal spec fn Field.has_number(self, value: Int) -> Bool {
+  @choices is none and @low <= value <= @high
+}
 
-internal spec fn Field.has_label(self, value: Int) -> Bool { @missing == value }
+internal spec fn Field.has_label(self, value: Int) -> Bool {
+  @has_choice(value) or @missing == value
+}
 
-internal spec fn Field.label_count(self) -> Int { Int(@missing is not none) }
+internal spec fn Field.has_choice(self, value: Int) -> Bool {
+  @choices is some(names) and 0 <= value < names.size
+}
+
+internal spec fn Field.label_count(self) -> Int {
+  if @choices is some(names) { names.size } else { Int(@missing is not none) }
+}
 
 // Whether the domain's numbers and labels are all the field's.
 internal spec fn Field.encloses(self, domain: Domain) -> Bool {
@@ -63,7 +136,7 @@ pub spec fn point_of(fields: [Field], record: [Int]) -> [Value] {
 }
 
 pub spec fn value_in(fields: [Field], at: Int, value: Int) -> Value {
-  if fields.get(at) is some(field) and field.missing == value {
+  if fields.get(at) is some(field) and (field.choices is not none or field.missing == value) {
     :label(value)
   } else {
     :number(value)

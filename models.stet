@@ -2,7 +2,10 @@
 
 import ./fields { Field, point_of }
 import ./regions { Domain }
-import ./trees { Tree, asks, fits, ignores_unasked, mark_fields, score, score_of, unknown_field }
+import ./trees {
+  Tree, asks, asks_by, has_real_choices, has_right_kinds, lists, mismatched_field, unknown_choice,
+  fits, ignores_unasked, mark_fields, score, score_of, unknown_field,
+}
 
 pub type Verdict = yes | no
 
@@ -11,7 +14,12 @@ pub type ModelError =
   | unknown_field(tree: Int, field: Int)
   // `later` is the position of the first field that repeats a name, which `earlier` already has.
   | repeated_name(name: Text, earlier: Int, later: Int)
+  // In these, `name` is the field's.
+  | no_choices(name: Text)
+  | repeated_choice(name: Text, choice: Text)
   | code_in_range(name: Text, code: Int)
+  | wrong_kind(tree: Int, name: Text)
+  | unknown_choice(tree: Int, name: Text, choice: Int)
 
 pub ModelError is Shown {
   fn text(self) -> Text {
@@ -21,7 +29,12 @@ pub ModelError is Shown {
       :empty_range(field) => "{field.name} has no values from {field.low} to {field.high}"
       :unknown_field(tree, field) => "tree {tree} splits on field {field}, which doesn't exist"
       :repeated_name(name, earlier, later) => "fields {earlier} and {later} are both named {name}"
+      :no_choices(name) => "{name} has no choices"
+      :repeated_choice(name, choice) => "{name} has two choices named {choice}"
       :code_in_range(name, code) => "{name} uses {code} for missing, which is in its range"
+      :wrong_kind(tree, name) => "tree {tree} has the wrong kind of split for {name}"
+      :unknown_choice(tree, name, choice) =>
+        "tree {tree} splits {name} on choice {choice}, which doesn't exist"
     }
   }
 }
@@ -57,13 +70,16 @@ pub fn Model.new(take fields: List<Field>, take trees: List<Tree>, threshold: In
   claim succeeds
     == (is_scorable(fields, trees)
       and have_distinct_names(fields)
-      and every field in fields { field.is_sound() })
+      and has_good_labels(fields, trees))
   claim if succeeds {
     result.fields == fields and identical(result.trees, trees) and result.threshold == threshold
   }
 
   // A refusal names something that's really wrong.
-  claim if fails :empty_range(field) { fields.has(field) and field.low > field.high }
+  claim if fails :empty_range(field) {
+    fields.has(field) and field.choices is none and field.low > field.high
+  }
+
   claim if fails :unknown_field(at, field) {
     0 <= at < trees.size and asks(trees[at], field) and not (0 <= field < fields.size)
   }
@@ -79,14 +95,16 @@ pub fn Model.new(take fields: List<Field>, take trees: List<Tree>, threshold: In
     have_distinct_names(fields[..later]) and is_scorable(fields, trees)
   }
 
-  claim if fails :code_in_range(name, code) {
-    any field in fields {
-      field.name == name and field.missing == code and field.has_code_in_range()
-    }
+  // A fault in the choices or codes is only reported if there's none of those.
+  claim if fails ModelError(error)
+      and error is not (:empty_range(_) | :unknown_field(_, _) | :repeated_name(_, _, _)) {
+    is_label_fault(fields, trees, error)
+      and is_scorable(fields, trees)
+      and have_distinct_names(fields)
   }
 
   for field in fields {
-    if field.low > field.high { fail :empty_range(field) }
+    if field.choices is none and field.low > field.high { fail :empty_range(field) }
   }
 
   for at, tree in trees {
@@ -104,13 +122,40 @@ pub fn Model.new(take fields: List<Field>, take trees: List<Tree>, threshold: In
     }
   }
 
+  check_labels(fields, trees)
+  Model { fields, trees, threshold }
+}
+
+// Each kind of fault is looked for in the whole model before the next.
+fn check_labels(fields: [Field], trees: [Tree]) fails ModelError {
+  proved require is_scorable(fields, trees)
+  claim never panics except ["deep recursion"]
+  claim succeeds == has_good_labels(fields, trees)
+  claim if fails ModelError(error) { is_label_fault(fields, trees, error) }
+
+  for field in fields {
+    if field.choices is some([]) { fail :no_choices(field.name) }
+  }
+
+  for field in fields {
+    if field.repeated_choice() is some(choice) { fail :repeated_choice(field.name, choice) }
+  }
+
   for field in fields {
     if field.missing is some(code) and field.low <= code <= field.high {
       fail :code_in_range(field.name, code)
     }
   }
 
-  Model { fields, trees, threshold }
+  for at, tree in trees {
+    if mismatched_field(tree, fields) is some(field) { fail :wrong_kind(at, fields[field].name) }
+  }
+
+  for at, tree in trees {
+    if unknown_choice(tree, fields) is some((field, choice)) {
+      fail :unknown_choice(at, fields[field].name, choice)
+    }
+  }
 }
 
 // Adds up the trees' scores for a record, which has a value for each field, in the fields' order.
@@ -151,10 +196,40 @@ internal fn Model.asked_fields(self) -> List<Bool> {
   is_asked
 }
 
-// Whether every field has values, and every split is on one of the fields.
+// Whether every range has numbers, and every split is on one of the fields.
 pub spec fn is_scorable(fields: [Field], trees: [Tree]) -> Bool {
-  (every field in fields { field.low <= field.high })
+  (every field in fields { field.choices is not none or field.low <= field.high })
     and every tree in trees { fits(tree, fields.size) }
+}
+
+// Whether the choices and codes make sense, and the splits go with them.
+pub spec fn has_good_labels(fields: [Field], trees: [Tree]) -> Bool {
+  (every field in fields { field.is_sound() and field.has_distinct_choices() })
+    and every tree in trees {
+      has_right_kinds(tree, fields) and has_real_choices(tree, fields)
+    }
+}
+
+// Whether the error is true of the model's choices or codes. It's false of any other kind of error.
+pub spec fn is_label_fault(fields: [Field], trees: [Tree], error: ModelError) -> Bool {
+  match error {
+    :no_choices(name) => any field in fields {
+      field.name == name and field.choices is some(names) and names.is_empty()
+    }
+    :repeated_choice(name, choice) => any field in fields {
+      field.name == name and field.repeats_choice(choice)
+    }
+    :code_in_range(name, code) => any field in fields {
+      field.name == name and field.missing == code and field.has_code_in_range()
+    }
+    :wrong_kind(tree, name) => 0 <= tree < trees.size and any at, field in fields {
+      field.name == name and asks_by(trees[tree], at, field.choices is none)
+    }
+    :unknown_choice(tree, name, choice) => 0 <= tree < trees.size and any at, field in fields {
+      field.name == name and lists(trees[tree], at, choice) and not field.has_choice(choice)
+    }
+    :empty_range(_) | :unknown_field(_, _) | :repeated_name(_, _, _) => false
+  }
 }
 
 pub spec fn have_distinct_names(fields: [Field]) -> Bool {

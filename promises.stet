@@ -43,7 +43,7 @@ pub spec fn shows_need(fact: Fact, model: Model, reason: Reason) -> Bool {
 pub spec fn shows_ends(fact: Fact, model: Model, reason: Reason) -> Bool {
   whole = model.fields.get(fact.field) else return false
 
-  // A fact whose own value is missing has no range.
+  // A fact whose own value is missing or a choice has no range.
   if whole.has_label(fact.value) {
     return fact.low == fact.high and fact.below is none and fact.above is none
   }
@@ -54,8 +54,13 @@ pub spec fn shows_ends(fact: Fact, model: Model, reason: Reason) -> Bool {
 
 pub spec fn shows_labels(fact: Fact, model: Model, reason: Reason) -> Bool {
   whole = model.fields.get(fact.field) else return false
-  missing = fact.missing else return whole.missing is none
-  whole.missing == missing.code and shows_label(missing.against, fact, missing.code, model, reason)
+  has_names(fact, whole)
+    and (every at, choice in fact.choices { shows_label(choice.against, fact, at, model, reason) })
+    and match fact.missing {
+      some(missing) => whole.missing == missing.code
+        and shows_label(missing.against, fact, missing.code, model, reason)
+      none => whole.missing is none
+    }
 }
 
 // Whether there's evidence just if the fact leaves the value out, and any example bears that out.
@@ -108,6 +113,7 @@ pub spec fn had_its_turn(fact: Fact, record: [Int], reason: Reason) -> Bool {
   keeps_later_fields(fact.without, fact.field, record)
     and keeps_later_facts(fact.below, fact.field, reason)
     and keeps_later_facts(fact.above, fact.field, reason)
+    and (every choice in fact.choices { keeps_later_facts(choice.against, fact.field, reason) })
     and (if fact.missing is some(missing) {
       keeps_later_facts(missing.against, fact.field, reason)
     } else {

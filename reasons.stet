@@ -5,7 +5,7 @@ pub module
 
 part promises, proofs/reasons
 
-import ./facts { is_allowed, is_decided, sentence_for }
+import ./facts { has_names, is_allowed, is_decided, sentence_for }
 import ./fields { is_whole }
 import ./models { keeps_verdict }
 import ./regions { Domain, Value, contains }
@@ -22,6 +22,7 @@ pub type ModelError = models.ModelError
 pub type RecordError = models.RecordError
 pub type Reason = facts.Reason
 pub type Fact = facts.Fact
+pub type Choice = facts.Choice
 pub type Missing = facts.Missing
 pub type Evidence = facts.Evidence
 pub type Range = facts.Range
@@ -54,6 +55,20 @@ pub fn split(
   }
 
   :split(Split { field, cut, left, right, missing_goes_left })
+}
+
+// A tree that scores a record by `left` if record[field] is one of these choices' positions, and
+// otherwise by `right`.
+pub fn among(field: Int, choices: [Int], take left: Tree, take right: Tree) -> Tree {
+  claim never panics
+  claim every point: List<Value> {
+    if point.get(field) is some(:label(choice)) {
+      score_of(result, point)
+        == score_of(if choices.has(choice) { old left } else { old right }, point)
+    }
+  }
+
+  :split(Split { field, cut: 0, left, right, choices: Set.of(choices) })
 }
 
 // Returns a record's verdict, and a minimal set of its facts that guarantees that verdict.
@@ -107,7 +122,7 @@ pub fn explain(model: Model, record: [Int], max_steps: Size? = none) -> Reason f
     every fact in result.facts { shows_ends(fact, model, result) }
   }
 
-  // Missing is allowed, or has an example that flips, or is marked undecided.
+  // Each choice, and missing, is allowed, or has an example that flips, or is marked undecided.
   claim if succeeds {
     every fact in result.facts { shows_labels(fact, model, result) }
   }
@@ -285,5 +300,10 @@ fn widen_fact(
 
   obstacles = take_in_labels(question, edit region, field, without)
   if whole.missing is some(code) { fact.missing = Missing { code, against: obstacles[0] } }
+  if whole.choices is some(names) {
+    fact.choices =
+      List.filled_by(names.size, at => Choice { name: names[at], against: obstacles[at] })
+  }
+
   fact
 }

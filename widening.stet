@@ -117,7 +117,7 @@ pub fn take_in_labels(
   field: Int,
   without: Evidence,
 ) -> List<Evidence?> {
-  whole = question.model.fields[field].domain().labels
+  whole = question.model.fields[field].labels()
   var obstacles = List<Evidence?>(), allowed = List<Int>()
   for label in whole.list() {
     obstacle = obstacle_to(question, region, field, label, without)
