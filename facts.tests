@@ -12,10 +12,13 @@ data Clause {
   high: Int = Int.max_value(),
   has_numbers: Bool = true,
   has_missing: Bool = false,
+  listed: List<Text> = [],
+  is_anything_but: Bool = false,
   is_doubted: Bool = false,
   may_reach_lower: Bool = false,
   may_reach_higher: Bool = false,
   may_take_missing: Bool = false,
+  may_take_choices: Bool = false,
 }
 
 fn number(word: Str) -> Int { word.to_int() else panic("{word} isn't a number") }
@@ -34,6 +37,7 @@ fn read_up_to_range_note(text: Str) -> Clause {
   match note {
     none => clause
     some("which may not be needed)") => Clause { ..clause, is_doubted: true }
+    some("other choices may be enough)") => Clause { ..clause, may_take_choices: true }
     some("the range may reach lower)") => Clause { ..clause, may_reach_lower: true }
     some("the range may reach higher)") => Clause { ..clause, may_reach_higher: true }
     some("the range may reach lower or higher)") => Clause {
@@ -53,8 +57,25 @@ fn read_statement(text: Str) -> Clause {
   match text.words().list() {
     [name, "is", "missing"] => Clause { name, has_numbers: false, has_missing: true }
     [name, "is", "not", "missing"] => Clause { name }
+    [name, "is", "anything", "but", ..] => Clause {
+      name,
+      listed: read_list(text.trim_prefix("{name} is anything but ")),
+      is_anything_but: true,
+    }
+    [name, "is", first, ..] if first.starts_with("c") => Clause {
+      name,
+      listed: read_list(text.trim_prefix("{name} is ")),
+    }
     else => read_range(text)
   }
+}
+
+fn read_list(text: Str) -> List<Text> {
+  (start, rest) = text.cut_text(" or ")
+  last = rest else return [text]
+  var names: List<Text> = start.split_text(", ").map(name => "{name}")
+  names.push(last)
+  names
 }
 
 fn read_range(text: Str) -> Clause {
@@ -76,6 +97,10 @@ fn read_sentence(sentence: Str, verdict: Verdict) -> List<Clause> {
 
 fn Clause.describes(self, model: Model, record: [Int]) -> Bool {
   field = model.fields.find_where(each => each.name == @name) else panic("no field is {@name}")
+  if model.fields[field].choices is some(names) {
+    return @listed.has(names[record[field]]) != @is_anything_but
+  }
+
   if model.fields[field].missing == record[field] { return @has_missing }
   @has_numbers and @low <= record[field] <= @high
 }
@@ -123,12 +148,23 @@ test "what a sentence gives as settled is where the verdict can flip" (seed: u64
       expect clause.may_reach_lower == (fact.below == :undecided)
       expect clause.may_reach_higher == (fact.above == :undecided)
       expect clause.may_take_missing == (fact.missing?.against == :undecided)
+      expect clause.may_take_choices == fact.choices.any(choice => choice.against == :undecided)
 
       others = clauses.filter(other => other.name != clause.name)
       flipping = flips
         .filter(flip => others.all(other => other.describes(model, flip)))
         .map(flip => flip[fact.field])
       field = model.fields[fact.field]
+      if field.choices is some(names) {
+        for choice, name in names {
+          is_described = clause.listed.has(name) != clause.is_anything_but
+          expect clause.may_take_choices or is_described or flipping.has(choice)
+        }
+
+        expect clause.listed == names.filter(name => clause.listed.has(name))
+        expect 2 * clause.listed.size + Int(clause.is_anything_but) <= names.size
+      }
+
       expect clause.may_reach_lower or clause.low <= field.low or flipping.has(clause.low - 1)
       expect clause.may_reach_higher or clause.high >= field.high or flipping.has(clause.high + 1)
       if field.missing is some(code) {

@@ -10,7 +10,8 @@ fn is_within(facts: [Fact], record: [Int]) -> Bool {
 }
 
 fn label_evidence(fact: Fact) -> List<(Int, Evidence?)> {
-  if fact.missing is some(missing) { [(missing.code, missing.against)] } else { [] }
+  if fact.missing is some(missing) { return [(missing.code, missing.against)] }
+  List.filled_by(fact.choices.size, at => (Int(at), fact.choices[at].against))
 }
 
 fn check_reason(model: Model, record: [Int], reason: Reason) {
@@ -32,6 +33,10 @@ fn check_reason(model: Model, record: [Int], reason: Reason) {
     expect label_evidence(fact).map(((label, _)) => label) == every_label(field)
     for (label, against) in label_evidence(fact) {
       expect (against is none) == fact.allows(label)
+      if fact.without is :flips(example) and example[fact.field] == label {
+        expect against == fact.without
+      }
+
       if against is some(:flips(example)) {
         expect flips.has(example) and is_within(others, example) and example[fact.field] == label
       }

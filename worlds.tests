@@ -2,7 +2,7 @@
 // code with the package.
 
 import random { Rng }
-import ./reasons { Field, Model, Tree, Verdict, leaf, split }
+import ./reasons { Field, Model, Tree, Verdict, among, leaf, split }
 
 pub fn between(edit rng: Rng, low: Int, high: Int) -> Int { low + rng.below(high - low + 1) }
 
@@ -13,7 +13,7 @@ pub fn small_model(edit rng: Rng, has_labels: Bool) -> Model {
   for at in 0..between(edit rng, 1, 5) { fields.push(random_field(edit rng, "f{at}", has_labels)) }
 
   scale = if rng.below(2) == 0 { 2 } else { 50 }
-  for _ in 0..rng.below(12) { trees.push(random_tree(edit rng, fields.size, scale, 4)) }
+  for _ in 0..rng.below(12) { trees.push(random_tree(edit rng, fields, scale, 4)) }
   Model.new(fields, trees, between(edit rng, -scale, scale))
 }
 
@@ -22,16 +22,25 @@ fn random_field(edit rng: Rng, name: Str, has_labels: Bool) -> Field {
   low = between(edit rng, -2, 0)
   field = Field { name, low, high: between(edit rng, 0, 2) }
   if not has_labels or rng.below(3) == 0 { return field }
+  if rng.below(2) == 0 {
+    return Field.with_choices(name, List.filled_by(between(edit rng, 1, 5), at => "c{at}"))
+  }
+
   Field { ..field, missing: [-9, field.low - 1, field.high + 1, 9][rng.below(4)] }
 }
 
 // Some cuts are outside their field's range, and some branches can't be reached.
-fn random_tree(edit rng: Rng, field_count: Int, scale: Int, depth: Int) -> Tree {
+fn random_tree(edit rng: Rng, fields: [Field], scale: Int, depth: Int) -> Tree {
   if depth == 0 or rng.below(5) == 0 { return leaf(between(edit rng, -scale, scale)) }
-  field = rng.below(field_count)
+  field = rng.below(fields.size)
   cut = between(edit rng, -2, 1)
-  left = random_tree(edit rng, field_count, scale, depth - 1)
-  right = random_tree(edit rng, field_count, scale, depth - 1)
+  left = random_tree(edit rng, fields, scale, depth - 1)
+  right = random_tree(edit rng, fields, scale, depth - 1)
+  if fields[field].choices is some(names) {
+    set = List.filled_by(rng.below(names.size + 2), _ => Int(rng.below(names.size)))
+    return among(field, set, left, right)
+  }
+
   split(field, cut, left, right, missing_goes_left: rng.below(2) == 0)
 }
 
@@ -40,10 +49,12 @@ pub fn random_record(edit rng: Rng, model: Model) -> List<Int> {
 }
 
 pub fn every_number(field: Field) -> List<Int> {
+  if field.choices is not none { return [] }
   List.filled_by(field.high - field.low + 1, at => field.low + at)
 }
 
 pub fn every_label(field: Field) -> List<Int> {
+  if field.choices is some(names) { return List.filled_by(names.size, at => Int(at)) }
   if field.missing is some(code) { [code] } else { [] }
 }
 
@@ -76,7 +87,9 @@ fn plain_tree_score(model: Model, tree: Tree, record: [Int]) -> Int {
     :leaf(score) => score
     :split(fork) => {
       value = record[fork.field]
-      goes_right = if model.fields[fork.field].missing == value {
+      goes_right = if fork.choices is some(set) {
+        not set.has(value)
+      } else if model.fields[fork.field].missing == value {
         not fork.missing_goes_left
       } else {
         value > fork.cut

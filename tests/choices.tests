@@ -155,3 +155,30 @@ test "a record has to give a choice's position" {
   expect record_refusal([each(-1, 6), 0]) == "purpose has to be from 0 to 5"
   expect record_refusal([0, -2]) == "income has to be from 0 to 99, or -1 for missing"
 }
+
+// These two trees always add up to 1, but it takes a search more than one step to see that.
+fn seesaw() -> List<Tree> {
+  (rising, falling) = (split(1, 0, leaf(0), leaf(1)), split(1, 0, leaf(1), leaf(0)))
+  [split(0, 0, falling, rising), split(0, 0, rising, falling)]
+}
+
+fn after_two_bits(take field: Field, take trees: List<Tree>) -> Model {
+  bits = ["x", "y"].map(name => Field { name, low: 0, high: 1 })
+  Model.new(bits + [field], trees, 1)
+}
+
+test "a needed fact notes a choice that the search gave up on" {
+  trees = seesaw().map(tree => among(2, [1], tree, among(2, [0], leaf(1), leaf(-9))))
+  model = after_two_bits(purpose(), trees)
+  expect "{explain(model, [0, 0, 0], max_steps: 1)}"
+    == "yes, because purpose is car (other choices may be enough)"
+  expect "{explain(model, [0, 0, 0])}" == "yes, because purpose is car or home"
+}
+
+test "a needed fact notes that the search gave up on missing" {
+  trees = seesaw().map(tree => split(2, 99, split(2, 30, leaf(-9), leaf(1)), tree))
+  model = after_two_bits(income(), trees)
+  expect "{explain(model, [0, 0, 50], max_steps: 1)}"
+    == "yes, because income is at least 31 (missing may be enough)"
+  expect "{explain(model, [0, 0, 50])}" == "yes, because income is at least 31 or missing"
+}
