@@ -5,14 +5,20 @@
 
 part proofs/ballots
 
-import ./regions { Condition, Side, Value }
+import ./polls {
+  Dispute, Vote, best_label, label_dispute, number_loss, poll_stake, stake_against,
+  stake_against_numbers,
+}
+import ./regions { Condition, Domain, Side, Value, covers }
 
-// Each field has a tally for each cut that was voted on, in rising order of the cuts.
-pub type Ballot { tallies: List<List<Tally>> }
+// Each field has a tally for each cut that was voted on, in rising order of the cuts. A field that
+// has labels also has a poll. The list of those only grows as they're needed, so that a model with
+// no labels doesn't pay for it.
+pub type Ballot { tallies: List<List<Tally>>, polls: List<List<Vote>> = [] }
   claim every tallies in @tallies {
     is_rising(tallies) and are_counts(tallies) and has_few_votes(tallies)
   }
-  claim stake_of(@tallies) <= max_stake
+  claim @polls.size <= @tallies.size and stake_of(@tallies) + stake_of_polls(@polls) <= max_stake
 
 // Within these, no sum overflows. A search is proved to stay below them, whatever the model.
 const max_stake: i128 = 1 << 126
@@ -47,15 +53,44 @@ pub fn Ballot.clear(edit self) {
   claim every point: List<Value> { @loss(point) == 0 }
   claim @field_count() == (old self).field_count() and @stake() == 0
   claim every condition: Condition { not @has_vote(condition) and @votes_like(condition) == 0 }
+  claim every region: List<Domain> {
+    if region.size == @field_count() { @is_open_in(region) }
+  }
 
   for edit tallies in @tallies { tallies.clear() }
+  for edit votes in @polls { votes.clear() }
 }
 
-pub fn Ballot.vote(edit self, condition: Condition, stake: u64) {
+// A vote may count in a tally and in a poll, since those are about different values.
+pub fn Ballot.vote(edit self, condition: Condition, stake: u64, region: [Domain]) {
+  proved require @is_open_in(region) and condition.is_about(region) and condition.is_open(region)
+  proved require @stake() + 2 * stake <= max_stake and @votes_like(condition) < max_votes
+  claim never panics
+  claim @is_open_in(region) and @stake() <= (old self).stake() + 2 * stake
+  claim every other: Condition {
+    @votes_like(other) <= (old self).votes_like(other) + Int(other.is_like(condition))
+  }
+
+  claim every point: List<Value> {
+    if covers(region, point) {
+      @loss(point) == (old self).loss(point) + if condition.holds(point) { 0 } else { stake }
+    }
+  }
+
+  domain = region[condition.field]
+  if condition.divides_numbers(domain) { @vote_on_cut(condition, stake) }
+  if not domain.labels.is_empty() {
+    bars_numbers = not condition.takes_numbers(domain)
+    @vote_in_poll(condition.field, Vote { labels: condition.labels, stake, bars_numbers })
+  }
+}
+
+fn Ballot.vote_on_cut(edit self, condition: Condition, stake: u64) {
   proved require 0 <= condition.field < @field_count()
   proved require @stake() + stake <= max_stake and @votes_like(condition) < max_votes
   claim never panics
   claim @field_count() == (old self).field_count() and @stake() == (old self).stake() + stake
+  claim identical(@polls, old @polls)
   claim every other: Condition {
     @has_vote(other)
         == ((old self).has_vote(other) or (other.is_like(condition) and other.cut == condition.cut))
@@ -63,14 +98,29 @@ pub fn Ballot.vote(edit self, condition: Condition, stake: u64) {
   }
 
   claim every point: List<Value> {
-    if point.get(condition.field) is some(:number(_)) {
-      @loss(point) == (old self).loss(point) + if condition.holds(point) { 0 } else { stake }
-    }
+    @loss(point)
+      == (old self).loss(point)
+        + if point.get(condition.field) is some(:number(_)) and not condition.holds(point) {
+          stake
+        } else {
+          0
+        }
   }
 
   proof has_small_fields(@tallies, condition.field)
   add_vote(edit @tallies[condition.field], condition, stake)
 }
+
+fn Ballot.vote_in_poll(edit self, field: Int, take vote: Vote) {
+  proved require 0 <= field < @field_count() and @stake() + vote.stake <= max_stake
+  claim never panics
+  claim identical(@tallies, old @tallies) and @stake() == (old self).stake() + old vote.stake
+
+  @polls.grow_to(field + 1, [])
+  @polls[field].push(vote)
+}
+
+fn Ballot.poll(self, field: Int) -> [Vote] { @polls.get(field) else return [] }
 
 fn add_vote(edit tallies: List<Tally>, condition: Condition, stake: u64) {
   proved require is_rising(tallies) and are_counts(tallies)
@@ -105,21 +155,36 @@ fn add_vote(edit tallies: List<Tally>, condition: Condition, stake: u64) {
 
 // The least that any record loses, where a record loses the stakes of the votes that it goes
 // against.
-pub fn Ballot.least_loss(self) -> i128 {
+pub fn Ballot.least_loss(self, region: [Domain]) -> i128 {
+  proved require @is_open_in(region)
   claim never panics
   claim 0 <= result <= @stake()
-  claim every point: List<Value> { result <= @loss(point) }
+  claim every point: List<Value> {
+    if covers(region, point) { result <= @loss(point) }
+  }
 
   var total: i128 = 0
   for field, tallies in @tallies {
     invariant 0 <= total <= stake_of(@tallies[..field])
-    invariant every point: List<Value> { total <= loss_before(@tallies, field, point) }
+    invariant every point: List<Value> {
+      if covers(region, point) { total <= loss_before(@tallies, @polls, field, point) }
+    }
 
     proof has_small_fields(@tallies, field)
-    total += least_field_loss(tallies)
+    total += least_value_loss(tallies, @poll(field), region[field])
   }
 
   total
+}
+
+fn least_value_loss(tallies: [Tally], votes: [Vote], domain: Domain) -> i128 {
+  if domain.labels.is_empty() { return least_field_loss(tallies) }
+  (_, least) = best_label(votes, domain.labels.list())
+  if domain.has_numbers() {
+    min(least, least_field_loss(tallies) + number_loss(votes))
+  } else {
+    least
+  }
 }
 
 // Starts with a value that's left of every cut, and moves it past one cut at a time.
@@ -155,71 +220,88 @@ fn least_field_loss(tallies: [Tally]) -> i128 {
   least
 }
 
-// Finds the cut where the most is at stake on both sides, since splitting there lowers the bounds
-// of both halves. Returns its better supported side, or none if no votes clash.
-pub fn Ballot.hottest_dispute(self) -> Condition? {
+// Finds the split where the most is at stake on both sides, since splitting there lowers the bounds
+// of both halves. Returns its better supported side, or none if it finds no votes that clash.
+pub fn Ballot.hottest_dispute(self, region: [Domain]) -> Condition? {
+  proved require @is_open_in(region)
   claim never panics
-  claim if result is some(chosen) { @has_cut(chosen) }
-  claim if result is none {
-    every a: Condition {
-      every b: Condition { not (@has_vote(a) and @has_vote(b) and a.clashes(b)) }
-    }
-  }
+  claim if result is some(chosen) { chosen.is_about(region) and chosen.is_open(region) }
 
-  var hottest: Condition? = none, most_heat = 0.0
+  var hottest: Dispute? = none
   for field, tallies in @tallies {
-    invariant if hottest is some(chosen) { @has_cut(chosen) }
-    invariant if hottest is none {
-      every each in @tallies[..field] { is_calm(each, each.size) }
-    }
-
-    proof has_small_fields(@tallies, field)
-
-    // These are the votes that need the value to be left of the current cut, and right of it.
-    var left = Support {}, right = Support {}
-    for at, tally in tallies {
-      invariant is_right_total(right, tallies[..at])
-
-      proof has_small_parts(tallies, at + 1)
-      right = right.plus(tally.right)
-    }
-
-    for at, tally in tallies {
-      invariant is_left_total(left, tallies[..at]) and is_right_total(right, tallies[at..])
-      invariant if hottest is some(chosen) { @has_cut(chosen) }
-      invariant if hottest is none {
-        is_calm(tallies, at) and every each in @tallies[..field] { is_calm(each, each.size) }
-      }
-
-      proof has_small_parts(tallies, at)
-      proof has_small_parts(tallies, at + 1)
-      left = left.plus(tally.left)
-      if left.votes > 0 and right.votes > 0 {
-        heat = left.weight() * right.weight()
-        if hottest is none or heat > most_heat {
-          side: Side = if left.stake > right.stake { :left } else { :right }
-          hottest = Condition { field, cut: tally.cut, side }
-          most_heat = heat
-        }
-      }
-
-      right = right.minus(tally.right)
-    }
+    dispute = dispute_in(tallies, @poll(field), field, region[field]) else continue
+    if hottest is some(earlier) and dispute.heat <= earlier.heat { continue }
+    hottest = dispute
   }
 
-  hottest
+  hottest?.condition
+}
+
+fn dispute_in(tallies: [Tally], votes: [Vote], field: Int, domain: Domain) -> Dispute? {
+  if domain.labels.is_empty() { return hottest_cut(tallies, field) }
+  dispute = try label_dispute(votes, field, domain)
+
+  // Unless a vote bars all the numbers, they're only in dispute if votes clash at a cut.
+  if votes.any(vote => vote.bars_numbers) { dispute } else { hottest_cut(tallies, field) }
+}
+
+fn hottest_cut(tallies: [Tally], field: Int) -> Dispute? {
+  proved require is_rising(tallies) and are_counts(tallies) and has_few_votes(tallies)
+  proved require field_stake(tallies) <= max_stake
+  claim never panics
+  claim if result is some(dispute) {
+    dispute.condition.field == field and any tally in tallies { tally.cut == dispute.condition.cut }
+  }
+
+  claim if result is none { is_calm(tallies, tallies.size) }
+
+  // These are the votes that need the value to be left of the current cut, and right of it.
+  var left = Support {}, right = Support {}
+  for at, tally in tallies {
+    invariant is_right_total(right, tallies[..at])
+
+    proof has_small_parts(tallies, at + 1)
+    right = right.plus(tally.right)
+  }
+
+  var hottest: (Int, Side)? = none, most_heat = 0.0
+  for at, tally in tallies {
+    invariant is_left_total(left, tallies[..at]) and is_right_total(right, tallies[at..])
+    invariant if hottest is some((cut, _)) {
+      any each in tallies { each.cut == cut }
+    }
+
+    invariant if hottest is none { is_calm(tallies, at) }
+
+    proof has_small_parts(tallies, at)
+    proof has_small_parts(tallies, at + 1)
+    left = left.plus(tally.left)
+    if left.votes > 0 and right.votes > 0 {
+      heat = left.weight() * right.weight()
+      if hottest is none or heat > most_heat {
+        side: Side = if left.stake > right.stake { :left } else { :right }
+        (hottest, most_heat) = ((tally.cut, side), heat)
+      }
+    }
+
+    right = right.minus(tally.right)
+  }
+
+  (cut, side) = try hottest
+  Dispute { condition: Condition { field, cut, side }, heat: most_heat }
+}
+
+// Whether the region has records on both sides of every cut that was voted on.
+pub spec fn Ballot.is_open_in(self, region: [Domain]) -> Bool {
+  region.size == @tallies.size and every field, tallies in @tallies {
+    every tally in tallies { region[field].low <= tally.cut < region[field].high }
+  }
 }
 
 pub spec fn Ballot.field_count(self) -> Int { @tallies.size }
 
 pub spec fn Ballot.has_vote(self, condition: Condition) -> Bool {
   0 <= condition.field < @tallies.size and is_voted(@tallies[condition.field], condition)
-}
-
-// Whether either side of the condition's cut has a vote.
-pub spec fn Ballot.has_cut(self, condition: Condition) -> Bool {
-  tallies = @tallies.get(condition.field) else return false
-  any tally in tallies { tally.cut == condition.cut }
 }
 
 spec fn is_voted(tallies: [Tally], condition: Condition) -> Bool {
@@ -244,7 +326,9 @@ spec fn votes_for(tallies: [Tally], side: Side) -> Int {
 }
 
 // The stakes of all the votes.
-pub spec fn Ballot.stake(self) -> Int { stake_of(@tallies) }
+pub spec fn Ballot.stake(self) -> Int { stake_of(@tallies) + stake_of_polls(@polls) }
+
+spec fn stake_of_polls(polls: [List<Vote>]) -> Int { polls.sum(votes => poll_stake(votes)) }
 
 spec fn stake_of(tallies: [List<Tally>]) -> Int { tallies.sum(each => field_stake(each)) }
 
@@ -266,13 +350,25 @@ spec fn has_few_votes(tallies: [Tally]) -> Bool {
 }
 
 // The stakes of all the votes that a record goes against.
-pub spec fn Ballot.loss(self, point: [Value]) -> Int { loss_before(@tallies, @tallies.size, point) }
+pub spec fn Ballot.loss(self, point: [Value]) -> Int {
+  loss_before(@tallies, @polls, @tallies.size, point)
+}
 
-spec fn loss_before(tallies: [List<Tally>], end: Int, point: [Value]) -> Int {
-  range_list(0, min(end, tallies.size)).sum(field => match point.get(field) {
-    some(:number(number)) => field_loss(tallies[field], number)
-    else => field_stake(tallies[field])
-  })
+spec fn loss_before(tallies: [List<Tally>], polls: [List<Vote>], end: Int, point: [Value]) -> Int {
+  range_list(0, min(end, tallies.size))
+    .sum(field => value_loss(tallies[field], poll_at(polls, field), point.get(field)))
+}
+
+spec fn poll_at(polls: [List<Vote>], field: Int) -> [Vote] {
+  if 0 <= field < polls.size { polls[field] } else { [] }
+}
+
+spec fn value_loss(tallies: [Tally], votes: [Vote], value: Value?) -> Int {
+  match value {
+    some(:number(number)) => field_loss(tallies, number) + stake_against_numbers(votes)
+    some(:label(label)) => stake_against(votes, label)
+    none => 0
+  }
 }
 
 spec fn field_loss(tallies: [Tally], number: Int) -> Int {

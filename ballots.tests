@@ -1,10 +1,18 @@
-type Small = Int where 0 <= it <= 2
-data Vote { field: Small, cut: Small, side: Side, stake: u8 }
+import ./labels { Labels }
 
-fn ballot_of(votes: [Vote]) -> Ballot {
+type Small = Int where 0 <= it <= 2
+data CutVote { field: Small, cut: Small, side: Side, stake: u8 }
+
+fn numbers() -> List<Domain> { List.filled(3, Domain.between(0, 3)) }
+
+fn ballot_of(votes: [CutVote]) -> Ballot {
   var ballot = Ballot.new(3)
   for vote in votes {
-    ballot.vote(Condition { field: vote.field, cut: vote.cut, side: vote.side }, vote.stake)
+    ballot.vote(
+      Condition { field: vote.field, cut: vote.cut, side: vote.side },
+      vote.stake,
+      numbers(),
+    )
   }
 
   ballot
@@ -12,23 +20,23 @@ fn ballot_of(votes: [Vote]) -> Ballot {
 
 test "the split is where both sides have most to lose" {
   ballot = ballot_of([
-    Vote { field: 0, cut: 1, side: :left, stake: 90 },
-    Vote { field: 0, cut: 1, side: :right, stake: 1 },
-    Vote { field: 1, cut: 2, side: :left, stake: 20 },
-    Vote { field: 1, cut: 2, side: :right, stake: 30 },
+    CutVote { field: 0, cut: 1, side: :left, stake: 90 },
+    CutVote { field: 0, cut: 1, side: :right, stake: 1 },
+    CutVote { field: 1, cut: 2, side: :left, stake: 20 },
+    CutVote { field: 1, cut: 2, side: :right, stake: 30 },
   ])
 
-  expect ballot.hottest_dispute() == Condition { field: 1, cut: 2, side: :right }
-  expect ballot.least_loss() == 21
+  expect ballot.hottest_dispute(numbers()) == Condition { field: 1, cut: 2, side: :right }
+  expect ballot.least_loss(numbers()) == 21
 }
 
-test "a cleared ballot has no votes" (votes: List<Vote>) {
+test "a cleared ballot has no votes" (votes: List<CutVote>) {
   var ballot = ballot_of(votes)
   ballot.clear()
-  expect ballot.least_loss() == 0 and ballot.hottest_dispute() is none
+  expect ballot.least_loss(numbers()) == 0 and ballot.hottest_dispute(numbers()) is none
 }
 
-test "a ballot agrees with trying every record" (votes: List<Vote>) {
+test "a ballot agrees with trying every record" (votes: List<CutVote>) {
   var losses = List<Int>(), can_please_all = false
   for number in 0..64 {
     record = [number % 4, number / 4 % 4, number / 16]
@@ -38,6 +46,33 @@ test "a ballot agrees with trying every record" (votes: List<Vote>) {
   }
 
   ballot = ballot_of(votes)
-  expect Int(ballot.least_loss()) == losses.min()
-  expect (ballot.hottest_dispute() is none) == can_please_all
+  expect Int(ballot.least_loss(numbers())) == losses.min()
+  expect (ballot.hottest_dispute(numbers()) is none) == can_please_all
+}
+
+data LabelVote { cut: Small, side: Side, takes: [Bool; 3], stake: u8 }
+
+test "a ballot on labels agrees with trying every value" (
+  votes: List<LabelVote>,
+  has_numbers: Bool,
+) {
+  // Only a cut of 1 divides these numbers. The others divide them from some of the labels.
+  numbers: List<Int> = if has_numbers { [1, 2] } else { [] }
+  region: List<Domain> = [Domain { low: 1, high: numbers.size, labels: Labels.of([0, 1, 2]) }]
+  var ballot = Ballot.new(1), cast = List<LabelVote>()
+  for vote in votes {
+    labels = Labels.of([0, 1, 2].filter(label => vote.takes[label]))
+    condition = Condition { field: 0, cut: vote.cut, side: vote.side, labels }
+    if not condition.is_open(region) { continue }
+    ballot.vote(condition, vote.stake, region)
+    cast.push(vote)
+  }
+
+  lost = [0, 1, 2].map(label => cast.filter(vote => not vote.takes[label]))
+    + numbers.map(number => cast.filter(vote => (number <= vote.cut) != (vote.side is :left)))
+  expect Int(ballot.least_loss(region)) == lost.map(each => each.sum(vote => Int(vote.stake))).min()
+  match ballot.hottest_dispute(region) {
+    some(dispute) => expect dispute.is_open(region)
+    none => expect lost.any(each => each.is_empty())
+  }
 }

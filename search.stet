@@ -98,7 +98,7 @@ fn explore(
 
   if steps_left is some(steps) { steps_left = Size.of(steps - 1) else fail OutOfSteps {} }
   if bound(forest, region, edit standings, edit ballot) < goal { return none }
-  favorite = match ballot.hottest_dispute() {
+  favorite = match ballot.hottest_dispute(region) {
     some(disputed) => disputed
     none => match take common_ground(forest, standings, region) {
       :found(part) => return part
@@ -130,7 +130,7 @@ fn bound(
   claim are_valid(forest, standings, region)
   claim falls_short(forest, region, result + 1)
 
-  claim has_open_votes(ballot, region)
+  claim ballot.is_open_in(region)
 
   // A record that reaches every tree's best leaf reaches the bound.
   claim every tree in 0..forest.size { is_current(forest[tree], standings[tree], region) }
@@ -141,7 +141,8 @@ fn bound(
   ballot.clear()
   var total: i128 = 0
   for tree, leaves in forest {
-    invariant ballot.stake() <= tree << 64 and -(tree << 63) <= total <= tree << 63
+    invariant ballot.is_open_in(region)
+    invariant ballot.stake() <= tree << 65 and -(tree << 63) <= total <= tree << 63
     invariant every condition: Condition { ballot.votes_like(condition) <= tree }
     invariant every point: List<Value> {
       if meets_best(forest, standings, tree, point) { total == total_gain(forest[..tree], point) }
@@ -158,7 +159,7 @@ fn bound(
     cast_votes(leaves, standings[tree], region, edit ballot)
   }
 
-  total - ballot.least_loss()
+  total - ballot.least_loss(region)
 }
 
 fn advanced(leaves: [Leaf], standing: Standing, region: [Domain]) -> Standing {
@@ -177,16 +178,14 @@ fn cast_votes(leaves: [Leaf], standing: Standing, region: [Domain], edit ballot:
   proved require is_valid(leaves, standing, region) and is_current(leaves, standing, region)
   proved require is_partition(leaves, region)
 
-  // There are at most 2^56 trees. Each stakes under 2^64, and votes once on each side of a field.
-  proved require ballot.field_count() == region.size and ballot.stake() <= 1 << 120
+  // There are at most 2^56 trees. Each stakes under 2^65, and votes once on each side of a field.
+  proved require ballot.is_open_in(region) and ballot.stake() <= 1 << 121
   proved require every condition: Condition { ballot.votes_like(condition) <= 1 << 56 }
   claim never panics
-  claim ballot.field_count() == region.size and ballot.stake() <= (old ballot).stake() + (1 << 64)
+  claim ballot.is_open_in(region) and ballot.stake() <= (old ballot).stake() + (1 << 65)
   claim every condition: Condition {
     ballot.votes_like(condition) <= (old ballot).votes_like(condition) + 1
   }
-
-  claim if has_open_votes(old ballot, region) { has_open_votes(ballot, region) }
 
   // No record is charged more than the tree really loses.
   claim every point: List<Value> {
@@ -205,27 +204,25 @@ fn cast_votes(leaves: [Leaf], standing: Standing, region: [Domain], edit ballot:
   share =
     u64(best.gain - runner_up.gain) / u64(best.path.count(condition => condition.is_open(region)))
   for at, condition in best.path {
-    invariant ballot.field_count() == region.size
-    invariant if has_open_votes(old ballot, region) { has_open_votes(ballot, region) }
+    invariant ballot.is_open_in(region)
     invariant ballot.stake()
-      <= (old ballot).stake() + share * best.path[..at].count(each => each.is_open(region))
+      <= (old ballot).stake() + 2 * share * best.path[..at].count(each => each.is_open(region))
     invariant every other: Condition {
       ballot.votes_like(other)
         <= (old ballot).votes_like(other) + Int(any each in best.path[..at] { each.is_like(other) })
     }
 
     invariant every point: List<Value> {
-      ballot.loss(point) - (old ballot).loss(point)
-        <= if meets(best.path, point) {
-          0
-        } else {
-          share * best.path[..at].count(each => each.is_open(region))
-        }
+      not covers(region, point)
+        or ballot.loss(point) - (old ballot).loss(point)
+          <= if meets(best.path, point) {
+            0
+          } else {
+            share * best.path[..at].count(each => each.is_open(region))
+          }
     }
 
-    if condition.is_open(region) and region[condition.field].labels.is_empty() {
-      ballot.vote(condition, share)
-    }
+    if condition.is_open(region) { ballot.vote(condition, share, region) }
   }
 }
 

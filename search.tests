@@ -1,6 +1,6 @@
 import random { Rng }
 import ./labels { Labels }
-import ./reasons { Field, Tree, leaf, split }
+import ./reasons { Field, Tree, among, leaf, split }
 import ./worlds {
   every_label, every_number, every_record, every_value, plain_score, plain_verdict, random_record,
   small_model,
@@ -74,5 +74,22 @@ test "trees that cancel each other are ruled out together" {
 
   bits = List.filled_by(60, at => Field { name: "bit {at}", low: 0, high: 1 })
   model = Model.new(bits, trees, 61)
+  expect find_flip(model, :no, whole(model), List.filled(60, 0)) is none
+}
+
+test "trees that cancel each other on labels are ruled out together" {
+  var fields = List<Field>(), trees = List<Tree>()
+  for field in 0..60 by 3 {
+    fields.push(Field.with_choices("choice {field}", ["a", "b", "c", "d"]))
+    trees.extend([among(field, [0, 2], leaf(1), leaf(0)), among(field, [1, 3], leaf(1), leaf(0))])
+
+    // The first of these cuts divides the numbers, and the second divides them from missing.
+    for (at, cut) in [(field + 1, 4), (field + 2, 9)] {
+      fields.push(Field { name: "number {at}", low: 0, high: 9, missing: -1 })
+      trees.extend([split(at, cut, leaf(1), leaf(0)), split(at, cut, leaf(0), leaf(1))])
+    }
+  }
+
+  model = Model.new(fields, trees, 61)
   expect find_flip(model, :no, whole(model), List.filled(60, 0)) is none
 }

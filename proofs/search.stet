@@ -25,14 +25,6 @@ spec fn is_current(leaves: [Leaf], standing: Standing, region: [Domain]) -> Bool
     and (standing.runner_up >= leaves.size or can_hold(leaves[standing.runner_up].path, region))
 }
 
-spec fn has_open_votes(ballot: Ballot, region: [Domain]) -> Bool {
-  every condition: Condition {
-    if ballot.has_cut(condition) {
-      condition.is_about(region) and condition.divides_numbers(region[condition.field])
-    }
-  }
-}
-
 spec fn best_path(forest: [List<Leaf>], standings: [Standing], tree: Int) -> [Condition] {
   leaves = forest.get(tree) else return []
   standing = standings.get(tree) else return []
