@@ -1,51 +1,88 @@
 // A label is a value that has no order: the position of a choice, or the code for missing.
 
-// A set of labels. The search copies these all the time, and most are empty, so copies share one
-// list, and an empty set has none.
-pub type Labels { rising: Frozen<List<Int>>? }
-  claim if @rising is some(labels) { labels.size > 0 and is_rising(labels) }
+import bitset { BitSet }
+import hint
 
-pub fn Labels.empty() -> Labels { Labels { rising: none } }
+// A set of labels. The search copies these all the time, and most are empty, so copies share their
+// members, and an empty set has none.
+pub type Labels { members: Frozen<Members>? }
+
+// The bits are the same labels, and are much quicker to compare. They're left out if they'd take
+// more room than the list, since a code can be any Int.
+type Members { rising: List<Int>, bits: BitSet? }
+  claim @rising.size > 0 and is_rising(@rising)
+  claim if @bits is some(bits) {
+    every label: Int { bits.has(label) == @rising.has(label) }
+  }
+
+pub fn Labels.empty() -> Labels { Labels { members: none } }
 
 pub fn Labels.of(take rising: List<Int>) -> Labels {
   proved require is_rising(rising)
+  claim never panics
   claim result.list() == old rising
 
-  Labels { rising: if rising.is_empty() { none } else { Frozen.of(rising) } }
+  highest = rising.last() else return Labels.empty()
+  is_dense = rising[0] >= 0 and highest / 64 < rising.size
+  bits = if is_dense { some(bits_of(rising)) } else { none }
+  Labels { members: Frozen.of(Members { rising, bits }) }
+}
+
+fn bits_of(labels: [Int]) -> BitSet {
+  var bits = BitSet.new()
+  for label in labels { bits.add(label) }
+  bits
 }
 
 pub fn Labels.list(self) -> [Int] {
   claim is_rising(result)
 
-  labels = @rising else return []
-  labels.value
+  members = @members else return []
+  members.rising
 }
 
 pub fn Labels.is_empty(self) -> Bool {
   claim result == @list().is_empty()
 
-  @rising is none
+  @members is none
 }
 
-pub fn Labels.has(self, label: Int) -> Bool {
+pub inline fn Labels.has(self, label: Int) -> Bool {
   claim never panics
   claim result == @list().has(label)
 
-  labels = @list()
-  at = labels.partition_point(each => each < label)
-  at < labels.size and labels[at] == label
+  members = @members else return false
+  if members.bits is some(bits) { return bits.has(label) }
+  at = members.rising.partition_point(each => each < label)
+  at < members.rising.size and members.rising[at] == label
 }
 
-pub fn Labels.overlaps(self, other: Labels) -> Bool {
+pub inline fn Labels.overlaps(self, other: Labels) -> Bool {
   claim never panics
   claim result == any label in @list() { other.list().has(label) }
 
-  @list().any(label => other.has(label))
+  members = @members else return false
+  others = other.members else return false
+  if members.bits is some(bits) and others.bits is some(more) { return bits.has_any(more) }
+  if members.rising.size < others.rising.size {
+    other.has_any(@list())
+  } else {
+    @has_any(other.list())
+  }
+}
+
+fn Labels.has_any(self, labels: [Int]) -> Bool {
+  hint.no_inline()
+  labels.any(label => @has(label))
 }
 
 pub fn Labels.has_all(self, other: Labels) -> Bool {
   claim never panics
   claim result == every label in other.list() { @list().has(label) }
+
+  if @members?.bits is some(bits) and other.members?.bits is some(others) {
+    return bits.has_all(others)
+  }
 
   other.list().all(label => @has(label))
 }

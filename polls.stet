@@ -53,7 +53,8 @@ fn label_loss(votes: [Vote], label: Int) -> i128 {
     invariant loss == stake_against(votes[..at], label) and 0 <= loss <= poll_stake(votes[..at])
     invariant loss <= at << 64
 
-    if not vote.labels.has(label) { loss += vote.stake }
+    // A branch here would be hard to predict.
+    loss += vote.stake * u64(not vote.labels.has(label))
   }
 
   loss

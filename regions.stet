@@ -68,8 +68,9 @@ pub fn Condition.is_possible(self, region: [Domain]) -> Bool {
 }
 
 // Whether some records in the region meet the condition, and some don't.
-pub fn Condition.is_open(self, region: [Domain]) -> Bool {
-  domain = region[@field]
+pub fn Condition.is_open(self, region: [Domain]) -> Bool { @divides(region[@field]) }
+
+pub fn Condition.divides(self, domain: Domain) -> Bool {
   if @divides_numbers(domain) { return true }
   if @takes_numbers(domain) { return not @labels.has_all(domain.labels) }
   @labels.overlaps(domain.labels) and (domain.has_numbers() or not @labels.has_all(domain.labels))
