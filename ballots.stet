@@ -171,6 +171,7 @@ pub fn Ballot.least_loss(self, region: [Domain]) -> i128 {
     }
 
     proof has_small_fields(@tallies, field)
+    if tallies.is_empty() and @poll(field).is_empty() { continue }
     total += least_value_loss(tallies, @poll(field), region[field])
   }
 
@@ -229,6 +230,7 @@ pub fn Ballot.hottest_dispute(self, region: [Domain]) -> Condition? {
 
   var hottest: Dispute? = none
   for field, tallies in @tallies {
+    if tallies.is_empty() and @poll(field).is_empty() { continue }
     dispute = dispute_in(tallies, @poll(field), field, region[field]) else continue
     if hottest is some(earlier) and dispute.heat <= earlier.heat { continue }
     hottest = dispute

@@ -87,10 +87,11 @@ pub fn Labels.has_all(self, other: Labels) -> Bool {
   other.list().all(label => @has(label))
 }
 
-pub fn Labels.intersection(self, other: Labels) -> Labels {
+pub inline fn Labels.intersection(self, other: Labels) -> Labels {
   claim never panics
   claim result.list() == @list().filter(label => other.list().has(label))
 
+  if @is_empty() { return Labels.empty() }
   Labels.of(@list().filter(label => other.has(label)))
 }
 

@@ -1,7 +1,8 @@
 // Lists the leaves of a tree that the records in a region can reach, best first.
 
+import hint
 import ./labels { Labels }
-import ./regions { Condition, Domain, Value, covers, narrow }
+import ./regions { Condition, Domain, Side, Value, covers, narrow }
 import ./trees { Split, Tree, fits, score_of }
 
 // Whether a search wants the score to be high or low.
@@ -16,6 +17,26 @@ pub fn Aim.gain(self, score: Int) -> i128 {
 // that the whole region meets.
 pub data Leaf { gain: i128, path: List<Condition> }
 
+// Returns the tree's score if all of the region's records reach the same leaf.
+pub fn settled_score(tree: Tree, region: [Domain]) -> Int? {
+  proved require fits(tree, region.size)
+  claim never panics except ["deep recursion"]
+  claim if result is some(score) {
+    every point: List<Value> {
+      if covers(region, point) { score_of(tree, point) == score }
+    }
+  }
+
+  match tree {
+    :leaf(score) => score
+    :split(split) if not can_go(split, :right, region[split.field]) =>
+      settled_score(split.left, region)
+    :split(split) if not can_go(split, :left, region[split.field]) =>
+      settled_score(split.right, region)
+    :split(_) => none
+  }
+}
+
 pub fn ranked_leaves(tree: Tree, aim: Aim, edit region: List<Domain>) -> List<Leaf> {
   proved require fits(tree, region.size)
   claim never panics except ["deep recursion"]
@@ -26,7 +47,9 @@ pub fn ranked_leaves(tree: Tree, aim: Aim, edit region: List<Domain>) -> List<Le
     if covers(region, point) { reaches_gain(result, point, aim.gain_of(tree, point)) }
   }
 
+  // Many trees have just two leaves in reach, and there's a list for each tree in each search.
   var leaves = List<Leaf>()
+  leaves.reserve(2)
   collect(tree, aim, edit region, [], edit leaves)
   leaves.sort_with((a, b) => a.gain > b.gain)
   leaves
@@ -58,33 +81,56 @@ fn collect(
   match tree {
     :leaf(score) => leaves.push(Leaf { gain: aim.gain(score), path })
     :split(split) => {
-      left = left_side(split, region)
-      right = left.opposite(region)
-      if not right.is_possible(region) {
+      if not can_go(split, :right, region[split.field]) {
         return collect(split.left, aim, edit region, path, edit leaves)
       }
 
-      if not left.is_possible(region) {
+      if not can_go(split, :left, region[split.field]) {
         return collect(split.right, aim, edit region, path, edit leaves)
       }
 
-      whole = narrow(edit region, left)
-      collect(split.left, aim, edit region, extended(path, left), edit leaves)
+      whole = copy region[split.field]
+      left_path = descend(split, :left, edit region, path)
+      collect(split.left, aim, edit region, left_path, edit leaves)
       region[split.field] = whole
 
-      _ = narrow(edit region, right)
-      collect(split.right, aim, edit region, extended(path, right), edit leaves)
+      right_path = descend(split, :right, edit region, path)
+      collect(split.right, aim, edit region, right_path, edit leaves)
       region[split.field] = whole
     }
   }
 }
 
-// The condition that the region's records meet if they go left.
-fn left_side(split: Split, region: [Domain]) -> Condition {
-  proved require 0 <= split.field < region.size
+// Whether any of the domain's values go to this side.
+fn can_go(split: Split, side: Side, domain: Domain) -> Bool {
+  Condition { field: split.field, cut: split.cut, side }.takes_numbers(domain)
+    or domain.labels.list().any(label => split.sends_left(:label(label)) == (side is :left))
+}
 
-  labels = region[split.field].labels.list().filter(label => split.sends_left(:label(label)))
-  Condition { field: split.field, cut: split.cut, side: :left, labels: Labels.of(labels) }
+// Narrows the region to one side of a split, and returns the path there.
+fn descend(
+  split: Split,
+  side: Side,
+  edit region: List<Domain>,
+  path: [Condition],
+) -> List<Condition> {
+  // Inlining this would double the stack that a deep tree takes.
+  hint.no_inline()
+  condition = side_of(split, side, region[split.field])
+  _ = narrow(edit region, condition)
+  extended(path, condition)
+}
+
+// The condition that the domain's values meet if they go to this side.
+fn side_of(split: Split, side: Side, domain: Domain) -> Condition {
+  var condition = Condition { field: split.field, cut: split.cut, side }
+  if not domain.labels.is_empty() {
+    condition.labels = Labels.of(
+      domain.labels.list().filter(label => split.sends_left(:label(label)) == (side is :left))
+    )
+  }
+
+  condition
 }
 
 // The new condition is merged with any other on the same side of its field, which keeps a deep

@@ -38,3 +38,13 @@ test "narrowing a region puts leaves out of reach" {
   expect next_reachable(leaves, 0, region) == 1
   expect next_reachable(leaves, 2, region) == leaves.size
 }
+
+test "a tree's score is settled if the region reaches just one leaf" {
+  var region = digits()
+  region[0] = Domain.between(5, 9)
+  expect settled_score(sample(), region) is none
+  region[1] = Domain.between(0, 6)
+  expect settled_score(sample(), region) == -3
+  region[1].labels = Labels.of([-1])
+  expect settled_score(sample(), region) is none
+}

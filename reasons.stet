@@ -241,7 +241,7 @@ fn try_to_free(question: Question, edit region: List<Domain>, field: Int) -> Evi
   freed[field] = question.model.fields[field].domain()
   found = question.find_flip(freed) catch OutOfSteps {} { return :undecided }
   if found is some(flip) { return :flips(flip) }
-  region = freed
+  region[field] = question.model.fields[field].domain()
   none
 }
 

@@ -62,7 +62,7 @@ pub fn Condition.takes_numbers(self, domain: Domain) -> Bool {
 pub fn Condition.divides_numbers(self, domain: Domain) -> Bool { domain.low <= @cut < domain.high }
 
 // Whether some record in the region meets the condition.
-pub fn Condition.is_possible(self, region: [Domain]) -> Bool {
+pub inline fn Condition.is_possible(self, region: [Domain]) -> Bool {
   domain = region[@field]
   @takes_numbers(domain) or @labels.overlaps(domain.labels)
 }
@@ -78,7 +78,7 @@ pub fn Condition.divides(self, domain: Domain) -> Bool {
 
 // Narrows a region to the records that meet a condition. Returns the field's previous domain, for
 // the caller to put back.
-pub fn narrow(edit region: List<Domain>, condition: Condition) -> Domain {
+pub inline fn narrow(edit region: List<Domain>, condition: Condition) -> Domain {
   proved require condition.is_about(region) and condition.is_open(region)
 
   claim region.size == old region.size and is_within(region, old region)

@@ -10,7 +10,7 @@ part proofs/search
 import ./ballots { Ballot }
 import ./leaves {
   Aim, Leaf, are_apart, can_hold, is_in_bounds, is_out_of_reach, is_ranked, meets, next_reachable,
-  paths_clash, ranked_leaves,
+  paths_clash, ranked_leaves, settled_score,
 }
 import ./models { Model, Verdict }
 import ./regions { Condition, Domain, Value, contains, covers, extent, is_within, narrow, nearest }
@@ -36,20 +36,26 @@ pub fn Question.find_flip(self, take region: List<Domain>) -> List<Int>? fails O
   }
 
   aim: Aim = if @verdict is :yes { :lower } else { :raise }
-  var forest = List<List<Leaf>>()
+
+  // A tree that gives the whole region one score is left out of the search.
+  var forest = List<List<Leaf>>(), settled: i128 = 0
   for at, tree in @model.trees {
-    invariant region == old region and forest.size == at
+    invariant region == old region and -(at << 63) <= settled <= at << 63
     invariant every point: List<Value> {
       if covers(region, point) {
-        @model.trees[..at].sum(each => aim.gain_of(each, point)) == total_gain(forest, point)
+        @model.trees[..at].sum(each => aim.gain_of(each, point))
+          == settled + total_gain(forest, point)
       }
     }
 
-    forest.push(ranked_leaves(tree, aim, edit region))
+    match settled_score(tree, region) {
+      some(score) => settled += aim.gain(score)
+      none => forest.push(ranked_leaves(tree, aim, edit region))
+    }
   }
 
   // Reaching the threshold is enough to flip a no, but a yes has to fall below it.
-  goal = aim.gain(@model.threshold) + Int(@verdict is :yes)
+  goal = aim.gain(@model.threshold) + Int(@verdict is :yes) - settled
   standings = List.filled(forest.size, Standing { best: 0, runner_up: 1 })
   var ballot = Ballot.new(region.size), steps_left = @max_steps
   part = try explore(forest, goal, region, standings, edit ballot, edit steps_left)
@@ -61,8 +67,7 @@ pub fn Question.is_flip(self, example: [Int]) -> Bool {
   claim never panics except ["deep recursion"]
   claim result == @flips(example)
 
-  verdict = @model.verdict(example) catch _ { panic("an example is outside the fields' ranges") }
-  verdict != @verdict
+  (@model.total(example) >= @model.threshold) != (@verdict is :yes)
 }
 
 // The positions of a tree's two best leaves that are in reach. As a region narrows, they only move
