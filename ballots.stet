@@ -115,9 +115,26 @@ fn Ballot.vote_in_poll(edit self, field: Int, take vote: Vote) {
   proved require 0 <= field < @field_count() and @stake() + vote.stake <= max_stake
   claim never panics
   claim identical(@tallies, old @tallies) and @stake() == (old self).stake() + old vote.stake
+  claim every point: List<Value> {
+    @loss(point)
+      == (old self).loss(point) + match point.get(field) {
+        some(:number(_)) if old vote.bars_numbers => Int(old vote.stake)
+        some(:label(label)) if not (old vote).labels.list().has(label) => Int(old vote.stake)
+        else => 0
+      }
+  }
 
   @polls.grow_to(field + 1, [])
   @polls[field].push(vote)
+  prove every point: List<Value> {
+    @loss(point) - (old self).loss(point)
+      == value_loss(@tallies[field], poll_at(@polls, field), point.get(field))
+        - value_loss(@tallies[field], poll_at(old @polls, field), point.get(field))
+  } by {
+    changes_one_poll(@tallies, old @polls, @polls, field, point, @tallies.size)
+  }
+
+  prove poll_at(@polls, field) == poll_at(old @polls, field) + [old vote]
 }
 
 fn Ballot.poll(self, field: Int) -> [Vote] { @polls.get(field) else return [] }
@@ -165,7 +182,9 @@ pub fn Ballot.least_loss(self, region: [Domain]) -> i128 {
 
   var total: i128 = 0
   for field, tallies in @tallies {
-    invariant 0 <= total <= stake_of(@tallies[..field])
+    invariant 0
+      <= total
+      <= stake_of(@tallies[..field]) + stake_of_polls(@polls[..min(field, @polls.size)])
     invariant every point: List<Value> {
       if covers(region, point) { total <= loss_before(@tallies, @polls, field, point) }
     }
@@ -179,6 +198,15 @@ pub fn Ballot.least_loss(self, region: [Domain]) -> i128 {
 }
 
 fn least_value_loss(tallies: [Tally], votes: [Vote], domain: Domain) -> i128 {
+  proved require is_rising(tallies)
+    and are_counts(tallies)
+    and field_stake(tallies) + poll_stake(votes) <= max_stake
+  claim never panics
+  claim 0 <= result <= field_stake(tallies) + poll_stake(votes)
+  claim every value: Value {
+    if domain.covers(value) { result <= value_loss(tallies, votes, value) }
+  }
+
   if domain.labels.is_empty() { return least_field_loss(tallies) }
   (_, least) = best_label(votes, domain.labels.list())
   if domain.has_numbers() {
@@ -230,6 +258,11 @@ pub fn Ballot.hottest_dispute(self, region: [Domain]) -> Condition? {
 
   var hottest: Dispute? = none
   for field, tallies in @tallies {
+    invariant if hottest is some(chosen) {
+      chosen.condition.is_about(region) and chosen.condition.is_open(region)
+    }
+
+    proof has_small_fields(@tallies, field)
     if tallies.is_empty() and @poll(field).is_empty() { continue }
     dispute = dispute_in(tallies, @poll(field), field, region[field]) else continue
     if hottest is some(earlier) and dispute.heat <= earlier.heat { continue }
@@ -240,6 +273,14 @@ pub fn Ballot.hottest_dispute(self, region: [Domain]) -> Condition? {
 }
 
 fn dispute_in(tallies: [Tally], votes: [Vote], field: Int, domain: Domain) -> Dispute? {
+  proved require is_rising(tallies) and are_counts(tallies) and has_few_votes(tallies)
+  proved require field_stake(tallies) <= max_stake
+  proved require every tally in tallies { domain.low <= tally.cut < domain.high }
+  claim never panics
+  claim if result is some(dispute) {
+    dispute.condition.field == field and dispute.condition.divides(domain)
+  }
+
   if domain.labels.is_empty() { return hottest_cut(tallies, field) }
   dispute = try label_dispute(votes, field, domain)
 
@@ -330,7 +371,11 @@ spec fn votes_for(tallies: [Tally], side: Side) -> Int {
 // The stakes of all the votes.
 pub spec fn Ballot.stake(self) -> Int { stake_of(@tallies) + stake_of_polls(@polls) }
 
-spec fn stake_of_polls(polls: [List<Vote>]) -> Int { polls.sum(votes => poll_stake(votes)) }
+spec fn stake_of_polls(polls: [List<Vote>]) -> Int {
+  claim result >= 0
+
+  polls.sum(votes => poll_stake(votes))
+}
 
 spec fn stake_of(tallies: [List<Tally>]) -> Int { tallies.sum(each => field_stake(each)) }
 

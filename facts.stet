@@ -91,12 +91,12 @@ internal fn Fact.range(self) -> Range {
   claim every value: Int { result.has(value) == is_allowed(self, value) }
 
   var also = List<Int>()
-  if @missing is some(missing) and missing.against is none and not @is_missing() {
+  if @missing is some(missing) and missing.against is none and not (@low <= missing.code <= @high) {
     also.push(missing.code)
   }
 
   for at, choice in @choices {
-    if choice.against is none and at != @value { also.push(at) }
+    if choice.against is none and not (@low <= at <= @high) { also.push(at) }
   }
 
   Range { low: @low, high: @high, also }

@@ -55,6 +55,10 @@ internal fn Field.domain(self) -> Domain {
 
 // The domain that has just this value.
 internal fn Field.only(self, value: Int) -> Domain {
+  proved require @has(value)
+  claim never panics
+  claim @encloses(result) and result.has(value) and result.is_only(value)
+
   match @value_of(value) {
     :number(number) => Domain.only(number)
     :label(label) => Domain.of_labels(Labels.of([label]))
@@ -131,6 +135,7 @@ pub spec fn is_whole(domain: Domain, field: Field) -> Bool {
 
 pub spec fn point_of(fields: [Field], record: [Int]) -> [Value] {
   claim result.size == record.size
+  claim every at, value in result { value == value_in(fields, at, record[at]) }
 
   range_list(0, record.size).map(at => value_in(fields, at, record[at]))
 }

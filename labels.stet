@@ -29,6 +29,9 @@ pub fn Labels.of(take rising: List<Int>) -> Labels {
 }
 
 fn bits_of(labels: [Int]) -> BitSet {
+  proved require every label in labels { 0 <= label <= 1 << 56 }
+  claim every label: Int { result.has(label) == labels.has(label) }
+
   var bits = BitSet.new()
   for label in labels { bits.add(label) }
   bits

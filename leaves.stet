@@ -3,7 +3,7 @@
 import hint
 import ./labels { Labels }
 import ./regions { Condition, Domain, Side, Value, covers, narrow }
-import ./trees { Split, Tree, fits, score_of }
+import ./trees { Split, Tree, fits, goes_left, score_of }
 
 // Whether a search wants the score to be high or low.
 pub type Aim = raise | lower
@@ -51,6 +51,14 @@ pub fn ranked_leaves(tree: Tree, aim: Aim, edit region: List<Domain>) -> List<Le
   var leaves = List<Leaf>()
   leaves.reserve(2)
   collect(tree, aim, edit region, [], edit leaves)
+
+  // Sorting may put either of two leaves first.
+  prove every i in 0..leaves.size {
+    every j in 0..leaves.size { i == j or paths_clash(leaves[i].path, leaves[j].path) }
+  } by {
+    clash_is_mutual(leaves[j].path, leaves[i].path)
+  }
+
   leaves.sort_with((a, b) => a.gain > b.gain)
   leaves
 }
@@ -103,6 +111,12 @@ fn collect(
 
 // Whether any of the domain's values go to this side.
 fn can_go(split: Split, side: Side, domain: Domain) -> Bool {
+  claim never panics
+  claim result == side_of(split, side, domain).is_met_in(domain)
+  claim every value: Value {
+    if domain.covers(value) and goes_left(split, value) == (side is :left) { result }
+  }
+
   Condition { field: split.field, cut: split.cut, side }.takes_numbers(domain)
     or domain.labels.list().any(label => split.sends_left(:label(label)) == (side is :left))
 }
@@ -114,6 +128,20 @@ fn descend(
   edit region: List<Domain>,
   path: [Condition],
 ) -> List<Condition> {
+  proved require 0 <= split.field < region.size and is_short(path)
+  proved require can_go(split, :left, region[split.field])
+    and can_go(split, :right, region[split.field])
+  proved require every condition in path { condition.is_settled(region) }
+  claim never panics
+  claim region == (old region).with_item_at(split.field, region[split.field])
+  claim is_short(result) and every condition in result { condition.is_settled(region) }
+  claim is_stricter(result, path) and implies(result, side_of(split, side, old region[split.field]))
+  claim every point: List<Value> {
+    if covers(old region, point) and goes_left(split, point[split.field]) == (side is :left) {
+      covers(region, point) and (meets(result, point) or not meets(path, point))
+    }
+  }
+
   // Inlining this would double the stack that a deep tree takes.
   hint.no_inline()
   condition = side_of(split, side, region[split.field])
@@ -123,6 +151,13 @@ fn descend(
 
 // The condition that the domain's values meet if they go to this side.
 fn side_of(split: Split, side: Side, domain: Domain) -> Condition {
+  claim never panics
+  claim result.field == split.field and result.cut == split.cut and result.side == side
+  claim every label: Int {
+    result.labels.list().has(label)
+      == (domain.labels.list().has(label) and goes_left(split, :label(label)) == (side is :left))
+  }
+
   var condition = Condition { field: split.field, cut: split.cut, side }
   if not domain.labels.is_empty() {
     condition.labels = Labels.of(
@@ -234,9 +269,15 @@ pub spec fn are_apart(leaves: [Leaf], start: Int) -> Bool {
 }
 
 pub spec fn paths_clash(first: [Condition], second: [Condition]) -> Bool {
+  opaque
+
   any a in first {
     any b in second { a.clashes(b) }
   }
+}
+
+proof fn clash_is_mutual(first: [Condition], second: [Condition]) {
+  claim if paths_clash(first, second) { paths_clash(second, first) }
 }
 
 spec fn is_stricter(path: [Condition], looser: [Condition]) -> Bool {

@@ -1,7 +1,7 @@
 // A group of scoring trees with its fields and threshold, and the verdict that it gives a record.
 
 import ./fields { Field, point_of }
-import ./regions { Domain }
+import ./regions { Domain, contains, covers }
 import ./trees {
   Tree, asks, asks_by, has_real_choices, has_right_kinds, lists, mismatched_field, unknown_choice,
   fits, ignores_unasked, mark_fields, score, score_of, unknown_field,
@@ -289,6 +289,12 @@ pub spec fn Model.total_of(self, record: [Int]) -> Int {
 
 pub spec fn Model.verdict_of(self, record: [Int]) -> Verdict {
   if @total_of(record) >= @threshold { :yes } else { :no }
+}
+
+// A record that's in a region of possible records is one of that region's points.
+pub proof fn has_point(model: Model, region: [Domain], record: [Int]) {
+  require model.encloses(region), contains(region, record)
+  claim model.allows(record) and covers(region, point_of(model.fields, record))
 }
 
 pub proof fn keeps_verdict(model: Model, record: [Int], field: Int, value: Int) {

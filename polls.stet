@@ -86,9 +86,15 @@ pub fn label_dispute(votes: [Vote], field: Int, domain: Domain) -> Dispute? {
   if condition.divides(domain) { Dispute { condition, heat } } else { none }
 }
 
-pub spec fn poll_stake(votes: [Vote]) -> Int { votes.sum(vote => Int(vote.stake)) }
+pub spec fn poll_stake(votes: [Vote]) -> Int {
+  claim result >= 0
+
+  votes.sum(vote => Int(vote.stake))
+}
 
 pub spec fn stake_against_numbers(votes: [Vote]) -> Int {
+  claim result >= 0
+
   votes.sum(vote => if vote.bars_numbers { Int(vote.stake) } else { 0 })
 }
 

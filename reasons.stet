@@ -5,13 +5,13 @@ pub module
 
 part promises, proofs/reasons
 
-import ./facts { has_names, is_allowed, is_decided, sentence_for }
+import ./facts { has_names, is_allowed, is_decided, knows_field, sentence_for }
 import ./fields { is_whole }
 import ./models { keeps_verdict }
 import ./regions { Domain, Value, contains }
 import ./search { OutOfSteps, Question }
 import ./trees { score_of }
-import ./widening { is_edge, stretch, take_in_labels }
+import ./widening { accounts_for, is_edge, is_in_reach, stretch, take_in_labels }
 
 pub type Tree = trees.Tree
 pub type Split = trees.Split
@@ -169,20 +169,56 @@ pub fn explain(model: Model, record: [Int], max_steps: Size? = none) -> Reason f
   question = Question { model, record, verdict: model.verdict(record), max_steps }
 
   // The region starts as just this record, and only grows to take in others with its verdict.
-  var region = List.filled_by(record.size, field => model.fields[field].only(record[field]))
+  var region = region_of(model, record)
   needs = free_fields(question, edit region)
   widened = widen_facts(question, needs, edit region)
-  Reason { verdict: question.verdict, facts: widened, ranges: ranges_of(model, widened) }
+  reason = Reason { verdict: question.verdict, facts: widened, ranges: ranges_of(model, widened) }
+  prove every fact in reason.facts {
+    knows_field(fact, model.fields)
+      and shows_ends(fact, model, reason)
+      and shows_labels(fact, model, reason)
+  } by {
+    is_shown(question, reason, region, fact)
+  }
+
+  reason
+}
+
+fn region_of(model: Model, record: [Int]) -> List<Domain> {
+  proved require model.allows(record)
+  claim never panics
+  claim model.encloses(result) and contains(result, record)
+  claim every field, domain in result { domain.is_only(record[field]) }
+
+  var region = List<Domain>()
+  region.reserve(record.size)
+  for at, field in model.fields { region.push(field.only(record[at])) }
+  region
 }
 
 // What the facts allow for each field.
 fn ranges_of(model: Model, stated: [Fact]) -> List<Range> {
+  proved require are_in_field_order(stated)
+  proved require every fact in stated {
+    0 <= fact.field < model.fields.size and fact.low <= fact.high
+  }
+
+  claim never panics
+  claim result.size == model.fields.size
+  claim every fact in stated { is_range_of(result[fact.field], fact) }
+  claim every field, range in result {
+    is_whole_range(range, model.fields[field]) or any fact in stated { fact.field == field }
+  }
+
   var ranges = model.fields.map(field => whole_range(field))
   for fact in stated { ranges[fact.field] = fact.range() }
   ranges
 }
 
 fn whole_range(field: Field) -> Range {
+  proved require field.is_sound()
+  claim is_whole_range(result, field)
+
   Range {
     low: field.low,
     high: field.high,
@@ -200,6 +236,7 @@ fn free_fields(question: Question, edit region: List<Domain>) -> List<Evidence?>
 
   var needs = List<Evidence?>()
   for field, is_asked in question.model.asked_fields() {
+    invariant needs.size == field and is_freed(question, needs, region)
     invariant Question.find_flip.calls.size <= question.model.asked_count(field)
 
     if is_asked {
@@ -236,6 +273,7 @@ fn free_unasked(question: Question, edit region: List<Domain>, field: Int) {
 fn try_to_free(question: Question, edit region: List<Domain>, field: Int) -> Evidence? {
   proved require question.model.encloses(region) and 0 <= field < region.size
   proved require question.record.size == region.size
+  claim question.model.encloses(region)
 
   var freed = copy region
   freed[field] = question.model.fields[field].domain()
@@ -258,13 +296,26 @@ fn widen_facts(question: Question, needs: [Evidence?], edit region: List<Domain>
 
   var widened = List<Fact>()
   for field, need in needs {
+    invariant every later in field..needs.size {
+      if needs[later] is some(evidence) { is_in_reach(question, region, later, evidence) }
+    }
+
     // The earlier facts stay finished as this one is widened.
     invariant is_widened(question, needs, field, widened, region)
     invariant Question.find_flip.calls.size
       <= 160 * question.model.asked_count(field) + question.model.asked_labels(field)
 
     without = need else continue
+    spec before = region
     fact = widen_fact(question, edit region, field, without)
+    proof is_found_early(question, needs, field, widened, before, region, fact)
+    prove every earlier in widened { is_finished(question, needs, earlier, region) } by {
+      stays_grounded(question, earlier, before, region)
+    }
+
+    prove if fact.allows_all() { is_whole(region[field], question.model.fields[field]) } by {
+      is_all_allowed(question, fact, region)
+    }
 
     // An undecided fact has turned out not to be needed if it took in all of its field.
     if not fact.allows_all() { widened.push(fact) }
@@ -279,6 +330,18 @@ fn widen_fact(
   field: Int,
   without: Evidence,
 ) -> Fact {
+  proved require is_enough(question, region) and 0 <= field < region.size
+  proved require region[field].is_only(question.record[field])
+  proved require is_in_reach(question, region, field, without)
+  claim never panics except ["deep recursion"]
+  claim is_enough(question, region) and regions.is_within(old region, region)
+  claim region == (old region).with_item_at(field, region[field])
+  claim result.field == field
+    and result.without == without
+    and is_grounded(question, result, region)
+  claim Question.find_flip.calls.size <= 160 + question.model.fields[field].label_count()
+  claim is_decided(result) or without is :undecided or Question.find_flip failed _
+
   whole = question.model.fields[field]
   value = question.record[field]
   var fact = Fact {

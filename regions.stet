@@ -115,6 +115,15 @@ pub spec fn Domain.has(self, value: Int) -> Bool {
   @low <= value <= @high or @labels.list().has(value)
 }
 
+// Whether it has no other value.
+pub spec fn Domain.is_only(self, value: Int) -> Bool {
+  if @low <= @high {
+    @low == value and @high == value and @labels.list().is_empty()
+  } else {
+    every label in @labels.list() { label == value }
+  }
+}
+
 pub spec fn Domain.covers(self, value: Value) -> Bool {
   match value {
     :number(number) => @low <= number <= @high
@@ -150,6 +159,11 @@ pub spec fn Condition.holds(self, point: [Value]) -> Bool {
     :number(number) => (number <= @cut) == (@side is :left)
     :label(label) => @labels.list().has(label)
   }
+}
+
+// Whether one of the domain's values meets the condition.
+pub spec fn Condition.is_met_in(self, domain: Domain) -> Bool {
+  @takes_numbers(domain) or any label in @labels.list() { domain.labels.list().has(label) }
 }
 
 pub spec fn Condition.is_about(self, region: [Domain]) -> Bool { 0 <= @field < region.size }

@@ -8,11 +8,12 @@
 part proofs/search
 
 import ./ballots { Ballot }
+import ./fields { point_of }
 import ./leaves {
   Aim, Leaf, are_apart, can_hold, is_in_bounds, is_out_of_reach, is_ranked, meets, next_reachable,
   paths_clash, ranked_leaves, settled_score,
 }
-import ./models { Model, Verdict }
+import ./models { Model, Verdict, has_point }
 import ./regions { Condition, Domain, Value, contains, covers, extent, is_within, narrow, nearest }
 
 // What all the searches for one reason have in common. A flip is a record that doesn't get this
@@ -58,8 +59,20 @@ pub fn Question.find_flip(self, take region: List<Domain>) -> List<Int>? fails O
   goal = aim.gain(@model.threshold) + Int(@verdict is :yes) - settled
   standings = List.filled(forest.size, Standing { best: 0, runner_up: 1 })
   var ballot = Ballot.new(region.size), steps_left = @max_steps
+  prove every record: List<Int> {
+    if contains(region, record) {
+      covers(region, point_of(@model.fields, record))
+        and @flips(record) == (total_gain(forest, point_of(@model.fields, record)) >= goal)
+        and @model.allows(record)
+    }
+  } by {
+    has_point(@model, region, record)
+  }
+
   part = try explore(forest, goal, region, standings, edit ballot, edit steps_left)
-  nearest(part, @record)
+  flip = nearest(part, @record)
+  proof has_point(@model, part, flip)
+  flip
 }
 
 pub fn Question.is_flip(self, example: [Int]) -> Bool {

@@ -1,8 +1,8 @@
 // Widens a fact into the range of numbers, and the labels, that keep the verdict.
 
 import ./facts { Evidence }
-import ./labels { Labels }
-import ./regions { Domain, Side, is_within }
+import ./labels { Labels, is_rising }
+import ./regions { Domain, Side, contains, is_within }
 import ./search { OutOfSteps, Question }
 
 // How many flips an end backs away from before it bisects, which takes at most 64 more searches.
@@ -88,12 +88,14 @@ pub fn stretch(question: Question, edit region: List<Domain>, field: Int, side: 
 // a record is far cheaper than the searches that this saves.
 fn pulled_toward(question: Question, take flip: List<Int>, field: Int, target: Int) -> List<Int> {
   proved require question.flips(flip) and 0 <= field < flip.size and flip[field] != target
-  proved require question.model.fields[field].low <= target <= question.model.fields[field].high
+  proved require question.model.fields[field].has_number(target)
+  proved require question.model.fields[field].has_number(flip[field])
   claim never panics except ["deep recursion"]
   claim is_pulled(question, old flip, result, field, target)
 
   var safe = target
   while halfway(safe, flip[field]) != safe {
+    invariant is_pulled(question, old flip, flip, field, target)
     invariant target <= safe < flip[field] or flip[field] < safe <= target
     decreases max(safe - flip[field], flip[field] - safe)
 
@@ -117,9 +119,37 @@ pub fn take_in_labels(
   field: Int,
   without: Evidence,
 ) -> List<Evidence?> {
+  proved require question.model.encloses(region) and question.is_safe(region)
+  proved require 0 <= field < region.size and question.record.size == region.size
+  proved require is_in_reach(question, region, field, without)
+  claim never panics except ["deep recursion"]
+  claim question.model.encloses(region) and question.is_safe(region)
+  claim is_within(old region, region) and region == (old region).with_item_at(field, region[field])
+  claim region[field].low == old region[field].low and region[field].high == old region[field].high
+  claim result.size == question.model.fields[field].label_count()
+  claim every at, obstacle in result {
+    accounts_for(question, region, field, question.model.fields[field].missing else at, obstacle)
+  }
+
+  claim Question.find_flip.calls.size <= result.size
+  claim not result.has(:undecided) or Question.find_flip failed _
+
   whole = question.model.fields[field].labels()
   var obstacles = List<Evidence?>(), allowed = List<Int>()
-  for label in whole.list() {
+  for at, label in whole.list() {
+    invariant obstacles.size == at and Question.find_flip.calls.size <= at
+    invariant not obstacles.has(:undecided) or Question.find_flip failed _
+    invariant is_rising(allowed)
+    invariant every each in allowed {
+      whole.list()[..at].has(each) and is_safe_at(question, region, field, each)
+    }
+
+    invariant every earlier, obstacle in obstacles {
+      (obstacle is none) == allowed.has(whole.list()[earlier])
+        and (obstacle is none or not region[field].labels.list().has(whole.list()[earlier]))
+        and keeps_out(question, region, field, whole.list()[earlier], obstacle)
+    }
+
     obstacle = obstacle_to(question, region, field, label, without)
     if obstacle is none { allowed.push(label) }
     obstacles.push(obstacle)
@@ -136,6 +166,21 @@ fn obstacle_to(
   label: Int,
   without: Evidence,
 ) -> Evidence? {
+  proved require question.model.encloses(region) and question.is_safe(region)
+  proved require 0 <= field < region.size and question.record.size == region.size
+  proved require question.model.fields[field].has_label(label)
+  proved require is_in_reach(question, region, field, without)
+  claim never panics except ["deep recursion"]
+  claim keeps_out(question, region, field, label, result)
+  claim if result is none {
+    is_safe_at(question, region, field, label)
+  } else {
+    not region[field].labels.list().has(label)
+  }
+
+  claim Question.find_flip.calls.size <= 1
+  claim result is not some(:undecided) or Question.find_flip failed _
+
   if region[field].labels.has(label) { return none }
 
   // A search might give up on a label that's already known to flip the verdict.
@@ -172,11 +217,71 @@ spec fn stops_at(
   match obstacle {
     none => not (whole.low <= beyond <= whole.high)
     some(:undecided) => whole.low <= beyond <= whole.high and question.max_steps is not none
-    some(:flips(flip)) => question.flips(flip)
-      and flip[field] == beyond
-      and flip.size == region.size
-      and every other, domain in region { other == field or domain.has(flip[other]) }
+    some(:flips(flip)) =>
+      whole.low <= beyond <= whole.high and is_flip_at(question, region, field, beyond, flip)
   }
+}
+
+// Whether the region has the label just if there's no obstacle, and any obstacle is a real one.
+pub spec fn accounts_for(
+  question: Question,
+  region: [Domain],
+  field: Int,
+  label: Int,
+  obstacle: Evidence?,
+) -> Bool {
+  0 <= field < region.size
+    and (obstacle is none) == region[field].labels.list().has(label)
+    and keeps_out(question, region, field, label, obstacle)
+}
+
+spec fn keeps_out(
+  question: Question,
+  region: [Domain],
+  field: Int,
+  label: Int,
+  obstacle: Evidence?,
+) -> Bool {
+  match obstacle {
+    none => true
+    some(:undecided) => question.max_steps is not none
+    some(:flips(flip)) => is_flip_at(question, region, field, label, flip)
+  }
+}
+
+// Whether the evidence's example, if it has one, is a flip that's in the region but for this field.
+pub spec fn is_in_reach(
+  question: Question,
+  region: [Domain],
+  field: Int,
+  evidence: Evidence,
+) -> Bool {
+  :flips(flip) = evidence else return true
+  0 <= field < flip.size and is_flip_at(question, region, field, flip[field], flip)
+}
+
+spec fn is_flip_at(
+  question: Question,
+  region: [Domain],
+  field: Int,
+  value: Int,
+  flip: [Int],
+) -> Bool {
+  question.flips(flip) and flip.get(field) == value and has_others(region, field, flip)
+}
+
+// Whether no flip has this value, and is in the region but for this field.
+spec fn is_safe_at(question: Question, region: [Domain], field: Int, value: Int) -> Bool {
+  every record: List<Int> {
+    if record.get(field) == value and has_others(region, field, record) {
+      question.model.verdict_of(record) == question.verdict
+    }
+  }
+}
+
+spec fn has_others(region: [Domain], field: Int, record: [Int]) -> Bool {
+  record.size == region.size
+    and every other, domain in region { other == field or domain.has(record[other]) }
 }
 
 spec fn is_pulled(

@@ -63,3 +63,31 @@ proof fn is_past_some_cuts(tallies: [Tally], number: Int) {
   prove field_loss(tallies[..count], number) == tallies[..count].sum(tally => tally.left.stake)
   prove field_loss(tallies[count..], number) == tallies[count..].sum(tally => tally.right.stake)
 }
+
+proof fn changes_one_poll(
+  tallies: [List<Tally>],
+  before: [List<Vote>],
+  after: [List<Vote>],
+  field: Int,
+  point: [Value],
+  end: Int,
+) {
+  require 0 <= field < tallies.size, 0 <= end <= tallies.size
+  require every other in 0..tallies.size {
+    other == field or identical(poll_at(after, other), poll_at(before, other))
+  }
+
+  claim loss_before(tallies, after, end, point) - loss_before(tallies, before, end, point)
+    == if field < end {
+      value_loss(tallies[field], poll_at(after, field), point.get(field))
+        - value_loss(tallies[field], poll_at(before, field), point.get(field))
+    } else {
+      0
+    }
+
+  decreases end
+
+  if end > 0 {
+    changes_one_poll(tallies, before, after, field, point, end - 1)
+  }
+}
