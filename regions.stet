@@ -55,7 +55,7 @@ pub fn Condition.opposite(self, region: [Domain]) -> Condition {
 
 // Whether one of the domain's numbers meets the condition.
 pub fn Condition.takes_numbers(self, domain: Domain) -> Bool {
-  domain.has_numbers() and if @side is :left { domain.low <= @cut } else { domain.high > @cut }
+  (if @side is :left { domain.low <= @cut } else { domain.high > @cut }) and domain.has_numbers()
 }
 
 // Whether the domain has numbers on both sides of the cut.
@@ -64,7 +64,7 @@ pub fn Condition.divides_numbers(self, domain: Domain) -> Bool { domain.low <= @
 // Whether some record in the region meets the condition.
 pub inline fn Condition.is_possible(self, region: [Domain]) -> Bool {
   domain = region[@field]
-  @takes_numbers(domain) or @labels.overlaps(domain.labels)
+  @takes_numbers(domain) or domain.labels.overlaps(@labels)
 }
 
 // Whether some records in the region meet the condition, and some don't.
@@ -175,7 +175,7 @@ pub spec fn Condition.is_settled(self, region: [Domain]) -> Bool {
     and every label in domain.labels.list() { @labels.list().has(label) }
 }
 
-pub fn Condition.is_like(self, other: Condition) -> Bool {
+pub spec fn Condition.is_like(self, other: Condition) -> Bool {
   @field == other.field and @side == other.side
 }
 
