@@ -184,7 +184,9 @@ fn extended(path: [Condition], next: Condition) -> List<Condition> {
   claim every condition in result { path.has(condition) or is_merged(condition, path, next) }
 
   var conditions = List<Condition>(), cut = next.cut
-  conditions.reserve(path.count(earlier => earlier.field != next.field or earlier.side != next.side) + 1)
+  conditions.reserve(
+    path.count(earlier => earlier.field != next.field or earlier.side != next.side) + 1
+  )
   for earlier in path {
     if earlier.field == next.field and earlier.side == next.side {
       // The new cut may be the looser one, if the split only divides numbers from labels.

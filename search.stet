@@ -187,6 +187,14 @@ fn advanced(leaves: [Leaf], standing: Standing, region: [Domain]) -> Standing {
 
   best = next_reachable(leaves, standing.best, region)
   prove best < leaves.size by { has_a_leaf_in_reach(leaves, region) }
+
+  // If the whole region reaches the best leaf, there's no need to look through the rest.
+  if standing.runner_up >= leaves.size
+      or not leaves[best].path.any(condition => condition.is_open(region)) {
+    prove standing.runner_up >= leaves.size or is_sure(leaves[best].path, region)
+    return Standing { best, runner_up: leaves.size }
+  }
+
   Standing { best, runner_up: next_reachable(leaves, max(best + 1, standing.runner_up), region) }
 }
 
