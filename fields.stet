@@ -16,7 +16,7 @@ pub data Field {
     low == 0 and high == names.size - 1 and missing is none
   } else {
     true
-  }
+  }, "a field with choices has no range or code of its own, so make it with Field.with_choices"
 
 // A field that holds the position of one of these choices, from 0.
 pub fn Field.with_choices(take name: Text, take choices: List<Text>) -> Field {
