@@ -1,7 +1,9 @@
 # Notes
 
 ## Open questions about the spec
-None.
+- **How many choices does a trained model have to be quick with?** The ticket asks for well under a
+  second, and gives no number. The search is exact, and eight fields with 20 or 30 choices each can
+  take seconds without `max_steps`. README.md has the times.
 
 ## Rules that must always hold
 1. The verdict is the trees' own: yes exactly when their scores add up to the threshold or more.
@@ -27,6 +29,8 @@ None.
 ## Other rules
 - A field holds a whole number in its range, its code for missing if it has one, or the position of
   one of its choices. Every combination of values counts as a possible record.
+- A field with choices has no range or code of its own. `Field.with_choices` makes one, and a `Field`
+  that's written out with both is the caller's mistake, which panics where it's written.
 - Any text is a name, for a field or a choice, and is printed as given, even if it reads like part of
   a sentence.
 - Two fields with one name are refused, even if no tree uses them, and so are two choices of one

@@ -3,9 +3,9 @@
 A Stet package that tells someone which facts settled an automatic verdict.
 
 You give it decision trees whose whole-number scores are added and compared with a threshold, the
-range of each field, and one record. It returns a minimal set of that record's facts that guarantees
-the verdict, whatever the other facts might be. Each fact is widened into a range, and comes with an
-example that flips the verdict without it.
+range or the choices of each field, and one record. It returns a minimal set of that record's facts
+that guarantees the verdict, whatever the other facts might be. Each fact is widened into a range or
+a set of choices, and comes with an example that flips the verdict without it.
 
 ## Using it
 
@@ -41,19 +41,65 @@ income matters: see [25, 30000, 4000]
 debt matters: see [25, 62000, 15001]
 ```
 
+A field may have named choices, and a number may be missing:
+
+```stet
+import local/reasons { Field, Model, among, explain, leaf, split }
+
+fn main() {
+  fields: List<Field> = [
+    // A record gives a choice's position, from 0.
+    Field.with_choices("purpose", ["car", "home", "travel", "study", "boat", "other"]),
+    // The code for missing has to be outside the range.
+    Field { name: "income", low: 0, high: 500_000, missing: -1 },
+  ]
+
+  // among(field, choices, left, right) goes left if record[field] is one of the choices.
+  by_purpose = among(0, [2, 4], leaf(-20), leaf(10))
+
+  // Missing goes right at a cut, unless you say otherwise.
+  by_income = split(1, 30_000, leaf(-20), leaf(10), missing_goes_left: true)
+  model = Model.new(fields, [by_purpose, by_income], 20)
+
+  Console.print("{explain(model, [1, 20_000])}")
+  Console.print("{explain(model, [1, -1])}")
+
+  reason = explain(model, [1, 62_000])
+  Console.print("{reason}")
+  for fact in reason.facts {
+    for choice in fact.choices {
+      if choice.against is some(:flips(example)) { Console.print("not {choice.name}: see {example}") }
+    }
+
+    if fact.missing?.against is some(:flips(example)) { Console.print("not missing: see {example}") }
+  }
+}
+```
+```text
+no, because income is at most 30000 or missing
+no, because income is missing
+yes, because purpose is anything but travel or boat and income is at least 30001
+not travel: see [2, 62000]
+not boat: see [4, 62000]
+not missing: see [1, -1]
+```
+
 demo/main.stet is a longer example: `stet build demo/main.stet -o tmp/demo && tmp/demo`.
 
 | Name | What it is |
 |-|-|
-| `Model.new(fields, trees, threshold)` | A model. It fails with a `ModelError` for an empty range, a split on an unknown field, or two fields with exactly the same name. |
-| `model.score(record)`, `model.verdict(record)` | The total, and `:yes` or `:no`. They fail with a `RecordError` unless the record is *possible*: it has one value for each field, in that field's range. |
-| `explain(model, record)` | A `Reason`, with its `verdict`, its `facts`, and the `ranges` that it allows for all the fields. It fails as `score` does. |
+| `Model.new(fields, trees, threshold)` | A model. It fails with a `ModelError` for an empty range, a split on an unknown field, two fields with exactly the same name, a field with no choices or with two of one name, a code that's in its field's range, a cut on choices or a set on numbers, or a set with an unknown choice. |
+| `model.score(record)`, `model.verdict(record)` | The total, and `:yes` or `:no`. They fail with a `RecordError` unless the record is *possible*: it has one value for each field, which is in that field's range, is its code, or is the position of one of its choices. |
+| `explain(model, record)` | A `Reason`, with its `verdict`, its `facts`, and the `ranges` that it allows for all the fields. Each is from `low` to `high`, and `also` any other choices or code. It fails as `score` does. |
 | `reason.matches(record)` | Whether the reason holds for another record. |
-| `fact.field`, `name`, `value`, `low`, `high` | The field, the record's value, and the range that's enough. Ranges include both ends. |
+| `fact.field`, `name`, `value`, `low`, `high` | The field, the record's value, and the range that's enough. Ranges include both ends. For a choice or a missing value, `low` and `high` are that value. |
+| `fact.allows(value)`, `fact.is_missing()` | Whether a number, a choice or the code fits the fact, and whether the record's own value is missing. |
 | `fact.without` | `:flips(example)`, a record that has the values of all the other facts and gets the other verdict. |
-| `fact.below`, `fact.above` | `:flips(example)`, just outside this range and inside all the others, or none at the end of the field. |
+| `fact.below`, `fact.above` | `:flips(example)`, just outside this range and inside all the others, or none at the end of the field. Both are none for a choice or a missing value. |
+| `fact.choices` | Each of the field's choices, with its `name`. Its `against` is none if the fact allows it. Otherwise it's `:flips(example)`, which has that choice and fits all the other facts. |
+| `fact.missing` | The field's `code`, if it has one, with an `against` of the same kind. |
 
-Scale fractions to whole numbers, and give categories numbers.
+Scale fractions to whole numbers. Any text is a name, for a field or a choice, and is printed as given.
 
 A record can have several minimal reasons, and this one needn't be the shortest. Fields are freed,
 and then widened, in their order, so list first the ones that you'd rather leave out.
@@ -71,29 +117,42 @@ for one reason, from the gradient-boosted models in test/large.stet:
 | 300 | 4 | 30 | 0.1 to 3 s |
 | 500 | 6 | 50 | 1.4 s, with `max_steps: 500` |
 
+Choices have no order, which makes a search harder. These have 100 trees of depth 4 and 20 fields, of
+which 8 have a code and 8 have choices:
+
+| Choices in each of those 8 | Time |
+|-|-|
+| 6 | 10 to 80 ms |
+| 2, 3, 4, 5, 8, 12, 20 and 50 | 60 to 250 ms |
+| 12 | 0.1 to 0.7 s |
+| 30 | 0.2 to 0.8 s, with `max_steps: 500`. Without it, similar models took 0.4 to 17 s. |
+
 `explain(model, record, max_steps: 500)` makes each of its searches give up after 500 steps, each of
 which is one pass over the trees. The reason still guarantees the verdict. But it may keep a fact
-that isn't needed, or a range that could be wider, and the evidence there is `:undecided` in place
-of `:flips(example)`. The sentence follows such a fact with a note:
+that isn't needed, or leave out values that would be enough, and the evidence there is `:undecided`
+in place of `:flips(example)`. The sentence follows such a fact with a note:
 
 | Undecided | Note |
 |-|-|
-| `without`, whatever the ends are | (which may not be needed) |
+| `without`, whatever else is | (which may not be needed) |
 | Only `below` | (the range may reach lower) |
 | Only `above` | (the range may reach higher) |
 | `below` and `above` | (the range may reach lower or higher) |
+| Missing | (missing may be enough), after any note on the range |
+| Any choice | (other choices may be enough) |
 
 There's no budget for a whole reason. One call makes at most 161 searches for each field that a tree
-splits on, so it takes at most 161 × those fields × `max_steps` steps. With 50 such fields and
-`max_steps: 500`, that's 4,025,000. Each search also ranks the trees' leaves once, before its first
-step.
+splits on, and one more for each choice or code of such a field. Each takes at most `max_steps`
+steps. With 50 such fields, no choices or codes, and `max_steps: 500`, that's 4,025,000. Each search
+also ranks the trees' leaves once, before its first step.
 
 Without a limit, time can also grow with the square of the number of cuts on one field, and memory
 with the number of trees times the depth of a search. Two trees that cancel over 40,000 cuts take
-10 to 15 s, and 8,000 stumps that cancel over 4,000 fields take 760 MB.
+about 4 s, and 8,000 stumps that cancel over 4,000 fields take 880 MB. With or without a limit, time
+can grow with the product of two fields' numbers of choices. Two that have 5,000 each take 0.5 s.
 
 A tree of any depth is accepted, but one that's too deep panics when the stack runs out. In a native
-program, 550,000 levels worked and 600,000 ran out. A browser or another language's host has far less
+program, 650,000 levels worked and 700,000 ran out. A browser or another language's host has far less
 stack.
 
 ## What's proved
@@ -102,44 +161,52 @@ These hold for every model and record. The claims are on `explain` in reasons.st
 in search.stet, and in models.stet and facts.stet. None of them rests on a check at run time.
 
 - The verdict is yes exactly when the trees' scores add up to the threshold or more.
-- Every possible record that has the stated facts gets the same verdict, even with `max_steps`.
-  `matches` accepts exactly those records.
-- Each fact has the record's own value, and a range that includes it.
+- Every possible record that has the stated facts gets the same verdict, whichever choices it has and
+  whichever values it lacks, even with `max_steps`. `matches` accepts exactly those records.
+- Each fact has the record's own value, and allows it. One whose value is missing allows nothing else.
 - Unless it's marked `:undecided`, each fact has an example that flips the verdict without it, and
   each end of its range is the field's own or has such an example just beyond it.
-- Without `max_steps`, nothing is undecided. So no fact could be left out, and no range could be wider.
-- Earlier fields go first. A fact's example has the record's value for every later field, and an
-  end's example has it for every later fact. So without `max_steps`, no field is kept to free a
-  later one, and no range is cut short to widen a later one.
+- Unless it's marked `:undecided`, each choice that a fact leaves out has a possible record that has
+  it, fits the other facts and gets the other verdict. So does missing, where a range leaves it out.
+- Without `max_steps`, nothing is undecided. So no fact could be left out, no range could be wider or
+  take in missing, and no fact could have another choice.
+- Earlier fields go first. A fact's example has the record's value for every later field, and the
+  example for an end, a choice or missing has it for every later fact. So without `max_steps`, no
+  field is kept to free a later one, and no fact is cut short to widen a later one.
 - Every search has the caller's `max_steps`. It never takes more, and only gives up once it has
   taken them all. Unless one gives up, nothing is undecided.
 - A reason takes at most 161 searches for each field that a tree splits on, however many cuts or
-  values it has, and other fields add none.
+  numbers it has, and one for each of its choices or its code. Other fields add none.
 - The printed sentence has the verdict and every fact. It only leaves out an end of a range that's
-  the field's own. It says so if a fact may not be needed, and otherwise marks each undecided end. A
-  fact whose evidence is all decided has no note.
+  the field's own. It lists just the choices that are allowed, or just the rest if they're fewer, and
+  says "or missing" just when a range allows that. It says so if a fact may not be needed, and
+  otherwise marks undecided ends, choices and missing. A fact whose evidence is all decided has no
+  note.
 - Each fact's name belongs to its own field, and to no other.
 - A model or a record is refused just in the cases that the table gives, and the error names a
-  field, tree or size that's really at fault. A repeated name is only reported if the model has no
-  other fault, and it's the first repeat.
+  field, tree or size that's really at fault. A repeated field name is only reported if the model has
+  no empty range or unknown field, and it's the first repeat. A fault to do with choices or codes is
+  only reported if it has none of those three.
 - `explain` never runs forever. It never panics, and nor does building a model, scoring, matching or
   printing, unless it runs out of stack or memory.
 
 **Where the proofs stop.** Trees and searches are walked by recursion, and the stack isn't covered.
 A tree that's 100,000 levels deep is tested in a native program. A search goes one level deeper for
-each cut that it settles. Searches and their steps are counted, but nothing is proved about how long
-one takes. The sentence's proof is for a reason as `explain` returns it, and takes the fields' names
-as they are, even one that reads like part of a sentence.
+each split that it settles. Searches and their steps are counted, but nothing is proved about how long
+one takes. The sentence's proof is for a reason as `explain` returns it, and takes the names of
+fields and choices as they are, even one that reads like part of a sentence.
 
 It's **only tested** that:
 - A limit that no search reaches changes nothing, and a search that gives up doesn't discard the
   examples that others find.
 - With `max_steps`, a range that's too hard to check whole is still widened part of the way.
-- A refusal is worded properly, and an empty range is reported before an unknown field.
+- The example that shows a fact's need also settles the choice, or the missing value, that it has.
+- A refusal is worded properly, an empty range is reported before an unknown field, and of the faults
+  to do with choices or codes, the first is reported.
 - A model with a million fields is quick to build. It takes under a second.
 
 The tests also compare reasons on small random models with trying every record, in the fields' order,
 and read the printed sentences back to see which records they cover.
 
-slow/importing.sh runs the example above, and proves the claims, in a project that imports the
+slow/importing.sh runs the examples above, and proves the claims, in a project that imports the
 package. The gate doesn't run it, so run it after you change a proof.

@@ -1,5 +1,5 @@
 #!/bin/sh
-# Adds the package to a new project, runs the README's example there, and proves the package's
+# Adds the package to a new project, runs the README's examples there, and proves the package's
 # claims as that project sees them. A proof can pass here and fail there. Run it from the top.
 set -eu
 
@@ -7,13 +7,19 @@ package=$PWD
 project=$(mktemp -d)
 trap 'rm -rf "$project"' EXIT
 
-readme_block() { sed -n "/^\`\`\`$1\$/,/^\`\`\`\$/{/^\`\`\`/!p;}" "$package/README.md"; }
+# Prints the README's nth block in a language.
+readme_block() {
+  awk -v start="\`\`\`$1" -v n="$2" \
+    '$0 == "```" { inside = 0 } inside; $0 == start && ++seen == n { inside = 1 }' "$package/README.md"
+}
 
 cd "$project"
 stet new . tool empty
 stet add "$package" local/reasons
-readme_block stet > src/main.stet
-readme_block text > expected.txt
-stet run src/main.stet | diff expected.txt -
+for n in 1 2; do
+  readme_block stet $n > src/main.stet
+  readme_block text $n > expected.txt
+  stet run src/main.stet | diff expected.txt -
+done
 stet prove
 stet prove deps
