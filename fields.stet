@@ -141,6 +141,8 @@ pub spec fn point_of(fields: [Field], record: [Int]) -> [Value] {
 }
 
 pub spec fn value_in(fields: [Field], at: Int, value: Int) -> Value {
+  // A proof's numbers have no limit, but no possible record has one like this.
+  if not (Int.min_value() <= value <= Int.max_value()) { return :number(0) }
   if fields.get(at) is some(field) and (field.choices is not none or field.missing == value) {
     :label(value)
   } else {

@@ -284,7 +284,8 @@ pub spec fn Model.asked_labels(self, end: Int) -> Int {
 }
 
 pub spec fn Model.total_of(self, record: [Int]) -> Int {
-  @trees.sum(tree => score_of(tree, point_of(@fields, record)))
+  point = point_of(@fields, record)
+  @trees.sum(tree => score_of(tree, point))
 }
 
 pub spec fn Model.verdict_of(self, record: [Int]) -> Verdict {

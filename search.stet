@@ -191,7 +191,12 @@ fn advanced(leaves: [Leaf], standing: Standing, region: [Domain]) -> Standing {
   // If the whole region reaches the best leaf, there's no need to look through the rest.
   if standing.runner_up >= leaves.size
       or not leaves[best].path.any(condition => condition.is_open(region)) {
-    prove standing.runner_up >= leaves.size or is_sure(leaves[best].path, region)
+    prove if standing.runner_up < leaves.size {
+      every other in best + 1..leaves.size { is_out_of_reach(leaves[other], region) }
+    } by {
+      shuts_out_the_rest(leaves, best, region)
+    }
+
     return Standing { best, runner_up: leaves.size }
   }
 

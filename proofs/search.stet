@@ -73,3 +73,13 @@ proof fn leaves_a_choice(first: [Condition], second: [Condition], region: [Domai
   require paths_clash(first, second), can_hold(first, region), can_hold(second, region)
   claim any condition in first { condition.is_open(region) }
 }
+
+// If the whole region reaches one leaf, the ones after it are out of reach.
+proof fn shuts_out_the_rest(leaves: [Leaf], at: Int, region: [Domain]) {
+  require are_apart(leaves, 0), 0 <= at < leaves.size, is_sure(leaves[at].path, region)
+  claim every other in at + 1..leaves.size { is_out_of_reach(leaves[other], region) }
+
+  prove every point: List<Value> {
+    if covers(region, point) { meets(leaves[at].path, point) }
+  }
+}
