@@ -187,7 +187,19 @@ fn extended(path: [Condition], next: Condition) -> List<Condition> {
   conditions.reserve(
     path.count(earlier => earlier.field != next.field or earlier.side != next.side) + 1
   )
-  for earlier in path {
+  for at, earlier in path {
+    invariant is_short(conditions)
+    invariant every each in conditions { not each.is_like(next) and path[..at].has(each) }
+    invariant cut == next.cut or any each in path { each.is_like(next) and each.cut == cut }
+    invariant if next.side is :left { cut <= next.cut } else { cut >= next.cut }
+    invariant every each in path[..at] {
+      if each.is_like(next) {
+        Condition { ..next, cut }.implies(each)
+      } else {
+        conditions.has(each)
+      }
+    }
+
     if earlier.field == next.field and earlier.side == next.side {
       // The new cut may be the looser one, if the split only divides numbers from labels.
       cut = if next.side is :left { min(cut, earlier.cut) } else { max(cut, earlier.cut) }
