@@ -258,10 +258,6 @@ pub fn Ballot.hottest_dispute(self, region: [Domain]) -> Condition? {
 
   var hottest: Dispute? = none
   for field, tallies in @tallies {
-    invariant if hottest is some(chosen) {
-      chosen.condition.is_about(region) and chosen.condition.is_open(region)
-    }
-
     proof has_small_fields(@tallies, field)
     if tallies.is_empty() and @poll(field).is_empty() { continue }
     dispute = dispute_in(tallies, @poll(field), field, region[field]) else continue

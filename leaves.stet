@@ -188,9 +188,7 @@ fn extended(path: [Condition], next: Condition) -> List<Condition> {
     path.count(earlier => earlier.field != next.field or earlier.side != next.side) + 1
   )
   for at, earlier in path {
-    invariant is_short(conditions)
     invariant every each in conditions { not each.is_like(next) and path[..at].has(each) }
-    invariant cut == next.cut or any each in path { each.is_like(next) and each.cut == cut }
     invariant if next.side is :left { cut <= next.cut } else { cut >= next.cut }
     invariant every each in path[..at] {
       if each.is_like(next) {

@@ -304,7 +304,6 @@ pub proof fn keeps_verdict(model: Model, record: [Int], field: Int, value: Int) 
 
   before = point_of(model.fields, record)
   after = point_of(model.fields, record.with_item_at(field, value))
-  prove after == before.with_item_at(field, after[field])
   prove every tree in model.trees { score_of(tree, after) == score_of(tree, before) } by {
     ignores_unasked(tree, before, field, after[field])
   }

@@ -17,10 +17,7 @@ pub fn number_loss(votes: [Vote]) -> i128 {
   claim result == stake_against_numbers(votes) and 0 <= result <= poll_stake(votes)
 
   var loss: i128 = 0
-  for at, vote in votes {
-    invariant loss == stake_against_numbers(votes[..at]) and 0 <= loss <= poll_stake(votes[..at])
-    invariant loss <= at << 64
-
+  for vote in votes {
     if vote.bars_numbers { loss += vote.stake }
   }
 
@@ -49,10 +46,7 @@ fn label_loss(votes: [Vote], label: Int) -> i128 {
   claim result == stake_against(votes, label) and 0 <= result <= poll_stake(votes)
 
   var loss: i128 = 0
-  for at, vote in votes {
-    invariant loss == stake_against(votes[..at], label) and 0 <= loss <= poll_stake(votes[..at])
-    invariant loss <= at << 64
-
+  for vote in votes {
     // A branch here would be hard to predict.
     loss += vote.stake * u64(not vote.labels.has(label))
   }

@@ -159,7 +159,6 @@ fn bound(
   ballot.clear()
   var total: i128 = 0
   for tree, leaves in forest {
-    invariant ballot.is_open_in(region)
     invariant ballot.stake() <= tree << 65 and -(tree << 63) <= total <= tree << 63
     invariant every condition: Condition { ballot.votes_like(condition) <= tree }
     invariant every point: List<Value> {

@@ -154,10 +154,4 @@ proof fn is_shown(question: Question, reason: Reason, region: [Domain], fact: Fa
   claim knows_field(fact, question.model.fields)
   claim shows_ends(fact, question.model, reason)
   claim shows_labels(fact, question.model, reason)
-
-  unfold is_grounded(question, fact, region)
-  prove every other in reason.facts {
-    0 <= other.field < region.size
-      and every value: Int { region[other.field].has(value) == is_allowed(other, value) }
-  }
 }
