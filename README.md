@@ -122,9 +122,9 @@ which 8 have a code and 8 have choices:
 
 | Choices in each of those 8 | Time |
 |-|-|
-| 6 | 10 to 80 ms |
+| 6 | 10 to 90 ms |
 | 2, 3, 4, 5, 8, 12, 20 and 50 | 60 to 250 ms |
-| 12 | 0.1 to 0.7 s |
+| 12 | 0.1 to 0.9 s |
 | 30 | 0.2 to 0.8 s, with `max_steps: 500`. Without it, similar models took 0.4 to 17 s. |
 
 `explain(model, record, max_steps: 500)` makes each of its searches give up after 500 steps, each of

@@ -1,7 +1,6 @@
 // A label is a value that has no order: the position of a choice, or the code for missing.
 
 import bitset { BitSet }
-import hint
 
 // A set of labels. The search copies these all the time, and most are empty, so copies share their
 // members, and an empty set has none.
@@ -74,10 +73,7 @@ pub inline fn Labels.overlaps(self, other: Labels) -> Bool {
   }
 }
 
-fn Labels.has_any(self, labels: [Int]) -> Bool {
-  hint.no_inline()
-  labels.any(label => @has(label))
-}
+fn Labels.has_any(self, labels: [Int]) -> Bool { labels.any(label => @has(label)) }
 
 pub fn Labels.has_all(self, other: Labels) -> Bool {
   claim never panics

@@ -1,6 +1,5 @@
 // Lists the leaves of a tree that the records in a region can reach, best first.
 
-import hint
 import ./labels { Labels }
 import ./regions { Condition, Domain, Side, Value, covers, narrow }
 import ./trees { Split, Tree, fits, goes_left, score_of }
@@ -121,8 +120,9 @@ fn can_go(split: Split, side: Side, domain: Domain) -> Bool {
     or domain.labels.list().any(label => split.sends_left(:label(label)) == (side is :left))
 }
 
-// Narrows the region to one side of a split, and returns the path there.
-fn descend(
+// Narrows the region to one side of a split, and returns the path there. It's marked `simd` only
+// because that keeps it from being inlined, which would triple the stack that a deep tree takes.
+simd fn descend(
   split: Split,
   side: Side,
   edit region: List<Domain>,
@@ -142,8 +142,6 @@ fn descend(
     }
   }
 
-  // Inlining this would double the stack that a deep tree takes.
-  hint.no_inline()
   condition = side_of(split, side, region[split.field])
   _ = narrow(edit region, condition)
   extended(path, condition)
