@@ -7,8 +7,8 @@
 
 ## Rules that must always hold
 1. The verdict is the trees' own: yes exactly when their scores add up to the threshold or more.
-2. Every record that matches my reason gets my verdict, whichever choices it has and whichever values
-   it lacks.
+2. Every record that matches my reason gets my verdict, whichever choices it has and whichever
+   values it lacks.
 3. My reason is true of me: each fact has my own value, and allows it.
 4. A fact that's called necessary comes with a possible record that has all my other stated facts,
    and gets the other verdict.
@@ -17,47 +17,48 @@
 7. The sentence that I'm told promises no more, and no less, than my reason does.
 8. Fields are freed, and then widened, in their order.
 9. No search takes more than `max_steps`, or gives up before it has taken them all. The number of
-   searches is limited by the number of fields that the trees split on, and of their choices and codes.
+   searches is limited by the number of fields that the trees split on, and of their choices and
+   codes.
 10. No call panics, unless it runs out of stack or memory.
 11. Each name in my sentence means just one field.
-12. My sentence never gives an end, a choice or missing as settled when the search gave up on it, and
-    never casts doubt on a fact whose evidence is all decided.
-13. Each choice that my fact leaves out comes with a possible record that has it, fits my other facts
-    and gets the other verdict, unless it's marked undecided. So does missing, where a range leaves
-    it out.
+12. My sentence never gives an end, a choice or missing as settled when the search gave up on it,
+    and never casts doubt on a fact whose evidence is all decided.
+13. Each choice that my fact leaves out comes with a possible record that has it, fits my other
+    facts and gets the other verdict, unless it's marked undecided. So does missing, where a range
+    leaves it out.
 
 ## Other rules
 - A field holds a whole number in its range, its code for missing if it has one, or the position of
   one of its choices. Every combination of values counts as a possible record.
-- A field with choices has no range or code of its own. `Field.with_choices` makes one, and a `Field`
-  that's written out with both is the caller's mistake, which panics where it's written.
-- Any text is a name, for a field or a choice, and is printed as given, even if it reads like part of
-  a sentence.
+- A field with choices has no range or code of its own. `Field.with_choices` makes one, and a
+  `Field` that's written out with both is the caller's mistake, which panics where it's written.
+- Any text is a name, for a field or a choice, and is printed as given, even if it reads like part
+  of a sentence.
 - Two fields with one name are refused, even if no tree uses them, and so are two choices of one
   field. Names are compared exactly. The error gives the first that repeats an earlier name.
 - A model with several faults is refused for the first of these kinds that it has: an empty range, a
   split on an unknown field, a repeated field name, no choices, a repeated choice, a code in its
   field's range, the wrong kind of split, an unknown choice.
-- Of several faults of one kind, the first is in the earliest field or tree. In a tree, a split comes
-  before its left branch, and that before its right. A set's choices are in the order given.
-- Missing goes right at a cut, whatever its code is, unless the cut says that it goes left. Saying so
-  is harmless on a field with no code.
+- Of several faults of one kind, the first is in the earliest field or tree. In a tree, a split
+  comes before its left branch, and that before its right. A set's choices are in the order given.
+- Missing goes right at a cut, whatever its code is, unless the cut says that it goes left. Saying
+  so is harmless on a field with no code.
 - A fact takes in every choice that lets in no flip, and a range takes in missing if that lets in
   none. A fact whose own value is missing isn't widened.
 - A fact that allows every number is "is not missing", even if its field has just one number.
 - An undecided choice counts as left out. Choices are listed in the field's order, and the ones that
   are left out are listed only if they're fewer than the ones allowed.
 - A needed fact with an undecided end is followed by "(the range may reach lower)", "(the range may
-  reach higher)" or "(the range may reach lower or higher)", and then by "(missing may be enough)" if
-  missing is undecided. One with an undecided choice is followed by "(other choices may be enough)".
-  A fact that may not be needed says only that.
-- The example that shows a fact's need is also the example for the choice, or the missing value, that
-  it has. So that one is never undecided.
+  reach higher)" or "(the range may reach lower or higher)", and then by "(missing may be enough)"
+  if missing is undecided. One with an undecided choice is followed by "(other choices may be
+  enough)". A fact that may not be needed says only that.
+- The example that shows a fact's need is also the example for the choice, or the missing value,
+  that it has. So that one is never undecided.
 - `max_steps` is optional, and is for each search. There's no budget for a whole reason.
 - A tree of any depth is accepted.
 - Facts are listed in the fields' order.
-- A cut may lie outside its field's range, and a set may be empty, full or have repeats. A branch that
-  no possible record reaches is ignored.
+- A cut may lie outside its field's range, and a set may be empty, full or have repeats. A branch
+  that no possible record reaches is ignored.
 - A field that no tree splits on is freed without a search, so it's never a fact, even with
   `max_steps: 0`.
 - An example may differ from the record in any field that has no fact.

@@ -68,10 +68,14 @@ fn main() {
   Console.print("{reason}")
   for fact in reason.facts {
     for choice in fact.choices {
-      if choice.against is some(:flips(example)) { Console.print("not {choice.name}: see {example}") }
+      if choice.against is some(:flips(example)) {
+        Console.print("not {choice.name}: see {example}")
+      }
     }
 
-    if fact.missing?.against is some(:flips(example)) { Console.print("not missing: see {example}") }
+    if fact.missing?.against is some(:flips(example)) {
+      Console.print("not missing: see {example}")
+    }
   }
 }
 ```
@@ -99,7 +103,8 @@ demo/main.stet is a longer example: `stet build demo/main.stet -o tmp/demo && tm
 | `fact.choices` | Each of the field's choices, with its `name`. Its `against` is none if the fact allows it. Otherwise it's `:flips(example)`, which has that choice and fits all the other facts. |
 | `fact.missing` | The field's `code`, if it has one, with an `against` of the same kind. |
 
-Scale fractions to whole numbers. Any text is a name, for a field or a choice, and is printed as given.
+Scale fractions to whole numbers. Any text is a name, for a field or a choice, and is printed as
+given.
 
 A record can have several minimal reasons, and this one needn't be the shortest. Fields are freed,
 and then widened, in their order, so list first the ones that you'd rather leave out.
@@ -117,8 +122,8 @@ for one reason, from the gradient-boosted models in test/large.stet:
 | 300 | 4 | 30 | 0.1 to 3 s |
 | 500 | 6 | 50 | 1.4 s, with `max_steps: 500` |
 
-Choices have no order, which makes a search harder. These have 100 trees of depth 4 and 20 fields, of
-which 8 have a code and 8 have choices:
+Choices have no order, which makes a search harder. These have 100 trees of depth 4 and 20 fields,
+of which 8 have a code and 8 have choices:
 
 | Choices in each of those 8 | Time |
 |-|-|
@@ -152,8 +157,8 @@ about 4 s, and 8,000 stumps that cancel over 4,000 fields take 880 MB. With or w
 can grow with the product of two fields' numbers of choices. Two that have 5,000 each take 0.5 s.
 
 A tree of any depth is accepted, but one that's too deep panics when the stack runs out. In a native
-program, 650,000 levels worked and 700,000 ran out. A browser or another language's host has far less
-stack.
+program, 650,000 levels worked and 700,000 ran out. A browser or another language's host has far
+less stack.
 
 ## What's proved
 
@@ -161,15 +166,16 @@ These hold for every model and record. The claims are on `explain` in reasons.st
 in search.stet, and in models.stet and facts.stet. None of them rests on a check at run time.
 
 - The verdict is yes exactly when the trees' scores add up to the threshold or more.
-- Every possible record that has the stated facts gets the same verdict, whichever choices it has and
-  whichever values it lacks, even with `max_steps`. `matches` accepts exactly those records.
-- Each fact has the record's own value, and allows it. One whose value is missing allows nothing else.
+- Every possible record that has the stated facts gets the same verdict, whichever choices it has
+  and whichever values it lacks, even with `max_steps`. `matches` accepts exactly those records.
+- Each fact has the record's own value, and allows it. One whose value is missing allows nothing
+  else.
 - Unless it's marked `:undecided`, each fact has an example that flips the verdict without it, and
   each end of its range is the field's own or has such an example just beyond it.
 - Unless it's marked `:undecided`, each choice that a fact leaves out has a possible record that has
   it, fits the other facts and gets the other verdict. So does missing, where a range leaves it out.
-- Without `max_steps`, nothing is undecided. So no fact could be left out, no range could be wider or
-  take in missing, and no fact could have another choice.
+- Without `max_steps`, nothing is undecided. So no fact could be left out, no range could be wider
+  or take in missing, and no fact could have another choice.
 - Earlier fields go first. A fact's example has the record's value for every later field, and the
   example for an end, a choice or missing has it for every later fact. So without `max_steps`, no
   field is kept to free a later one, and no fact is cut short to widen a later one.
@@ -178,22 +184,22 @@ in search.stet, and in models.stet and facts.stet. None of them rests on a check
 - A reason takes at most 161 searches for each field that a tree splits on, however many cuts or
   numbers it has, and one for each of its choices or its code. Other fields add none.
 - The printed sentence has the verdict and every fact. It only leaves out an end of a range that's
-  the field's own. It lists just the choices that are allowed, or just the rest if they're fewer, and
-  says "or missing" just when a range allows that. It says so if a fact may not be needed, and
+  the field's own. It lists just the choices that are allowed, or just the rest if they're fewer,
+  and says "or missing" just when a range allows that. It says so if a fact may not be needed, and
   otherwise marks undecided ends, choices and missing. A fact whose evidence is all decided has no
   note.
 - Each fact's name belongs to its own field, and to no other.
 - A model or a record is refused just in the cases that the table gives, and the error names a
-  field, tree or size that's really at fault. A repeated field name is only reported if the model has
-  no empty range or unknown field, and it's the first repeat. A fault to do with choices or codes is
-  only reported if it has none of those three.
+  field, tree or size that's really at fault. A repeated field name is only reported if the model
+  has no empty range or unknown field, and it's the first repeat. A fault to do with choices or
+  codes is only reported if it has none of those three.
 - `explain` never runs forever. It never panics, and nor does building a model, scoring, matching or
   printing, unless it runs out of stack or memory.
 
 **Where the proofs stop.** Trees and searches are walked by recursion, and the stack isn't covered.
 A tree that's 100,000 levels deep is tested in a native program. A search goes one level deeper for
-each split that it settles. Searches and their steps are counted, but nothing is proved about how long
-one takes. The sentence's proof is for a reason as `explain` returns it, and takes the names of
+each split that it settles. Searches and their steps are counted, but nothing is proved about how
+long one takes. The sentence's proof is for a reason as `explain` returns it, and takes the names of
 fields and choices as they are, even one that reads like part of a sentence.
 
 It's **only tested** that:
@@ -201,12 +207,12 @@ It's **only tested** that:
   examples that others find.
 - With `max_steps`, a range that's too hard to check whole is still widened part of the way.
 - The example that shows a fact's need also settles the choice, or the missing value, that it has.
-- A refusal is worded properly, an empty range is reported before an unknown field, and of the faults
-  to do with choices or codes, the first is reported.
+- A refusal is worded properly, an empty range is reported before an unknown field, and of the
+  faults to do with choices or codes, the first is reported.
 - A model with a million fields is quick to build. It takes under a second.
 
-The tests also compare reasons on small random models with trying every record, in the fields' order,
-and read the printed sentences back to see which records they cover.
+The tests also compare reasons on small random models with trying every record, in the fields'
+order, and read the printed sentences back to see which records they cover.
 
 slow/importing.sh runs the examples above, and proves the claims, in a project that imports the
 package. The gate doesn't run it, so run it after you change a proof.
