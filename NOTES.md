@@ -1,9 +1,11 @@
 # Notes
 
 ## Open questions about the spec
-- **How many choices does a trained model have to be quick with?** The ticket asks for well under a
-  second, and gives no number. The search is exact, and eight fields with 20 or 30 choices each can
-  take seconds without `max_steps`. README.md has the times.
+- **What should the words say when rounding would leave out my own value?** The ticket rounds every
+  end inward, so someone whose income is 30500 would be told "yes, because income is at least
+  31000", which is false of them. It allows leaving out "a few numbers that would be enough", but
+  doesn't name rule 3, and none of its cases has such a value. So rule 3 wins: that one end stays
+  exact, as in "income is at least 30001", and the other end is still rounded.
 
 ## Rules that must always hold
 1. The verdict is the trees' own: yes exactly when their scores add up to the threshold or more.
@@ -14,7 +16,9 @@
    and gets the other verdict.
 5. No fact could be left out, and no range could be wider, unless the reason says it's undecided.
 6. A model or a record that makes no sense is refused, and only for a fault that it really has.
-7. The sentence that I'm told promises no more, and no less, than my reason does.
+7. The sentence that I'm told promises no more than my reason does, so every record that fits it
+   gets my verdict. It promises less only where an end is rounded to its field's unit, and it's
+   still true of me.
 8. Fields are freed, and then widened, in their order.
 9. No search takes more than `max_steps`, or gives up before it has taken them all. The number of
    searches is limited by the number of fields that the trees split on, and of their choices and
@@ -26,11 +30,12 @@
 13. Each choice that my fact leaves out comes with a possible record that has it, fits my other
     facts and gets the other verdict, unless it's marked undecided. So does missing, where a range
     leaves it out.
+14. A unit never changes my verdict, my facts, their examples or which records match.
 
 ## Other rules
 - A field holds a whole number in its range, its code for missing if it has one, or the position of
   one of its choices. Every combination of values counts as a possible record.
-- A field with choices has no range or code of its own. `Field.with_choices` makes one, and a
+- A field with choices has no range, code or unit of its own. `Field.with_choices` makes one, and a
   `Field` that's written out with both is the caller's mistake, which panics where it's written.
 - Any text is a name, for a field or a choice, and is printed as given, even if it reads like part
   of a sentence.
@@ -38,13 +43,20 @@
   field. Names are compared exactly. The error gives the first that repeats an earlier name.
 - A model with several faults is refused for the first of these kinds that it has: an empty range, a
   split on an unknown field, a repeated field name, no choices, a repeated choice, a code in its
-  field's range, the wrong kind of split, an unknown choice.
+  field's range, the wrong kind of split, an unknown choice, a unit below 1.
 - Of several faults of one kind, the first is in the earliest field or tree. In a tree, a split
   comes before its left branch, and that before its right. A set's choices are in the order given.
 - Missing goes right at a cut, whatever its code is, unless the cut says that it goes left. Saying
   so is harmless on a field with no code.
 - A fact takes in every choice that lets in no flip, and a range takes in missing if that lets in
   none. A fact whose own value is missing isn't widened.
+- A printed range's low end is rounded up to a multiple of its field's unit, and its high end down.
+  Multiples count from 0. An end stays exact if it's the field's own, or if rounding would take it
+  past my own value. So a range with no multiple in it isn't rounded.
+- Printed ends that meet are one number, even if one of them is the field's own: from 0 to 999, with
+  a unit of 1000, is "income is 0" for someone whose income is 0.
+- An undecided end is rounded like any other, and keeps its note. The numbers in a refusal are never
+  rounded.
 - A fact that allows every number is "is not missing", even if its field has just one number.
 - An undecided choice counts as left out. Choices are listed in the field's order, and the ones that
   are left out are listed only if they're fewer than the ones allowed.
