@@ -11,12 +11,15 @@ pub data Field {
   high: Int,
   missing: Int? = none,
   choices: List<Text>? = none,
+
+  // The ends of a printed range are rounded inward to multiples of this. Nothing else is rounded.
+  unit: Int = 1,
 }
   where if choices is some(names) {
-    low == 0 and high == names.size - 1 and missing is none
+    low == 0 and high == names.size - 1 and missing is none and unit == 1
   } else {
     true
-  }, "a field with choices has no range or code of its own, so make it with Field.with_choices"
+  }, "a field with choices has no range, code or unit, so make it with Field.with_choices"
 
 // A field that holds the position of one of these choices, from 0.
 pub fn Field.with_choices(take name: Text, take choices: List<Text>) -> Field {

@@ -20,6 +20,7 @@ pub type ModelError =
   | code_in_range(name: Text, code: Int)
   | wrong_kind(tree: Int, name: Text)
   | unknown_choice(tree: Int, name: Text, choice: Int)
+  | unit_below_one(name: Text, unit: Int)
 
 pub ModelError is Shown {
   fn text(self) -> Text {
@@ -35,6 +36,7 @@ pub ModelError is Shown {
       :wrong_kind(tree, name) => "tree {tree} has the wrong kind of split for {name}"
       :unknown_choice(tree, name, choice) =>
         "tree {tree} splits {name} on choice {choice}, which doesn't exist"
+      :unit_below_one(name, unit) => "{name} has a unit of {unit}, which is less than 1"
     }
   }
 }
@@ -61,6 +63,7 @@ pub type Model {
   pub readonly threshold: Int,
 }
   claim every field in @fields { field.is_sound() }
+  claim have_good_units(@fields)
   claim every tree in @trees { fits(tree, @fields.size) }
   claim have_distinct_names(@fields)
 
@@ -70,7 +73,8 @@ pub fn Model.new(take fields: List<Field>, take trees: List<Tree>, threshold: In
   claim succeeds
     == (is_scorable(fields, trees)
       and have_distinct_names(fields)
-      and has_good_labels(fields, trees))
+      and has_good_labels(fields, trees)
+      and have_good_units(fields))
   claim if succeeds {
     result.fields == fields and identical(result.trees, trees) and result.threshold == threshold
   }
@@ -97,10 +101,22 @@ pub fn Model.new(take fields: List<Field>, take trees: List<Tree>, threshold: In
 
   // A fault in the choices or codes is only reported if there's none of those.
   claim if fails ModelError(error)
-      and error is not (:empty_range(_) | :unknown_field(_, _) | :repeated_name(_, _, _)) {
+      and error is not (:empty_range(_) | :unknown_field(_, _) | :repeated_name(_, _, _))
+      and error is not :unit_below_one(_, _) {
     is_label_fault(fields, trees, error)
       and is_scorable(fields, trees)
       and have_distinct_names(fields)
+  }
+
+  // A unit is only reported if the model has no other kind of fault, and it's the first bad one.
+  claim if fails :unit_below_one(name, unit) {
+    is_scorable(fields, trees)
+      and have_distinct_names(fields)
+      and has_good_labels(fields, trees)
+      and unit < 1
+      and any at, field in fields {
+        field.name == name and field.unit == unit and have_good_units(fields[..at])
+      }
   }
 
   for field in fields {
@@ -123,6 +139,10 @@ pub fn Model.new(take fields: List<Field>, take trees: List<Tree>, threshold: In
   }
 
   check_labels(fields, trees)
+  for field in fields {
+    if field.unit < 1 { fail :unit_below_one(field.name, field.unit) }
+  }
+
   Model { fields, trees, threshold }
 }
 
@@ -237,7 +257,8 @@ pub spec fn is_label_fault(fields: [Field], trees: [Tree], error: ModelError) ->
     :unknown_choice(tree, name, choice) => 0 <= tree < trees.size and any at, field in fields {
       field.name == name and lists(trees[tree], at, choice) and not field.has_choice(choice)
     }
-    :empty_range(_) | :unknown_field(_, _) | :repeated_name(_, _, _) => false
+    :empty_range(_) | :unknown_field(_, _) | :repeated_name(_, _, _) | :unit_below_one(_, _) =>
+      false
   }
 }
 
@@ -245,6 +266,10 @@ pub spec fn have_distinct_names(fields: [Field]) -> Bool {
   every later in 0..fields.size {
     every earlier in 0..later { fields[earlier].name != fields[later].name }
   }
+}
+
+pub spec fn have_good_units(fields: [Field]) -> Bool {
+  every field in fields { field.unit >= 1 }
 }
 
 // Whether this is a possible record.
