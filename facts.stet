@@ -63,7 +63,10 @@ pub data Fact {
 
   // All of the field's choices, if it has any, in their order.
   choices: List<Choice> = [],
-}
+
+  // The field's unit, which is only for printing.
+  unit: Int = 1,
+} where unit >= 1
 
 // `against` is none if the fact allows this choice. An example has it, and fits every other fact.
 pub data Choice { name: Text, against: Evidence? }
@@ -154,10 +157,26 @@ fn one_of(names: [Text]) -> Text {
 }
 
 fn Fact.range_statement(self) -> Text {
-  if @low == @high { return "{@name} is {@low}" }
-  if @below is none { return "{@name} is at most {@high}" }
-  if @above is none { return "{@name} is at least {@low}" }
-  "{@name} is from {@low} to {@high}"
+  (low, high) = (@printed_low(), @printed_high())
+  if low == high { return "{@name} is {low}" }
+  if @below is none { return "{@name} is at most {high}" }
+  if @above is none { return "{@name} is at least {low}" }
+  "{@name} is from {low} to {high}"
+}
+
+// An end is never rounded past the record's own value, or the words would be false of the record.
+// That also leaves both ends exact if the range has no multiple in it.
+fn Fact.printed_low(self) -> Int {
+  past = @low.floor_mod(@unit)
+  if @below is none or past == 0 { return @low }
+  rounded = i128(@low) - past + @unit
+  if rounded <= @value { Int(rounded) } else { @low }
+}
+
+fn Fact.printed_high(self) -> Int {
+  if @above is none { return @high }
+  rounded = i128(@high) - @high.floor_mod(@unit)
+  if rounded >= @value { Int(rounded) } else { @high }
 }
 
 fn Fact.note(self) -> Text {
@@ -237,8 +256,8 @@ pub spec fn list_for(names: [Text]) -> [u8] {
 }
 
 pub spec fn range_for(fact: Fact, field: Field) -> [u8] {
-  (low, high) = (signed_decimal(fact.low), signed_decimal(fact.high))
-  if fact.low == fact.high {
+  (low, high) = (signed_decimal(low_for(fact, field)), signed_decimal(high_for(fact, field)))
+  if low_for(fact, field) == high_for(fact, field) {
     low
   } else if fact.low == field.low {
     "at most " + high
@@ -247,6 +266,18 @@ pub spec fn range_for(fact: Fact, field: Field) -> [u8] {
   } else {
     "from " + low + " to " + high
   }
+}
+
+pub spec fn low_for(fact: Fact, field: Field) -> Int {
+  if field.unit < 1 or fact.low == field.low { return fact.low }
+  multiple = fact.low.ceil_div(field.unit) * field.unit
+  if multiple <= fact.value { multiple } else { fact.low }
+}
+
+pub spec fn high_for(fact: Fact, field: Field) -> Int {
+  if field.unit < 1 or fact.high == field.high { return fact.high }
+  multiple = fact.high.floor_div(field.unit) * field.unit
+  if multiple >= fact.value { multiple } else { fact.high }
 }
 
 pub spec fn doubt_for(fact: Fact) -> [u8] {
@@ -262,8 +293,8 @@ pub spec fn range_doubt_for(fact: Fact) -> [u8] {
   " (the range may reach " + ways + ")"
 }
 
-// Whether a fact has its field's code or choices, and evidence for just those ends that aren't the
-// field's own. A fact whose value isn't a number has no range.
+// Whether a fact has its field's unit, code or choices, and evidence for just those ends that
+// aren't the field's own. A fact whose value isn't a number has no range.
 pub spec fn knows_field(fact: Fact, fields: [Field]) -> Bool {
   field = fields.get(fact.field) else return false
   has_code = match fact.missing {
@@ -272,6 +303,7 @@ pub spec fn knows_field(fact: Fact, fields: [Field]) -> Bool {
   }
 
   has_code
+    and fact.unit == field.unit
     and has_names(fact, field)
     and if field.has_label(fact.value) {
       fact.low == fact.value

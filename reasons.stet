@@ -162,8 +162,8 @@ pub fn explain(model: Model, record: [Int], max_steps: Size? = none) -> Reason f
   claim Question.find_flip.calls.size
     <= 161 * model.asked_count(model.fields.size) + model.asked_labels(model.fields.size)
 
-  // The printed sentence has every fact, leaves out only an end that's the field's own, and notes
-  // what's undecided.
+  // The printed sentence has every fact, leaves out only an end that's the field's own, rounds the
+  // other ends to their units, and notes what's undecided.
   claim if succeeds { result.text() == sentence_for(result, model.fields) }
 
   question = Question { model, record, verdict: model.verdict(record), max_steps }
@@ -353,6 +353,7 @@ fn widen_fact(
     without,
     below: none,
     above: none,
+    unit: whole.unit,
   }
 
   if region[field].has_numbers() {
