@@ -2,7 +2,7 @@
 
 import random
 import ./reasons { Field, Model, explain, leaf, split }
-import ./worlds { every_record, plain_verdict, random_record, small_model }
+import ./worlds { every_record, plain_verdict, random_record, small_model, with_units }
 
 // What one clause tells a reader, who takes an end that isn't mentioned to be unlimited, and
 // missing to be left out unless it's mentioned.
@@ -125,6 +125,57 @@ test "a sentence promises a verdict to just the records that its reason matches"
   }
 }
 
+test "a rounded sentence is true of its record, and promises no more than its reason" (seed: u64) {
+  var rng = random.new(seed)
+  exact = small_model(edit rng, has_labels: each(false, true))
+  model = with_units(edit rng, exact)
+  record = random_record(edit rng, model)
+  verdict = plain_verdict(model, record)
+  limits: List<Size?> = [none, 0, 1, 2]
+  for max_steps in limits {
+    reason = explain(model, record, max_steps)
+    clauses = read_sentence("{reason}", verdict)
+    expect clauses.all(clause => clause.describes(model, record))
+    for other in every_record(model) {
+      if clauses.all(clause => clause.describes(model, other)) {
+        expect reason.matches(other) and plain_verdict(model, other) == verdict
+      }
+    }
+
+    // Only the numbers differ from the exact sentence's.
+    expect clauses.map(clause => Clause { ..clause, low: 0, high: 0 })
+      == read_sentence("{explain(exact, record, max_steps)}", verdict)
+        .map(clause => Clause { ..clause, low: 0, high: 0 })
+  }
+}
+
+// Walks from an end toward the record's value, to the first multiple. With none, it stays the end.
+fn plain_rounded(end: Int, value: Int, unit: Int) -> Int {
+  for distance in 0..=(value - end).abs() {
+    number = end + distance * (value - end).sign()
+    if number % unit == 0 { return number }
+  }
+
+  end
+}
+
+test "every range of a small field is rounded as walking in from its ends would" {
+  field = Field { name: "x", low: -7, high: 8, unit: each(1, 2, 3, 4, 7, 20) }
+  for low in field.low..=field.high {
+    for high in low..=field.high {
+      if (low, high) == (field.low, field.high) { continue }
+      model = Model.new([field], [split(0, low - 1, leaf(0), split(0, high, leaf(1), leaf(0)))], 1)
+      for value in low..=high {
+        clause = read_clause("{explain(model, [value]).facts[0]}")
+        expect max(clause.low, field.low)
+          == if low == field.low { low } else { plain_rounded(low, value, field.unit) }
+        expect min(clause.high, field.high)
+          == if high == field.high { high } else { plain_rounded(high, value, field.unit) }
+      }
+    }
+  }
+}
+
 test "a sentence has every fact, however many there are" {
   fields = List.filled_by(100, at => Field { name: "f{at}", low: 0, high: 9 })
   unanimous = Model.new(fields, List.filled_by(100, at => split(at, 4, leaf(0), leaf(1))), 100)
@@ -198,6 +249,22 @@ test "an undecided end is marked in every form of a fact, unless the fact may no
     expect "{fact}" == "{statement}{note}"
     expect "{Fact { ..fact, without: :undecided }}" == "{statement} (which may not be needed)"
   }
+}
+
+test "an undecided end is rounded too, and keeps its note" {
+  fact = Fact {
+    field: 0,
+    name: "x",
+    value: 25,
+    low: 3,
+    high: 36,
+    without: :flips([0]),
+    below: :undecided,
+    above: :undecided,
+    unit: 10,
+  }
+
+  expect "{fact}" == "x is from 10 to 30 (the range may reach lower or higher)"
 }
 
 test "undecided missing is noted after the range, unless the fact may not be needed" {

@@ -3,6 +3,7 @@
 import random
 import ./worlds {
   every_label, every_number, every_record, every_value, plain_verdict, random_record, small_model,
+  with_units,
 }
 
 fn is_within(facts: [Fact], record: [Int]) -> Bool {
@@ -134,4 +135,17 @@ test "a limit that no search reaches changes nothing" (seed: u64) {
 
   // Each step looks at a new part of the region, so there are fewer than two for each record.
   expect explain(model, record, max_steps: 2 * every_record(model).size) == explain(model, record)
+}
+
+test "a unit changes nothing in a reason but the fact's copy of that unit" (seed: u64) {
+  var rng = random.new(seed)
+  exact = small_model(edit rng, has_labels: each(false, true))
+  rounded = with_units(edit rng, exact)
+  record = random_record(edit rng, exact)
+  limits: List<Size?> = [none, 0, 1, 2]
+  for max_steps in limits {
+    var expected = explain(exact, record, max_steps)
+    for edit fact in expected.facts { fact.unit = rounded.fields[fact.field].unit }
+    expect explain(rounded, record, max_steps) == expected
+  }
 }

@@ -44,6 +44,16 @@ fn random_tree(edit rng: Rng, fields: [Field], scale: Int, depth: Int) -> Tree {
   split(field, cut, left, right, missing_goes_left: rng.below(2) == 0)
 }
 
+// The same model, with a unit from 1 to 3 for each number field.
+pub fn with_units(edit rng: Rng, model: Model) -> Model {
+  var fields = copy model.fields
+  for edit field in fields {
+    if field.choices is none { field.unit = between(edit rng, 1, 3) }
+  }
+
+  Model.new(fields, model.trees, model.threshold)
+}
+
 pub fn random_record(edit rng: Rng, model: Model) -> List<Int> {
   model.fields.map(field => every_value(field)[rng.below(every_value(field).size)])
 }
