@@ -167,6 +167,8 @@ fn Fact.range_statement(self) -> Text {
 // An end is never rounded past the record's own value, or the words would be false of the record.
 // That also leaves both ends exact if the range has no multiple in it.
 fn Fact.printed_low(self) -> Int {
+  claim result == if @below is none { @low } else { rounded_up(@low, @unit, @value) }
+
   past = @low.floor_mod(@unit)
   if @below is none or past == 0 { return @low }
   rounded = i128(@low) - past + @unit
@@ -174,6 +176,8 @@ fn Fact.printed_low(self) -> Int {
 }
 
 fn Fact.printed_high(self) -> Int {
+  claim result == if @above is none { @high } else { rounded_down(@high, @unit, @value) }
+
   if @above is none { return @high }
   rounded = i128(@high) - @high.floor_mod(@unit)
   if rounded >= @value { Int(rounded) } else { @high }
@@ -269,15 +273,33 @@ pub spec fn range_for(fact: Fact, field: Field) -> [u8] {
 }
 
 pub spec fn low_for(fact: Fact, field: Field) -> Int {
-  if field.unit < 1 or fact.low == field.low { return fact.low }
-  multiple = fact.low.ceil_div(field.unit) * field.unit
-  if multiple <= fact.value { multiple } else { fact.low }
+  if fact.low == field.low { fact.low } else { rounded_up(fact.low, field.unit, fact.value) }
 }
 
 pub spec fn high_for(fact: Fact, field: Field) -> Int {
-  if field.unit < 1 or fact.high == field.high { return fact.high }
-  multiple = fact.high.floor_div(field.unit) * field.unit
-  if multiple >= fact.value { multiple } else { fact.high }
+  if fact.high == field.high { fact.high } else { rounded_down(fact.high, field.unit, fact.value) }
+}
+
+// The first multiple from the low end up to the record's value, or that end if there's none.
+pub spec fn rounded_up(low: Int, unit: Int, value: Int) -> Int {
+  opaque
+
+  claim result == low or low < result <= value
+
+  if unit < 1 { return low }
+  multiple = low.ceil_div(unit) * unit
+  if multiple <= value { multiple } else { low }
+}
+
+// The first multiple from the high end down to the record's value, or that end if there's none.
+pub spec fn rounded_down(high: Int, unit: Int, value: Int) -> Int {
+  opaque
+
+  claim result == high or value <= result < high
+
+  if unit < 1 { return high }
+  multiple = high.floor_div(unit) * unit
+  if multiple >= value { multiple } else { high }
 }
 
 pub spec fn doubt_for(fact: Fact) -> [u8] {

@@ -10,6 +10,18 @@ pub spec fn has_facts(record: [Int], stated: [Fact]) -> Bool {
   every fact in stated { has_fact(record, fact) }
 }
 
+// Whether the record has the facts as they're printed, with their ends rounded.
+pub spec fn fits_sentence(record: [Int], reason: Reason, model: Model) -> Bool {
+  every fact in reason.facts { fits_clause(record, fact, model) }
+}
+
+pub spec fn fits_clause(record: [Int], fact: Fact, model: Model) -> Bool {
+  field = model.fields.get(fact.field) else return false
+  value = record.get(fact.field) else return false
+  if field.has_label(value) { return is_allowed(fact, value) }
+  low_for(fact, field) <= value <= high_for(fact, field)
+}
+
 pub spec fn is_true_of(fact: Fact, model: Model, record: [Int]) -> Bool {
   field = model.fields.get(fact.field) else return false
   has_fact(record, fact)

@@ -5,7 +5,7 @@ pub module
 
 part promises, proofs/reasons
 
-import ./facts { has_names, is_allowed, is_decided, knows_field, sentence_for }
+import ./facts { has_names, high_for, is_allowed, is_decided, knows_field, low_for, sentence_for }
 import ./fields { is_whole }
 import ./models { keeps_verdict }
 import ./regions { Domain, Value, contains }
@@ -165,6 +165,17 @@ pub fn explain(model: Model, record: [Int], max_steps: Size? = none) -> Reason f
   // The printed sentence has every fact, leaves out only an end that's the field's own, rounds the
   // other ends to their units, and notes what's undecided.
   claim if succeeds { result.text() == sentence_for(result, model.fields) }
+
+  // Whatever the units are, that sentence is true of the record, and every possible record that
+  // fits it gets the same verdict.
+  claim if succeeds { fits_sentence(record, result, model) }
+  claim if succeeds {
+    every other: List<Int> {
+      if model.allows(other) and fits_sentence(other, result, model) {
+        model.verdict_of(other) == result.verdict
+      }
+    }
+  }
 
   question = Question { model, record, verdict: model.verdict(record), max_steps }
 
