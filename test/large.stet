@@ -53,6 +53,7 @@ fn main() {
   run("2 trees of depth 100000", deep, [[3], [200_000]], edit rng)
 
   run_million_names()
+  run_million_units()
   run_labels(edit rng)
 }
 
@@ -111,6 +112,26 @@ fn run_million_names() {
   }
 
   panic("a repeated name was accepted")
+}
+
+fn run_million_units() {
+  start = Clock.monotonic()
+  var fields =
+    List.filled_by(1_000_000, at => Field { name: "f{at}", low: 0, high: 1 << 60, unit: at + 1 })
+  tree = split(999_999, 4, leaf(0), leaf(1))
+  reason = explain(Model.new(fields, [tree], 1), List.filled(fields.size, 1 << 59))
+  if "{reason}" != "yes, because f999999 is at least 1000000" {
+    panic("a million units gave {reason}")
+  }
+
+  fields[999_999].unit = 0
+  _ = Model.new(fields, [tree], 1) catch error {
+    if error != :unit_below_one("f999999", 0) { panic("a unit of 0 gave {error}") }
+    Console.print("1000000 units, accepted and then refused: {(Clock.monotonic() - start).ms()} ms")
+    return
+  }
+
+  panic("a unit of 0 was accepted")
 }
 
 fn run(title: Str, model: Model, records: [List<Int>], edit rng: Rng, max_steps: Size? = none) {
