@@ -88,15 +88,46 @@ not boat: see [4, 62000]
 not missing: see [1, -1]
 ```
 
+A number field may have a unit, so that its sentences have round numbers:
+
+```stet
+import local/reasons { Field, Model, explain, leaf, split }
+
+fn main() {
+  income = Field { name: "income", low: 0, high: 500_000, unit: 1000 }
+  band = split(0, 30_000, leaf(0), split(0, 72_753, leaf(1), leaf(0)))
+  model = Model.new([income], [band], 1)
+
+  // Only the words are rounded.
+  reason = explain(model, [50_000])
+  Console.print("{reason}")
+  Console.print("exactly {reason.facts[0].low} to {reason.facts[0].high}")
+
+  // "From 31000" wouldn't be true of this record.
+  Console.print("{explain(model, [30_500])}")
+}
+```
+```text
+yes, because income is from 31000 to 72000
+exactly 30001 to 72753
+yes, because income is from 30001 to 72000
+```
+
+A printed range's low end is rounded up to a multiple of the unit, and its high end down, so the
+words may leave out a few numbers that would be enough. An end stays exact if it's the field's own,
+or if rounding would take it past the record's own value. Ends that meet are printed as one number.
+The unit is 1 unless you give it, and a field with choices has none.
+
 demo/main.stet is a longer example: `stet build demo/main.stet -o tmp/demo && tmp/demo`.
 
 | Name | What it is |
 |-|-|
-| `Model.new(fields, trees, threshold)` | A model. It fails with a `ModelError` for an empty range, a split on an unknown field, two fields with exactly the same name, a field with no choices or with two of one name, a code that's in its field's range, a cut on choices or a set on numbers, or a set with an unknown choice. |
+| `Model.new(fields, trees, threshold)` | A model. It fails with a `ModelError` for an empty range, a split on an unknown field, two fields with exactly the same name, a field with no choices or with two of one name, a code that's in its field's range, a cut on choices or a set on numbers, a set with an unknown choice, or a unit below 1. |
 | `model.score(record)`, `model.verdict(record)` | The total, and `:yes` or `:no`. They fail with a `RecordError` unless the record is *possible*: it has one value for each field, which is in that field's range, is its code, or is the position of one of its choices. |
 | `explain(model, record)` | A `Reason`, with its `verdict`, its `facts`, and the `ranges` that it allows for all the fields. Each is from `low` to `high`, and `also` any other choices or code. It fails as `score` does. |
 | `reason.matches(record)` | Whether the reason holds for another record. |
 | `fact.field`, `name`, `value`, `low`, `high` | The field, the record's value, and the range that's enough. Ranges include both ends. For a choice or a missing value, `low` and `high` are that value. |
+| `fact.unit` | The field's unit, which is only used to print the fact. |
 | `fact.allows(value)`, `fact.is_missing()` | Whether a number, a choice or the code fits the fact, and whether the record's own value is missing. |
 | `fact.without` | `:flips(example)`, a record that has the values of all the other facts and gets the other verdict. |
 | `fact.below`, `fact.above` | `:flips(example)`, just outside this range and inside all the others, or none at the end of the field. Both are none for a choice or a missing value. |
@@ -188,11 +219,14 @@ in search.stet, and in models.stet and facts.stet. None of them rests on a check
   and says "or missing" just when a range allows that. It says so if a fact may not be needed, and
   otherwise marks undecided ends, choices and missing. A fact whose evidence is all decided has no
   note.
+- The ends in the sentence are rounded as described above, and no further. Whatever the units are,
+  the sentence is true of the record, and every possible record that fits it gets the same verdict.
 - Each fact's name belongs to its own field, and to no other.
 - A model or a record is refused just in the cases that the table gives, and the error names a
   field, tree or size that's really at fault. A repeated field name is only reported if the model
   has no empty range or unknown field, and it's the first repeat. A fault to do with choices or
-  codes is only reported if it has none of those three.
+  codes is only reported if it has none of those three. A unit is only reported if there's no other
+  fault, and it's the first that's below 1.
 - `explain` never runs forever. It never panics, and nor does building a model, scoring, matching or
   printing, unless it runs out of stack or memory.
 
@@ -203,6 +237,8 @@ long one takes. The sentence's proof is for a reason as `explain` returns it, an
 fields and choices as they are, even one that reads like part of a sentence.
 
 It's **only tested** that:
+- A unit changes nothing in a reason but `fact.unit` and the words. The claims above hold for every
+  unit, but they don't compare one model's reason with another's.
 - A limit that no search reaches changes nothing, and a search that gives up doesn't discard the
   examples that others find.
 - With `max_steps`, a range that's too hard to check whole is still widened part of the way.

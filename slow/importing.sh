@@ -16,7 +16,7 @@ readme_block() {
 cd "$project"
 stet new . tool empty
 stet add "$package" local/reasons
-for n in 1 2; do
+for n in 1 2 3; do
   readme_block stet $n > src/main.stet
   readme_block text $n > expected.txt
   stet run src/main.stet | diff expected.txt -
