@@ -188,6 +188,8 @@ fn extended(path: [Condition], next: Condition) -> List<Condition> {
   for at, earlier in path {
     invariant every each in conditions { not each.is_like(next) and path[..at].has(each) }
     invariant if next.side is :left { cut <= next.cut } else { cut >= next.cut }
+
+    // Each condition so far has been merged into the new one, or kept as it was.
     invariant every each in path[..at] {
       if each.is_like(next) {
         Condition { ..next, cut }.implies(each)
