@@ -206,35 +206,42 @@ in search.stet, and in models.stet and facts.stet. None of them rests on a check
 - Unless it's marked `:undecided`, each choice that a fact leaves out has a possible record that has
   it, fits the other facts and gets the other verdict. So does missing, where a range leaves it out.
 - Without `max_steps`, nothing is undecided. So no fact could be left out, no range could be wider
-  or take in missing, and no fact could have another choice.
+  or take in missing, and no fact could have another choice. That's the exact range, before a unit
+  rounds its words.
 - Earlier fields go first. A fact's example has the record's value for every later field, and the
   example for an end, a choice or missing has it for every later fact. So without `max_steps`, no
   field is kept to free a later one, and no fact is cut short to widen a later one.
 - Every search has the caller's `max_steps`. It never takes more, and only gives up once it has
   taken them all. Unless one gives up, nothing is undecided.
 - A reason takes at most 161 searches for each field that a tree splits on, however many cuts or
-  numbers it has, and one for each of its choices or its code. Other fields add none.
+  numbers it has, and one for each of its choices or its code. Other fields add no searches.
 - The printed sentence has the verdict and every fact. It only leaves out an end of a range that's
   the field's own. It lists just the choices that are allowed, or just the rest if they're fewer,
-  and says "or missing" just when a range allows that. It says so if a fact may not be needed, and
-  otherwise marks undecided ends, choices and missing. A fact whose evidence is all decided has no
-  note.
+  and says "or missing" just when a range allows that.
+- A fact in the sentence has a note just when something about it is undecided, and it's the note
+  that the table above gives.
 - The ends in the sentence are rounded as described above, and no further. Whatever the units are,
   the sentence is true of the record, and every possible record that fits it gets the same verdict.
 - Each fact's name belongs to its own field, and to no other.
-- A model or a record is refused just in the cases that the table gives, and the error names a
-  field, tree or size that's really at fault. A repeated field name is only reported if the model
-  has no empty range or unknown field, and it's the first repeat. A fault to do with choices or
-  codes is only reported if it has none of those three. A unit is only reported if there's no other
-  fault, and it's the first that's below 1.
-- `explain` never runs forever. It never panics, and nor does building a model, scoring, matching or
-  printing, unless it runs out of stack or memory.
+- A model or a record is refused just in the cases listed under "Using it", and the error names a
+  field, tree or size that's really at fault.
+- A model's faults are reported in this order: an empty range or an unknown field, the first
+  repeated field name, a fault to do with choices or codes, and the first unit below 1.
+- `explain` never runs forever. It never panics, unless it runs out of stack or memory. Nor do
+  `Field.with_choices`, `leaf`, `split`, `among`, `Model.new`, scoring, matching or printing.
 
-**Where the proofs stop.** Trees and searches are walked by recursion, and the stack isn't covered.
-A tree that's 100,000 levels deep is tested in a native program. A search goes one level deeper for
-each split that it settles. Searches and their steps are counted, but nothing is proved about how
-long one takes. The sentence's proof is for a reason as `explain` returns it, and takes the names of
-fields and choices as they are, even one that reads like part of a sentence.
+**Where the proofs stop.**
+- Searches and their steps are counted, but nothing is proved about time. Unused fields and long
+  lists of choices make each step slower, and one call can take minutes even with `max_steps`.
+  REVIEWS.md has examples.
+- A `Field` that you write out with choices panics if you also give it a code, a unit or another
+  range. That happens before `Model.new` could refuse it, so use `Field.with_choices`.
+- The sentence's proof is for a reason as `explain` returns it, and doesn't cover how a name reads.
+  One choice named "student or retired" is printed just as the two choices "student" and "retired"
+  are.
+- Trees and searches are walked by recursion, and the stack isn't covered. A tree that's 100,000
+  levels deep is tested in a native program. A search goes one level deeper for each split that it
+  settles.
 
 It's **only tested** that:
 - A unit changes nothing in a reason but `fact.unit` and the words. The claims above hold for every
