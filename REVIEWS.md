@@ -71,3 +71,66 @@ These gaps are already named in README.md or NOTES.md. Each was tried, and could
   fields, trained on 1,500 rows, took 1.2 s, 2.2 s and 94 s for its first three records. The table
   has 0.1 to 3 s for that size. One tree that's a list of 2,000 rules, each on its own field, took
   17 s, and 1,000 rules took 1.1 s.
+
+## 2027-01-09, a second review, at a18cb0e
+
+No wrong verdict, sentence or refusal was found. There are two more bugs, both on plain scorecards,
+where each field earns its own points. The code hasn't changed, so the three above still stand.
+
+**What was tried,** from projects that import the package:
+- 100,000 random models and records, most with faults, were checked against a separate judge of the
+  refusals' words and order. All agreed.
+- 3,000 reasons with numbers at the ends of Int, 70 choices and names that aren't ASCII came out the
+  same natively and with `stet run --js`. Wasm was built, but not run.
+- 2,000 tasks that shared one model gave the same reasons as a loop. Trees that are 400,000 levels
+  deep worked in tasks. With `--js`, 3,000 levels worked and 10,000 ran out of stack.
+- slow/importing.sh passes.
+- The same scores were written as different trees, and timed. So were the same trees with codes and
+  with wider fields. Times are from a `stet build` on 4 cores, with up to four runs at once.
+
+### Bugs
+
+**1. A scorecard with one tree for each band takes minutes.**
+- Input: 22 fields, f0 to f21, each from 0 to 99. Each has ten bands, and a band's rule is "from 20
+  to 29 earns 20 points". So for f in 0..22 and b in 0..10, there's the tree
+  `split(f, 10 * b - 1, leaf(0), split(f, 10 * b + 9, leaf(10 * b), leaf(0)))`. The threshold is
+  990, and every value in the record is 25.
+- Right answer: "no, because f7 is at most 79 and f8 is at most 29 and … and f21 is at most 29", at
+  once. No tree has two fields, so a region's best score is just the sum of each field's best. With
+  each field's bands in one tree, the package gives that sentence in under 1 ms.
+- What happened: it gave that answer after **130 s**. With 24 fields and a threshold of 1080, it was
+  stopped after **560 s** with no answer. Every two fields multiply the time by about four.
+  `max_steps: 500` is quick, but gives 17 facts where 15 are enough, and every one "may not be
+  needed". Unlike in bug 3 above, the scores are multiples of 10, and no two fields interact.
+
+**2. A large scorecard of stumps takes a minute or two, even with `max_steps`.**
+- Input: 300 fields, f0 to f299, each from 0 to 999, with 100 bands each, as boosted stumps would
+  give. Let `points(f, b)` be `(7 * f + 3 * b * b + f * b) % 11 * 10`. Each field f has the tree
+  `leaf(points(f, 0))`, and for b in 1..100 the tree
+  `split(f, 10 * b - 1, leaf(0), leaf(points(f, b) - points(f, b - 1)))`. The threshold is 14722,
+  and the record has `(17 * f + 3) % 1000` for field f.
+- Right answer: a yes with 251 facts, in seconds. With each field's bands in one tree, the package
+  gives the same sentence in 2 s.
+- What happened: it took **63 s**, and **112 s** on a busy machine. With `max_steps: 500` it took
+  **81 s**. With 100 fields it takes 2 s. The README warns of many cuts on one field, but no field
+  here has more than 99.
+
+### For the owner to decide
+Each of these is within what README.md allows, but could hurt a user.
+- **Codes for missing can turn seconds into minutes.** With the helpers in test/large.stet, take
+  `rng = random.new(1)` and `boosted(edit rng, binned_fields(30), 300, 4)`. Give each field
+  `missing: -1`, and keep the trees, so that missing scores just as 31 does. The tenth
+  `random_record` of the original fields went from 6 s to 162 s, and the fifth from 5 s to 81 s.
+  Taking in missing does make it a harder question, but the README only says that of choices.
+- **A lookup table of choices takes gigabytes.** Take one field with 30,000 choices, and one tree
+  that's a chain of `among(0, [c], leaf(c % 100), rest)`, with a threshold of 50 and the record [3].
+  That took 26 s and **10 GB**, and as much memory with `max_steps: 1`. Memory grows with the square
+  of the choices: the 5,000 in test/large.stet's chain take 0.3 GB. The same chain of cuts on a
+  number field takes 20 ms and 12 MB. The README's warnings on memory don't cover this.
+- **A note can cast a doubt that the fact's own example settles.** The fields a and b are from 0 to
+  1, the trees are `split(0, 0, split(1, 0, leaf(2), leaf(-2)), leaf(2))` and
+  `split(1, 0, leaf(-2), leaf(1))`, and the threshold is 0. With `max_steps: 1`, [1, 1] gets "yes,
+  because a is 1 (the range may reach lower)". But its `without` is [0, 1], which shows that it
+  can't. NOTES.md has that example settle a choice or missing, but not an end. It happened in up
+  to 2% of tiny models with 1 or 2 steps. On a boosted model with 500 steps, it happened to none of
+  291 undecided ends.
