@@ -1,7 +1,7 @@
 // Checks a reason under a model that's far too large to try every record.
 
 import random { Rng }
-import reasons { Evidence, Model, Range, Reason }
+import reasons { Evidence, Model, Range, Reason, explain }
 
 // Checks every example, and samples the reason's corners.
 pub fn check_reason(model: Model, reason: Reason, edit rng: Rng) {
@@ -25,4 +25,34 @@ pub fn check_reason(model: Model, reason: Reason, edit rng: Rng) {
 fn random_corner(edit rng: Rng, range: Range) -> Int {
   at = rng.below(2 + range.also.size)
   if at < 2 { [range.low, range.high][at] } else { range.also[at - 2] }
+}
+
+// Explains a record with no limit and with 500 steps, and checks that neither keeps its caller
+// waiting. Returns the reason with no limit.
+pub fn prompt_reason(title: Str, model: Model, record: [Int]) -> Reason {
+  _ = timed_reason("{title}, 500 steps", model, record, 500)
+  timed_reason(title, model, record, none)
+}
+
+fn timed_reason(title: Str, model: Model, record: [Int], max_steps: Size?) -> Reason {
+  start = Clock.monotonic()
+  reason = explain(model, record, max_steps)
+  time = Clock.monotonic() - start
+  Console.print("{title}: {time.ms()} ms")
+  if time > 10s { panic("{title} took {time}") }
+  reason
+}
+
+pub fn check_sentence(reason: Reason, expected: Str) {
+  if "{reason}" != expected { panic("expected \"{expected}\", and got \"{reason}\"") }
+}
+
+// Checks a sentence that's too long to write out.
+pub fn check_outline(reason: Reason, fact_count: Int, start: Str, end: Str) {
+  sentence = "{reason}"
+  if reason.facts.size != fact_count
+      or not sentence.starts_with(start)
+      or not sentence.ends_with(end) {
+    panic("expected {fact_count} facts, \"{start} … {end}\", and got \"{sentence}\"")
+  }
 }
