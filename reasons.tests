@@ -3,7 +3,7 @@
 import random
 import ./worlds {
   every_label, every_number, every_record, every_value, plain_verdict, random_record, small_model,
-  with_units,
+  small_scorecard, with_a_tree_for_each_leaf, with_one_tree, with_units,
 }
 
 fn is_within(facts: [Fact], record: [Int]) -> Bool {
@@ -147,5 +147,27 @@ test "a unit changes nothing in a reason but the fact's copy of that unit" (seed
     var expected = explain(exact, record, max_steps)
     for edit fact in expected.facts { fact.unit = rounded.fields[fact.field].unit }
     expect explain(rounded, record, max_steps) == expected
+  }
+}
+
+test "a scorecard takes one step for each search, however its trees are written" (seed: u64) {
+  var rng = random.new(seed)
+  scorecard = small_scorecard(edit rng, has_labels: each(false, true))
+  record = random_record(edit rng, scorecard)
+  for model in [scorecard, with_a_tree_for_each_leaf(scorecard)] {
+    reason = explain(model, record, max_steps: 1)
+    check_reason(model, record, reason)
+    expect reason == explain(model, record)
+  }
+}
+
+test "a sentence depends on the scores, and not on how they're divided among trees" (seed: u64) {
+  var rng = random.new(seed)
+  has_labels = each(false, true)
+  for model in [small_model(edit rng, has_labels), small_scorecard(edit rng, has_labels)] {
+    record = random_record(edit rng, model)
+    sentence = "{explain(model, record)}"
+    expect "{explain(with_a_tree_for_each_leaf(model), record)}" == sentence
+    expect "{explain(with_one_tree(model), record)}" == sentence
   }
 }

@@ -2,7 +2,7 @@
 // code with the package.
 
 import random { Rng }
-import ./reasons { Field, Model, Tree, Verdict, among, leaf, split }
+import ./reasons { Field, Model, Split, Tree, Verdict, among, leaf, split }
 
 pub fn between(edit rng: Rng, low: Int, high: Int) -> Int { low + rng.below(high - low + 1) }
 
@@ -13,8 +13,20 @@ pub fn small_model(edit rng: Rng, has_labels: Bool) -> Model {
   for at in 0..between(edit rng, 1, 5) { fields.push(random_field(edit rng, "f{at}", has_labels)) }
 
   scale = if rng.below(2) == 0 { 2 } else { 50 }
-  for _ in 0..rng.below(12) { trees.push(random_tree(edit rng, fields, scale, 4)) }
+  all = List.filled_by(fields.size, at => Int(at))
+  for _ in 0..rng.below(12) { trees.push(random_tree(edit rng, fields, all, scale, 4)) }
   Model.new(fields, trees, between(edit rng, -scale, scale))
+}
+
+// A model in which no tree splits on two fields.
+pub fn small_scorecard(edit rng: Rng, has_labels: Bool) -> Model {
+  model = small_model(edit rng, has_labels)
+  trees = model.trees.map(_ => {
+    field = rng.below(model.fields.size)
+    random_tree(edit rng, model.fields, [field], 9, 4)
+  })
+
+  Model.new(model.fields, trees, model.threshold)
 }
 
 // A code may be next to the range, or far from it, on either side.
@@ -30,12 +42,12 @@ fn random_field(edit rng: Rng, name: Str, has_labels: Bool) -> Field {
 }
 
 // Some cuts are outside their field's range, and some branches can't be reached.
-fn random_tree(edit rng: Rng, fields: [Field], scale: Int, depth: Int) -> Tree {
+fn random_tree(edit rng: Rng, fields: [Field], asked: [Int], scale: Int, depth: Int) -> Tree {
   if depth == 0 or rng.below(5) == 0 { return leaf(between(edit rng, -scale, scale)) }
-  field = rng.below(fields.size)
+  field = asked[rng.below(asked.size)]
   cut = between(edit rng, -2, 1)
-  left = random_tree(edit rng, fields, scale, depth - 1)
-  right = random_tree(edit rng, fields, scale, depth - 1)
+  left = random_tree(edit rng, fields, asked, scale, depth - 1)
+  right = random_tree(edit rng, fields, asked, scale, depth - 1)
   if fields[field].choices is some(names) {
     set = List.filled_by(rng.below(names.size + 2), _ => Int(rng.below(names.size)))
     return among(field, set, left, right)
@@ -52,6 +64,40 @@ pub fn with_units(edit rng: Rng, model: Model) -> Model {
   }
 
   Model.new(fields, model.trees, model.threshold)
+}
+
+// The same scores, with a tree for each leaf.
+pub fn with_a_tree_for_each_leaf(model: Model) -> Model {
+  Model.new(model.fields, model.trees.flat_map(tree => leaf_trees(tree)), model.threshold)
+}
+
+fn leaf_trees(tree: Tree) -> List<Tree> {
+  :split(fork) = tree else return [tree]
+  leaf_trees(fork.left).map(left => Tree.split(Split { ..fork, left, right: leaf(0) }))
+    + leaf_trees(fork.right).map(right => Tree.split(Split { ..fork, left: leaf(0), right }))
+}
+
+// The same scores, from just one tree.
+pub fn with_one_tree(model: Model) -> Model {
+  Model.new(model.fields, [tree_after(model, [])], model.threshold)
+}
+
+// A tree for the records that start with these values. It asks about every other field.
+fn tree_after(model: Model, start: [Int]) -> Tree {
+  at = start.size
+  field = model.fields.get(at) else return leaf(plain_score(model, start))
+  values = every_value(field)
+  var tree = tree_after(model, start + [values[values.size - 1]])
+  for value in reverse values[..values.size - 1] {
+    left = tree_after(model, start + [value])
+    tree = if field.choices is none {
+      split(at, value, left, tree)
+    } else {
+      among(at, [value], left, tree)
+    }
+  }
+
+  tree
 }
 
 pub fn random_record(edit rng: Rng, model: Model) -> List<Int> {

@@ -3,11 +3,20 @@
 import random { Rng }
 import reasons { Field, Model, Tree, leaf, split }
 import ./checking { check_outline, check_reason, check_sentence, prompt_reason }
+import ./training { random_record }
 
 fn main() {
   var rng = random.new(1)
   run_bands(edit rng)
   run_stumps(edit rng)
+  for (field_count, band_count, bonus_count) in [
+    (40, 10, 0),
+    (40, 10, 5),
+    (300, 100, 0),
+    (300, 100, 1),
+  ] {
+    run_drawn(edit rng, field_count, band_count, bonus_count)
+  }
 }
 
 fn number_fields(count: Int, high: Int, missing: Int? = none) -> List<Field> {
@@ -79,4 +88,49 @@ fn run_stumps(edit rng: Rng) {
     " and f297 is from 50 to 69 and f299 is from 60 to 89",
   )
   check_reason(model, reason, edit rng)
+}
+
+// Draws a scorecard and writes it in three ways, which all have to give one sentence. Every other
+// field has a code. A bonus is a tree that splits on two fields.
+fn run_drawn(edit rng: Rng, field_count: Int, band_count: Int, bonus_count: Int) {
+  var fields = number_fields(field_count, band_count - 1)
+  var bands = List<Tree>(), stumps = List<Tree>(), chains = List<Tree>()
+  for field in 0..field_count {
+    if field % 2 == 0 { fields[field].missing = -1 }
+    slope = rng.below(7) - 3
+    earned = List.filled_by(band_count, band => slope * band + rng.below(50))
+
+    // In all three, missing earns what the last band does.
+    last = earned[band_count - 1]
+    bands.push(split(field, band_count - 2, leaf(0), leaf(last)))
+    stumps.push(leaf(last))
+    var chain = leaf(last)
+    for band in reverse 0..band_count - 1 {
+      bands.push(split(field, band, split(field, band - 1, leaf(0), leaf(earned[band])), leaf(0)))
+      stumps.push(split(field, band, leaf(earned[band] - earned[band + 1]), leaf(0)))
+      chain = split(field, band, leaf(earned[band]), chain)
+    }
+
+    chains.push(chain)
+  }
+
+  bonuses = List.filled_by(bonus_count, _ => {
+    both = split(rng.below(field_count), rng.below(band_count), leaf(0), leaf(rng.below(50)))
+    split(rng.below(field_count), rng.below(band_count), leaf(0), both)
+  })
+
+  // The record has enough to spare that many of its fields are freed.
+  record = random_record(edit rng, fields)
+  score = Int(Model.new(fields, chains + bonuses, 0).score(record))
+  threshold = score - field_count * band_count / 4
+  var sentences = Set<Text>()
+  for (form, trees) in [("bands", bands), ("stumps", stumps), ("chains", chains)] {
+    model = Model.new(fields, trees + bonuses, threshold)
+    title = "{field_count} fields of {band_count} {form}, and {bonus_count} bonuses"
+    reason = prompt_reason(title, model, record)
+    check_reason(model, reason, edit rng)
+    sentences.add("{reason}")
+  }
+
+  if sentences.size != 1 { panic("one scorecard gave {sentences.size} sentences") }
 }
