@@ -1,9 +1,14 @@
 // Checks that fields with tens of thousands of choices are explained promptly.
 
-import reasons { Field, Model, Tree, among, leaf }
+import random { Rng }
+import reasons { Field, Model, Tree, among, leaf, split }
 import ./checking { check_sentence, prompt_reason }
 
-fn main() { run_lookup() }
+fn main() {
+  var rng = random.new(1)
+  run_lookup()
+  for most_points in [1, 100, 1_000_000] { run_drawn_lookup(edit rng, most_points) }
+}
 
 fn choice_field(name: Str, count: Int) -> Field {
   Field.with_choices(name, List.filled_by(count, at => "c{at}"))
@@ -28,5 +33,28 @@ fn run_lookup() {
   check_sentence(reason, "no, because f0 is {one_of(all.filter(at => at % 100 < 50))}")
   for at, choice in reason.facts[0].choices {
     if at % 100 >= 50 and choice.against != :flips([at]) { panic("c{at} lacks its example") }
+  }
+}
+
+// Draws a lookup, and writes it as one tree and as a tree for each choice. One more tree splits on
+// the choices and on a second field, but never changes the score.
+fn run_drawn_lookup(edit rng: Rng, most_points: Int) {
+  all = List.filled_by(30_000, at => Int(at))
+  points = all.map(_ => Int(rng.below(most_points + 1)))
+  fields: List<Field> = [choice_field("f0", all.size), Field { name: "f1", low: 0, high: 9 }]
+  idle = among(0, all.filter(_ => rng.below(2) == 0), split(1, 4, leaf(0), leaf(0)), leaf(0))
+  threshold = points.sorted()[20_000]
+  enough = all.filter(at => points[at] >= threshold)
+  rest = all.filter(at => points[at] < threshold)
+  words = if rest.size < enough.size { "anything but {one_of(rest)}" } else { one_of(enough) }
+
+  forms: List<List<Tree>> = [
+    [lookup(points)],
+    all.map(at => among(0, [at], leaf(points[at]), leaf(0))),
+  ]
+  for trees in forms {
+    model = Model.new(copy fields, trees + [copy idle], threshold)
+    title = "30000 choices with up to {most_points} points, in {trees.size} trees"
+    check_sentence(prompt_reason(title, model, [enough[0], 0]), "yes, because f0 is {words}")
   }
 }
