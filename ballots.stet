@@ -5,6 +5,7 @@
 
 part proofs/ballots
 
+import ./cards { Peak }
 import ./polls {
   Dispute, Vote, best_label, label_dispute, number_loss, poll_stake, stake_against,
   stake_against_numbers,
@@ -171,8 +172,8 @@ fn add_vote(edit tallies: List<Tally>, condition: Condition, stake: u64) {
 }
 
 // The least that any record loses, where a record loses the stakes of the votes that it goes
-// against.
-pub fn Ballot.least_loss(self, region: [Domain]) -> i128 {
+// against, and whatever it falls short of the cards' peaks.
+pub fn Ballot.least_loss(self, region: [Domain], peaks: [Peak]) -> i128 {
   proved require @is_open_in(region)
   claim never panics
   claim 0 <= result <= @stake()
@@ -191,13 +192,13 @@ pub fn Ballot.least_loss(self, region: [Domain]) -> i128 {
 
     proof has_small_fields(@tallies, field)
     if tallies.is_empty() and @poll(field).is_empty() { continue }
-    total += least_value_loss(tallies, @poll(field), region[field])
+    total += least_value_loss(tallies, @poll(field), region[field], peaks[field])
   }
 
   total
 }
 
-fn least_value_loss(tallies: [Tally], votes: [Vote], domain: Domain) -> i128 {
+fn least_value_loss(tallies: [Tally], votes: [Vote], domain: Domain, peak: Peak) -> i128 {
   proved require is_rising(tallies)
     and are_counts(tallies)
     and field_stake(tallies) + poll_stake(votes) <= max_stake
@@ -207,17 +208,17 @@ fn least_value_loss(tallies: [Tally], votes: [Vote], domain: Domain) -> i128 {
     if domain.covers(value) { result <= value_loss(tallies, votes, value) }
   }
 
-  if domain.labels.is_empty() { return least_field_loss(tallies) }
-  (_, least) = best_label(votes, domain.labels.list())
+  if domain.labels.is_empty() { return least_field_loss(tallies, domain, peak) }
+  (_, least) = best_label(votes, domain.labels.list(), peak)
   if domain.has_numbers() {
-    min(least, least_field_loss(tallies) + number_loss(votes))
+    min(least, least_field_loss(tallies, domain, peak) + number_loss(votes))
   } else {
     least
   }
 }
 
 // Starts with a value that's left of every cut, and moves it past one cut at a time.
-fn least_field_loss(tallies: [Tally]) -> i128 {
+fn least_field_loss(tallies: [Tally], domain: Domain, peak: Peak) -> i128 {
   proved require is_rising(tallies) and are_counts(tallies) and field_stake(tallies) <= max_stake
   claim never panics
   claim 0 <= result <= field_stake(tallies)
@@ -232,14 +233,14 @@ fn least_field_loss(tallies: [Tally]) -> i128 {
   }
 
   proof has_small_parts(tallies, 0)
-  var least = loss
+  var least = loss + peak.least_loss(domain.low, cell_end(tallies, 0, domain))
   for at, tally in tallies {
     invariant loss == loss_past(tallies, at) and 0 <= least <= field_stake(tallies)
     invariant every passed in 0..=at { least <= loss_past(tallies, passed) }
 
     proof has_small_parts(tallies, at + 1)
     loss += tally.left.stake - tally.right.stake
-    least = min(least, loss)
+    least = min(least, loss + peak.least_loss(tally.cut + 1, cell_end(tallies, at + 1, domain)))
   }
 
   prove every number: Int { least <= field_loss(tallies, number) } by {
@@ -249,9 +250,14 @@ fn least_field_loss(tallies: [Tally]) -> i128 {
   least
 }
 
+// The highest of the domain's numbers that's to the right of just this many cuts.
+fn cell_end(tallies: [Tally], count: Int, domain: Domain) -> Int {
+  tallies.get(count)?.cut else domain.high
+}
+
 // Finds the split where the most is at stake on both sides, since splitting there lowers the bounds
 // of both halves. Returns its better supported side, or none if it finds no votes that clash.
-pub fn Ballot.hottest_dispute(self, region: [Domain]) -> Condition? {
+pub fn Ballot.hottest_dispute(self, region: [Domain], peaks: [Peak]) -> Condition? {
   proved require @is_open_in(region)
   claim never panics
   claim if result is some(chosen) { chosen.is_about(region) and chosen.is_open(region) }
@@ -260,7 +266,7 @@ pub fn Ballot.hottest_dispute(self, region: [Domain]) -> Condition? {
   for field, tallies in @tallies {
     proof has_small_fields(@tallies, field)
     if tallies.is_empty() and @poll(field).is_empty() { continue }
-    dispute = dispute_in(tallies, @poll(field), field, region[field]) else continue
+    dispute = dispute_in(tallies, @poll(field), field, region[field], peaks[field]) else continue
     if hottest is some(earlier) and dispute.heat <= earlier.heat { continue }
     hottest = dispute
   }
@@ -268,7 +274,7 @@ pub fn Ballot.hottest_dispute(self, region: [Domain]) -> Condition? {
   hottest?.condition
 }
 
-fn dispute_in(tallies: [Tally], votes: [Vote], field: Int, domain: Domain) -> Dispute? {
+fn dispute_in(tallies: [Tally], votes: [Vote], field: Int, domain: Domain, peak: Peak) -> Dispute? {
   proved require is_rising(tallies) and are_counts(tallies) and has_few_votes(tallies)
   proved require field_stake(tallies) <= max_stake
   proved require every tally in tallies { domain.low <= tally.cut < domain.high }
@@ -278,7 +284,7 @@ fn dispute_in(tallies: [Tally], votes: [Vote], field: Int, domain: Domain) -> Di
   }
 
   if domain.labels.is_empty() { return hottest_cut(tallies, field) }
-  dispute = try label_dispute(votes, field, domain)
+  dispute = try label_dispute(votes, field, domain, peak)
 
   // Unless a vote bars all the numbers, they're only in dispute if votes clash at a cut.
   if votes.any(vote => vote.bars_numbers) { dispute } else { hottest_cut(tallies, field) }

@@ -1,9 +1,20 @@
+import ./cards { Card }
 import ./labels { Labels }
 
 type Small = Int where 0 <= it <= 2
 data CutVote { field: Small, cut: Small, side: Side, stake: u8 }
 
 fn numbers() -> List<Domain> { List.filled(3, Domain.between(0, 3)) }
+
+fn Ballot.loss_without_cards(self, region: [Domain]) -> i128 {
+  card = Card.new([], :raise)
+  @least_loss(region, region.map(domain => card.peak(domain)))
+}
+
+fn Ballot.dispute_without_cards(self, region: [Domain]) -> Condition? {
+  card = Card.new([], :raise)
+  @hottest_dispute(region, region.map(domain => card.peak(domain)))
+}
 
 fn ballot_of(votes: [CutVote]) -> Ballot {
   var ballot = Ballot.new(3)
@@ -26,14 +37,15 @@ test "the split is where both sides have most to lose" {
     CutVote { field: 1, cut: 2, side: :right, stake: 30 },
   ])
 
-  expect ballot.hottest_dispute(numbers()) == Condition { field: 1, cut: 2, side: :right }
-  expect ballot.least_loss(numbers()) == 21
+  expect ballot.dispute_without_cards(numbers()) == Condition { field: 1, cut: 2, side: :right }
+  expect ballot.loss_without_cards(numbers()) == 21
 }
 
 test "a cleared ballot has no votes" (votes: List<CutVote>) {
   var ballot = ballot_of(votes)
   ballot.clear()
-  expect ballot.least_loss(numbers()) == 0 and ballot.hottest_dispute(numbers()) is none
+  expect ballot.loss_without_cards(numbers()) == 0
+    and ballot.dispute_without_cards(numbers()) is none
 }
 
 test "a ballot agrees with trying every record" (votes: List<CutVote>) {
@@ -46,8 +58,8 @@ test "a ballot agrees with trying every record" (votes: List<CutVote>) {
   }
 
   ballot = ballot_of(votes)
-  expect Int(ballot.least_loss(numbers())) == losses.min()
-  expect (ballot.hottest_dispute(numbers()) is none) == can_please_all
+  expect Int(ballot.loss_without_cards(numbers())) == losses.min()
+  expect (ballot.dispute_without_cards(numbers()) is none) == can_please_all
 }
 
 data LabelVote { cut: Small, side: Side, takes: [Bool; 3], stake: u8 }
@@ -70,8 +82,9 @@ test "a ballot on labels agrees with trying every value" (
 
   lost = [0, 1, 2].map(label => cast.filter(vote => not vote.takes[label]))
     + numbers.map(number => cast.filter(vote => (number <= vote.cut) != (vote.side is :left)))
-  expect Int(ballot.least_loss(region)) == lost.map(each => each.sum(vote => Int(vote.stake))).min()
-  match ballot.hottest_dispute(region) {
+  expect Int(ballot.loss_without_cards(region))
+    == lost.map(each => each.sum(vote => Int(vote.stake))).min()
+  match ballot.dispute_without_cards(region) {
     some(dispute) => expect dispute.is_open(region)
     none => expect lost.any(each => each.is_empty())
   }

@@ -1,6 +1,7 @@
 // The votes on a field whose domain has labels. Labels have no order, so each one is weighed
 // against every vote.
 
+import ./cards { Peak }
 import ./labels { Labels }
 import ./regions { Condition, Domain }
 
@@ -24,17 +25,17 @@ pub fn number_loss(votes: [Vote]) -> i128 {
   loss
 }
 
-// Returns the label that loses least, and what it loses.
-pub fn best_label(votes: [Vote], labels: [Int]) -> (Int, i128) {
+// Returns the label that loses least, and what it loses, in votes and by falling short of the peak.
+pub fn best_label(votes: [Vote], labels: [Int], peak: Peak) -> (Int, i128) {
   proved require not labels.is_empty()
   claim never panics
   claim 0 <= result.1 <= poll_stake(votes)
   claim every label in labels { result.1 <= stake_against(votes, label) }
 
-  var best = labels[0], least = label_loss(votes, best)
+  var best = labels[0], least = label_loss(votes, best) + peak.label_loss(best)
   for label in labels[1..] {
     if least == 0 { break }
-    loss = label_loss(votes, label)
+    loss = label_loss(votes, label) + peak.label_loss(label)
     if loss < least { (best, least) = (label, loss) }
   }
 
@@ -56,7 +57,7 @@ fn label_loss(votes: [Vote], label: Int) -> i128 {
 
 // Proposes to split off the best label, with any others that every vote treats as it does. That
 // settles all those votes at once. Returns none if the best label pleases every vote.
-pub fn label_dispute(votes: [Vote], field: Int, domain: Domain) -> Dispute? {
+pub fn label_dispute(votes: [Vote], field: Int, domain: Domain, peak: Peak) -> Dispute? {
   proved require not domain.labels.is_empty()
   claim never panics
   claim if result is some(dispute) {
@@ -64,7 +65,7 @@ pub fn label_dispute(votes: [Vote], field: Int, domain: Domain) -> Dispute? {
   }
 
   labels = domain.labels.list()
-  (best, loss) = best_label(votes, labels)
+  (best, _) = best_label(votes, labels, peak)
   if votes.all(vote => vote.labels.has(best)) { return none }
 
   alike = labels.filter(label => votes.all(vote => vote.labels.has(label) == vote.labels.has(best)))
@@ -75,7 +76,7 @@ pub fn label_dispute(votes: [Vote], field: Int, domain: Domain) -> Dispute? {
     if vote.labels.has(best) { pleased += F64(vote.stake) }
   }
 
-  heat = (F64(loss) + 1.0) * (pleased + 1.0) * F64(alike.size) / F64(labels.size)
+  heat = (F64(label_loss(votes, best)) + 1.0) * (pleased + 1.0) * F64(alike.size) / F64(labels.size)
   condition = Condition { field, cut: domain.high, side: :right, labels: Labels.of(alike) }
   if condition.divides(domain) { Dispute { condition, heat } } else { none }
 }

@@ -177,7 +177,7 @@ pub fn explain(model: Model, record: [Int], max_steps: Size? = none) -> Reason f
     }
   }
 
-  question = Question { model, record, verdict: model.verdict(record), max_steps }
+  question = Question.new(model, record, model.verdict(record), max_steps)
 
   // The region starts as just this record, and only grows to take in others with its verdict.
   var region = region_of(model, record)

@@ -1,24 +1,41 @@
 // Searches a region for a record that flips a verdict, by branch and bound.
 //
-// No record can do better than the sum of each tree's best leaf that's still in reach, less what
-// the clashes between those leaves have to cost. If that isn't enough to flip the verdict, the
-// region is ruled out. If some record reaches all those leaves, it's a flip. Otherwise the region
-// is cut in two.
+// No record can do better than the sum of each tree's best leaf that's still in reach and each
+// card's peak, less what the clashes between those have to cost. If that isn't enough to flip the
+// verdict, the region is ruled out. If some record reaches all those leaves and peaks, it's a flip.
+// Otherwise the region is cut in two.
 
 part proofs/search
 
 import ./ballots { Ballot }
+import ./cards { Peak }
 import ./fields { point_of }
 import ./leaves {
   Aim, Leaf, are_apart, can_hold, is_in_bounds, is_out_of_reach, is_ranked, meets, next_reachable,
   paths_clash, ranked_leaves, settled_score,
 }
 import ./models { Model, Verdict, has_point }
+import ./plans { Plan }
 import ./regions { Condition, Domain, Value, contains, covers, extent, is_within, narrow, nearest }
 
 // What all the searches for one reason have in common. A flip is a record that doesn't get this
 // verdict. A step is one region's bound, and each search may take max_steps of them.
-pub data Question { model: read Model, record: [Int], verdict: Verdict, max_steps: Size? }
+pub type Question {
+  pub readonly model: read Model,
+  pub readonly record: [Int],
+  pub readonly verdict: Verdict,
+  pub readonly max_steps: Size?,
+  plan: Plan,
+}
+
+pub fn Question.new(model: Model, record: [Int], verdict: Verdict, max_steps: Size?) -> Question {
+  plan = Plan.new(model, if verdict is :yes { :lower } else { :raise })
+  Question { model, record, verdict, max_steps, plan }
+}
+
+// The least gain of a flip. Reaching the threshold is enough to flip a no, but a yes has to fall
+// below it.
+fn Question.goal(self) -> i128 { @plan.aim.gain(@model.threshold) + Int(@verdict is :yes) }
 
 pub data OutOfSteps {}
 
@@ -36,15 +53,15 @@ pub fn Question.find_flip(self, take region: List<Domain>) -> List<Int>? fails O
     if fails { bound.calls.size == limit } else { bound.calls.size <= limit }
   }
 
-  aim: Aim = if @verdict is :yes { :lower } else { :raise }
+  aim = @plan.aim
 
   // A tree that gives the whole region one score is left out of the search.
   var forest = List<List<Leaf>>(), settled: i128 = 0
-  for at, tree in @model.trees {
+  for at, tree in @plan.trees {
     invariant region == old region and -(at << 63) <= settled <= at << 63
     invariant every point: List<Value> {
       if covers(region, point) {
-        @model.trees[..at].sum(each => aim.gain_of(each, point))
+        @plan.trees[..at].sum(each => aim.gain_of(each, point))
           == settled + total_gain(forest, point)
       }
     }
@@ -55,8 +72,8 @@ pub fn Question.find_flip(self, take region: List<Domain>) -> List<Int>? fails O
     }
   }
 
-  // Reaching the threshold is enough to flip a no, but a yes has to fall below it.
-  goal = aim.gain(@model.threshold) + Int(@verdict is :yes) - settled
+  goal = @goal() - settled
+  peaks = List.filled_by(region.size, field => @plan.cards[field].peak(region[field]))
   standings = List.filled(forest.size, Standing { best: 0, runner_up: 1 })
   var ballot = Ballot.new(region.size), steps_left = @max_steps
   prove every record: List<Int> {
@@ -69,7 +86,7 @@ pub fn Question.find_flip(self, take region: List<Domain>) -> List<Int>? fails O
     has_point(@model, region, record)
   }
 
-  part = try explore(forest, goal, region, standings, edit ballot, edit steps_left)
+  part = try explore(forest, goal, region, standings, peaks, edit ballot, edit steps_left)
   flip = nearest(part, @record)
   proof has_point(@model, part, flip)
   flip
@@ -80,7 +97,7 @@ pub fn Question.is_flip(self, example: [Int]) -> Bool {
   claim never panics except ["deep recursion"]
   claim result == @flips(example)
 
-  (@model.total(example) >= @model.threshold) != (@verdict is :yes)
+  @plan.gain(@model.fields, example) >= @goal()
 }
 
 // The positions of a tree's two best leaves that are in reach. As a region narrows, they only move
@@ -93,6 +110,7 @@ fn explore(
   goal: i128,
   take region: List<Domain>,
   take standings: List<Standing>,
+  take peaks: List<Peak>,
   edit ballot: Ballot,
   edit steps_left: Size?,
 ) -> List<Domain>? fails OutOfSteps {
@@ -115,22 +133,25 @@ fn explore(
   decreases extent(region)
 
   if steps_left is some(steps) { steps_left = Size.of(steps - 1) else fail OutOfSteps {} }
-  if bound(forest, region, edit standings, edit ballot) < goal { return none }
-  favorite = match ballot.hottest_dispute(region) {
+  if bound(forest, region, peaks, edit standings, edit ballot) < goal { return none }
+  favorite = match ballot.hottest_dispute(region, peaks) {
     some(disputed) => disputed
-    none => match take common_ground(forest, standings, region) {
+    none => match take common_ground(forest, standings, peaks, region) {
       :found(part) => return part
       :blocked(condition) => condition
     }
   }
 
-  var favored = copy region
+  field = favorite.field
+  var favored = copy region, favored_peaks = copy peaks
   _ = narrow(edit favored, favorite)
   _ = narrow(edit region, favorite.opposite(region))
+  favored_peaks[field] = peaks[field].card.peak(favored[field])
+  peaks[field] = peaks[field].card.peak(region[field])
 
   // allow(deep-input): each level settles one of the splits in the model.
-  explore(forest, goal, favored, copy standings, edit ballot, edit steps_left)
-    else explore(forest, goal, region, standings, edit ballot, edit steps_left)
+  explore(forest, goal, favored, copy standings, favored_peaks, edit ballot, edit steps_left)
+    else explore(forest, goal, region, standings, peaks, edit ballot, edit steps_left)
 }
 
 // Returns a total gain that no record in the region exceeds, and leaves the trees' votes in the
@@ -138,6 +159,7 @@ fn explore(
 fn bound(
   forest: [List<Leaf>],
   region: [Domain],
+  peaks: [Peak],
   edit standings: List<Standing>,
   edit ballot: Ballot,
 ) -> i128 {
@@ -176,7 +198,8 @@ fn bound(
     cast_votes(leaves, standings[tree], region, edit ballot)
   }
 
-  total - ballot.least_loss(region)
+  for peak in peaks { total += peak.gain }
+  total - ballot.least_loss(region, peaks)
 }
 
 fn advanced(leaves: [Leaf], standing: Standing, region: [Domain]) -> Standing {
@@ -258,10 +281,15 @@ fn cast_votes(leaves: [Leaf], standing: Standing, region: [Domain], edit ballot:
 
 type Ground = found(List<Domain>) | blocked(Condition)
 
-// Returns the part of a region that reaches every tree's best leaf, or else an open condition that
-// the ones before it rule out. Three sets of labels can have nothing in common though every two of
-// them do, so it isn't enough that no votes clash.
-fn common_ground(forest: [List<Leaf>], standings: [Standing], region: [Domain]) -> Ground {
+// Returns a part of a region that reaches every card's peak and every tree's best leaf, or else an
+// open condition that the peaks and the conditions before it rule out. Three sets of labels can
+// have nothing in common though every two of them do, so it isn't enough that no votes clash.
+fn common_ground(
+  forest: [List<Leaf>],
+  standings: [Standing],
+  peaks: [Peak],
+  region: [Domain],
+) -> Ground {
   proved require standings.size == forest.size
   proved require every tree in 0..forest.size { is_current(forest[tree], standings[tree], region) }
   claim never panics
@@ -274,7 +302,7 @@ fn common_ground(forest: [List<Leaf>], standings: [Standing], region: [Domain]) 
     condition.is_about(region) and condition.is_open(region)
   }
 
-  var part = copy region
+  var part = peaks.map(peak => peak.place)
   for tree, leaves in forest {
     for condition in leaves[standings[tree].best].path {
       if not condition.is_possible(part) { return :blocked(condition) }

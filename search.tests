@@ -1,9 +1,7 @@
-import random { Rng }
-import ./labels { Labels }
+import random
 import ./reasons { Field, Tree, among, leaf, split }
 import ./worlds {
-  every_label, every_number, every_record, every_value, plain_score, plain_verdict, random_record,
-  small_model,
+  every_record, plain_score, plain_verdict, random_domain, random_record, small_model,
 }
 
 fn find_flip(
@@ -12,19 +10,10 @@ fn find_flip(
   take region: List<Domain>,
   record: [Int],
 ) -> List<Int>? {
-  Question { model, record, verdict, max_steps: none }.find_flip(region)
+  Question.new(model, record, verdict, none).find_flip(region)
 }
 
 fn whole(model: Model) -> List<Domain> { model.fields.map(field => field.domain()) }
-
-// It has two random values, the numbers between them, and maybe more labels.
-fn random_domain(edit rng: Rng, field: Field) -> Domain {
-  values = every_value(field)
-  chosen = [values[rng.below(values.size)], values[rng.below(values.size)]]
-  labels = Labels.of(every_label(field).filter(label => chosen.has(label) or rng.below(2) == 0))
-  numbers = every_number(field).filter(number => chosen.has(number))
-  Domain { low: numbers.first() else 1, high: numbers.last() else 0, labels }
-}
 
 test "a flip is found exactly when the region has one" (seed: u64, verdict: Verdict) {
   var rng = random.new(seed)

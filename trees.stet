@@ -95,6 +95,17 @@ pub fn mark_fields(tree: Tree, edit is_asked: List<Bool>) {
   mark_fields(split.right, edit is_asked)
 }
 
+// Finds the field that the tree splits on, if there's just one.
+pub fn only_field(tree: Tree) -> Int? {
+  :split(split) = tree else return none
+  if splits_only_on(tree, split.field) { split.field } else { none }
+}
+
+fn splits_only_on(tree: Tree, field: Int) -> Bool {
+  :split(split) = tree else return true
+  split.field == field and splits_only_on(split.left, field) and splits_only_on(split.right, field)
+}
+
 pub spec fn fits(tree: Tree, field_count: Int) -> Bool {
   :split(split) = tree else return true
   0 <= split.field < field_count

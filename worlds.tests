@@ -2,7 +2,9 @@
 // code with the package.
 
 import random { Rng }
+import ./labels { Labels }
 import ./reasons { Field, Model, Split, Tree, Verdict, among, leaf, split }
+import ./regions { Domain }
 
 pub fn between(edit rng: Rng, low: Int, high: Int) -> Int { low + rng.below(high - low + 1) }
 
@@ -102,6 +104,15 @@ fn tree_after(model: Model, start: [Int]) -> Tree {
 
 pub fn random_record(edit rng: Rng, model: Model) -> List<Int> {
   model.fields.map(field => every_value(field)[rng.below(every_value(field).size)])
+}
+
+// It has two random values, the numbers between them, and maybe more labels.
+pub fn random_domain(edit rng: Rng, field: Field) -> Domain {
+  values = every_value(field)
+  chosen = [values[rng.below(values.size)], values[rng.below(values.size)]]
+  labels = Labels.of(every_label(field).filter(label => chosen.has(label) or rng.below(2) == 0))
+  numbers = every_number(field).filter(number => chosen.has(number))
+  Domain { low: numbers.first() else 1, high: numbers.last() else 0, labels }
 }
 
 pub fn every_number(field: Field) -> List<Int> {

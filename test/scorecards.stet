@@ -125,7 +125,7 @@ fn run_drawn(edit rng: Rng, field_count: Int, band_count: Int, bonus_count: Int)
   threshold = score - field_count * band_count / 4
   var sentences = Set<Text>()
   for (form, trees) in [("bands", bands), ("stumps", stumps), ("chains", chains)] {
-    model = Model.new(fields, trees + bonuses, threshold)
+    model = Model.new(copy fields, trees + copy bonuses, threshold)
     title = "{field_count} fields of {band_count} {form}, and {bonus_count} bonuses"
     reason = prompt_reason(title, model, record)
     check_reason(model, reason, edit rng)

@@ -98,7 +98,9 @@ test "a sentence marks a low end that the search gave up on" {
 }
 
 test "a sentence marks a high end that the search gave up on" {
-  model = years_and_cards([stump(0, 7, -1, 0), split(0, 1, leaf(-1), stump(0, 8, 2, 0))])
+  // The cut on cards is never missed, but it keeps the search from adding these trees up first.
+  trees = [stump(0, 7, -1, 0), split(0, 1, leaf(-1), stump(0, 8, 2, 0))]
+  model = years_and_cards(trees.map(tree => split(1, 9, tree, leaf(0))))
   expect "{explain(model, [6, 0], max_steps: 1)}"
     == "yes, because years is from 2 to 7 (the range may reach higher)"
   expect "{explain(model, [6, 0])}" == "yes, because years is from 2 to 8"
