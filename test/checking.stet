@@ -10,6 +10,10 @@ pub fn check_reason(model: Model, reason: Reason, edit rng: Rng) {
     if model.verdict(corner) != reason.verdict { panic("a reason isn't enough") }
   }
 
+  check_examples(model, reason)
+}
+
+pub fn check_examples(model: Model, reason: Reason) {
   for fact in reason.facts {
     ends: List<Evidence?> = [fact.without, fact.below, fact.above, fact.missing?.against]
     for evidence in ends + fact.choices.map(choice => choice.against) {
