@@ -3,7 +3,7 @@
 import random
 import ./worlds {
   every_label, every_number, every_record, every_value, plain_verdict, random_record, small_model,
-  small_scorecard, with_a_tree_for_each_leaf, with_one_tree, with_units,
+  small_scorecard, with_a_tree_for_each_leaf, with_one_tree, with_units, with_unused_fields,
 }
 
 fn is_within(facts: [Fact], record: [Int]) -> Bool {
@@ -169,5 +169,16 @@ test "a sentence depends on the scores, and not on how they're divided among tre
     sentence = "{explain(model, record)}"
     expect "{explain(with_a_tree_for_each_leaf(model), record)}" == sentence
     expect "{explain(with_one_tree(model), record)}" == sentence
+  }
+}
+
+test "fields that no tree uses never change a sentence" (seed: u64) {
+  var rng = random.new(seed)
+  model = small_model(edit rng, has_labels: each(false, true))
+  record = random_record(edit rng, model)
+  (wide, padded) = with_unused_fields(edit rng, model, record)
+  limits: List<Size?> = [none, 0, 1, 2]
+  for max_steps in limits {
+    expect "{explain(wide, padded, max_steps)}" == "{explain(model, record, max_steps)}"
   }
 }

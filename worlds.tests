@@ -102,8 +102,37 @@ fn tree_after(model: Model, start: [Int]) -> Tree {
   tree
 }
 
+// The same model and record, with some more fields of any kind before, between and after theirs.
+pub fn with_unused_fields(edit rng: Rng, model: Model, record: [Int]) -> (Model, List<Int>) {
+  var fields = List<Field>(), values = List<Int>(), positions = List<Int>()
+  for at in 0..=record.size {
+    while rng.below(2) == 0 {
+      unused = random_field(edit rng, "unused {fields.size}", has_labels: true)
+      values.push(random_value(edit rng, unused))
+      fields.push(unused)
+    }
+
+    if at == record.size { break }
+    positions.push(fields.size)
+    fields.push(model.fields[at])
+    values.push(record[at])
+  }
+
+  (Model.new(fields, model.trees.map(tree => moved(tree, positions)), model.threshold), values)
+}
+
+fn moved(tree: Tree, positions: [Int]) -> Tree {
+  :split(fork) = tree else return tree
+  (left, right) = (moved(fork.left, positions), moved(fork.right, positions))
+  :split(Split { ..fork, field: positions[fork.field], left, right })
+}
+
+fn random_value(edit rng: Rng, field: Field) -> Int {
+  every_value(field)[rng.below(every_value(field).size)]
+}
+
 pub fn random_record(edit rng: Rng, model: Model) -> List<Int> {
-  model.fields.map(field => every_value(field)[rng.below(every_value(field).size)])
+  model.fields.map(field => random_value(edit rng, field))
 }
 
 // It has two random values, the numbers between them, and maybe more labels.

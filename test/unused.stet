@@ -1,15 +1,21 @@
 // Checks that fields that no tree uses don't hold a reason up.
 
 import random { Rng }
-import reasons { Model, explain }
+import reasons { Field, Model, Split, Tree, among, explain, leaf, split }
 import ./checking { check_examples, check_outline, check_sentence, prompt_reason }
-import ./training { binned_fields, boosted, random_record }
+import ./training { binned_fields, boosted, mixed_fields, random_record }
 
 const field_count = 262_144
 
 fn main() {
   var rng = random.new(1)
   run_padded(edit rng)
+
+  // The first takes many steps, and the second many searches.
+  run_scattered(edit rng, "a trained model", boosted(edit rng, mixed_fields([6]), 100, 4))
+  branch = Field.with_choices("branch", List.filled_by(20_000, at => "b{at}"))
+  tree = among(0, [17, 4999], split(1, 9, leaf(0), leaf(-1)), leaf(1))
+  run_scattered(edit rng, "20000 choices", Model.new([branch] + binned_fields(1), [tree], 1))
 }
 
 fn run_padded(edit rng: Rng) {
@@ -26,4 +32,29 @@ fn run_padded(edit rng: Rng) {
     check_sentence(reason, "{explain(narrow, record)}")
     check_examples(wide, reason)
   }
+}
+
+// Puts a model's fields at random places, in their order, among unused ones of every kind.
+fn run_scattered(edit rng: Rng, title: Str, narrow: Model) {
+  var fields = List.filled_by(field_count, at => match at % 3 {
+    0 => Field.with_choices("unused {at}", ["a", "b", "c"])
+    1 => Field { name: "unused {at}", low: 0, high: 9, missing: -1 }
+    else => Field { name: "unused {at}", low: 0, high: 9 }
+  })
+
+  stride = field_count / narrow.fields.size
+  positions = List.filled_by(narrow.fields.size, at => at * stride + rng.below(stride))
+  for at, position in positions { fields[position] = narrow.fields[at] }
+  wide = Model.new(fields, narrow.trees.map(tree => moved(tree, positions)), narrow.threshold)
+
+  record = random_record(edit rng, wide.fields)
+  reason = prompt_reason("{title}, among {field_count} fields", wide, record)
+  check_sentence(reason, "{explain(narrow, positions.map(position => record[position]))}")
+  check_examples(wide, reason)
+}
+
+fn moved(tree: Tree, positions: [Int]) -> Tree {
+  :split(fork) = tree else return tree
+  (left, right) = (moved(fork.left, positions), moved(fork.right, positions))
+  :split(Split { ..fork, field: positions[fork.field], left, right })
 }
