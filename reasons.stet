@@ -154,7 +154,7 @@ pub fn explain(model: Model, record: [Int], max_steps: Size? = none) -> Reason f
   }
 
   // Every search has the caller's limit, which find_flip claims to keep to.
-  claim before Question.find_flip(asked, _) { asked.max_steps == max_steps }
+  claim before Question.find_flip(asked, _, _, _) { asked.max_steps == max_steps }
 
   // No model can multiply that limit by its number of cuts, by the size of its ranges, or by fields
   // that it doesn't use. A field takes one search to free, and at most 80 for each end, and one for
@@ -286,11 +286,10 @@ fn try_to_free(question: Question, edit region: List<Domain>, field: Int) -> Evi
   proved require question.record.size == region.size
   claim question.model.encloses(region)
 
-  var freed = copy region
-  freed[field] = question.model.fields[field].domain()
-  found = question.find_flip(freed) catch OutOfSteps {} { return :undecided }
+  whole = question.model.fields[field].domain()
+  found = question.find_flip(region, field, whole) catch OutOfSteps {} { return :undecided }
   if found is some(flip) { return :flips(flip) }
-  region[field] = question.model.fields[field].domain()
+  region[field] = whole
   none
 }
 

@@ -106,7 +106,7 @@ pub fn nearest(region: [Domain], record: [Int]) -> List<Int> {
   List.filled_by(region.size, field => region[field].nearest(record[field]))
 }
 
-fn Domain.nearest(self, value: Int) -> Int {
+pub fn Domain.nearest(self, value: Int) -> Int {
   if @labels.has(value) { return value }
   if @has_numbers() { value.clamp(@low, @high) } else { @labels.list()[0] }
 }

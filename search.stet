@@ -9,7 +9,6 @@ part proofs/search
 
 import ./ballots { Ballot }
 import ./cards { Peak }
-import ./fields { point_of }
 import ./leaves {
   Aim, Leaf, are_apart, can_hold, is_in_bounds, is_out_of_reach, is_ranked, meets, next_reachable,
   paths_clash, ranked_leaves, settled_score,
@@ -39,13 +38,17 @@ fn Question.goal(self) -> i128 { @plan.aim.gain(@model.threshold) + Int(@verdict
 
 pub data OutOfSteps {}
 
-// Returns a flip that's in the region, or none if there isn't one. Where its values are free to,
-// they stay close to the record's.
-pub fn Question.find_flip(self, take region: List<Domain>) -> List<Int>? fails OutOfSteps {
-  proved require @model.encloses(region) and @record.size == region.size
+// Returns a flip that's in the region once the field has this domain in place of its own, or none
+// if there isn't one. Where its values are free to, they stay close to the record's.
+pub fn Question.find_flip(self, region: [Domain], field: Int, domain: Domain) -> List<Int>?
+    fails OutOfSteps {
+  spec searched = region.with_item_at(field, domain)
+
+  proved require 0 <= field < region.size and @record.size == region.size
+  proved require @model.encloses(region) and @model.fields[field].encloses(domain)
   claim never panics except ["deep recursion"]
-  claim if succeeds and result is none { @is_safe(old region) }
-  claim if succeeds and result is some(flip) { contains(old region, flip) and @flips(flip) }
+  claim if succeeds and result is none { @is_safe(searched) }
+  claim if succeeds and result is some(flip) { contains(searched, flip) and @flips(flip) }
   claim if @max_steps is none { succeeds }
 
   // It never takes more than max_steps, and only gives up once it has taken them all.
@@ -53,43 +56,39 @@ pub fn Question.find_flip(self, take region: List<Domain>) -> List<Int>? fails O
     if fails { bound.calls.size == limit } else { bound.calls.size <= limit }
   }
 
-  aim = @plan.aim
+  // There may be very many other fields, so they're only visited to write out a flip.
+  domains = @plan.asked.map(each => if each == field { domain } else { region[each] })
+  part = try search(@plan, @goal(), domains, @max_steps)
+  var flip = nearest(region, @record)
+  flip[field] = domain.nearest(@record[field])
+  for slot, each in @plan.asked { flip[each] = part[slot].nearest(@record[each]) }
+  flip
+}
 
+// Returns a part of a region of the plan's fields where it gains the goal or more, if there is one.
+fn search(plan: Plan, goal: i128, take region: List<Domain>, max_steps: Size?) -> List<Domain>?
+    fails OutOfSteps {
   // A tree that gives the whole region one score is left out of the search.
   var forest = List<List<Leaf>>(), settled: i128 = 0
-  for at, tree in @plan.trees {
+  for at, tree in plan.trees {
     invariant region == old region and -(at << 63) <= settled <= at << 63
     invariant every point: List<Value> {
       if covers(region, point) {
-        @plan.trees[..at].sum(each => aim.gain_of(each, point))
+        plan.trees[..at].sum(each => plan.aim.gain_of(each, point))
           == settled + total_gain(forest, point)
       }
     }
 
     match settled_score(tree, region) {
-      some(score) => settled += aim.gain(score)
-      none => forest.push(ranked_leaves(tree, aim, edit region))
+      some(score) => settled += plan.aim.gain(score)
+      none => forest.push(ranked_leaves(tree, plan.aim, edit region))
     }
   }
 
-  goal = @goal() - settled
-  peaks = List.filled_by(region.size, field => @plan.cards[field].peak(region[field]))
+  peaks = List.filled_by(region.size, field => plan.cards[field].peak(region[field]))
   standings = List.filled(forest.size, Standing { best: 0, runner_up: 1 })
-  var ballot = Ballot.new(region.size), steps_left = @max_steps
-  prove every record: List<Int> {
-    if contains(region, record) {
-      covers(region, point_of(@model.fields, record))
-        and @flips(record) == (total_gain(forest, point_of(@model.fields, record)) >= goal)
-        and @model.allows(record)
-    }
-  } by {
-    has_point(@model, region, record)
-  }
-
-  part = try explore(forest, goal, region, standings, peaks, edit ballot, edit steps_left)
-  flip = nearest(part, @record)
-  proof has_point(@model, part, flip)
-  flip
+  var ballot = Ballot.new(region.size), steps_left = max_steps
+  explore(forest, goal - settled, region, standings, peaks, edit ballot, edit steps_left)
 }
 
 pub fn Question.is_flip(self, example: [Int]) -> Bool {

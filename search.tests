@@ -4,13 +4,8 @@ import ./worlds {
   every_record, plain_score, plain_verdict, random_domain, random_record, small_model,
 }
 
-fn find_flip(
-  model: Model,
-  verdict: Verdict,
-  take region: List<Domain>,
-  record: [Int],
-) -> List<Int>? {
-  Question.new(model, record, verdict, none).find_flip(region)
+fn find_flip(model: Model, verdict: Verdict, region: [Domain], record: [Int]) -> List<Int>? {
+  Question.new(model, record, verdict, none).find_flip(region, 0, region[0])
 }
 
 fn whole(model: Model) -> List<Domain> { model.fields.map(field => field.domain()) }

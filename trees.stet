@@ -40,6 +40,27 @@ pub fn score(tree: Tree, fields: [Field], record: [Int]) -> Int {
   }
 }
 
+pub fn score_at(tree: Tree, point: [Value]) -> Int {
+  match tree {
+    :leaf(points) => points
+    :split(split) if split.sends_left(point[split.field]) => score_at(split.left, point)
+    :split(split) => score_at(split.right, point)
+  }
+}
+
+// The same tree, with slots[field] in place of each field.
+pub fn renumbered(tree: Tree, slots: [Int]) -> Tree {
+  :split(split) = tree else return tree
+  :split(Split {
+    field: slots[split.field],
+    cut: split.cut,
+    left: renumbered(split.left, slots),
+    right: renumbered(split.right, slots),
+    missing_goes_left: split.missing_goes_left,
+    choices: split.choices,
+  })
+}
+
 // Finds a field that the tree asks about, and that a record of this size doesn't have.
 pub fn unknown_field(tree: Tree, field_count: Int) -> Int? {
   claim (result is none) == fits(tree, field_count)

@@ -59,9 +59,8 @@ pub fn stretch(question: Question, edit region: List<Domain>, field: Int, side: 
     decreases gap
 
     reach = if retreats < max_retreats { end } else { halfway(end, safe_end) }
-    var beyond = copy region
-    beyond[field] = Domain.between(safe_end + side.outward, reach)
-    found = question.find_flip(beyond) catch OutOfSteps {} {
+    beyond = Domain.between(safe_end + side.outward, reach)
+    found = question.find_flip(region, field, beyond) catch OutOfSteps {} {
       end = halfway(safe_end, reach)
       obstacle = :undecided
       continue
@@ -186,9 +185,8 @@ fn obstacle_to(
   // A search might give up on a label that's already known to flip the verdict.
   if without is :flips(flip) and flip[field] == label { return without }
 
-  var moved = copy region
-  moved[field] = Domain.of_labels(Labels.of([label]))
-  found = question.find_flip(moved) catch OutOfSteps {} { return :undecided }
+  moved = Domain.of_labels(Labels.of([label]))
+  found = question.find_flip(region, field, moved) catch OutOfSteps {} { return :undecided }
   :flips(try found)
 }
 
