@@ -2,10 +2,11 @@
 
 import random { Rng }
 import reasons { Field, Model, Tree, among, leaf, split }
-import ./checking { check_sentence, prompt_reason }
+import ./checking { check_outline, check_reason, check_sentence, prompt_reason }
 
 fn main() {
   var rng = random.new(1)
+  run_postal_codes(edit rng)
   run_lookup()
   for most_points in [1, 100, 1_000_000] { run_drawn_lookup(edit rng, most_points) }
 }
@@ -17,6 +18,32 @@ fn choice_field(name: Str, count: Int) -> Field {
 fn one_of(choices: [Int]) -> Text {
   names = choices.map(choice => "c{choice}")
   "{names[..names.size - 1].join(", ")} or {names[names.size - 1]}"
+}
+
+fn small_field(name: Str) -> Field { Field { name, low: 0, high: 31 } }
+
+fn run_postal_codes(edit rng: Rng) {
+  trees = List.filled_by(
+    100,
+    t => among(
+      0,
+      List.filled_by(200, j => (199 * t + 7 * j * j + j * t) % 40_000),
+      split(1, t % 31, leaf(t % 19 - 9), leaf(7 * t % 19 - 9)),
+      split(2, 5 * t % 31, leaf(3 * t % 19 - 9), leaf(11 * t % 19 - 9)),
+    ),
+  )
+
+  model = Model.new([choice_field("f0", 40_000), small_field("f1"), small_field("f2")], trees, 0)
+  reason = prompt_reason("40000 choices in 100 trees", model, [0, 3, 3])
+  check_outline(
+    reason,
+    2,
+    "no, because f0 is anything but c1267, c1607, c4007, ",
+    ", c39479 or c39607 and f2 is from 2 to 7",
+  )
+  left_out = reason.facts[0].choices.count(choice => choice.against is not none)
+  if left_out != 44 { panic("{left_out} choices were left out") }
+  check_reason(model, reason, edit rng)
 }
 
 // One tree that gives each choice of the first field its points.
