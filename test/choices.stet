@@ -2,11 +2,16 @@
 
 import random { Rng }
 import reasons { Field, Model, Tree, among, leaf, split }
+import ./training { random_record }
 import ./checking { check_outline, check_reason, check_sentence, prompt_reason }
 
 fn main() {
   var rng = random.new(1)
   run_postal_codes(edit rng)
+  for set_size in [200, 25_000] {
+    for position in [0, 2] { run_drawn_codes(edit rng, set_size, position) }
+  }
+
   run_lookup()
   for most_points in [1, 100, 1_000_000] { run_drawn_lookup(edit rng, most_points) }
 }
@@ -44,6 +49,23 @@ fn run_postal_codes(edit rng: Rng) {
   left_out = reason.facts[0].choices.count(choice => choice.against is not none)
   if left_out != 44 { panic("{left_out} choices were left out") }
   check_reason(model, reason, edit rng)
+}
+
+// Draws a model like that one, with the choices at this position among the fields.
+fn run_drawn_codes(edit rng: Rng, set_size: Int, position: Int) {
+  var fields: List<Field> = [small_field("x"), small_field("y")]
+  fields.insert(position, choice_field("code", 40_000))
+  numbers = [0, 1, 2].filter(field => field != position)
+  trees = List.filled_by(100, _ => {
+    stumps = numbers.map(
+      field => split(field, rng.below(31), leaf(rng.below(19) - 9), leaf(rng.below(19) - 9))
+    )
+    among(position, List.filled_by(set_size, _ => Int(rng.below(40_000))), stumps[0], stumps[1])
+  })
+
+  model = Model.new(fields, trees, 0)
+  title = "40000 choices as field {position}, in sets of up to {set_size}"
+  check_reason(model, prompt_reason(title, model, random_record(edit rng, model.fields)), edit rng)
 }
 
 // One tree that gives each choice of the first field its points.
