@@ -7,7 +7,7 @@ part proofs/ballots
 
 import ./cards { Peak }
 import ./polls {
-  Dispute, Vote, best_label, label_dispute, number_loss, poll_stake, stake_against,
+  Dispute, Vote, least_label_loss, label_dispute, number_loss, poll_stake, stake_against,
   stake_against_numbers,
 }
 import ./regions { Condition, Domain, Side, Value, covers }
@@ -209,7 +209,7 @@ fn least_value_loss(tallies: [Tally], votes: [Vote], domain: Domain, peak: Peak)
   }
 
   if domain.labels.is_empty() { return least_field_loss(tallies, domain, peak) }
-  (_, least) = best_label(votes, domain.labels.list(), peak)
+  least = least_label_loss(votes, domain.labels, peak)
   if domain.has_numbers() {
     min(least, least_field_loss(tallies, domain, peak) + number_loss(votes))
   } else {
@@ -257,7 +257,7 @@ fn cell_end(tallies: [Tally], count: Int, domain: Domain) -> Int {
 
 // Finds the split where the most is at stake on both sides, since splitting there lowers the bounds
 // of both halves. Returns its better supported side, or none if it finds no votes that clash.
-pub fn Ballot.hottest_dispute(self, region: [Domain], peaks: [Peak]) -> Condition? {
+pub fn Ballot.hottest_dispute(self, region: [Domain], peaks: [Peak], slack: i128) -> Condition? {
   proved require @is_open_in(region)
   claim never panics
   claim if result is some(chosen) { chosen.is_about(region) and chosen.is_open(region) }
@@ -266,7 +266,8 @@ pub fn Ballot.hottest_dispute(self, region: [Domain], peaks: [Peak]) -> Conditio
   for field, tallies in @tallies {
     proof has_small_fields(@tallies, field)
     if tallies.is_empty() and @poll(field).is_empty() { continue }
-    dispute = dispute_in(tallies, @poll(field), field, region[field], peaks[field]) else continue
+    dispute =
+      dispute_in(tallies, @poll(field), field, region[field], peaks[field], slack) else continue
     if hottest is some(earlier) and dispute.heat <= earlier.heat { continue }
     hottest = dispute
   }
@@ -274,7 +275,14 @@ pub fn Ballot.hottest_dispute(self, region: [Domain], peaks: [Peak]) -> Conditio
   hottest?.condition
 }
 
-fn dispute_in(tallies: [Tally], votes: [Vote], field: Int, domain: Domain, peak: Peak) -> Dispute? {
+fn dispute_in(
+  tallies: [Tally],
+  votes: [Vote],
+  field: Int,
+  domain: Domain,
+  peak: Peak,
+  slack: i128,
+) -> Dispute? {
   proved require is_rising(tallies) and are_counts(tallies) and has_few_votes(tallies)
   proved require field_stake(tallies) <= max_stake
   proved require every tally in tallies { domain.low <= tally.cut < domain.high }
@@ -284,7 +292,7 @@ fn dispute_in(tallies: [Tally], votes: [Vote], field: Int, domain: Domain, peak:
   }
 
   if domain.labels.is_empty() { return hottest_cut(tallies, field) }
-  dispute = try label_dispute(votes, field, domain, peak)
+  dispute = try label_dispute(votes, field, domain, peak, slack)
 
   // Unless a vote bars all the numbers, they're only in dispute if votes clash at a cut.
   if votes.any(vote => vote.bars_numbers) { dispute } else { hottest_cut(tallies, field) }

@@ -13,7 +13,7 @@ fn Ballot.loss_without_cards(self, region: [Domain]) -> i128 {
 
 fn Ballot.dispute_without_cards(self, region: [Domain]) -> Condition? {
   card = Card.new([], :raise)
-  @hottest_dispute(region, region.map(domain => card.peak(domain)))
+  @hottest_dispute(region, region.map(domain => card.peak(domain)), slack: 0)
 }
 
 fn ballot_of(votes: [CutVote]) -> Ballot {

@@ -27,6 +27,16 @@ pub fn Labels.of(take rising: List<Int>) -> Labels {
   Labels { members: Frozen.of(Members { rising, bits }) }
 }
 
+fn Labels.of_bits(take bits: BitSet) -> Labels {
+  claim never panics
+  claim every label: Int { result.list().has(label) == (old bits).has(label) }
+
+  rising = bits.list().map(label => Int(label))
+  highest = rising.last() else return Labels.empty()
+  if highest / 64 >= rising.size { return Labels.of(rising) }
+  Labels { members: Frozen.of(Members { rising, bits }) }
+}
+
 fn bits_of(labels: [Int]) -> BitSet {
   proved require every label in labels { 0 <= label <= 1 << 56 }
   claim every label: Int { result.has(label) == labels.has(label) }
@@ -90,15 +100,52 @@ pub inline fn Labels.intersection(self, other: Labels) -> Labels {
   claim never panics
   claim result.list() == @list().filter(label => other.list().has(label))
 
-  if @is_empty() { return Labels.empty() }
-  Labels.of(@list().filter(label => other.has(label)))
+  members = @members else return Labels.empty()
+  if members.bits is some(bits) and other.members?.bits is some(others) {
+    var common = copy bits
+    common.retain_all(others)
+    return Labels.of_bits(common)
+  }
+
+  if other.list().size < members.rising.size {
+    Labels.of(other.list().filter(label => @has(label)))
+  } else {
+    Labels.of(members.rising.filter(label => other.has(label)))
+  }
 }
 
 pub fn Labels.difference(self, other: Labels) -> Labels {
   claim never panics
   claim result.list() == @list().filter(label => not other.list().has(label))
 
-  Labels.of(@list().filter(label => not other.has(label)))
+  bits = @members?.bits else return Labels.of(@list().filter(label => not other.has(label)))
+  var rest = copy bits
+  if other.members?.bits is some(others) {
+    rest.remove_all(others)
+  } else {
+    for label in other.list() { rest.remove(label) }
+  }
+
+  Labels.of_bits(rest)
+}
+
+// The labels that are in the set.
+pub fn Labels.among(self, set: Set<Int>) -> Labels {
+  claim never panics
+  claim every label: Int {
+    result.list().has(label) == (@list().has(label) and set.has(label))
+  }
+
+  if @members?.bits is some(bits) and set.size < @list().size {
+    var common = BitSet.new()
+    for label in set {
+      if bits.has(label) { common.add(label) }
+    }
+
+    return Labels.of_bits(common)
+  }
+
+  Labels.of(@list().filter(label => set.has(label)))
 }
 
 pub spec fn is_rising(labels: [Int]) -> Bool {

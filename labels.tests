@@ -20,6 +20,7 @@ test "labels agree with plain lists" (first: List<Pick>, second: List<Pick>, pic
     expect a.overlaps(b) == ones.any(each => others.has(each))
     expect a.has_all(b) == others.all(each => ones.has(each))
     expect a.intersection(b).list() == labels_of(ones.filter(each => others.has(each))).list()
+    expect a.among(Set.of(b.list())).list() == a.intersection(b).list()
     expect a.difference(b).list() == labels_of(ones.filter(each => not others.has(each))).list()
   }
 }

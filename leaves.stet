@@ -157,10 +157,11 @@ fn side_of(split: Split, side: Side, domain: Domain) -> Condition {
   }
 
   var condition = Condition { field: split.field, cut: split.cut, side }
-  if not domain.labels.is_empty() {
-    condition.labels = Labels.of(
-      domain.labels.list().filter(label => split.sends_left(:label(label)) == (side is :left))
-    )
+  if split.choices is some(set) {
+    left = domain.labels.among(set)
+    condition.labels = if side is :left { left } else { domain.labels.difference(left) }
+  } else if split.missing_goes_left == (side is :left) {
+    condition.labels = domain.labels
   }
 
   condition

@@ -1,9 +1,12 @@
-// The votes on a field whose domain has labels. Labels have no order, so each one is weighed
-// against every vote.
+// The votes on a field whose domain has labels. Labels have no order, so each one's loss is
+// worked out.
 
 import ./cards { Peak }
 import ./labels { Labels }
 import ./regions { Condition, Domain }
+
+// Up to this many labels, it's quickest to weigh each against every vote.
+const few_labels = 64
 
 // It's pleased by these labels. `bars_numbers` says that it's pleased by none of the domain's
 // numbers.
@@ -25,21 +28,52 @@ pub fn number_loss(votes: [Vote]) -> i128 {
   loss
 }
 
-// Returns the label that loses least, and what it loses, in votes and by falling short of the peak.
-pub fn best_label(votes: [Vote], labels: [Int], peak: Peak) -> (Int, i128) {
-  proved require not labels.is_empty()
-  claim never panics
-  claim 0 <= result.1 <= poll_stake(votes)
-  claim every label in labels { result.1 <= stake_against(votes, label) }
+// The least that any of the labels loses, in votes and by falling short of the peak.
+pub fn least_label_loss(votes: [Vote], labels: Labels, peak: Peak) -> i128 {
+  losses = label_losses(votes, labels, peak)
+  losses[position_of_least(losses)]
+}
 
-  var best = labels[0], least = label_loss(votes, best) + peak.label_loss(best)
-  for label in labels[1..] {
-    if least == 0 { break }
-    loss = label_loss(votes, label) + peak.label_loss(label)
-    if loss < least { (best, least) = (label, loss) }
+fn position_of_least(losses: [i128]) -> Int {
+  var best = 0
+  for at, loss in losses {
+    if loss < losses[best] { best = at }
   }
 
-  (best, least)
+  best
+}
+
+// What each of the labels loses, in their order.
+fn label_losses(votes: [Vote], labels: Labels, peak: Peak) -> List<i128> {
+  list = labels.list()
+  if list.size <= few_labels or list[0] < 0 or list[list.size - 1] / 64 >= list.size {
+    return list.map(label => label_loss(votes, label) + peak.label_loss(label))
+  }
+
+  losses = loss_table(votes, labels)
+  list.map(label => losses[label] + peak.label_loss(label))
+}
+
+// The stakes that each of the labels goes against, indexed by the label. A vote usually pleases
+// very few labels or nearly all, so this only visits its exceptions.
+fn loss_table(votes: [Vote], labels: Labels) -> List<i128> {
+  list = labels.list()
+  var losses = List.filled(list[list.size - 1] + 1, i128(0)), shared: i128 = 0
+  for vote in votes {
+    if 2 * vote.labels.list().size < list.size {
+      shared += vote.stake
+      add_to_each(edit losses, labels.intersection(vote.labels), -i128(vote.stake))
+    } else {
+      add_to_each(edit losses, labels.difference(vote.labels), vote.stake)
+    }
+  }
+
+  add_to_each(edit losses, labels, shared)
+  losses
+}
+
+fn add_to_each(edit losses: List<i128>, labels: Labels, amount: i128) {
+  for label in labels.list() { losses[label] += amount }
 }
 
 fn label_loss(votes: [Vote], label: Int) -> i128 {
@@ -55,9 +89,15 @@ fn label_loss(votes: [Vote], label: Int) -> i128 {
   loss
 }
 
-// Proposes to split off the best label, with any others that every vote treats as it does. That
-// settles all those votes at once. Returns none if the best label pleases every vote.
-pub fn label_dispute(votes: [Vote], field: Int, domain: Domain, peak: Peak) -> Dispute? {
+// Proposes to split off the best label, with some that are like it. Returns none if it pleases
+// every vote. The region's bound is `slack` more than it needs to be.
+pub fn label_dispute(
+  votes: [Vote],
+  field: Int,
+  domain: Domain,
+  peak: Peak,
+  slack: i128,
+) -> Dispute? {
   proved require not domain.labels.is_empty()
   claim never panics
   claim if result is some(dispute) {
@@ -65,19 +105,48 @@ pub fn label_dispute(votes: [Vote], field: Int, domain: Domain, peak: Peak) -> D
   }
 
   labels = domain.labels.list()
-  (best, _) = best_label(votes, labels, peak)
+  losses = label_losses(votes, domain.labels, peak)
+  least = position_of_least(losses)
+  best = labels[least]
   if votes.all(vote => vote.labels.has(best)) { return none }
 
-  alike = labels.filter(label => votes.all(vote => vote.labels.has(label) == vote.labels.has(best)))
-
   // The smaller the share of the labels that's split off, the more splits the field will take.
-  var pleased = 0.0
-  for vote in votes {
-    if vote.labels.has(best) { pleased += F64(vote.stake) }
+  heat = label_heat(votes, best) / F64(labels.size)
+  if labels.size <= few_labels {
+    // Every vote treats these as it does the best, so this settles all those votes at once.
+    alike =
+      labels.filter(label => votes.all(vote => vote.labels.has(label) == vote.labels.has(best)))
+    share = F64(alike.size)
+    return dispute_on(field, domain, Labels.of(alike), heat * share)
   }
 
-  heat = (F64(label_loss(votes, best)) + 1.0) * (pleased + 1.0) * F64(alike.size) / F64(labels.size)
-  condition = Condition { field, cut: domain.high, side: :right, labels: Labels.of(alike) }
+  // If most labels lose too much, one step rules them all out, and the later steps are far cheaper.
+  var hopeful = List<Int>()
+  for at, label in labels {
+    if losses[at] - losses[least] <= slack { hopeful.push(label) }
+  }
+
+  if 2 * hopeful.size <= labels.size {
+    return dispute_on(field, domain, Labels.of(hopeful), F64.infinity())
+  }
+
+  // Splitting off a few at a time could take thousands of splits. This takes one for each vote.
+  against = votes.filter(vote => not vote.labels.has(best))
+  heaviest = try against.max_by(vote => vote.stake)
+  dispute_on(field, domain, domain.labels.difference(heaviest.labels), heat)
+}
+
+fn label_heat(votes: [Vote], label: Int) -> F64 {
+  var pleased = 0.0
+  for vote in votes {
+    if vote.labels.has(label) { pleased += F64(vote.stake) }
+  }
+
+  (F64(label_loss(votes, label)) + 1.0) * (pleased + 1.0)
+}
+
+fn dispute_on(field: Int, domain: Domain, take labels: Labels, heat: F64) -> Dispute? {
+  condition = Condition { field, cut: domain.high, side: :right, labels }
   if condition.divides(domain) { Dispute { condition, heat } } else { none }
 }
 

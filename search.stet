@@ -132,8 +132,9 @@ fn explore(
   decreases extent(region)
 
   if steps_left is some(steps) { steps_left = Size.of(steps - 1) else fail OutOfSteps {} }
-  if bound(forest, region, peaks, edit standings, edit ballot) < goal { return none }
-  favorite = match ballot.hottest_dispute(region, peaks) {
+  slack = bound(forest, region, peaks, edit standings, edit ballot) - goal
+  if slack < 0 { return none }
+  favorite = match ballot.hottest_dispute(region, peaks, slack) {
     some(disputed) => disputed
     none => match take common_ground(forest, standings, peaks, region) {
       :found(part) => return part

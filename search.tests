@@ -1,7 +1,8 @@
-import random
+import random { Rng }
 import ./reasons { Field, Tree, among, leaf, split }
 import ./worlds {
-  every_record, plain_score, plain_verdict, random_domain, random_record, small_model,
+  crowded_model, every_record, plain_score, plain_verdict, random_domain, random_record,
+  small_model,
 }
 
 fn find_flip(model: Model, verdict: Verdict, region: [Domain], record: [Int]) -> List<Int>? {
@@ -33,6 +34,16 @@ test "a flip is found exactly when the region has one" (seed: u64, verdict: Verd
 test "the very highest and lowest scores are found, and nothing beyond them" (seed: u64) {
   var rng = random.new(seed)
   model = small_model(edit rng, has_labels: each(false, true))
+  check_extremes(edit rng, model)
+}
+
+test "they're found among hundreds of choices too" (seed: u64) {
+  var rng = random.new(seed)
+  model = crowded_model(edit rng)
+  check_extremes(edit rng, model)
+}
+
+fn check_extremes(edit rng: Rng, model: Model) {
   near = random_record(edit rng, model)
   scores = every_record(model).map(record => plain_score(model, record)).sorted()
   (lowest, highest) = (scores[0], scores[scores.size - 1])

@@ -31,6 +31,19 @@ pub fn small_scorecard(edit rng: Rng, has_labels: Bool) -> Model {
   Model.new(model.fields, trees, model.threshold)
 }
 
+// A model whose first field has too many choices to weigh one at a time. Its sets may have few of
+// them or most.
+pub fn crowded_model(edit rng: Rng) -> Model {
+  count = between(edit rng, 65, 300)
+  fields: List<Field> = [
+    Field.with_choices("f0", List.filled_by(count, at => "c{at}")),
+    Field { name: "f1", low: -1, high: 2 },
+  ]
+
+  trees = List.filled_by(8, _ => random_tree(edit rng, fields, [0, 1], 9, 3))
+  Model.new(fields, trees, between(edit rng, -15, 15))
+}
+
 // A code may be next to the range, or far from it, on either side.
 fn random_field(edit rng: Rng, name: Str, has_labels: Bool) -> Field {
   low = between(edit rng, -2, 0)

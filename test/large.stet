@@ -54,14 +54,14 @@ fn main() {
   deep = Model.new(copy line, [rising, falling], 100_000)
   run("2 trees of depth 100000", deep, [[3], [200_000]], edit rng)
 
-  // Under a split on a second field, they're searched as trees, and not added up first.
-  gated = deep.trees.map(tree => split(1, 9, tree, leaf(0)))
-  two = Model.new(line + [Field { name: "gate", low: 0, high: 9 }], gated, 100_000)
-  run("2 trees of depth 100000, on 2 fields", two, [[3, 0], [200_000, 0]], edit rng)
-
   run_million_names()
   run_million_units()
   run_labels(edit rng)
+
+  // Under a split on a second field, the deep trees are searched as trees, and not added up first.
+  gated = deep.trees.map(tree => split(1, 9, tree, leaf(0)))
+  two = Model.new(line + [Field { name: "gate", low: 0, high: 9 }], gated, 100_000)
+  run("2 trees of depth 100000, on 2 fields", two, [[3, 0], [200_000, 0]], edit rng)
 }
 
 fn run_labels(edit rng: Rng) {
