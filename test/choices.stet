@@ -85,8 +85,8 @@ fn run_lookup() {
   }
 }
 
-// Draws a lookup, and writes it as one tree and as a tree for each choice. One more tree splits on
-// the choices and on a second field, but never changes the score.
+// Draws a lookup, and writes it as one tree, as a tree for each choice, and as part of a tree that
+// splits on a second field too. One more tree splits on both, but never changes the score.
 fn run_drawn_lookup(edit rng: Rng, most_points: Int) {
   all = List.filled_by(30_000, at => Int(at))
   points = all.map(_ => Int(rng.below(most_points + 1)))
@@ -97,13 +97,14 @@ fn run_drawn_lookup(edit rng: Rng, most_points: Int) {
   rest = all.filter(at => points[at] < threshold)
   words = if rest.size < enough.size { "anything but {one_of(rest)}" } else { one_of(enough) }
 
-  forms: List<List<Tree>> = [
-    [lookup(points)],
-    all.map(at => among(0, [at], leaf(points[at]), leaf(0))),
+  forms: List<(Str, List<Tree>)> = [
+    ("one tree", [lookup(points)]),
+    ("a tree for each", all.map(at => among(0, [at], leaf(points[at]), leaf(0)))),
+    ("a larger tree", [split(1, 4, lookup(points), lookup(points))]),
   ]
-  for trees in forms {
+  for (form, trees) in forms {
     model = Model.new(copy fields, trees + [copy idle], threshold)
-    title = "30000 choices with up to {most_points} points, in {trees.size} trees"
+    title = "30000 choices with up to {most_points} points, in {form}"
     check_sentence(prompt_reason(title, model, [enough[0], 0]), "yes, because f0 is {words}")
   }
 }
