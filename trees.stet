@@ -48,10 +48,10 @@ pub fn score_at(tree: Tree, point: [Value]) -> Int {
   }
 }
 
-// The same tree, with slots[field] in place of each field.
+// A tree that gives the same scores, with slots[field] in place of each field.
 pub fn renumbered(tree: Tree, slots: [Int]) -> Tree {
   :split(split) = tree else return tree
-  :split(Split {
+  balanced(Split {
     field: slots[split.field],
     cut: split.cut,
     left: renumbered(split.left, slots),
@@ -59,6 +59,29 @@ pub fn renumbered(tree: Tree, slots: [Int]) -> Tree {
     missing_goes_left: split.missing_goes_left,
     choices: split.choices,
   })
+}
+
+// A long chain of sets on one field, as a lookup table has, would be walked for each choice. So a
+// set is paired with the next under their union, unless that's at least twice its size. Done from
+// the bottom up, that leaves a tree that's about as deep as the logarithm of the chain's length.
+fn balanced(take first: Split) -> Tree {
+  both = first.union_with_next() else return :split(first)
+  Split { field, cut, left, right, missing_goes_left, choices } = take first
+  :split(next) = take right else never
+  pair = Split { field, cut, left, right: take next.left, missing_goes_left, choices }
+  balanced(Split {
+    field,
+    cut: max(cut, next.cut),
+    left: :split(pair),
+    right: take next.right,
+    choices: both,
+  })
+}
+
+fn Split.union_with_next(self) -> Set<Int>? {
+  :split(next) = @right else return none
+  (set, more) = (try @choices, try next.choices)
+  if next.field == @field and more.size < 2 * set.size { set.union(more) } else { none }
 }
 
 // Finds a field that the tree asks about, and that a record of this size doesn't have.
