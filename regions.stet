@@ -68,7 +68,10 @@ pub inline fn Condition.is_possible(self, region: [Domain]) -> Bool {
 }
 
 // Whether some records in the region meet the condition, and some don't.
-pub fn Condition.is_open(self, region: [Domain]) -> Bool { @divides(region[@field]) }
+pub inline fn Condition.is_open(self, region: [Domain]) -> Bool {
+  domain = region[@field]
+  @divides_numbers(domain) or (not domain.labels.is_empty() and @divides(domain))
+}
 
 pub fn Condition.divides(self, domain: Domain) -> Bool {
   if @divides_numbers(domain) { return true }
