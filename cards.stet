@@ -27,7 +27,7 @@ pub fn Card.new(trees: [read Tree], aim: Aim) -> Card {
   var jumps = List<Jump>(), labels = LabelGains {}
   for tree in trees {
     add_jumps(tree, aim, Int.min_value(), Int.max_value(), edit jumps)
-    labels.add(label_gains(tree, aim))
+    labels.add(label_gains(tree, aim).value)
   }
 
   jumps.sort_by_int(jump => jump.at)
@@ -68,10 +68,11 @@ fn bands_of(jumps: [Jump]) -> List<Band> {
   bands
 }
 
-// It only visits the choices that the tree's sets list, so a long chain of them is quick.
-fn label_gains(tree: Tree, aim: Aim) -> LabelGains {
+// It only visits the choices that the tree's sets list, so a long chain of them is quick. The box
+// halves the stack that a deep tree takes.
+fn label_gains(tree: Tree, aim: Aim) -> Box<LabelGains> {
   match tree {
-    :leaf(score) => LabelGains { rest: aim.gain(score) }
+    :leaf(score) => Box.of(LabelGains { rest: aim.gain(score) })
     :split(split) => {
       set = split.choices
         else return label_gains(if split.missing_goes_left { split.left } else { split.right }, aim)

@@ -51,11 +51,17 @@ pub fn score_at(tree: Tree, point: [Value]) -> Int {
 // A tree that gives the same scores, with slots[field] in place of each field.
 pub fn renumbered(tree: Tree, slots: [Int]) -> Tree {
   :split(split) = tree else return tree
+  rebuilt(split, slots[split.field], renumbered(split.left, slots), renumbered(split.right, slots))
+}
+
+// It's marked `simd` only to keep it from being inlined, which would add to the stack that a deep
+// tree takes.
+simd fn rebuilt(split: Split, field: Int, take left: Tree, take right: Tree) -> Tree {
   balanced(Split {
-    field: slots[split.field],
+    field,
     cut: split.cut,
-    left: renumbered(split.left, slots),
-    right: renumbered(split.right, slots),
+    left,
+    right,
     missing_goes_left: split.missing_goes_left,
     choices: split.choices,
   })
