@@ -5,7 +5,7 @@
 
 part proofs/ballots
 
-import ./cards { Peak }
+import ./cards { Peak, are_peaks, shortfall }
 import ./polls {
   Dispute, Vote, least_label_loss, label_dispute, number_loss, poll_stake, stake_against,
   stake_against_numbers,
@@ -174,11 +174,11 @@ fn add_vote(edit tallies: List<Tally>, condition: Condition, stake: u64) {
 // The least that any record loses, where a record loses the stakes of the votes that it goes
 // against, and whatever it falls short of the cards' peaks.
 pub fn Ballot.least_loss(self, region: [Domain], peaks: [Peak]) -> i128 {
-  proved require @is_open_in(region)
+  proved require @is_open_in(region) and are_peaks(peaks, region)
   claim never panics
   claim 0 <= result <= @stake()
   claim every point: List<Value> {
-    if covers(region, point) { result <= @loss(point) }
+    if covers(region, point) { result <= @loss(point) + shortfall(peaks, peaks.size, point) }
   }
 
   var total: i128 = 0
@@ -187,7 +187,9 @@ pub fn Ballot.least_loss(self, region: [Domain], peaks: [Peak]) -> i128 {
       <= total
       <= stake_of(@tallies[..field]) + stake_of_polls(@polls[..min(field, @polls.size)])
     invariant every point: List<Value> {
-      if covers(region, point) { total <= loss_before(@tallies, @polls, field, point) }
+      if covers(region, point) {
+        total <= loss_before(@tallies, @polls, field, point) + shortfall(peaks, field, point)
+      }
     }
 
     proof has_small_fields(@tallies, field)
@@ -202,10 +204,17 @@ fn least_value_loss(tallies: [Tally], votes: [Vote], domain: Domain, peak: Peak)
   proved require is_rising(tallies)
     and are_counts(tallies)
     and field_stake(tallies) + poll_stake(votes) <= max_stake
+  proved require peak.is_of(domain)
+    and every tally in tallies { domain.low <= tally.cut < domain.high }
   claim never panics
-  claim 0 <= result <= field_stake(tallies) + poll_stake(votes)
+  claim 0 <= result <= field_stake(tallies) + poll_stake(votes) by {
+    loses_only_stakes(tallies, votes, peak)
+  }
+
   claim every value: Value {
-    if domain.covers(value) { result <= value_loss(tallies, votes, value) }
+    if domain.covers(value) {
+      result <= value_loss(tallies, votes, value) + peak.loss(value)
+    }
   }
 
   if domain.labels.is_empty() { return least_field_loss(tallies, domain, peak) }
@@ -217,12 +226,16 @@ fn least_value_loss(tallies: [Tally], votes: [Vote], domain: Domain, peak: Peak)
   }
 }
 
-// Starts with a value that's left of every cut, and moves it past one cut at a time.
+// Starts with the numbers that are left of every cut, and moves past one cut at a time.
 fn least_field_loss(tallies: [Tally], domain: Domain, peak: Peak) -> i128 {
   proved require is_rising(tallies) and are_counts(tallies) and field_stake(tallies) <= max_stake
+  proved require domain.has_numbers() and peak.is_of(domain)
+  proved require every tally in tallies { domain.low <= tally.cut < domain.high }
   claim never panics
-  claim 0 <= result <= field_stake(tallies)
-  claim every number: Int { result <= field_loss(tallies, number) }
+  claim 0 <= result <= field_stake(tallies) + (1 << 120)
+  claim every number in domain.low..=domain.high {
+    result <= field_loss(tallies, number) + peak.loss(:number(number))
+  }
 
   var loss: i128 = 0
   for at, tally in tallies {
@@ -233,18 +246,19 @@ fn least_field_loss(tallies: [Tally], domain: Domain, peak: Peak) -> i128 {
   }
 
   proof has_small_parts(tallies, 0)
+  proof is_past_cuts(tallies, 0, domain.low, cell_end(tallies, 0, domain))
   var least = loss + peak.least_loss(domain.low, cell_end(tallies, 0, domain))
   for at, tally in tallies {
-    invariant loss == loss_past(tallies, at) and 0 <= least <= field_stake(tallies)
-    invariant every passed in 0..=at { least <= loss_past(tallies, passed) }
+    invariant loss == loss_past(tallies, at) and 0 <= least <= field_stake(tallies) + (1 << 120)
+    invariant every number in domain.low..=cell_end(tallies, at, domain) {
+      least <= field_loss(tallies, number) + peak.loss(:number(number))
+    }
 
+    (low, high) = (tally.cut + 1, cell_end(tallies, at + 1, domain))
     proof has_small_parts(tallies, at + 1)
+    proof is_past_cuts(tallies, at + 1, low, high)
     loss += tally.left.stake - tally.right.stake
-    least = min(least, loss + peak.least_loss(tally.cut + 1, cell_end(tallies, at + 1, domain)))
-  }
-
-  prove every number: Int { least <= field_loss(tallies, number) } by {
-    is_past_some_cuts(tallies, number)
+    least = min(least, loss + peak.least_loss(low, high))
   }
 
   least
@@ -258,7 +272,7 @@ fn cell_end(tallies: [Tally], count: Int, domain: Domain) -> Int {
 // Finds the split where the most is at stake on both sides, since splitting there lowers the bounds
 // of both halves. Returns its better supported side, or none if it finds no votes that clash.
 pub fn Ballot.hottest_dispute(self, region: [Domain], peaks: [Peak], slack: i128) -> Condition? {
-  proved require @is_open_in(region)
+  proved require @is_open_in(region) and are_peaks(peaks, region)
   claim never panics
   claim if result is some(chosen) { chosen.is_about(region) and chosen.is_open(region) }
 
@@ -286,6 +300,7 @@ fn dispute_in(
   proved require is_rising(tallies) and are_counts(tallies) and has_few_votes(tallies)
   proved require field_stake(tallies) <= max_stake
   proved require every tally in tallies { domain.low <= tally.cut < domain.high }
+  proved require peak.is_of(domain)
   claim never panics
   claim if result is some(dispute) {
     dispute.condition.field == field and dispute.condition.divides(domain)

@@ -7,8 +7,9 @@ import ./leaves { Aim }
 import ./regions { Domain, Value }
 import ./trees { Tree }
 
-// The bands are in rising order, and have every Int between them.
 pub type Card { bands: List<Band>, labels: LabelGains, pub readonly tree_count: Size }
+  claim are_tiled(@bands, Int.max_value() + 1) and @labels.is_small(@tree_count)
+  claim every band in @bands { is_small(band.gain, @tree_count) }
 
 // The numbers from low to high, including both, all have this gain.
 data Band { low: Int, high: Int, gain: i128 }
@@ -24,18 +25,66 @@ pub data Peak { card: read Card, gain: i128, place: Domain }
 
 // Adds up some trees that all split on just one field.
 pub fn Card.new(trees: [read Tree], aim: Aim) -> Card {
+  claim never panics except ["deep recursion"]
+  claim result.tree_count == trees.size
+  claim every value: Value {
+    result.gain_of(value) == trees.sum(tree => aim.gain_for(tree, value))
+  }
+
   var jumps = List<Jump>(), labels = LabelGains {}
-  for tree in trees {
+  for at, tree in trees {
+    invariant are_small(jumps) and labels.is_small(at)
+    invariant every number: Int {
+      if is_int(number) {
+        rise_to(jumps, number) == trees[..at].sum(each => aim.gain_for(each, :number(number)))
+          and is_small(rise_to(jumps, number), at)
+      }
+    }
+
+    invariant every label: Int {
+      if is_int(label) {
+        labels.gain_of(label) == trees[..at].sum(each => aim.gain_for(each, :label(label)))
+      }
+    }
+
     add_jumps(tree, aim, Int.min_value(), Int.max_value(), edit jumps)
     labels.add(label_gains(tree, aim).value)
   }
 
   jumps.sort_by_int(jump => jump.at)
-  Card { bands: bands_of(jumps), labels, tree_count: trees.size }
+  bands = bands_of(jumps)
+  prove every number: Int {
+    if is_int(number) { gain_in(bands, number) == rise_to(jumps, number) }
+  }
+
+  prove every number: Int {
+    if is_int(number) {
+      rise_to(jumps, number) == trees.sum(tree => aim.gain_for(tree, :number(number)))
+    }
+  }
+
+  card = Card { bands, labels, tree_count: trees.size }
+  prove every value: Value {
+    card.gain_of(value) == trees.sum(tree => aim.gain_for(tree, value))
+  } by {
+    cases value
+  }
+
+  card
 }
 
 // Adds jumps that give the numbers from low to high the tree's gain, and leave the rest alone.
 fn add_jumps(tree: Tree, aim: Aim, low: Int, high: Int, edit jumps: List<Jump>) {
+  proved require low <= high and are_small(jumps)
+  claim never panics except ["deep recursion"]
+  claim are_small(jumps)
+  claim every number: Int {
+    if is_int(number) {
+      rise_to(jumps, number) - rise_to(old jumps, number)
+        == if low <= number <= high { aim.gain_for(tree, :number(number)) } else { 0 }
+    }
+  }
+
   match tree {
     :leaf(score) => {
       jumps.push(Jump { at: low, rise: aim.gain(score) })
@@ -54,9 +103,19 @@ fn add_jumps(tree: Tree, aim: Aim, low: Int, high: Int, edit jumps: List<Jump>) 
 }
 
 fn bands_of(jumps: [Jump]) -> List<Band> {
+  proved require are_small(jumps) and jumps.sorted((a, b) => a.at < b.at)
+  claim never panics
+  claim are_tiled(result, Int.max_value() + 1)
+  claim every band in result { agrees(band, jumps) }
+
   var bands = List<Band>(), low = Int.min_value(), gain: i128 = 0
-  for jump in jumps {
+  for at, jump in jumps {
+    invariant are_tiled(bands, low) and every band in bands { agrees(band, jumps) }
+    invariant gain == jumps[..at].sum(each => each.rise) and is_small(gain, at)
+    invariant every earlier in 0..at { jumps[earlier].at <= low }
+
     if jump.at > low {
+      proof passes_jumps(jumps, at, low, jump.at - 1)
       bands.push(Band { low, high: jump.at - 1, gain })
       low = jump.at
     }
@@ -64,6 +123,7 @@ fn bands_of(jumps: [Jump]) -> List<Band> {
     gain += jump.rise
   }
 
+  proof passes_jumps(jumps, jumps.size, low, Int.max_value())
   bands.push(Band { low, high: Int.max_value(), gain })
   bands
 }
@@ -71,27 +131,60 @@ fn bands_of(jumps: [Jump]) -> List<Band> {
 // It only visits the choices that the tree's sets list, so a long chain of them is quick. The box
 // halves the stack that a deep tree takes.
 fn label_gains(tree: Tree, aim: Aim) -> Box<LabelGains> {
+  claim never panics except ["deep recursion"]
+  claim result.is_small(1)
+  claim every label: Int {
+    if is_int(label) { result.gain_of(label) == aim.gain_for(tree, :label(label)) }
+  }
+
   match tree {
     :leaf(score) => Box.of(LabelGains { rest: aim.gain(score) })
     :split(split) => {
       set = split.choices
         else return label_gains(if split.missing_goes_left { split.left } else { split.right }, aim)
       var gains = label_gains(split.right, aim)
-      left = label_gains(split.left, aim)
-      for label in set { gains.extras[label] = left.gain(label) - gains.rest }
+      gains.replace(set, label_gains(split.left, aim).value)
       gains
     }
   }
 }
 
-fn LabelGains.gain(self, label: Int) -> i128 { @rest + (@extras.get(label) else 0) }
+fn LabelGains.gain(self, label: Int) -> i128 {
+  proved require @is_small(1 << 56)
+  claim never panics
+  claim result == @gain_of(label)
+
+  @rest + (@extras.get(label) else 0)
+}
+
+// Gives the labels in the set the other's gains.
+fn LabelGains.replace(edit self, set: Set<Int>, other: LabelGains) {
+  proved require @is_small(1) and other.is_small(1)
+  claim never panics
+  claim @is_small(1)
+  claim every label: Int {
+    @gain_of(label) == if set.has(label) { other.gain_of(label) } else { (old self).gain_of(label) }
+  }
+
+  for label in set { @extras[label] = other.gain(label) - @rest }
+}
 
 fn LabelGains.add(edit self, other: LabelGains) {
-  @rest += other.rest
+  proved require @is_small(1 << 56) and other.is_small(1)
+  claim never panics
+  claim @rest == old @rest + other.rest
+  claim every label: Int {
+    @gain_of(label) == (old self).gain_of(label) + other.gain_of(label)
+  }
+
   for label, extra in other.extras { @extras.get_or_insert(label, 0) += extra }
+  @rest += other.rest
 }
 
 pub fn Card.gain(self, value: Value) -> i128 {
+  claim never panics
+  claim result == @gain_of(value) and is_small(result, @tree_count)
+
   match value {
     :number(number) => @best_band(number, number).gain
     :label(label) => @labels.gain(label)
@@ -100,18 +193,32 @@ pub fn Card.gain(self, value: Value) -> i128 {
 
 // The first band that gains most, of those that have a number from low to high.
 fn Card.best_band(self, low: Int, high: Int) -> Band {
+  proved require low <= high
+  claim never panics
+  claim max(low, result.low) <= min(high, result.high) and is_small(result.gain, @tree_count)
+  claim every number in result.low..=result.high { gain_in(@bands, number) == result.gain }
+  claim every number in low..=high { gain_in(@bands, number) <= result.gain }
+
   first = @bands.partition_point(band => band.high < low)
-  var best = @bands[first]
-  for band in @bands[first + 1..] {
-    if band.low > high { break }
-    if band.gain > best.gain { best = band }
+  var best = first
+  for at in first + 1..@bands.size {
+    invariant first <= best < at and @bands[best].low <= high
+    invariant every number in low..=@bands[at - 1].high {
+      gain_in(@bands, number) <= @bands[best].gain
+    }
+
+    if @bands[at].low > high { break }
+    if @bands[at].gain > @bands[best].gain { best = at }
   }
 
-  best
+  @bands[best]
 }
 
 pub fn Card.peak(self, domain: Domain) -> Peak {
   from self
+
+  claim never panics
+  claim identical(result.card, self) and result.is_of(domain)
 
   if @tree_count == 0 { return Peak { card: self, gain: 0, place: domain } }
   if not domain.has_numbers() { return @label_peak(domain.labels) }
@@ -131,18 +238,209 @@ pub fn Card.peak(self, domain: Domain) -> Peak {
 fn Card.label_peak(self, labels: Labels) -> Peak {
   from self
 
+  proved require not labels.is_empty()
+  claim never panics
+  claim identical(result.card, self) and result.is_of(Domain { low: 1, high: 0, labels })
+
   var best = labels.list()[0], gain = @labels.gain(best)
-  for label in labels.list()[1..] {
+  for at, label in labels.list() {
+    invariant labels.list().has(best) and gain == @labels.gain_of(best)
+    invariant every earlier in labels.list()[..at] { @labels.gain_of(earlier) <= gain }
+
     if @labels.gain(label) > gain { (best, gain) = (label, @labels.gain(label)) }
   }
 
   Peak { card: self, gain, place: Domain.of_labels(Labels.of([best])) }
 }
 
+// Returns each card's peak in the region, and their total gain.
+pub fn peaks_of(cards: [Card], region: [Domain]) -> (List<Peak>, i128) {
+  from cards
+
+  proved require cards.size == region.size and cards.sum(card => card.tree_count) <= 1 << 56
+  claim never panics
+  claim are_peaks(result.0, region) and is_small(result.1, 1 << 56)
+  claim every point: List<Value> {
+    if point.size == cards.size {
+      card_gain(cards, point) == result.1 - shortfall(result.0, cards.size, point)
+    }
+  }
+
+  peaks = List.filled_by(cards.size, field => cards[field].peak(region[field]))
+  var total: i128 = 0
+  for field, peak in peaks {
+    invariant is_small(total, cards[..field].sum(card => card.tree_count))
+    invariant every point: List<Value> {
+      if point.size == cards.size {
+        range_list(0, field).sum(each => cards[each].gain_of(point[each]))
+          == total - shortfall(peaks, field, point)
+      }
+    }
+
+    total += peak.gain
+  }
+
+  (peaks, total)
+}
+
+// Finds a field's peak again, in a narrower domain. Returns how far it fell.
+pub fn lower_peak(edit peaks: List<Peak>, field: Int, domain: Domain) -> i128 {
+  proved require 0 <= field < peaks.size and is_small(peaks[field].gain, 1 << 56)
+  proved require every value: Value {
+    if domain.covers(value) { peaks[field].loss(value) >= 0 }
+  }
+
+  claim never panics
+  claim identical(peaks, (old peaks).with_item_at(field, peaks[field]))
+    and peaks[field].is_of(domain)
+  claim result >= 0 and is_small(result, 1 << 57)
+  claim every point: List<Value> {
+    if point.size == peaks.size {
+      shortfall(peaks, peaks.size, point) == shortfall(old peaks, peaks.size, point) - result
+    }
+  }
+
+  lower = peaks[field].card.peak(domain)
+  prove lower.loss(lower.place.sample()) == 0 and peaks[field].loss(lower.place.sample()) >= 0
+  fall = peaks[field].gain - lower.gain
+  peaks[field] = lower
+  prove every point: List<Value> {
+    if point.size == peaks.size {
+      shortfall(peaks, peaks.size, point) == shortfall(old peaks, peaks.size, point) - fall
+    }
+  } by {
+    changes_one_peak(old peaks, peaks, field, point, peaks.size)
+  }
+
+  fall
+}
+
 // How far a label's gain falls short of the peak.
-pub fn Peak.label_loss(self, label: Int) -> i128 { @gain - @card.labels.gain(label) }
+pub fn Peak.label_loss(self, label: Int) -> i128 {
+  proved require is_small(@gain, 1 << 56)
+  claim never panics
+  claim result == @loss(:label(label)) and is_small(result, 1 << 57)
+
+  @gain - @card.labels.gain(label)
+}
 
 // The least that any number from low to high falls short of the peak.
 pub fn Peak.least_loss(self, low: Int, high: Int) -> i128 {
-  @gain - @card.best_band(low, high).gain
+  proved require low <= high and is_small(@gain, 1 << 56)
+  proved require every number in low..=high { @loss(:number(number)) >= 0 }
+  claim never panics
+  claim result >= 0 and is_small(result, 1 << 57)
+  claim every number in low..=high { result <= @loss(:number(number)) }
+
+  band = @card.best_band(low, high)
+  prove @loss(:number(max(low, band.low))) == @gain - band.gain
+  @gain - band.gain
+}
+
+pub spec fn Card.gain_of(self, value: Value) -> Int {
+  match value {
+    :number(number) => gain_in(@bands, number)
+    :label(label) => @labels.gain_of(label)
+  }
+}
+
+// What a point gains from a card for each field.
+pub spec fn card_gain(cards: [Card], point: [Value]) -> Int {
+  range_list(0, min(cards.size, point.size)).sum(field => cards[field].gain_of(point[field]))
+}
+
+pub spec fn Peak.loss(self, value: Value) -> Int { @gain - @card.gain_of(value) }
+
+// How far a point falls short of the peaks of the fields before `end`.
+pub spec fn shortfall(peaks: [Peak], end: Int, point: [Value]) -> Int {
+  range_list(0, min(end, min(peaks.size, point.size))).sum(field => peaks[field].loss(point[field]))
+}
+
+pub spec fn Peak.is_of(self, domain: Domain) -> Bool {
+  @place.is_within(domain)
+    and is_small(@gain, @card.tree_count)
+    and (every value: Value {
+      if domain.covers(value) { @loss(value) >= 0 }
+    })
+    and every value: Value {
+      if @place.covers(value) { @loss(value) == 0 }
+    }
+}
+
+pub spec fn are_peaks(peaks: [Peak], region: [Domain]) -> Bool {
+  peaks.size == region.size and every field in 0..peaks.size { peaks[field].is_of(region[field]) }
+}
+
+// Whether this many trees could add up to the gain.
+pub spec fn is_small(gain: Int, tree_count: Int) -> Bool {
+  -tree_count * (1 << 63) <= gain <= tree_count * (1 << 63)
+}
+
+spec fn is_int(number: Int) -> Bool { Int.min_value() <= number <= Int.max_value() }
+
+spec fn are_small(jumps: [Jump]) -> Bool {
+  every jump in jumps { is_small(jump.rise, 1) }
+}
+
+spec fn LabelGains.is_small(self, tree_count: Int) -> Bool {
+  is_small(@rest, tree_count) and every label: Int { is_small(@gain_of(label), tree_count) }
+}
+
+spec fn LabelGains.gain_of(self, label: Int) -> Int { @rest + (@extras.get(label) else 0) }
+
+spec fn rise_to(jumps: [Jump], number: Int) -> Int {
+  jumps.sum(jump => if jump.at <= number { jump.rise } else { 0 })
+}
+
+spec fn agrees(band: Band, jumps: [Jump]) -> Bool {
+  every number in band.low..=band.high { rise_to(jumps, number) == band.gain }
+}
+
+spec fn gain_in(bands: [Band], number: Int) -> Int {
+  at = bands.find_where(band => number <= band.high) else return 0
+  bands[at].gain
+}
+
+// Whether the bands are in rising order, and have every Int below `end` between them.
+spec fn are_tiled(bands: [Band], end: Int) -> Bool {
+  (every at, band in bands { band.low == start_of(bands, at) and band.low <= band.high })
+    and start_of(bands, bands.size) == end
+    and every j in 0..bands.size {
+      every i in 0..j { bands[i].high < bands[j].low }
+    }
+}
+
+spec fn start_of(bands: [Band], at: Int) -> Int {
+  if 0 < at <= bands.size { bands[at - 1].high + 1 } else { Int.min_value() }
+}
+
+proof fn passes_jumps(jumps: [Jump], count: Int, low: Int, high: Int) {
+  require 0 <= count <= jumps.size
+  require every at in 0..count { jumps[at].at <= low }
+  require every at in count..jumps.size { jumps[at].at > high }
+  claim every number in low..=high {
+    rise_to(jumps, number) == jumps[..count].sum(jump => jump.rise)
+  }
+
+  prove every number in low..=high {
+    rise_to(jumps, number) == jumps[..count].sum(jump => jump.rise)
+  } by {
+    prove rise_to(jumps[..count], number) == jumps[..count].sum(jump => jump.rise)
+    prove rise_to(jumps[count..], number) == 0
+  }
+}
+
+proof fn changes_one_peak(before: [Peak], after: [Peak], field: Int, point: [Value], end: Int) {
+  require before.size == after.size == point.size, 0 <= field < point.size, 0 <= end <= point.size
+  require every other in 0..point.size { other == field or identical(after[other], before[other]) }
+  claim shortfall(after, end, point) - shortfall(before, end, point)
+    == if field < end {
+      after[field].loss(point[field]) - before[field].loss(point[field])
+    } else {
+      0
+    }
+
+  decreases end
+
+  if end > 0 { changes_one_peak(before, after, field, point, end - 1) }
 }

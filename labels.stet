@@ -98,7 +98,13 @@ pub fn Labels.has_all(self, other: Labels) -> Bool {
 
 pub inline fn Labels.intersection(self, other: Labels) -> Labels {
   claim never panics
-  claim result.list() == @list().filter(label => other.list().has(label))
+  claim every label: Int {
+    result.list().has(label) == (@list().has(label) and other.list().has(label))
+  }
+
+  claim result.list() == @list().filter(label => other.list().has(label)) by {
+    are_equal(result.list(), @list().filter(label => other.list().has(label)))
+  }
 
   members = @members else return Labels.empty()
   if members.bits is some(bits) and other.members?.bits is some(others) {
@@ -116,14 +122,26 @@ pub inline fn Labels.intersection(self, other: Labels) -> Labels {
 
 pub fn Labels.difference(self, other: Labels) -> Labels {
   claim never panics
-  claim result.list() == @list().filter(label => not other.list().has(label))
+  claim every label: Int {
+    result.list().has(label) == (@list().has(label) and not other.list().has(label))
+  }
+
+  claim result.list() == @list().filter(label => not other.list().has(label)) by {
+    are_equal(result.list(), @list().filter(label => not other.list().has(label)))
+  }
 
   bits = @members?.bits else return Labels.of(@list().filter(label => not other.has(label)))
   var rest = copy bits
   if other.members?.bits is some(others) {
     rest.remove_all(others)
   } else {
-    for label in other.list() { rest.remove(label) }
+    for at, label in other.list() {
+      invariant every each: Int {
+        rest.has(each) == (bits.has(each) and not other.list()[..at].has(each))
+      }
+
+      rest.remove(label)
+    }
   }
 
   Labels.of_bits(rest)
@@ -139,6 +157,10 @@ pub fn Labels.among(self, set: Set<Int>) -> Labels {
   if @members?.bits is some(bits) and set.size < @list().size {
     var common = BitSet.new()
     for label in set {
+      invariant every each: Int {
+        common.has(each) == (bits.has(each) and set.has(each) and not _rest.has(each))
+      }
+
       if bits.has(label) { common.add(label) }
     }
 
@@ -152,4 +174,13 @@ pub spec fn is_rising(labels: [Int]) -> Bool {
   every j in 0..labels.size {
     every i in 0..j { labels[i] < labels[j] }
   }
+}
+
+proof fn are_equal(first: [Int], second: [Int]) {
+  require is_rising(first), is_rising(second)
+  require every label in first { second.has(label) }
+  require every label in second { first.has(label) }
+  claim first == second
+
+  same_members_sorted(first, second, (a, b) => a < b)
 }

@@ -2,7 +2,7 @@
 
 import ./labels { Labels }
 import ./regions { Condition, Domain, Side, Value, covers, narrow }
-import ./trees { Split, Tree, fits, goes_left, score_of }
+import ./trees { Split, Tree, fits, goes_left, score_for, score_of }
 
 // Whether a search wants the score to be high or low.
 pub type Aim = raise | lower
@@ -232,6 +232,12 @@ pub fn next_reachable(leaves: [Leaf], start: Size, region: [Domain]) -> Size {
 
 pub spec fn Aim.gain_of(self, tree: Tree, point: [Value]) -> Int {
   if self is :raise { score_of(tree, point) } else { -score_of(tree, point) }
+}
+
+pub spec fn Aim.gain_for(self, tree: Tree, value: Value) -> Int {
+  claim -(1 << 63) <= result <= 1 << 63
+
+  if self is :raise { score_for(tree, value) } else { -score_for(tree, value) }
 }
 
 pub spec fn meets(path: [Condition], point: [Value]) -> Bool {

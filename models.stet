@@ -191,15 +191,6 @@ pub fn Model.score(self, record: [Int]) -> i128 fails RecordError {
     if not field.allows(record[at]) { fail :out_of_range(field) }
   }
 
-  @total(record)
-}
-
-// The score of a record that's known to be possible.
-internal fn Model.total(self, record: [Int]) -> i128 {
-  proved require record.size == @fields.size
-  claim never panics except ["deep recursion"]
-  claim result == @total_of(record)
-
   var total: i128 = 0
   for tree in @trees { total += score(tree, @fields, record) }
   total

@@ -1,10 +1,14 @@
 // A model's trees, arranged once for all the searches that a reason takes.
 
-import ./cards { Card }
-import ./fields { Field }
+import ./cards { Card, card_gain, is_small }
+import ./fields { Field, point_of }
+import ./labels { is_rising }
 import ./leaves { Aim }
 import ./models { Model }
-import ./trees { Tree, only_field, renumbered, score_at }
+import ./regions { Value }
+import ./trees {
+  Tree, asks_known_fields, fits, narrowed, only_field, renumbered, score_at, slot_of,
+}
 
 // A plan only has the fields that some tree splits on, and numbers them by their slots in `asked`.
 // A tree that splits on just one field is added to that field's card. The rest are kept as trees.
@@ -14,30 +18,105 @@ pub type Plan {
   pub readonly cards: List<Card>,
   pub readonly trees: List<Tree>,
 }
+  claim is_rising(@asked) and @cards.size == @asked.size
+  claim every tree in @trees { fits(tree, @asked.size) }
+  claim @cards.sum(card => card.tree_count) <= 1 << 56
 
 pub fn Plan.new(model: Model, aim: Aim) -> Plan {
-  var asked = List<Int>(), slots = List<Int>()
-  for field, is_asked in model.asked_fields() {
-    slots.push(asked.size)
-    if is_asked { asked.push(field) }
-  }
+  claim never panics except ["deep recursion"]
+  claim result.aim == aim and result.is_for(model)
 
+  asked = asked_positions(model)
   var groups = List.filled(asked.size, List<read Tree>()), trees = List<Tree>()
-  for tree in model.trees {
+  for at, tree in model.trees {
+    invariant groups.size == asked.size and groups.sum(group => group.size) <= at
+    invariant every each in trees { fits(each, asked.size) }
+    invariant every point: List<Value> {
+      if point.size == model.fields.size {
+        model.trees[..at].sum(each => aim.gain_of(each, point))
+          == group_gain(groups, aim, narrowed(point, asked))
+            + trees.sum(each => aim.gain_of(each, narrowed(point, asked)))
+      }
+    }
+
+    proof asks_known_fields(tree, model.fields.size)
     match only_field(tree) {
-      some(field) => groups[slots[field]].push(tree)
-      none => trees.push(renumbered(tree, slots))
+      some(field) => groups[slot_of(asked, field)].push(tree)
+      none => trees.push(renumbered(tree, asked))
     }
   }
 
-  Plan { aim, asked, cards: groups.map(group => Card.new(group, aim)), trees }
+  Plan { aim, asked, cards: cards_of(groups, aim), trees }
+}
+
+fn asked_positions(model: Model) -> List<Int> {
+  claim never panics except ["deep recursion"]
+  claim is_rising(result)
+  claim every field: Int {
+    result.has(field) == (0 <= field < model.fields.size and model.asks_about(field))
+  }
+
+  var asked = List<Int>()
+  for field, is_asked in model.asked_fields() {
+    if is_asked { asked.push(field) }
+  }
+
+  asked
+}
+
+fn cards_of(groups: [List<read Tree>], aim: Aim) -> List<Card> {
+  claim never panics except ["deep recursion"]
+  claim result.size == groups.size
+    and result.sum(card => card.tree_count) == groups.sum(group => group.size)
+  claim every point: List<Value> { card_gain(result, point) == group_gain(groups, aim, point) }
+
+  groups.map(group => Card.new(group, aim))
 }
 
 // The total gain of a record that's known to be possible.
 pub fn Plan.gain(self, fields: [Field], record: [Int]) -> i128 {
+  proved require record.size == fields.size and every field in @asked { 0 <= field < fields.size }
+  claim never panics except ["deep recursion"]
+  claim result == @gain_of(narrowed(point_of(fields, record), @asked))
+
   point = @asked.map(field => fields[field].value_of(record[field]))
+  prove point == narrowed(point_of(fields, record), @asked)
   var total: i128 = 0
-  for slot, card in @cards { total += card.gain(point[slot]) }
-  for tree in @trees { total += @aim.gain(score_at(tree, point)) }
+  for slot, card in @cards {
+    invariant is_small(total, @cards[..slot].sum(each => each.tree_count))
+    invariant total == range_list(0, slot).sum(each => @cards[each].gain_of(point[each]))
+
+    total += card.gain(point[slot])
+  }
+
+  for at, tree in @trees {
+    invariant is_small(total, (1 << 56) + at)
+    invariant total
+      == card_gain(@cards, point) + @trees[..at].sum(each => @aim.gain_of(each, point))
+
+    total += @aim.gain(score_at(tree, point))
+  }
+
   total
+}
+
+// The point has a value for each slot.
+pub spec fn Plan.gain_of(self, point: [Value]) -> Int {
+  card_gain(@cards, point) + @trees.sum(tree => @aim.gain_of(tree, point))
+}
+
+// Whether every record gains from the plan just what it does from the model's trees.
+pub spec fn Plan.is_for(self, model: Model) -> Bool {
+  opaque
+
+  (every field in @asked { 0 <= field < model.fields.size }) and every point: List<Value> {
+    if point.size == model.fields.size {
+      @gain_of(narrowed(point, @asked)) == model.trees.sum(tree => @aim.gain_of(tree, point))
+    }
+  }
+}
+
+spec fn group_gain(groups: [List<read Tree>], aim: Aim, point: [Value]) -> Int {
+  range_list(0, min(groups.size, point.size))
+    .sum(slot => groups[slot].sum(tree => aim.gain_for(tree, point[slot])))
 }

@@ -1,7 +1,7 @@
 // The votes on a field whose domain has labels. Labels have no order, so each one's loss is
 // worked out.
 
-import ./cards { Peak }
+import ./cards { Peak, is_small }
 import ./labels { Labels }
 import ./regions { Condition, Domain }
 
@@ -30,37 +30,60 @@ pub fn number_loss(votes: [Vote]) -> i128 {
 
 // The least that any of the labels loses, in votes and by falling short of the peak.
 pub fn least_label_loss(votes: [Vote], labels: Labels, peak: Peak) -> i128 {
+  proved require not labels.is_empty() and is_small(peak.gain, 1 << 56)
+  claim never panics
+  claim any label in labels.list() { result == full_loss(votes, peak, label) }
+  claim every label in labels.list() { result <= full_loss(votes, peak, label) }
+
   losses = label_losses(votes, labels, peak)
   losses[position_of_least(losses)]
 }
 
 fn position_of_least(losses: [i128]) -> Int {
-  var best = 0
-  for at, loss in losses {
-    if loss < losses[best] { best = at }
-  }
+  proved require not losses.is_empty()
+  claim never panics
+  claim 0 <= result < losses.size and every loss in losses { losses[result] <= loss }
 
-  best
+  losses.find_min_by(loss => loss) else never
 }
 
 // What each of the labels loses, in their order.
 fn label_losses(votes: [Vote], labels: Labels, peak: Peak) -> List<i128> {
+  proved require not labels.is_empty() and is_small(peak.gain, 1 << 56)
+  claim never panics
+  claim result.size == labels.list().size
+  claim every at, loss in result {
+    loss == full_loss(votes, peak, labels.list()[at]) and is_small(loss, 1 << 59)
+  }
+
   list = labels.list()
   if list.size <= few_labels or list[0] < 0 or list[list.size - 1] / 64 >= list.size {
     return list.map(label => label_loss(votes, label) + peak.label_loss(label))
   }
 
-  losses = loss_table(votes, labels)
+  losses = loss_table(votes, labels, list[list.size - 1] + 1)
   list.map(label => losses[label] + peak.label_loss(label))
 }
 
 // The stakes that each of the labels goes against, indexed by the label. A vote usually pleases
 // very few labels or nearly all, so this only visits its exceptions.
-fn loss_table(votes: [Vote], labels: Labels) -> List<i128> {
-  list = labels.list()
-  var losses = List.filled(list[list.size - 1] + 1, i128(0)), shared: i128 = 0
-  for vote in votes {
-    if 2 * vote.labels.list().size < list.size {
+fn loss_table(votes: [Vote], labels: Labels, size: Size) -> List<i128> {
+  proved require every label in labels.list() { 0 <= label < size }
+  claim never panics
+  claim result.size == size
+  claim every label in labels.list() {
+    result[label] == stake_against(votes, label) and is_small(result[label], 1 << 58)
+  }
+
+  var losses = List.filled(size, i128(0)), shared: i128 = 0
+  for at, vote in votes {
+    invariant losses.size == size and 0 <= shared <= at << 64
+    invariant every loss in losses { is_small(loss, 2 * at) }
+    invariant every label in labels.list() {
+      shared + losses[label] == stake_against(votes[..at], label)
+    }
+
+    if 2 * vote.labels.list().size < labels.list().size {
       shared += vote.stake
       add_to_each(edit losses, labels.intersection(vote.labels), -i128(vote.stake))
     } else {
@@ -73,12 +96,27 @@ fn loss_table(votes: [Vote], labels: Labels) -> List<i128> {
 }
 
 fn add_to_each(edit losses: List<i128>, labels: Labels, amount: i128) {
-  for label in labels.list() { losses[label] += amount }
+  proved require every label in labels.list() { 0 <= label < losses.size }
+  proved require is_small(amount, 1 << 57) and every loss in losses { is_small(loss, 1 << 57) }
+  claim never panics
+  claim losses.size == old losses.size
+  claim every label, loss in losses {
+    loss == old losses[label] + if labels.list().has(label) { amount } else { 0 }
+  }
+
+  for at, label in labels.list() {
+    invariant losses.size == old losses.size
+    invariant every each, loss in losses {
+      loss == old losses[each] + if labels.list()[..at].has(each) { amount } else { 0 }
+    }
+
+    losses[label] += amount
+  }
 }
 
 fn label_loss(votes: [Vote], label: Int) -> i128 {
   claim never panics
-  claim result == stake_against(votes, label) and 0 <= result <= poll_stake(votes)
+  claim result == stake_against(votes, label) and 0 <= result <= votes.size << 64
 
   var loss: i128 = 0
   for vote in votes {
@@ -98,7 +136,7 @@ pub fn label_dispute(
   peak: Peak,
   slack: i128,
 ) -> Dispute? {
-  proved require not domain.labels.is_empty()
+  proved require not domain.labels.is_empty() and is_small(peak.gain, 1 << 56)
   claim never panics
   claim if result is some(dispute) {
     dispute.condition.field == field and dispute.condition.divides(domain)
@@ -150,6 +188,10 @@ fn dispute_on(field: Int, domain: Domain, take labels: Labels, heat: F64) -> Dis
   if condition.divides(domain) { Dispute { condition, heat } } else { none }
 }
 
+pub spec fn full_loss(votes: [Vote], peak: Peak, label: Int) -> Int {
+  stake_against(votes, label) + peak.loss(:label(label))
+}
+
 pub spec fn poll_stake(votes: [Vote]) -> Int {
   claim result >= 0
 
@@ -157,13 +199,13 @@ pub spec fn poll_stake(votes: [Vote]) -> Int {
 }
 
 pub spec fn stake_against_numbers(votes: [Vote]) -> Int {
-  claim result >= 0
+  claim 0 <= result <= poll_stake(votes)
 
   votes.sum(vote => if vote.bars_numbers { Int(vote.stake) } else { 0 })
 }
 
 pub spec fn stake_against(votes: [Vote], label: Int) -> Int {
-  claim result >= 0
+  claim 0 <= result <= poll_stake(votes)
 
   votes.sum(vote => if vote.labels.list().has(label) { 0 } else { Int(vote.stake) })
 }

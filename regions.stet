@@ -134,6 +134,13 @@ pub spec fn Domain.covers(self, value: Value) -> Bool {
   }
 }
 
+// One of the domain's values.
+pub spec fn Domain.sample(self) -> Value {
+  claim @covers(result)
+
+  if @labels.list().first() is some(label) { :label(label) } else { :number(@low) }
+}
+
 pub spec fn Domain.is_within(self, whole: Domain) -> Bool {
   (@low > @high or (whole.low <= @low and @high <= whole.high))
     and every label in @labels.list() { whole.labels.list().has(label) }

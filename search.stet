@@ -8,7 +8,8 @@
 part proofs/search
 
 import ./ballots { Ballot }
-import ./cards { Peak }
+import ./cards { Peak, are_peaks, card_gain, is_small, lower_peak, peaks_of, shortfall }
+import ./fields { point_of }
 import ./leaves {
   Aim, Leaf, are_apart, can_hold, is_in_bounds, is_out_of_reach, is_ranked, meets, next_reachable,
   paths_clash, ranked_leaves, settled_score,
@@ -16,6 +17,7 @@ import ./leaves {
 import ./models { Model, Verdict, has_point }
 import ./plans { Plan }
 import ./regions { Condition, Domain, Value, contains, covers, extent, is_within, narrow, nearest }
+import ./trees { narrowed }
 
 // What all the searches for one reason have in common. A flip is a record that doesn't get this
 // verdict. A step is one region's bound, and each search may take max_steps of them.
@@ -26,6 +28,7 @@ pub type Question {
   pub readonly max_steps: Size?,
   plan: Plan,
 }
+  claim @plan.is_for(@model) and (@plan.aim is :lower) == (@verdict is :yes)
 
 pub fn Question.new(model: Model, record: [Int], verdict: Verdict, max_steps: Size?) -> Question {
   plan = Plan.new(model, if verdict is :yes { :lower } else { :raise })
@@ -58,16 +61,42 @@ pub fn Question.find_flip(self, region: [Domain], field: Int, domain: Domain) ->
 
   // There may be very many other fields, so they're only visited to write out a flip.
   domains = @plan.asked.map(each => if each == field { domain } else { region[each] })
-  part = try search(@plan, @goal(), domains, @max_steps)
+  spec narrow_region = domains
+  prove is_narrowing(domains, searched, @plan.asked)
+  part = search(@plan, @goal(), domains, @max_steps) else {
+    proof rules_out_flips(self, searched, narrow_region)
+    return none
+  }
+
   var flip = nearest(region, @record)
   flip[field] = domain.nearest(@record[field])
-  for slot, each in @plan.asked { flip[each] = part[slot].nearest(@record[each]) }
+  prove contains(searched, flip)
+  for slot, each in @plan.asked {
+    invariant contains(searched, flip)
+    invariant every earlier in 0..slot { part[earlier].has(flip[@plan.asked[earlier]]) }
+
+    flip[each] = part[slot].nearest(@record[each])
+  }
+
+  proof is_a_flip(self, searched, narrow_region, part, flip)
   flip
 }
 
 // Returns a part of a region of the plan's fields where it gains the goal or more, if there is one.
 fn search(plan: Plan, goal: i128, take region: List<Domain>, max_steps: Size?) -> List<Domain>?
     fails OutOfSteps {
+  proved require region.size == plan.asked.size and is_small(goal, 2)
+  claim never panics except ["deep recursion"]
+  claim if succeeds and result is none { gains_less(plan, old region, goal) }
+  claim if succeeds and result is some(part) {
+    is_within(part, old region) and gains_enough(plan, part, goal)
+  }
+
+  claim if max_steps is none { succeeds }
+  claim if max_steps is some(limit) {
+    if fails { bound.calls.size == limit } else { bound.calls.size <= limit }
+  }
+
   // A tree that gives the whole region one score is left out of the search.
   var forest = List<List<Leaf>>(), settled: i128 = 0
   for at, tree in plan.trees {
@@ -85,10 +114,24 @@ fn search(plan: Plan, goal: i128, take region: List<Domain>, max_steps: Size?) -
     }
   }
 
-  peaks = List.filled_by(region.size, field => plan.cards[field].peak(region[field]))
+  (peaks, peak_total) = peaks_of(plan.cards, region)
+  prove every point: List<Value> {
+    if covers(region, point) {
+      plan.gain_of(point) == settled + peak_total + net_gain(forest, peaks, point)
+    }
+  }
+
   standings = List.filled(forest.size, Standing { best: 0, runner_up: 1 })
   var ballot = Ballot.new(region.size), steps_left = max_steps
-  explore(forest, goal - settled, region, standings, peaks, edit ballot, edit steps_left)
+  explore(
+    forest,
+    goal - settled - peak_total,
+    region,
+    standings,
+    peaks,
+    edit ballot,
+    edit steps_left,
+  )
 }
 
 pub fn Question.is_flip(self, example: [Int]) -> Bool {
@@ -103,7 +146,8 @@ pub fn Question.is_flip(self, example: [Int]) -> Bool {
 // down the tree's ranking.
 data Standing { best: Size, runner_up: Size }
 
-// Returns a part of the region where the trees' gains add up to the goal or more, if there is one.
+// Returns a part of the region where the trees' gains, less any shortfall from the cards' peaks,
+// come to the goal or more, if there is one.
 fn explore(
   forest: [List<Leaf>],
   goal: i128,
@@ -114,12 +158,13 @@ fn explore(
   edit steps_left: Size?,
 ) -> List<Domain>? fails OutOfSteps {
   proved require are_valid(forest, standings, region) and are_partitions(forest, region)
-  proved require ballot.field_count() == region.size
+  proved require ballot.field_count() == region.size and are_peaks(peaks, region)
+  proved require is_small(goal, 1 << 58)
   claim never panics except ["deep recursion"]
   claim ballot.field_count() == (old ballot).field_count()
-  claim if succeeds and result is none { falls_short(forest, old region, goal) }
+  claim if succeeds and result is none { falls_short(forest, old peaks, old region, goal) }
   claim if succeeds and result is some(part) {
-    is_within(part, old region) and reaches(forest, part, goal)
+    is_within(part, old region) and reaches(forest, old peaks, part, goal)
   }
 
   claim if old steps_left is none { succeeds and steps_left is none }
@@ -146,15 +191,24 @@ fn explore(
   var favored = copy region, favored_peaks = copy peaks
   _ = narrow(edit favored, favorite)
   _ = narrow(edit region, favorite.opposite(region))
-  favored_peaks[field] = peaks[field].card.peak(favored[field])
-  peaks[field] = peaks[field].card.peak(region[field])
+
+  // The trees have to make up for whatever the field's peak has fallen by.
+  favored_goal = goal + lower_peak(edit favored_peaks, field, favored[field])
+  other_goal = goal + lower_peak(edit peaks, field, region[field])
 
   // allow(deep-input): each level settles one of the splits in the model.
-  explore(forest, goal, favored, copy standings, favored_peaks, edit ballot, edit steps_left)
-    else explore(forest, goal, region, standings, peaks, edit ballot, edit steps_left)
+  explore(
+    forest,
+    favored_goal,
+    favored,
+    copy standings,
+    favored_peaks,
+    edit ballot,
+    edit steps_left,
+  ) else explore(forest, other_goal, region, standings, peaks, edit ballot, edit steps_left)
 }
 
-// Returns a total gain that no record in the region exceeds, and leaves the trees' votes in the
+// Returns a net gain that no record in the region exceeds, and leaves the trees' votes in the
 // ballot.
 fn bound(
   forest: [List<Leaf>],
@@ -164,11 +218,12 @@ fn bound(
   edit ballot: Ballot,
 ) -> i128 {
   proved require are_valid(forest, standings, region) and are_partitions(forest, region)
-  proved require ballot.field_count() == region.size
+  proved require ballot.field_count() == region.size and are_peaks(peaks, region)
   claim never panics
+  claim -(1 << 122) <= result <= 1 << 119
   claim ballot.field_count() == region.size
   claim are_valid(forest, standings, region)
-  claim falls_short(forest, region, result + 1)
+  claim falls_short(forest, peaks, region, result + 1)
 
   claim ballot.is_open_in(region)
 
@@ -198,7 +253,6 @@ fn bound(
     cast_votes(leaves, standings[tree], region, edit ballot)
   }
 
-  for peak in peaks { total += peak.gain }
   total - ballot.least_loss(region, peaks)
 }
 
@@ -290,11 +344,14 @@ fn common_ground(
   peaks: [Peak],
   region: [Domain],
 ) -> Ground {
-  proved require standings.size == forest.size
+  proved require standings.size == forest.size and are_peaks(peaks, region)
   proved require every tree in 0..forest.size { is_current(forest[tree], standings[tree], region) }
   claim never panics
   claim if result is :found(part) {
     is_within(part, region)
+      and (every point: List<Value> {
+        if covers(part, point) { shortfall(peaks, peaks.size, point) == 0 }
+      })
       and every tree in 0..forest.size { is_sure(best_path(forest, standings, tree), part) }
   }
 
@@ -303,8 +360,16 @@ fn common_ground(
   }
 
   var part = peaks.map(peak => peak.place)
+  spec places = part
+  prove is_within(places, region)
   for tree, leaves in forest {
-    for condition in leaves[standings[tree].best].path {
+    invariant is_within(part, places)
+    invariant every earlier in 0..tree { is_sure(best_path(forest, standings, earlier), part) }
+
+    for at, condition in leaves[standings[tree].best].path {
+      invariant is_within(part, places) and is_sure(best_path(forest, standings, tree)[..at], part)
+      invariant every earlier in 0..tree { is_sure(best_path(forest, standings, earlier), part) }
+
       if not condition.is_possible(part) { return :blocked(condition) }
       if condition.is_open(part) { _ = narrow(edit part, condition) }
     }
@@ -334,15 +399,19 @@ spec fn total_gain(forest: [List<Leaf>], point: [Value]) -> Int {
   forest.sum(leaves => gain_at(leaves, point))
 }
 
-spec fn falls_short(forest: [List<Leaf>], region: [Domain], goal: Int) -> Bool {
+spec fn net_gain(forest: [List<Leaf>], peaks: [Peak], point: [Value]) -> Int {
+  total_gain(forest, point) - shortfall(peaks, peaks.size, point)
+}
+
+spec fn falls_short(forest: [List<Leaf>], peaks: [Peak], region: [Domain], goal: Int) -> Bool {
   every point: List<Value> {
-    if covers(region, point) { total_gain(forest, point) < goal }
+    if covers(region, point) { net_gain(forest, peaks, point) < goal }
   }
 }
 
-spec fn reaches(forest: [List<Leaf>], region: [Domain], goal: Int) -> Bool {
+spec fn reaches(forest: [List<Leaf>], peaks: [Peak], region: [Domain], goal: Int) -> Bool {
   every point: List<Value> {
-    if covers(region, point) { total_gain(forest, point) >= goal }
+    if covers(region, point) { net_gain(forest, peaks, point) >= goal }
   }
 }
 

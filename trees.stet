@@ -1,6 +1,7 @@
 // Decision trees, and the score that one gives a record.
 
 import ./fields { Field, point_of }
+import ./labels { is_rising }
 import ./regions { Value }
 
 pub type Tree = leaf(Int) | split(Split)
@@ -41,6 +42,9 @@ pub fn score(tree: Tree, fields: [Field], record: [Int]) -> Int {
 }
 
 pub fn score_at(tree: Tree, point: [Value]) -> Int {
+  proved require fits(tree, point.size)
+  claim result == score_of(tree, point)
+
   match tree {
     :leaf(points) => points
     :split(split) if split.sends_left(point[split.field]) => score_at(split.left, point)
@@ -48,15 +52,57 @@ pub fn score_at(tree: Tree, point: [Value]) -> Int {
   }
 }
 
-// A tree that gives the same scores, with slots[field] in place of each field.
-pub fn renumbered(tree: Tree, slots: [Int]) -> Tree {
+// A tree that gives the same scores, and names each field by its slot among the asked ones.
+pub fn renumbered(tree: Tree, asked: [Int]) -> Tree {
+  proved require is_rising(asked) and every field: Int {
+    if asks(tree, field) { asked.has(field) }
+  }
+
+  claim never panics except ["deep recursion"]
+  claim fits(result, asked.size)
+  claim every point: List<Value> {
+    if fits(tree, point.size) {
+      score_of(result, narrowed(point, asked)) == score_of(tree, point)
+    }
+  }
+
   :split(split) = tree else return tree
-  rebuilt(split, slots[split.field], renumbered(split.left, slots), renumbered(split.right, slots))
+  rebuilt(
+    split,
+    slot_of(asked, split.field),
+    renumbered(split.left, asked),
+    renumbered(split.right, asked),
+  )
+}
+
+pub fn slot_of(asked: [Int], field: Int) -> Int {
+  proved require is_rising(asked) and asked.has(field)
+  claim 0 <= result < asked.size and asked[result] == field
+
+  asked.partition_point(each => each < field)
 }
 
 // It's marked `simd` only to keep it from being inlined, which would add to the stack that a deep
 // tree takes.
 simd fn rebuilt(split: Split, field: Int, take left: Tree, take right: Tree) -> Tree {
+  claim never panics except ["deep recursion"]
+  claim every count: Int {
+    if 0 <= field < count and fits(old left, count) and fits(old right, count) {
+      fits(result, count)
+    }
+  }
+
+  claim every point: List<Value> {
+    if point.get(field) is some(value) {
+      score_of(result, point)
+        == if goes_left(split, value) {
+          score_of(old left, point)
+        } else {
+          score_of(old right, point)
+        }
+    }
+  }
+
   balanced(Split {
     field,
     cut: split.cut,
@@ -71,10 +117,24 @@ simd fn rebuilt(split: Split, field: Int, take left: Tree, take right: Tree) -> 
 // set is paired with the next under their union, unless that's at least twice its size. Done from
 // the bottom up, that leaves a tree that's about as deep as the logarithm of the chain's length.
 fn balanced(take first: Split) -> Tree {
+  claim never panics except ["deep recursion"]
+  claim every count: Int {
+    if fits(:split(old first), count) { fits(result, count) }
+  }
+
+  claim every point: List<Value> {
+    score_of(result, point) == score_of(:split(old first), point)
+  }
+
+  claim terminates
+  decreases right_depth(first.right)
+
   both = first.union_with_next() else return :split(first)
   Split { field, cut, left, right, missing_goes_left, choices } = take first
   :split(next) = take right else never
   pair = Split { field, cut, left, right: take next.left, missing_goes_left, choices }
+
+  // allow(deep-input): the sets that are left in a chain double in size, so there are few.
   balanced(Split {
     field,
     cut: max(cut, next.cut),
@@ -147,11 +207,15 @@ pub fn mark_fields(tree: Tree, edit is_asked: List<Bool>) {
 
 // Finds the field that the tree splits on, if there's just one.
 pub fn only_field(tree: Tree) -> Int? {
+  claim if result is some(field) { asks(tree, field) and depends_only_on(tree, field) }
+
   :split(split) = tree else return none
   if splits_only_on(tree, split.field) { split.field } else { none }
 }
 
 fn splits_only_on(tree: Tree, field: Int) -> Bool {
+  claim if result { depends_only_on(tree, field) }
+
   :split(split) = tree else return true
   split.field == field and splits_only_on(split.left, field) and splits_only_on(split.right, field)
 }
@@ -213,6 +277,40 @@ pub spec fn score_of(tree: Tree, point: [Value]) -> Int {
   }
 }
 
+// The score of a tree that splits on just one field, if that field has this value.
+pub spec fn score_for(tree: Tree, value: Value) -> Int {
+  claim Int.min_value() <= result <= Int.max_value()
+
+  match tree {
+    :leaf(points) => points
+    :split(split) if goes_left(split, value) => score_for(split.left, value)
+    :split(split) => score_for(split.right, value)
+  }
+}
+
+pub spec fn depends_only_on(tree: Tree, field: Int) -> Bool {
+  every point: List<Value> {
+    if point.get(field) is some(value) { score_of(tree, point) == score_for(tree, value) }
+  }
+}
+
+// The point's values for just the asked fields.
+pub spec fn narrowed(point: [Value], asked: [Int]) -> [Value] {
+  claim result.size == asked.size
+  claim every slot, field in asked {
+    if 0 <= field < point.size { result[slot] == point[field] }
+  }
+
+  asked.map(field => point.get(field) else Value.number(0))
+}
+
+spec fn right_depth(tree: Tree) -> Int {
+  claim result >= 0
+
+  :split(split) = tree else return 0
+  1 + right_depth(split.right)
+}
+
 pub spec fn goes_left(split: Split, value: Value) -> Bool {
   match value {
     :number(number) => number <= split.cut
@@ -231,5 +329,17 @@ pub proof fn ignores_unasked(tree: Tree, point: [Value], field: Int, value: Valu
   if tree is :split(split) {
     ignores_unasked(split.left, point, field, value)
     ignores_unasked(split.right, point, field, value)
+  }
+}
+
+pub proof fn asks_known_fields(tree: Tree, field_count: Int) {
+  require fits(tree, field_count)
+  claim every field: Int {
+    if asks(tree, field) { 0 <= field < field_count }
+  }
+
+  if tree is :split(split) {
+    asks_known_fields(split.left, field_count)
+    asks_known_fields(split.right, field_count)
   }
 }

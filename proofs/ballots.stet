@@ -53,15 +53,32 @@ proof fn has_small_parts(tallies: [Tally], at: Int) {
   has_small_sums(tallies[at..])  // The part from `at` on is small for the same reason.
 }
 
-proof fn is_past_some_cuts(tallies: [Tally], number: Int) {
-  require is_rising(tallies)
-  claim any count in 0..=tallies.size { field_loss(tallies, number) == loss_past(tallies, count) }
+proof fn is_past_cuts(tallies: [Tally], count: Int, low: Int, high: Int) {
+  require is_rising(tallies), 0 <= count <= tallies.size
+  require count == 0 or tallies[count - 1].cut < low
+  require count == tallies.size or high <= tallies[count].cut
+  claim every number in low..=high { field_loss(tallies, number) == loss_past(tallies, count) }
 
-  count = tallies.find_where(tally => number <= tally.cut) else tallies.size
+  // A number goes against the left side of each cut that it has passed, and the right of the rest.
+  prove every number in low..=high { field_loss(tallies, number) == loss_past(tallies, count) } by {
+    prove field_loss(tallies[..count], number) == tallies[..count].sum(tally => tally.left.stake)
+    prove field_loss(tallies[count..], number) == tallies[count..].sum(tally => tally.right.stake)
+  }
+}
 
-  // The value goes against the left side of each cut that it has passed, and the right of the rest.
-  prove field_loss(tallies[..count], number) == tallies[..count].sum(tally => tally.left.stake)
-  prove field_loss(tallies[count..], number) == tallies[count..].sum(tally => tally.right.stake)
+// A value that's at the peak can only lose what's at stake in the votes.
+proof fn loses_only_stakes(tallies: [Tally], votes: [Vote], peak: Peak) {
+  require are_counts(tallies)
+  claim any value: Value {
+    peak.place.covers(value)
+      and value_loss(tallies, votes, value) <= field_stake(tallies) + poll_stake(votes)
+  }
+
+  value = peak.place.sample()
+  prove field_stake(tallies) >= 0
+  prove field_loss(tallies, peak.place.low) <= field_stake(tallies)
+  prove peak.place.covers(value)
+    and value_loss(tallies, votes, value) <= field_stake(tallies) + poll_stake(votes)
 }
 
 proof fn changes_one_poll(

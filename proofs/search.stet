@@ -60,11 +60,7 @@ proof fn has_a_leaf_in_reach(leaves: [Leaf], region: [Domain]) {
   require is_partition(leaves, region), region.size <= 1 << 48
   claim any leaf in leaves { not is_out_of_reach(leaf, region) }
 
-  lowest = region.map(domain => match domain.labels.list().first() {
-    some(label) => Value.label(label)
-    none => Value.number(domain.low)
-  })
-
+  lowest = region.map(domain => domain.sample())
   prove covers(region, lowest)
 }
 
@@ -82,4 +78,70 @@ proof fn shuts_out_the_rest(leaves: [Leaf], at: Int, region: [Domain]) {
   prove every point: List<Value> {
     if covers(region, point) { meets(leaves[at].path, point) }
   }
+}
+
+spec fn gains_less(plan: Plan, region: [Domain], goal: Int) -> Bool {
+  every point: List<Value> {
+    if covers(region, point) { plan.gain_of(point) < goal }
+  }
+}
+
+spec fn gains_enough(plan: Plan, region: [Domain], goal: Int) -> Bool {
+  every point: List<Value> {
+    if covers(region, point) { plan.gain_of(point) >= goal }
+  }
+}
+
+// Whether the domains are the region's for just the asked fields.
+spec fn is_narrowing(domains: [Domain], region: [Domain], asked: [Int]) -> Bool {
+  domains.size == asked.size and every slot, field in asked {
+    0 <= field < region.size and identical(domains[slot], region[field])
+  }
+}
+
+// The record's point among the plan's fields.
+spec fn Question.point_for(self, record: [Int]) -> [Value] {
+  narrowed(point_of(@model.fields, record), @plan.asked)
+}
+
+proof fn flips_by_plan(question: Question, record: [Int]) {
+  require question.model.allows(record), record.size <= 1 << 48
+  claim question.flips(record)
+    == (question.plan.gain_of(question.point_for(record)) >= question.goal())
+
+  point = point_of(question.model.fields, record)
+  prove question.plan.gain_of(question.point_for(record))
+    == question.model.trees.sum(tree => question.plan.aim.gain_of(tree, point))
+}
+
+proof fn rules_out_flips(question: Question, region: [Domain], domains: [Domain]) {
+  require question.model.encloses(region), is_narrowing(domains, region, question.plan.asked)
+  require gains_less(question.plan, domains, question.goal())
+  claim question.is_safe(region)
+
+  prove every record: List<Int> {
+    if contains(region, record) { question.model.verdict_of(record) == question.verdict }
+  } by {
+    has_point(question.model, region, record)
+    flips_by_plan(question, record)
+    prove covers(domains, question.point_for(record))
+  }
+}
+
+proof fn is_a_flip(
+  question: Question,
+  region: [Domain],
+  domains: [Domain],
+  part: [Domain],
+  record: [Int],
+) {
+  require question.model.encloses(region), is_narrowing(domains, region, question.plan.asked)
+  require is_within(part, domains), gains_enough(question.plan, part, question.goal())
+  require contains(region, record)
+  require every slot, field in question.plan.asked { part[slot].has(record[field]) }
+  claim question.flips(record)
+
+  has_point(question.model, region, record)
+  flips_by_plan(question, record)
+  prove covers(part, question.point_for(record))
 }
