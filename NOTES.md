@@ -1,11 +1,7 @@
 # Notes
 
 ## Open questions about the spec
-- **What should the words say when rounding would leave out my own value?** The ticket rounds every
-  end inward, so someone whose income is 30500 would be told "yes, because income is at least
-  31000", which is false of them. It allows leaving out "a few numbers that would be enough", but
-  doesn't name rule 3, and none of its cases has such a value. So rule 3 wins: that one end stays
-  exact, as in "income is at least 30001", and the other end is still rounded.
+None.
 
 ## Rules that must always hold
 1. The verdict is the trees' own: yes exactly when their scores add up to the threshold or more.
@@ -31,6 +27,9 @@
     facts and gets the other verdict, unless it's marked undecided. So does missing, where a range
     leaves it out.
 14. A unit never changes my verdict, my facts, their examples or which records match.
+15. Without `max_steps`, my sentence depends on the scores that records get, and not on how those
+    are divided among trees.
+16. Adding fields that no tree uses never changes my sentence.
 
 ## Other rules
 - A field holds a whole number in its range, its code for missing if it has one, or the position of
@@ -52,7 +51,8 @@
   none. A fact whose own value is missing isn't widened.
 - A printed range's low end is rounded up to a multiple of its field's unit, and its high end down.
   Multiples count from 0. An end stays exact if it's the field's own, or if rounding would take it
-  past my own value. So a range with no multiple in it isn't rounded.
+  past my own value, and then the other end is still rounded. So a range with no multiple in it
+  isn't rounded.
 - Printed ends that meet are one number, even if one of them is the field's own: from 0 to 999, with
   a unit of 1000, is "income is 0" for someone whose income is 0.
 - An undecided end is rounded like any other, and keeps its note. The numbers in a refusal are never
@@ -67,6 +67,10 @@
 - The example that shows a fact's need is also the example for the choice, or the missing value,
   that it has. So that one is never undecided.
 - `max_steps` is optional, and is for each search. There's no budget for a whole reason.
+- A scorecard, where no tree splits on two fields, is fully decided with `max_steps: 1`.
+- Each kind of model in the README's table of scorecards, unused fields and long lists of choices
+  gets its reason within 10 s and 1 GB in a native build, at that size, with no limit or with 500
+  steps.
 - A tree of any depth is accepted.
 - Facts are listed in the fields' order.
 - A cut may lie outside its field's range, and a set may be empty, full or have repeats. A branch

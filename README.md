@@ -142,12 +142,13 @@ and then widened, in their order, so list first the ones that you'd rather leave
 
 ## Large models
 
-The search is exact, so at worst its time is exponential in the number of fields. These are times
-for one reason, from the gradient-boosted models in test/large.stet:
+The search is exact, so at worst its time is exponential in the number of fields. **The times here
+are examples, and not limits.** Another model of the same size, or another record, can take far
+longer. These are times for one reason, from the gradient-boosted models in test/large.stet:
 
 | Trees | Depth | Fields | Time |
 |-:|-:|-:|-|
-| 1500 | 1 | 60 | 10 ms |
+| 1500 | 1 | 60 | 1 ms |
 | 100 | 4 | 20 | 10 to 20 ms |
 | 100 | 6 | 20 | 15 to 260 ms |
 | 300 | 4 | 30 | 0.1 to 3 s |
@@ -162,6 +163,18 @@ of which 8 have a code and 8 have choices:
 | 2, 3, 4, 5, 8, 12, 20 and 50 | 60 to 250 ms |
 | 12 | 0.1 to 0.9 s |
 | 30 | 0.2 to 0.8 s, with `max_steps: 500`. Without it, similar models took 0.4 to 17 s. |
+
+The trees that split on just one field are added up before any search, so it doesn't matter how a
+scorecard or a lookup table is divided among trees. Fields that no tree uses are left out of the
+searches. These are from test/scorecards.stet, test/unused.stet and test/choices.stet:
+
+| Model | Time |
+|-|-|
+| A scorecard with 40 fields of 10 bands, and a tree for each band | 1 ms |
+| A scorecard with 300 fields of 100 bands, as stumps | 0.1 s |
+| 300 trees of depth 4 that use 30 of 262,144 fields | 0.2 to 2 s, and 220 MB |
+| One field with 40,000 choices, two small number fields and 100 trees of depth 2 | 0.4 to 1 s |
+| A lookup table of 30,000 choices | 10 ms, or up to 1 s inside a tree that splits on another field |
 
 `explain(model, record, max_steps: 500)` makes each of its searches give up after 500 steps, each of
 which is one pass over the trees. The reason still guarantees the verdict. But it may keep a fact
@@ -182,10 +195,21 @@ splits on, and one more for each choice or code of such a field. Each takes at m
 steps. With 50 such fields, no choices or codes, and `max_steps: 500`, that's 4,025,000. Each search
 also ranks the trees' leaves once, before its first step.
 
-Without a limit, time can also grow with the square of the number of cuts on one field, and memory
-with the number of trees times the depth of a search. Two trees that cancel over 40,000 cuts take
-about 4 s, and 8,000 stumps that cancel over 4,000 fields take 880 MB. With or without a limit, time
-can grow with the product of two fields' numbers of choices. Two that have 5,000 each take 0.5 s.
+These can still be slow or large:
+- **Trees that split on several fields,** when there's no limit. One record took 94 s under another
+  model with 300 trees of depth 4. Giving such a model's fields a code for missing took one from 6 s
+  to 162 s. 25 pairs of fields that each earn one point for agreeing took minutes.
+- **Many cuts on one field in such trees.** Without a limit, time can grow with the square of their
+  number, and two trees that cancel over 40,000 cuts take about 10 s. Memory grows with the number
+  of trees times the depth of a search.
+- **Many choices in deeper trees, or in several fields.** Each choice of a fact takes a search, so
+  even with a limit, time can grow with the product of two fields' numbers of choices. Two that have
+  30,000 each take about 3 s, and so does a scorecard with 300 fields of 100 choices. Fields of
+  3,000 and 1,500 choices in 50 trained trees took 4 to 7 s. 100 random trees of depth 3, with large
+  sets of 40,000 choices, took 1 to 20 s.
+- **Examples.** Each has a value for every field, used or not, which is 2 MB with 262,144 fields. A
+  fact has up to three, and one more for each choice or code that it leaves out. So hundreds of facts
+  or choices take gigabytes in a model that wide.
 
 A tree of any depth is accepted, but one that's too deep panics when the stack runs out. In a native
 program, 650,000 levels worked and 700,000 ran out. A browser or another language's host has far
@@ -231,9 +255,8 @@ in search.stet, and in models.stet and facts.stet. None of them rests on a check
   `Field.with_choices`, `leaf`, `split`, `among`, `Model.new`, scoring, matching or printing.
 
 **Where the proofs stop.**
-- Searches and their steps are counted, but nothing is proved about time. Unused fields and long
-  lists of choices make each step slower, and one call can take minutes even with `max_steps`.
-  REVIEWS.md has examples.
+- Searches and their steps are counted, but nothing is proved about time or memory. Large trees and
+  long lists of choices make each step slower, so `max_steps` doesn't limit a call's time.
 - A `Field` that you write out with choices panics if you also give it a code, a unit or another
   range. That happens before `Model.new` could refuse it, so use `Field.with_choices`.
 - The sentence's proof is for a reason as `explain` returns it, and doesn't cover how a name reads.
@@ -246,6 +269,10 @@ in search.stet, and in models.stet and facts.stet. None of them rests on a check
 It's **only tested** that:
 - A unit changes nothing in a reason but `fact.unit` and the words. The claims above hold for every
   unit, but they don't compare one model's reason with another's.
+- Without `max_steps`, the sentence is the same however the scores are divided among trees. With or
+  without it, adding fields that no tree uses doesn't change the sentence.
+- A scorecard takes one step for each search, and the models in the table of scorecards, unused
+  fields and choices take under 10 s. Their memory is measured by hand.
 - A limit that no search reaches changes nothing, and a search that gives up doesn't discard the
   examples that others find.
 - With `max_steps`, a range that's too hard to check whole is still widened part of the way.
