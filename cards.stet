@@ -53,6 +53,8 @@ pub fn Card.new(trees: [read Tree], aim: Aim) -> Card {
 
   jumps.sort_by_int(jump => jump.at)
   bands = bands_of(jumps)
+
+  // Every number is in a band, and sorting the jumps hasn't changed what they add up to.
   prove every number: Int {
     if is_int(number) { gain_in(bands, number) == rise_to(jumps, number) }
   }
@@ -63,14 +65,7 @@ pub fn Card.new(trees: [read Tree], aim: Aim) -> Card {
     }
   }
 
-  card = Card { bands, labels, tree_count: trees.size }
-  prove every value: Value {
-    card.gain_of(value) == trees.sum(tree => aim.gain_for(tree, value))
-  } by {
-    cases value
-  }
-
-  card
+  Card { bands, labels, tree_count: trees.size }
 }
 
 // Adds jumps that give the numbers from low to high the tree's gain, and leave the rest alone.
@@ -115,7 +110,6 @@ fn bands_of(jumps: [Jump]) -> List<Band> {
     invariant every earlier in 0..at { jumps[earlier].at <= low }
 
     if jump.at > low {
-      proof passes_jumps(jumps, at, low, jump.at - 1)
       bands.push(Band { low, high: jump.at - 1, gain })
       low = jump.at
     }
@@ -123,7 +117,6 @@ fn bands_of(jumps: [Jump]) -> List<Band> {
     gain += jump.rise
   }
 
-  proof passes_jumps(jumps, jumps.size, low, Int.max_value())
   bands.push(Band { low, high: Int.max_value(), gain })
   bands
 }
@@ -202,7 +195,6 @@ fn Card.best_band(self, low: Int, high: Int) -> Band {
   first = @bands.partition_point(band => band.high < low)
   var best = first
   for at in first + 1..@bands.size {
-    invariant first <= best < at and @bands[best].low <= high
     invariant every number in low..=@bands[at - 1].high {
       gain_in(@bands, number) <= @bands[best].gain
     }
@@ -243,9 +235,8 @@ fn Card.label_peak(self, labels: Labels) -> Peak {
   claim identical(result.card, self) and result.is_of(Domain { low: 1, high: 0, labels })
 
   var best = labels.list()[0], gain = @labels.gain(best)
-  for at, label in labels.list() {
+  for label in labels.list() {
     invariant labels.list().has(best) and gain == @labels.gain_of(best)
-    invariant every earlier in labels.list()[..at] { @labels.gain_of(earlier) <= gain }
 
     if @labels.gain(label) > gain { (best, gain) = (label, @labels.gain(label)) }
   }
@@ -333,7 +324,6 @@ pub fn Peak.least_loss(self, low: Int, high: Int) -> i128 {
   claim every number in low..=high { result <= @loss(:number(number)) }
 
   band = @card.best_band(low, high)
-  prove @loss(:number(max(low, band.low))) == @gain - band.gain
   @gain - band.gain
 }
 
@@ -412,22 +402,6 @@ spec fn are_tiled(bands: [Band], end: Int) -> Bool {
 
 spec fn start_of(bands: [Band], at: Int) -> Int {
   if 0 < at <= bands.size { bands[at - 1].high + 1 } else { Int.min_value() }
-}
-
-proof fn passes_jumps(jumps: [Jump], count: Int, low: Int, high: Int) {
-  require 0 <= count <= jumps.size
-  require every at in 0..count { jumps[at].at <= low }
-  require every at in count..jumps.size { jumps[at].at > high }
-  claim every number in low..=high {
-    rise_to(jumps, number) == jumps[..count].sum(jump => jump.rise)
-  }
-
-  prove every number in low..=high {
-    rise_to(jumps, number) == jumps[..count].sum(jump => jump.rise)
-  } by {
-    prove rise_to(jumps[..count], number) == jumps[..count].sum(jump => jump.rise)
-    prove rise_to(jumps[count..], number) == 0
-  }
 }
 
 proof fn changes_one_peak(before: [Peak], after: [Peak], field: Int, point: [Value], end: Int) {

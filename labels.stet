@@ -181,6 +181,4 @@ proof fn are_equal(first: [Int], second: [Int]) {
   require every label in first { second.has(label) }
   require every label in second { first.has(label) }
   claim first == second
-
-  same_members_sorted(first, second, (a, b) => a < b)
 }

@@ -104,14 +104,7 @@ fn add_to_each(edit losses: List<i128>, labels: Labels, amount: i128) {
     loss == old losses[label] + if labels.list().has(label) { amount } else { 0 }
   }
 
-  for at, label in labels.list() {
-    invariant losses.size == old losses.size
-    invariant every each, loss in losses {
-      loss == old losses[each] + if labels.list()[..at].has(each) { amount } else { 0 }
-    }
-
-    losses[label] += amount
-  }
+  for label in labels.list() { losses[label] += amount }
 }
 
 fn label_loss(votes: [Vote], label: Int) -> i128 {

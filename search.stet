@@ -62,7 +62,6 @@ pub fn Question.find_flip(self, region: [Domain], field: Int, domain: Domain) ->
   // There may be very many other fields, so they're only visited to write out a flip.
   domains = @plan.asked.map(each => if each == field { domain } else { region[each] })
   spec narrow_region = domains
-  prove is_narrowing(domains, searched, @plan.asked)
   part = search(@plan, @goal(), domains, @max_steps) else {
     proof rules_out_flips(self, searched, narrow_region)
     return none
@@ -70,9 +69,8 @@ pub fn Question.find_flip(self, region: [Domain], field: Int, domain: Domain) ->
 
   var flip = nearest(region, @record)
   flip[field] = domain.nearest(@record[field])
-  prove contains(searched, flip)
   for slot, each in @plan.asked {
-    invariant contains(searched, flip)
+    // No field has two slots, so the values that have been moved into the part stay there.
     invariant every earlier in 0..slot { part[earlier].has(flip[@plan.asked[earlier]]) }
 
     flip[each] = part[slot].nearest(@record[each])

@@ -59,9 +59,11 @@ proof fn is_past_cuts(tallies: [Tally], count: Int, low: Int, high: Int) {
   require count == tallies.size or high <= tallies[count].cut
   claim every number in low..=high { field_loss(tallies, number) == loss_past(tallies, count) }
 
-  // A number goes against the left side of each cut that it has passed, and the right of the rest.
   prove every number in low..=high { field_loss(tallies, number) == loss_past(tallies, count) } by {
+    // A number goes against the left side of each cut that it has passed.
     prove field_loss(tallies[..count], number) == tallies[..count].sum(tally => tally.left.stake)
+
+    // It goes against the right side of the rest.
     prove field_loss(tallies[count..], number) == tallies[count..].sum(tally => tally.right.stake)
   }
 }

@@ -124,7 +124,6 @@ proof fn rules_out_flips(question: Question, region: [Domain], domains: [Domain]
   } by {
     has_point(question.model, region, record)
     flips_by_plan(question, record)
-    prove covers(domains, question.point_for(record))
   }
 }
 
