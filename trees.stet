@@ -114,7 +114,7 @@ simd fn rebuilt(split: Split, field: Int, take left: Tree, take right: Tree) -> 
 }
 
 // A long chain of sets on one field, as a lookup table has, would be walked for each choice. So a
-// set is paired with the next under their union, unless that's at least twice its size. Done from
+// set is paired with the next under their union, unless that's over twice its size. Done from
 // the bottom up, that leaves a tree that's about as deep as the logarithm of the chain's length.
 fn balanced(take first: Split) -> Tree {
   claim never panics except ["deep recursion"]
@@ -147,7 +147,7 @@ fn balanced(take first: Split) -> Tree {
 fn Split.union_with_next(self) -> Set<Int>? {
   :split(next) = @right else return none
   (set, more) = (try @choices, try next.choices)
-  if next.field == @field and more.size < 2 * set.size { set.union(more) } else { none }
+  if next.field == @field and more.size <= 2 * set.size { set.union(more) } else { none }
 }
 
 // Finds a field that the tree asks about, and that a record of this size doesn't have.
