@@ -8,12 +8,12 @@ fn numbers() -> List<Domain> { List.filled(3, Domain.between(0, 3)) }
 
 fn Ballot.loss_without_cards(self, region: [Domain]) -> i128 {
   card = Card.new([], :raise)
-  @least_loss(region, region.map(domain => card.peak(domain)))
+  @least_loss(region, region.map(domain => card.peak(domain, near: 0)))
 }
 
 fn Ballot.dispute_without_cards(self, region: [Domain]) -> Condition? {
   card = Card.new([], :raise)
-  @hottest_dispute(region, region.map(domain => card.peak(domain)), slack: 0)
+  @hottest_dispute(region, region.map(domain => card.peak(domain, near: 0)), slack: 0)
 }
 
 fn ballot_of(votes: [CutVote]) -> Ballot {

@@ -21,7 +21,8 @@ data LabelGains { rest: i128 = 0, extras: Map<Int, i128> = Map() }
 data Jump { at: Int, rise: i128 }
 
 // The most that any of a domain's values gains from a card, and some of the values that gain it.
-pub data Peak { card: read Card, gain: i128, place: Domain }
+// Where values tie, it prefers `near`, so that an example stays close to the record.
+pub data Peak { card: read Card, near: Int, gain: i128, place: Domain }
 
 // Adds up some trees that all split on just one field.
 pub fn Card.new(trees: [read Tree], aim: Aim) -> Card {
@@ -179,13 +180,13 @@ pub fn Card.gain(self, value: Value) -> i128 {
   claim result == @gain_of(value) and is_small(result, @tree_count)
 
   match value {
-    :number(number) => @best_band(number, number).gain
+    :number(number) => @best_band(number, number, number).gain
     :label(label) => @labels.gain(label)
   }
 }
 
-// The first band that gains most, of those that have a number from low to high.
-fn Card.best_band(self, low: Int, high: Int) -> Band {
+// A band that gains most, of those that have a number from low to high.
+fn Card.best_band(self, low: Int, high: Int, near: Int) -> Band {
   proved require low <= high
   claim never panics
   claim max(low, result.low) <= min(high, result.high) and is_small(result.gain, @tree_count)
@@ -200,55 +201,61 @@ fn Card.best_band(self, low: Int, high: Int) -> Band {
     }
 
     if @bands[at].low > high { break }
-    if @bands[at].gain > @bands[best].gain { best = at }
+    rise = @bands[at].gain - @bands[best].gain
+    if rise > 0 or (rise == 0 and @bands[at].low <= near) { best = at }
   }
 
   @bands[best]
 }
 
-pub fn Card.peak(self, domain: Domain) -> Peak {
+pub fn Card.peak(self, domain: Domain, near: Int) -> Peak {
   from self
 
   claim never panics
   claim identical(result.card, self) and result.is_of(domain)
 
-  if @tree_count == 0 { return Peak { card: self, gain: 0, place: domain } }
-  if not domain.has_numbers() { return @label_peak(domain.labels) }
-  band = @best_band(domain.low, domain.high)
+  if @tree_count == 0 { return Peak { card: self, near, gain: 0, place: domain } }
+  if not domain.has_numbers() { return @label_peak(domain.labels, near) }
+  band = @best_band(domain.low, domain.high, near)
   if not domain.labels.is_empty() {
-    peak = @label_peak(domain.labels)
-    if peak.gain > band.gain { return peak }
+    peak = @label_peak(domain.labels, near)
+    if peak.gain > band.gain or (peak.gain == band.gain and peak.place.labels.has(near)) {
+      return peak
+    }
   }
 
   Peak {
     card: self,
+    near,
     gain: band.gain,
     place: Domain.between(max(band.low, domain.low), min(band.high, domain.high)),
   }
 }
 
-fn Card.label_peak(self, labels: Labels) -> Peak {
+fn Card.label_peak(self, labels: Labels, near: Int) -> Peak {
   from self
 
   proved require not labels.is_empty()
   claim never panics
   claim identical(result.card, self) and result.is_of(Domain { low: 1, high: 0, labels })
 
-  var best = labels.list()[0], gain = @labels.gain(best)
+  var best = if labels.has(near) { near } else { labels.list()[0] }
+  var gain = @labels.gain(best)
   for label in labels.list() {
     invariant labels.list().has(best) and gain == @labels.gain_of(best)
 
     if @labels.gain(label) > gain { (best, gain) = (label, @labels.gain(label)) }
   }
 
-  Peak { card: self, gain, place: Domain.of_labels(Labels.of([best])) }
+  Peak { card: self, near, gain, place: Domain.of_labels(Labels.of([best])) }
 }
 
 // Returns each card's peak in the region, and their total gain.
-pub fn peaks_of(cards: [Card], region: [Domain]) -> (List<Peak>, i128) {
+pub fn peaks_of(cards: [Card], region: [Domain], near: [Int]) -> (List<Peak>, i128) {
   from cards
 
-  proved require cards.size == region.size and cards.sum(card => card.tree_count) <= 1 << 56
+  proved require cards.size == region.size == near.size
+    and cards.sum(card => card.tree_count) <= 1 << 56
   claim never panics
   claim are_peaks(result.0, region) and is_small(result.1, 1 << 56)
   claim every point: List<Value> {
@@ -257,7 +264,7 @@ pub fn peaks_of(cards: [Card], region: [Domain]) -> (List<Peak>, i128) {
     }
   }
 
-  peaks = List.filled_by(cards.size, field => cards[field].peak(region[field]))
+  peaks = List.filled_by(cards.size, field => cards[field].peak(region[field], near[field]))
   var total: i128 = 0
   for field, peak in peaks {
     invariant is_small(total, cards[..field].sum(card => card.tree_count))
@@ -291,7 +298,7 @@ pub fn lower_peak(edit peaks: List<Peak>, field: Int, domain: Domain) -> i128 {
     }
   }
 
-  lower = peaks[field].card.peak(domain)
+  lower = peaks[field].card.peak(domain, peaks[field].near)
   prove lower.loss(lower.place.sample()) == 0 and peaks[field].loss(lower.place.sample()) >= 0
   fall = peaks[field].gain - lower.gain
   peaks[field] = lower
@@ -323,7 +330,7 @@ pub fn Peak.least_loss(self, low: Int, high: Int) -> i128 {
   claim result >= 0 and is_small(result, 1 << 57)
   claim every number in low..=high { result <= @loss(:number(number)) }
 
-  band = @card.best_band(low, high)
+  band = @card.best_band(low, high, @near)
   @gain - band.gain
 }
 

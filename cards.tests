@@ -25,7 +25,7 @@ test "a card and its peak agree with scoring every value" (seed: u64, aim: Aim) 
   }
 
   domain = random_domain(edit rng, field)
-  peak = card.peak(domain)
+  peak = card.peak(domain, near: rng.below(5) - 2)
   expect peak.gain == values_of(domain).map(value => gains[value]).max()
   expect values_of(peak.place)
     .all(value => values_of(domain).has(value) and gains[value] == peak.gain)

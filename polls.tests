@@ -16,7 +16,7 @@ test "hundreds of labels each lose the stakes of the votes that they go against"
   })
 
   (card, domain) = (Card.new([], :raise), Domain.of_labels(labels))
-  peak = card.peak(domain)
+  peak = card.peak(domain, near: 0)
   against = labels.list().map(label => votes.filter(vote => not vote.labels.list().has(label)))
   expect label_losses(votes, labels, peak)
     == against.map(each => each.sum(vote => i128(vote.stake)))

@@ -61,8 +61,9 @@ pub fn Question.find_flip(self, region: [Domain], field: Int, domain: Domain) ->
 
   // There may be very many other fields, so they're only visited to write out a flip.
   domains = @plan.asked.map(each => if each == field { domain } else { region[each] })
+  near = @plan.asked.map(each => @record[each])
   spec narrow_region = domains
-  part = search(@plan, @goal(), domains, @max_steps) else {
+  part = search(@plan, @goal(), domains, near, @max_steps) else {
     proof rules_out_flips(self, searched, narrow_region)
     return none
   }
@@ -73,7 +74,7 @@ pub fn Question.find_flip(self, region: [Domain], field: Int, domain: Domain) ->
     // No field has two slots, so the values that have been moved into the part stay there.
     invariant every earlier in 0..slot { part[earlier].has(flip[@plan.asked[earlier]]) }
 
-    flip[each] = part[slot].nearest(@record[each])
+    flip[each] = part[slot].nearest(near[slot])
   }
 
   proof is_a_flip(self, searched, narrow_region, part, flip)
@@ -81,9 +82,14 @@ pub fn Question.find_flip(self, region: [Domain], field: Int, domain: Domain) ->
 }
 
 // Returns a part of a region of the plan's fields where it gains the goal or more, if there is one.
-fn search(plan: Plan, goal: i128, take region: List<Domain>, max_steps: Size?) -> List<Domain>?
-    fails OutOfSteps {
-  proved require region.size == plan.asked.size and is_small(goal, 2)
+fn search(
+  plan: Plan,
+  goal: i128,
+  take region: List<Domain>,
+  near: [Int],
+  max_steps: Size?,
+) -> List<Domain>? fails OutOfSteps {
+  proved require region.size == near.size == plan.asked.size and is_small(goal, 2)
   claim never panics except ["deep recursion"]
   claim if succeeds and result is none { gains_less(plan, old region, goal) }
   claim if succeeds and result is some(part) {
@@ -112,7 +118,7 @@ fn search(plan: Plan, goal: i128, take region: List<Domain>, max_steps: Size?) -
     }
   }
 
-  (peaks, peak_total) = peaks_of(plan.cards, region)
+  (peaks, peak_total) = peaks_of(plan.cards, region, near)
   prove every point: List<Value> {
     if covers(region, point) {
       plan.gain_of(point) == settled + peak_total + net_gain(forest, peaks, point)

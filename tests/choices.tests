@@ -182,3 +182,16 @@ test "a needed fact notes that the search gave up on missing" {
     == "yes, because income is at least 31 (missing may be enough)"
   expect "{explain(model, [0, 0, 50])}" == "yes, because income is at least 31 or missing"
 }
+
+test "an example keeps the record's choice or number if that does as well as any" {
+  peaks = split(1, 10, leaf(0), split(1, 20, leaf(-1), leaf(0)))
+  age = Field { name: "age", low: 0, high: 99 }
+  model = Model.new(
+    [purpose(), income(), age],
+    [listing(0, [2, 4]), peaks, split(2, 17, leaf(-9), leaf(9))],
+    1,
+  )
+  for value in [5, 50, -1] {
+    expect explain(model, [3, value, 9]).facts[0].without == :flips([3, value, 18])
+  }
+}

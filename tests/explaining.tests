@@ -91,7 +91,9 @@ fn stump(field: Int, cut: Int, left: Int, right: Int) -> Tree {
 }
 
 test "a sentence marks a low end that the search gave up on" {
-  model = years_and_cards([stump(1, 3, 0, 0), split(0, 4, stump(1, 3, 1, 0), leaf(1))])
+  // The cut on years is never missed, but it keeps the search from adding this stump up first.
+  idle = split(0, 9, stump(1, 3, 0, 0), leaf(0))
+  model = years_and_cards([idle, split(0, 4, stump(1, 3, 1, 0), leaf(1))])
   expect "{explain(model, [7, 4], max_steps: 1)}"
     == "yes, because years is at least 6 (the range may reach lower)"
   expect "{explain(model, [7, 4])}" == "yes, because years is at least 5"
