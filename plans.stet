@@ -70,7 +70,19 @@ fn cards_of(groups: [List<read Tree>], aim: Aim) -> List<Card> {
     and result.sum(card => card.tree_count) == groups.sum(group => group.size)
   claim every point: List<Value> { card_gain(result, point) == group_gain(groups, aim, point) }
 
-  groups.map(group => Card.new(group, aim))
+  var cards = List<Card>()
+  for slot, group in groups {
+    // The prover finds these by itself here, but not in a project that imports the package.
+    invariant cards.size == slot
+      and cards.sum(card => card.tree_count) == groups[..slot].sum(each => each.size)
+    invariant every point: List<Value> {
+      card_gain(cards, point) == group_gain(groups[..slot], aim, point)
+    }
+
+    cards.push(Card.new(group, aim))
+  }
+
+  cards
 }
 
 // The total gain of a record that's known to be possible.
