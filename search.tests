@@ -1,12 +1,19 @@
 import random { Rng }
 import ./reasons { Field, Tree, among, leaf, split }
+import ./test/shapes { with_idle_cut }
 import ./worlds {
   crowded_model, every_record, plain_score, plain_verdict, random_domain, random_record,
   small_model,
 }
 
-fn find_flip(model: Model, verdict: Verdict, region: [Domain], record: [Int]) -> List<Int>? {
-  Question.new(model, record, verdict, none).find_flip(region, 0, region[0])
+fn find_flip(
+  model: Model,
+  verdict: Verdict,
+  region: [Domain],
+  record: [Int],
+  max_steps: Size? = none,
+) -> List<Int>? {
+  Question.new(model, record, verdict, max_steps).find_flip(region, 0, region[0])
 }
 
 fn whole(model: Model) -> List<Domain> { model.fields.map(field => field.domain()) }
@@ -59,7 +66,18 @@ fn check_extremes(edit rng: Rng, model: Model) {
   }
 }
 
-// Without the cost of clashes, the bound would leave 2^60 regions to visit.
+// Checks that one step rules out a yes, both where the trees are added up on cards and where
+// they're searched. There, a bound without the cost of clashes would leave some 2^60 regions to
+// visit.
+fn check_ruled_out_at_once(fields: [Field], trees: [Tree], threshold: Int) {
+  with_spare = fields + [Field { name: "spare", low: 0, high: 1 }]
+  for form in [copy trees, trees.map(tree => with_idle_cut(tree, fields.size))] {
+    model = Model.new(with_spare, form, threshold)
+    expect find_flip(model, :no, whole(model), List.filled(with_spare.size, 0), max_steps: 1)
+      is none
+  }
+}
+
 test "trees that cancel each other are ruled out together" {
   var trees = List<Tree>()
   for field in 0..60 {
@@ -68,8 +86,7 @@ test "trees that cancel each other are ruled out together" {
   }
 
   bits = List.filled_by(60, at => Field { name: "bit {at}", low: 0, high: 1 })
-  model = Model.new(bits, trees, 61)
-  expect find_flip(model, :no, whole(model), List.filled(60, 0)) is none
+  check_ruled_out_at_once(bits, trees, 61)
 }
 
 test "trees that cancel each other on labels are ruled out together" {
@@ -85,6 +102,5 @@ test "trees that cancel each other on labels are ruled out together" {
     }
   }
 
-  model = Model.new(fields, trees, 61)
-  expect find_flip(model, :no, whole(model), List.filled(60, 0)) is none
+  check_ruled_out_at_once(fields, trees, 61)
 }

@@ -4,6 +4,7 @@
 import random { Rng }
 import reasons { Field, Model, among, explain, leaf, split }
 import ./checking { check_reason }
+import ./shapes { with_idle_cut }
 import ./training { binned_fields, boosted, mixed_fields, random_record }
 
 fn main() {
@@ -58,9 +59,8 @@ fn main() {
   run_million_units()
   run_labels(edit rng)
 
-  // Under a split on a second field, the deep trees are searched as trees, and not added up first.
-  gated = deep.trees.map(tree => split(1, 9, tree, leaf(0)))
-  two = Model.new(line + [Field { name: "gate", low: 0, high: 9 }], gated, 100_000)
+  searched = deep.trees.map(tree => with_idle_cut(tree, 1))
+  two = Model.new(line + [Field { name: "spare", low: 0, high: 9 }], searched, 100_000)
   run("2 trees of depth 100000, on 2 fields", two, [[3, 0], [200_000, 0]], edit rng)
 }
 

@@ -1,4 +1,5 @@
 import reasons { Evidence, Field, Model, ModelError, Range, Tree, among, explain, leaf, split }
+import /test/shapes { with_idle_cut }
 
 fn purpose() -> Field {
   Field.with_choices("purpose", ["car", "home", "travel", "study", "boat", "other"])
@@ -75,6 +76,9 @@ test "where missing goes may depend on a choice" {
 test "sets that overlap in pairs may have no choice in common" {
   trees = [[0, 1], [1, 2], [0, 2]].map(pair => among(0, pair, leaf(1), leaf(0)))
   expect "{explain(Model.new([purpose()], trees, 3), [5])}" == "no, whatever the facts are"
+
+  searched = Model.new([purpose(), income()], trees.map(tree => with_idle_cut(tree, 1)), 3)
+  expect "{explain(searched, [5, 0])}" == "no, whatever the facts are"
 }
 
 test "a field may have thousands of choices" {

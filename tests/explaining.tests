@@ -1,4 +1,5 @@
 import reasons { Field, Model, Tree, explain, leaf, split }
+import /test/shapes { with_idle_cut }
 
 fn digits(take trees: List<Tree>, threshold: Int) -> Model {
   Model.new(["x", "y", "z"].map(name => Field { name, low: 0, high: 9 }), trees, threshold)
@@ -53,10 +54,15 @@ test "values, cuts, scores and thresholds may be at the ends of Int" {
   (least, most) = (Int.min_value(), Int.max_value())
   cut = each(least, -1, most - 1)
   tree = split(0, cut, leaf(least), split(0, most, leaf(most), leaf(least)))
-  model =
-    Model.new([Field { name: "any", low: least, high: most }], [tree, tree], each(least, 0, most))
-  expect explain(model, [least]).facts.map(fact => (fact.low, fact.high)) == [(least, cut)]
-  expect explain(model, [most]).facts.map(fact => (fact.low, fact.high)) == [(cut + 1, most)]
+  field = Field { name: "any", low: least, high: most }
+  threshold = each(least, 0, most)
+  on_a_card = Model.new([field], [tree, tree], threshold)
+  spare = Field { name: "spare", low: 0, high: 1 }
+  searched = Model.new([field, spare], List.filled(2, with_idle_cut(tree, 1)), threshold)
+  for (value, range) in [(least, (least, cut)), (most, (cut + 1, most))] {
+    expect explain(on_a_card, [value]).facts.map(fact => (fact.low, fact.high)) == [range]
+    expect explain(searched, [value, 0]).facts.map(fact => (fact.low, fact.high)) == [range]
+  }
 }
 
 test "a reason matches only possible records that have its facts" {
@@ -91,18 +97,16 @@ fn stump(field: Int, cut: Int, left: Int, right: Int) -> Tree {
 }
 
 test "a sentence marks a low end that the search gave up on" {
-  // The cut on years is never missed, but it keeps the search from adding this stump up first.
-  idle = split(0, 9, stump(1, 3, 0, 0), leaf(0))
-  model = years_and_cards([idle, split(0, 4, stump(1, 3, 1, 0), leaf(1))])
+  searched = with_idle_cut(stump(1, 3, 0, 0), 0)
+  model = years_and_cards([searched, split(0, 4, stump(1, 3, 1, 0), leaf(1))])
   expect "{explain(model, [7, 4], max_steps: 1)}"
     == "yes, because years is at least 6 (the range may reach lower)"
   expect "{explain(model, [7, 4])}" == "yes, because years is at least 5"
 }
 
 test "a sentence marks a high end that the search gave up on" {
-  // The cut on cards is never missed, but it keeps the search from adding these trees up first.
   trees = [stump(0, 7, -1, 0), split(0, 1, leaf(-1), stump(0, 8, 2, 0))]
-  model = years_and_cards(trees.map(tree => split(1, 9, tree, leaf(0))))
+  model = years_and_cards(trees.map(tree => with_idle_cut(tree, 1)))
   expect "{explain(model, [6, 0], max_steps: 1)}"
     == "yes, because years is from 2 to 7 (the range may reach higher)"
   expect "{explain(model, [6, 0])}" == "yes, because years is from 2 to 8"
