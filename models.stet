@@ -2,10 +2,11 @@
 
 import ./fields { Field, point_of }
 import ./regions { Domain, contains, covers }
-import ./trees {
-  Tree, asks, asks_by, has_real_choices, has_right_kinds, lists, mismatched_field, unknown_choice,
-  fits, ignores_unasked, mark_fields, score, score_of, unknown_field,
+import ./tree_faults {
+  asks_by, has_real_choices, has_right_kinds, lists, mismatched_field, unknown_choice,
+  unknown_field,
 }
+import ./trees { Tree, asks, fits, ignores_unasked, mark_fields, score, score_of }
 
 pub type Verdict = yes | no
 

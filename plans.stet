@@ -6,9 +6,8 @@ import ./labels { is_rising }
 import ./leaves { Aim }
 import ./models { Model }
 import ./regions { Value }
-import ./trees {
-  Tree, asks_known_fields, fits, narrowed, only_field, renumbered, score_at, slot_of,
-}
+import ./slots { narrowed, renumbered_and_balanced, slot_of }
+import ./trees { Tree, asks_known_fields, fits, only_field, score_at }
 
 // A plan only has the fields that some tree splits on, and numbers them by their slots in `asked`.
 // A tree that splits on just one field is added to that field's card. The rest are kept as trees.
@@ -42,7 +41,7 @@ pub fn Plan.new(model: Model, aim: Aim) -> Plan {
     proof asks_known_fields(tree, model.fields.size)
     match only_field(tree) {
       some(field) => groups[slot_of(asked, field)].push(tree)
-      none => trees.push(renumbered(tree, asked))
+      none => trees.push(renumbered_and_balanced(tree, asked))
     }
   }
 

@@ -17,7 +17,7 @@ import ./leaves {
 import ./models { Model, Verdict, has_point }
 import ./plans { Plan }
 import ./regions { Condition, Domain, Value, contains, covers, extent, is_within, narrow, nearest }
-import ./trees { narrowed }
+import ./slots { narrowed }
 
 // What all the searches for one reason have in common. A flip is a record that doesn't get this
 // verdict. A step is one region's bound, and each search may take max_steps of them.
