@@ -193,7 +193,7 @@ pub fn Model.score(self, record: [Int]) -> i128 fails RecordError {
   }
 
   var total: i128 = 0
-  for tree in @trees { total += score(tree, @fields, record) }
+  for tree in @trees { total += score(tree, :of_record(@fields, record)) }
   total
 }
 

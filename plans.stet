@@ -7,7 +7,7 @@ import ./leaves { Aim }
 import ./models { Model }
 import ./regions { Value }
 import ./slots { narrowed, renumbered_and_balanced, slot_of }
-import ./trees { Tree, asks_known_fields, fits, only_field, score_at }
+import ./trees { Tree, asks_known_fields, fits, only_field, score }
 
 // A plan only has the fields that some tree splits on, and numbers them by their slots in `asked`.
 // A tree that splits on just one field is added to that field's card. The rest are kept as trees.
@@ -105,7 +105,7 @@ pub fn Plan.gain(self, fields: [Field], record: [Int]) -> i128 {
     invariant total
       == card_gain(@cards, point) + @trees[..at].sum(each => @aim.gain_of(each, point))
 
-    total += @aim.gain(score_at(tree, point))
+    total += @aim.gain(score(tree, :of_point(point)))
   }
 
   total

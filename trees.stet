@@ -29,26 +29,28 @@ internal fn Split.sends_left(self, value: Value) -> Bool {
   }
 }
 
-pub fn score(tree: Tree, fields: [Field], record: [Int]) -> Int {
-  proved require fits(tree, fields.size) and record.size == fields.size
-  claim result == score_of(tree, point_of(fields, record))
+// Where a tree finds the values that it asks about. A record's are only worked out as they're
+// needed, since it may have far more fields than the trees use.
+pub type Values = of_record(fields: [Field], record: [Int]) | of_point([Value])
 
-  match tree {
-    :leaf(points) => points
-    :split(split) if split.sends_left(fields[split.field].value_of(record[split.field])) =>
-      score(split.left, fields, record)
-    :split(split) => score(split.right, fields, record)
+fn Values.at(self, at: Int) -> Value {
+  proved require @is_complete() and 0 <= at < @point().size
+  claim result == @point()[at]
+
+  match self {
+    :of_record(fields, record) => fields[at].value_of(record[at])
+    :of_point(point) => point[at]
   }
 }
 
-pub fn score_at(tree: Tree, point: [Value]) -> Int {
-  proved require fits(tree, point.size)
-  claim result == score_of(tree, point)
+pub fn score(tree: Tree, values: Values) -> Int {
+  proved require values.is_complete() and fits(tree, values.point().size)
+  claim result == score_of(tree, values.point())
 
   match tree {
     :leaf(points) => points
-    :split(split) if split.sends_left(point[split.field]) => score_at(split.left, point)
-    :split(split) => score_at(split.right, point)
+    :split(split) if split.sends_left(values.at(split.field)) => score(split.left, values)
+    :split(split) => score(split.right, values)
   }
 }
 
@@ -79,6 +81,18 @@ fn splits_only_on(tree: Tree, field: Int) -> Bool {
 
   :split(split) = tree else return true
   split.field == field and splits_only_on(split.left, field) and splits_only_on(split.right, field)
+}
+
+pub spec fn Values.point(self) -> [Value] {
+  match self {
+    :of_record(fields, record) => point_of(fields, record)
+    :of_point(point) => point
+  }
+}
+
+pub spec fn Values.is_complete(self) -> Bool {
+  :of_record(fields, record) = self else return true
+  record.size == fields.size
 }
 
 pub spec fn fits(tree: Tree, field_count: Int) -> Bool {
