@@ -1,7 +1,7 @@
 // Works out where trees pull in opposite directions, and how much that has to cost them.
 //
 // Each tree votes for the conditions that lead to its best leaf, and stakes on each one some of the
-// score that it would lose without it. Two votes clash if no value of their field satisfies both.
+// score that it would lose without it. Two votes clash if no value of their slot satisfies both.
 
 part proofs/ballots
 
@@ -12,7 +12,7 @@ import ./polls {
 }
 import ./regions { Condition, Domain, Side, Value, covers }
 
-// Each field has a tally for each cut that was voted on, in rising order of the cuts. A field that
+// Each slot has a tally for each cut that was voted on, in rising order of the cuts. A slot that
 // has labels also has a poll. The list of those only grows as they're needed, so that a model with
 // no labels doesn't pay for it.
 pub type Ballot { tallies: List<List<Tally>>, polls: List<List<Vote>> = [] }
@@ -40,10 +40,10 @@ fn Support.minus(self, other: Support) -> Support {
 // A vote with nothing at stake still has some weight.
 fn Support.weight(self) -> F64 { F64(@stake + @votes) }
 
-pub fn Ballot.new(field_count: Size) -> Ballot {
-  claim result.field_count() == field_count
+pub fn Ballot.new(slot_count: Size) -> Ballot {
+  claim result.slot_count() == slot_count
 
-  tallies = List.filled(field_count, List<Tally>())
+  tallies = List.filled(slot_count, List<Tally>())
 
   // The prover finds this by itself here, but not in a project that imports the package.
   proof sum_bounds(tallies, each => field_stake(each), 0, 0)
@@ -52,10 +52,10 @@ pub fn Ballot.new(field_count: Size) -> Ballot {
 
 pub fn Ballot.clear(edit self) {
   claim every point: List<Value> { @loss(point) == 0 }
-  claim @field_count() == (old self).field_count() and @stake() == 0
+  claim @slot_count() == (old self).slot_count() and @stake() == 0
   claim every condition: Condition { not @has_vote(condition) and @votes_like(condition) == 0 }
   claim every region: List<Domain> {
-    if region.size == @field_count() { @is_open_in(region) }
+    if region.size == @slot_count() { @is_open_in(region) }
   }
 
   for edit tallies in @tallies { tallies.clear() }
@@ -78,19 +78,19 @@ pub fn Ballot.vote(edit self, condition: Condition, stake: u64, region: [Domain]
     }
   }
 
-  domain = region[condition.field]
+  domain = region[condition.slot]
   if condition.divides_numbers(domain) { @vote_on_cut(condition, stake) }
   if not domain.labels.is_empty() {
     bars_numbers = not condition.takes_numbers(domain)
-    @vote_in_poll(condition.field, Vote { labels: condition.labels, stake, bars_numbers })
+    @vote_in_poll(condition.slot, Vote { labels: condition.labels, stake, bars_numbers })
   }
 }
 
 fn Ballot.vote_on_cut(edit self, condition: Condition, stake: u64) {
-  proved require 0 <= condition.field < @field_count()
+  proved require 0 <= condition.slot < @slot_count()
   proved require @stake() + stake <= max_stake and @votes_like(condition) < max_votes
   claim never panics
-  claim @field_count() == (old self).field_count() and @stake() == (old self).stake() + stake
+  claim @slot_count() == (old self).slot_count() and @stake() == (old self).stake() + stake
   claim identical(@polls, old @polls)
   claim every other: Condition {
     @has_vote(other)
@@ -101,44 +101,44 @@ fn Ballot.vote_on_cut(edit self, condition: Condition, stake: u64) {
   claim every point: List<Value> {
     @loss(point)
       == (old self).loss(point)
-        + if point.get(condition.field) is some(:number(_)) and not condition.holds(point) {
+        + if point.get(condition.slot) is some(:number(_)) and not condition.holds(point) {
           stake
         } else {
           0
         }
   }
 
-  proof has_small_fields(@tallies, condition.field)
-  add_vote(edit @tallies[condition.field], condition, stake)
+  proof has_small_slots(@tallies, condition.slot)
+  add_vote(edit @tallies[condition.slot], condition, stake)
 }
 
-fn Ballot.vote_in_poll(edit self, field: Int, take vote: Vote) {
-  proved require 0 <= field < @field_count() and @stake() + vote.stake <= max_stake
+fn Ballot.vote_in_poll(edit self, slot: Int, take vote: Vote) {
+  proved require 0 <= slot < @slot_count() and @stake() + vote.stake <= max_stake
   claim never panics
   claim identical(@tallies, old @tallies) and @stake() == (old self).stake() + old vote.stake
   claim every point: List<Value> {
     @loss(point)
-      == (old self).loss(point) + match point.get(field) {
+      == (old self).loss(point) + match point.get(slot) {
         some(:number(_)) if old vote.bars_numbers => Int(old vote.stake)
         some(:label(label)) if not (old vote).labels.list().has(label) => Int(old vote.stake)
         else => 0
       }
   }
 
-  @polls.grow_to(field + 1, [])
-  @polls[field].push(vote)
+  @polls.grow_to(slot + 1, [])
+  @polls[slot].push(vote)
   prove every point: List<Value> {
     @loss(point) - (old self).loss(point)
-      == value_loss(@tallies[field], poll_at(@polls, field), point.get(field))
-        - value_loss(@tallies[field], poll_at(old @polls, field), point.get(field))
+      == value_loss(@tallies[slot], poll_at(@polls, slot), point.get(slot))
+        - value_loss(@tallies[slot], poll_at(old @polls, slot), point.get(slot))
   } by {
-    changes_one_poll(@tallies, old @polls, @polls, field, point, @tallies.size)
+    changes_one_poll(@tallies, old @polls, @polls, slot, point, @tallies.size)
   }
 
-  prove poll_at(@polls, field) == poll_at(old @polls, field) + [old vote]
+  prove poll_at(@polls, slot) == poll_at(old @polls, slot) + [old vote]
 }
 
-fn Ballot.poll(self, field: Int) -> [Vote] { @polls.get(field) else return [] }
+fn Ballot.poll(self, slot: Int) -> [Vote] { @polls.get(slot) else return [] }
 
 fn add_vote(edit tallies: List<Tally>, condition: Condition, stake: u64) {
   proved require is_rising(tallies) and are_counts(tallies)
@@ -182,19 +182,19 @@ pub fn Ballot.least_loss(self, region: [Domain], peaks: [Peak]) -> i128 {
   }
 
   var total: i128 = 0
-  for field, tallies in @tallies {
+  for slot, tallies in @tallies {
     invariant 0
       <= total
-      <= stake_of(@tallies[..field]) + stake_of_polls(@polls[..min(field, @polls.size)])
+      <= stake_of(@tallies[..slot]) + stake_of_polls(@polls[..min(slot, @polls.size)])
     invariant every point: List<Value> {
       if covers(region, point) {
-        total <= loss_before(@tallies, @polls, field, point) + shortfall(peaks, field, point)
+        total <= loss_before(@tallies, @polls, slot, point) + shortfall(peaks, slot, point)
       }
     }
 
-    proof has_small_fields(@tallies, field)
-    if tallies.is_empty() and @poll(field).is_empty() { continue }
-    total += least_value_loss(tallies, @poll(field), region[field], peaks[field])
+    proof has_small_slots(@tallies, slot)
+    if tallies.is_empty() and @poll(slot).is_empty() { continue }
+    total += least_value_loss(tallies, @poll(slot), region[slot], peaks[slot])
   }
 
   total
@@ -277,11 +277,10 @@ pub fn Ballot.hottest_dispute(self, region: [Domain], peaks: [Peak], slack: i128
   claim if result is some(chosen) { chosen.is_about(region) and chosen.is_open(region) }
 
   var hottest: Dispute? = none
-  for field, tallies in @tallies {
-    proof has_small_fields(@tallies, field)
-    if tallies.is_empty() and @poll(field).is_empty() { continue }
-    dispute =
-      dispute_in(tallies, @poll(field), field, region[field], peaks[field], slack) else continue
+  for slot, tallies in @tallies {
+    proof has_small_slots(@tallies, slot)
+    if tallies.is_empty() and @poll(slot).is_empty() { continue }
+    dispute = dispute_in(tallies, @poll(slot), slot, region[slot], peaks[slot], slack) else continue
     if hottest is some(earlier) and dispute.heat <= earlier.heat { continue }
     hottest = dispute
   }
@@ -292,7 +291,7 @@ pub fn Ballot.hottest_dispute(self, region: [Domain], peaks: [Peak], slack: i128
 fn dispute_in(
   tallies: [Tally],
   votes: [Vote],
-  field: Int,
+  slot: Int,
   domain: Domain,
   peak: Peak,
   slack: i128,
@@ -303,22 +302,22 @@ fn dispute_in(
   proved require peak.is_of(domain)
   claim never panics
   claim if result is some(dispute) {
-    dispute.condition.field == field and dispute.condition.divides(domain)
+    dispute.condition.slot == slot and dispute.condition.divides(domain)
   }
 
-  if domain.labels.is_empty() { return hottest_cut(tallies, field) }
-  dispute = try label_dispute(votes, field, domain, peak, slack)
+  if domain.labels.is_empty() { return hottest_cut(tallies, slot) }
+  dispute = try label_dispute(votes, slot, domain, peak, slack)
 
   // Unless a vote bars all the numbers, they're only in dispute if votes clash at a cut.
-  if votes.any(vote => vote.bars_numbers) { dispute } else { hottest_cut(tallies, field) }
+  if votes.any(vote => vote.bars_numbers) { dispute } else { hottest_cut(tallies, slot) }
 }
 
-fn hottest_cut(tallies: [Tally], field: Int) -> Dispute? {
+fn hottest_cut(tallies: [Tally], slot: Int) -> Dispute? {
   proved require is_rising(tallies) and are_counts(tallies) and has_few_votes(tallies)
   proved require field_stake(tallies) <= max_stake
   claim never panics
   claim if result is some(dispute) {
-    dispute.condition.field == field and any tally in tallies { tally.cut == dispute.condition.cut }
+    dispute.condition.slot == slot and any tally in tallies { tally.cut == dispute.condition.cut }
   }
 
   claim if result is none { is_calm(tallies, tallies.size) }
@@ -356,20 +355,20 @@ fn hottest_cut(tallies: [Tally], field: Int) -> Dispute? {
   }
 
   (cut, side) = try hottest
-  Dispute { condition: Condition { field, cut, side }, heat: most_heat }
+  Dispute { condition: Condition { slot: slot, cut, side }, heat: most_heat }
 }
 
 // Whether the region has records on both sides of every cut that was voted on.
 pub spec fn Ballot.is_open_in(self, region: [Domain]) -> Bool {
-  region.size == @tallies.size and every field, tallies in @tallies {
-    every tally in tallies { region[field].low <= tally.cut < region[field].high }
+  region.size == @tallies.size and every slot, tallies in @tallies {
+    every tally in tallies { region[slot].low <= tally.cut < region[slot].high }
   }
 }
 
-pub spec fn Ballot.field_count(self) -> Int { @tallies.size }
+pub spec fn Ballot.slot_count(self) -> Int { @tallies.size }
 
 pub spec fn Ballot.has_vote(self, condition: Condition) -> Bool {
-  0 <= condition.field < @tallies.size and is_voted(@tallies[condition.field], condition)
+  0 <= condition.slot < @tallies.size and is_voted(@tallies[condition.slot], condition)
 }
 
 spec fn is_voted(tallies: [Tally], condition: Condition) -> Bool {
@@ -379,9 +378,9 @@ spec fn is_voted(tallies: [Tally], condition: Condition) -> Bool {
   }
 }
 
-// The number of votes for the same side of any cut in the same field.
+// The number of votes for the same side of any cut in the same slot.
 pub spec fn Ballot.votes_like(self, condition: Condition) -> Int {
-  tallies = @tallies.get(condition.field) else return 0
+  tallies = @tallies.get(condition.slot) else return 0
   votes_for(tallies, condition.side)
 }
 
@@ -428,11 +427,11 @@ pub spec fn Ballot.loss(self, point: [Value]) -> Int {
 
 spec fn loss_before(tallies: [List<Tally>], polls: [List<Vote>], end: Int, point: [Value]) -> Int {
   range_list(0, min(end, tallies.size))
-    .sum(field => value_loss(tallies[field], poll_at(polls, field), point.get(field)))
+    .sum(slot => value_loss(tallies[slot], poll_at(polls, slot), point.get(slot)))
 }
 
-spec fn poll_at(polls: [List<Vote>], field: Int) -> [Vote] {
-  if 0 <= field < polls.size { polls[field] } else { [] }
+spec fn poll_at(polls: [List<Vote>], slot: Int) -> [Vote] {
+  if 0 <= slot < polls.size { polls[slot] } else { [] }
 }
 
 spec fn value_loss(tallies: [Tally], votes: [Vote], value: Value?) -> Int {

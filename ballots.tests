@@ -2,7 +2,7 @@ import ./cards { Card }
 import ./labels { Labels }
 
 type Small = Int where 0 <= it <= 2
-data CutVote { field: Small, cut: Small, side: Side, stake: u8 }
+data CutVote { slot: Small, cut: Small, side: Side, stake: u8 }
 
 fn numbers() -> List<Domain> { List.filled(3, Domain.between(0, 3)) }
 
@@ -20,7 +20,7 @@ fn ballot_of(votes: [CutVote]) -> Ballot {
   var ballot = Ballot.new(3)
   for vote in votes {
     ballot.vote(
-      Condition { field: vote.field, cut: vote.cut, side: vote.side },
+      Condition { slot: vote.slot, cut: vote.cut, side: vote.side },
       vote.stake,
       numbers(),
     )
@@ -31,13 +31,13 @@ fn ballot_of(votes: [CutVote]) -> Ballot {
 
 test "the split is where both sides have most to lose" {
   ballot = ballot_of([
-    CutVote { field: 0, cut: 1, side: :left, stake: 90 },
-    CutVote { field: 0, cut: 1, side: :right, stake: 1 },
-    CutVote { field: 1, cut: 2, side: :left, stake: 20 },
-    CutVote { field: 1, cut: 2, side: :right, stake: 30 },
+    CutVote { slot: 0, cut: 1, side: :left, stake: 90 },
+    CutVote { slot: 0, cut: 1, side: :right, stake: 1 },
+    CutVote { slot: 1, cut: 2, side: :left, stake: 20 },
+    CutVote { slot: 1, cut: 2, side: :right, stake: 30 },
   ])
 
-  expect ballot.dispute_without_cards(numbers()) == Condition { field: 1, cut: 2, side: :right }
+  expect ballot.dispute_without_cards(numbers()) == Condition { slot: 1, cut: 2, side: :right }
   expect ballot.loss_without_cards(numbers()) == 21
 }
 
@@ -52,7 +52,7 @@ test "a ballot agrees with trying every record" (votes: List<CutVote>) {
   var losses = List<Int>(), can_please_all = false
   for number in 0..64 {
     record = [number % 4, number / 4 % 4, number / 16]
-    lost = votes.filter(vote => (record[vote.field] <= vote.cut) != (vote.side is :left))
+    lost = votes.filter(vote => (record[vote.slot] <= vote.cut) != (vote.side is :left))
     losses.push(lost.sum(vote => Int(vote.stake)))
     if lost.is_empty() { can_please_all = true }
   }
@@ -74,7 +74,7 @@ test "a ballot on labels agrees with trying every value" (
   var ballot = Ballot.new(1), cast = List<LabelVote>()
   for vote in votes {
     labels = Labels.of([0, 1, 2].filter(label => vote.takes[label]))
-    condition = Condition { field: 0, cut: vote.cut, side: vote.side, labels }
+    condition = Condition { slot: 0, cut: vote.cut, side: vote.side, labels }
     if not condition.is_open(region) { continue }
     ballot.vote(condition, vote.stake, region)
     cast.push(vote)

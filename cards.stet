@@ -264,14 +264,14 @@ pub fn peaks_of(cards: [Card], region: [Domain], near: [Int]) -> (List<Peak>, i1
     }
   }
 
-  peaks = List.filled_by(cards.size, field => cards[field].peak(region[field], near[field]))
+  peaks = List.filled_by(cards.size, slot => cards[slot].peak(region[slot], near[slot]))
   var total: i128 = 0
-  for field, peak in peaks {
-    invariant is_small(total, cards[..field].sum(card => card.tree_count))
+  for slot, peak in peaks {
+    invariant is_small(total, cards[..slot].sum(card => card.tree_count))
     invariant every point: List<Value> {
       if point.size == cards.size {
-        range_list(0, field).sum(each => cards[each].gain_of(point[each]))
-          == total - shortfall(peaks, field, point)
+        range_list(0, slot).sum(each => cards[each].gain_of(point[each]))
+          == total - shortfall(peaks, slot, point)
       }
     }
 
@@ -281,16 +281,15 @@ pub fn peaks_of(cards: [Card], region: [Domain], near: [Int]) -> (List<Peak>, i1
   (peaks, total)
 }
 
-// Finds a field's peak again, in a narrower domain. Returns how far it fell.
-pub fn lower_peak(edit peaks: List<Peak>, field: Int, domain: Domain) -> i128 {
-  proved require 0 <= field < peaks.size and is_small(peaks[field].gain, 1 << 56)
+// Finds a slot's peak again, in a narrower domain. Returns how far it fell.
+pub fn lower_peak(edit peaks: List<Peak>, slot: Int, domain: Domain) -> i128 {
+  proved require 0 <= slot < peaks.size and is_small(peaks[slot].gain, 1 << 56)
   proved require every value: Value {
-    if domain.covers(value) { peaks[field].loss(value) >= 0 }
+    if domain.covers(value) { peaks[slot].loss(value) >= 0 }
   }
 
   claim never panics
-  claim identical(peaks, (old peaks).with_item_at(field, peaks[field]))
-    and peaks[field].is_of(domain)
+  claim identical(peaks, (old peaks).with_item_at(slot, peaks[slot])) and peaks[slot].is_of(domain)
   claim result >= 0 and is_small(result, 1 << 57)
   claim every point: List<Value> {
     if point.size == peaks.size {
@@ -298,16 +297,16 @@ pub fn lower_peak(edit peaks: List<Peak>, field: Int, domain: Domain) -> i128 {
     }
   }
 
-  lower = peaks[field].card.peak(domain, peaks[field].near)
-  prove lower.loss(lower.place.sample()) == 0 and peaks[field].loss(lower.place.sample()) >= 0
-  fall = peaks[field].gain - lower.gain
-  peaks[field] = lower
+  lower = peaks[slot].card.peak(domain, peaks[slot].near)
+  prove lower.loss(lower.place.sample()) == 0 and peaks[slot].loss(lower.place.sample()) >= 0
+  fall = peaks[slot].gain - lower.gain
+  peaks[slot] = lower
   prove every point: List<Value> {
     if point.size == peaks.size {
       shortfall(peaks, peaks.size, point) == shortfall(old peaks, peaks.size, point) - fall
     }
   } by {
-    changes_one_peak(old peaks, peaks, field, point, peaks.size)
+    changes_one_peak(old peaks, peaks, slot, point, peaks.size)
   }
 
   fall
@@ -341,16 +340,16 @@ pub spec fn Card.gain_of(self, value: Value) -> Int {
   }
 }
 
-// What a point gains from a card for each field.
+// What a point gains from a card for each slot.
 pub spec fn card_gain(cards: [Card], point: [Value]) -> Int {
-  range_list(0, min(cards.size, point.size)).sum(field => cards[field].gain_of(point[field]))
+  range_list(0, min(cards.size, point.size)).sum(slot => cards[slot].gain_of(point[slot]))
 }
 
 pub spec fn Peak.loss(self, value: Value) -> Int { @gain - @card.gain_of(value) }
 
-// How far a point falls short of the peaks of the fields before `end`.
+// How far a point falls short of the peaks of the slots before `end`.
 pub spec fn shortfall(peaks: [Peak], end: Int, point: [Value]) -> Int {
-  range_list(0, min(end, min(peaks.size, point.size))).sum(field => peaks[field].loss(point[field]))
+  range_list(0, min(end, min(peaks.size, point.size))).sum(slot => peaks[slot].loss(point[slot]))
 }
 
 pub spec fn Peak.is_of(self, domain: Domain) -> Bool {
@@ -365,7 +364,7 @@ pub spec fn Peak.is_of(self, domain: Domain) -> Bool {
 }
 
 pub spec fn are_peaks(peaks: [Peak], region: [Domain]) -> Bool {
-  peaks.size == region.size and every field in 0..peaks.size { peaks[field].is_of(region[field]) }
+  peaks.size == region.size and every slot in 0..peaks.size { peaks[slot].is_of(region[slot]) }
 }
 
 // Whether this many trees could add up to the gain.
@@ -411,17 +410,17 @@ spec fn start_of(bands: [Band], at: Int) -> Int {
   if 0 < at <= bands.size { bands[at - 1].high + 1 } else { Int.min_value() }
 }
 
-proof fn changes_one_peak(before: [Peak], after: [Peak], field: Int, point: [Value], end: Int) {
-  require before.size == after.size == point.size, 0 <= field < point.size, 0 <= end <= point.size
-  require every other in 0..point.size { other == field or identical(after[other], before[other]) }
+proof fn changes_one_peak(before: [Peak], after: [Peak], slot: Int, point: [Value], end: Int) {
+  require before.size == after.size == point.size, 0 <= slot < point.size, 0 <= end <= point.size
+  require every other in 0..point.size { other == slot or identical(after[other], before[other]) }
   claim shortfall(after, end, point) - shortfall(before, end, point)
-    == if field < end {
-      after[field].loss(point[field]) - before[field].loss(point[field])
+    == if slot < end {
+      after[slot].loss(point[slot]) - before[slot].loss(point[slot])
     } else {
       0
     }
 
   decreases end
 
-  if end > 0 { changes_one_peak(before, after, field, point, end - 1) }
+  if end > 0 { changes_one_peak(before, after, slot, point, end - 1) }
 }

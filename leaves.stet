@@ -1,6 +1,5 @@
-// Lists the leaves of a tree that the records in a region can reach, best first.
+// Lists the leaves of a plan's tree that the records in a region can reach, best first.
 
-import ./labels { Labels }
 import ./regions { Condition, Domain, Side, Value, covers, narrow }
 import ./trees { Split, Tree, fits, goes_left, score_for, score_of }
 
@@ -28,9 +27,9 @@ pub fn settled_score(tree: Tree, region: [Domain]) -> Int? {
 
   match tree {
     :leaf(score) => score
-    :split(split) if not can_go(split, :right, region[split.field]) =>
+    :split(split) if not can_go(split, :right, region[split.slot()]) =>
       settled_score(split.left, region)
-    :split(split) if not can_go(split, :left, region[split.field]) =>
+    :split(split) if not can_go(split, :left, region[split.slot()]) =>
       settled_score(split.right, region)
     :split(_) => none
   }
@@ -88,22 +87,22 @@ fn collect(
   match tree {
     :leaf(score) => leaves.push(Leaf { gain: aim.gain(score), path })
     :split(split) => {
-      if not can_go(split, :right, region[split.field]) {
+      if not can_go(split, :right, region[split.slot()]) {
         return collect(split.left, aim, edit region, path, edit leaves)
       }
 
-      if not can_go(split, :left, region[split.field]) {
+      if not can_go(split, :left, region[split.slot()]) {
         return collect(split.right, aim, edit region, path, edit leaves)
       }
 
-      whole = copy region[split.field]
+      whole = copy region[split.slot()]
       left_path = descend(split, :left, edit region, path)
       collect(split.left, aim, edit region, left_path, edit leaves)
-      region[split.field] = whole
+      region[split.slot()] = whole
 
       right_path = descend(split, :right, edit region, path)
       collect(split.right, aim, edit region, right_path, edit leaves)
-      region[split.field] = whole
+      region[split.slot()] = whole
     }
   }
 }
@@ -116,7 +115,7 @@ fn can_go(split: Split, side: Side, domain: Domain) -> Bool {
     if domain.covers(value) and goes_left(split, value) == (side is :left) { result }
   }
 
-  Condition { field: split.field, cut: split.cut, side }.takes_numbers(domain)
+  Condition { slot: split.slot(), cut: split.cut, side }.takes_numbers(domain)
     or domain.labels.list().any(label => split.sends_left(:label(label)) == (side is :left))
 }
 
@@ -128,21 +127,22 @@ simd fn descend(
   edit region: List<Domain>,
   path: [Condition],
 ) -> List<Condition> {
-  proved require 0 <= split.field < region.size and is_short(path)
-  proved require can_go(split, :left, region[split.field])
-    and can_go(split, :right, region[split.field])
+  proved require 0 <= split.slot() < region.size and is_short(path)
+  proved require can_go(split, :left, region[split.slot()])
+    and can_go(split, :right, region[split.slot()])
   proved require every condition in path { condition.is_settled(region) }
   claim never panics
-  claim region == (old region).with_item_at(split.field, region[split.field])
+  claim region == (old region).with_item_at(split.slot(), region[split.slot()])
   claim is_short(result) and every condition in result { condition.is_settled(region) }
-  claim is_stricter(result, path) and implies(result, side_of(split, side, old region[split.field]))
+  claim is_stricter(result, path)
+    and implies(result, side_of(split, side, old region[split.slot()]))
   claim every point: List<Value> {
-    if covers(old region, point) and goes_left(split, point[split.field]) == (side is :left) {
+    if covers(old region, point) and goes_left(split, point[split.slot()]) == (side is :left) {
       covers(region, point) and (meets(result, point) or not meets(path, point))
     }
   }
 
-  condition = side_of(split, side, region[split.field])
+  condition = side_of(split, side, region[split.slot()])
   _ = narrow(edit region, condition)
   extended(path, condition)
 }
@@ -150,13 +150,13 @@ simd fn descend(
 // The condition that the domain's values meet if they go to this side.
 fn side_of(split: Split, side: Side, domain: Domain) -> Condition {
   claim never panics
-  claim result.field == split.field and result.cut == split.cut and result.side == side
+  claim result.slot == split.slot() and result.cut == split.cut and result.side == side
   claim every label: Int {
     result.labels.list().has(label)
       == (domain.labels.list().has(label) and goes_left(split, :label(label)) == (side is :left))
   }
 
-  var condition = Condition { field: split.field, cut: split.cut, side }
+  var condition = Condition { slot: split.slot(), cut: split.cut, side }
   if split.choices is some(set) {
     left = domain.labels.among(set)
     condition.labels = if side is :left { left } else { domain.labels.difference(left) }
@@ -167,7 +167,7 @@ fn side_of(split: Split, side: Side, domain: Domain) -> Condition {
   condition
 }
 
-// The new condition is merged with any other on the same side of its field, which keeps a deep
+// The new condition is merged with any other on the same side of its slot, which keeps a deep
 // tree's paths short.
 fn extended(path: [Condition], next: Condition) -> List<Condition> {
   proved require is_short(path)
@@ -184,7 +184,7 @@ fn extended(path: [Condition], next: Condition) -> List<Condition> {
 
   var conditions = List<Condition>(), cut = next.cut
   conditions.reserve(
-    path.count(earlier => earlier.field != next.field or earlier.side != next.side) + 1
+    path.count(earlier => earlier.slot != next.slot or earlier.side != next.side) + 1
   )
   for at, earlier in path {
     invariant every each in conditions { not each.is_like(next) and path[..at].has(each) }
@@ -199,7 +199,7 @@ fn extended(path: [Condition], next: Condition) -> List<Condition> {
       }
     }
 
-    if earlier.field == next.field and earlier.side == next.side {
+    if earlier.slot == next.slot and earlier.side == next.side {
       // The new cut may be the looser one, if the split only divides numbers from labels.
       cut = if next.side is :left { min(cut, earlier.cut) } else { max(cut, earlier.cut) }
     } else {
@@ -265,7 +265,7 @@ pub spec fn is_out_of_reach(leaf: Leaf, region: [Domain]) -> Bool {
   }
 }
 
-// A leaf's gain comes from an Int, and its path is short and only asks about fields that there are.
+// A leaf's gain comes from an Int, and its path is short and only asks about slots that there are.
 pub spec fn is_in_bounds(leaf: Leaf, aim: Aim, region: [Domain]) -> Bool {
   score = if aim is :raise { leaf.gain } else { -leaf.gain }
   Int.min_value() <= score <= Int.max_value()
@@ -273,7 +273,7 @@ pub spec fn is_in_bounds(leaf: Leaf, aim: Aim, region: [Domain]) -> Bool {
     and every condition in leaf.path { condition.is_about(region) }
 }
 
-// A short path has at most one condition on each side of a field.
+// A short path has at most one condition on each side of a slot.
 pub spec fn is_short(path: [Condition]) -> Bool {
   every j in 0..path.size {
     every i in 0..j { not path[i].is_like(path[j]) }

@@ -1,3 +1,4 @@
+import ./labels { Labels }
 import ./reasons { leaf, split }
 
 // The leaf that scores 99 needs a first value that's both above 4 and at most 2.
@@ -18,8 +19,8 @@ test "a path leaves out what the region has settled" {
   var region = digits()
   region[1] = Domain.only(7)
   expect ranked_leaves(sample(), :raise, edit region) == [
-    Leaf { gain: 5, path: [Condition { field: 0, cut: 4, side: :right }] },
-    Leaf { gain: 1, path: [Condition { field: 0, cut: 4, side: :left }] },
+    Leaf { gain: 5, path: [Condition { slot: 0, cut: 4, side: :right }] },
+    Leaf { gain: 1, path: [Condition { slot: 0, cut: 4, side: :left }] },
   ]
 }
 
@@ -27,14 +28,14 @@ test "a path keeps only the tightest condition on each side" {
   var region = digits()
   tree = split(0, 2, leaf(0), split(0, 5, leaf(1), leaf(2)))
   expect ranked_leaves(tree, :raise, edit region)[0].path
-    == [Condition { field: 0, cut: 5, side: :right }]
+    == [Condition { slot: 0, cut: 5, side: :right }]
 }
 
 test "narrowing a region puts leaves out of reach" {
   var region = digits()
   leaves = ranked_leaves(sample(), :raise, edit region)
   expect next_reachable(leaves, 0, region) == 0
-  _ = narrow(edit region, Condition { field: 0, cut: 4, side: :left })
+  _ = narrow(edit region, Condition { slot: 0, cut: 4, side: :left })
   expect next_reachable(leaves, 0, region) == 1
   expect next_reachable(leaves, 2, region) == leaves.size
 }

@@ -6,7 +6,7 @@ import ./labels { is_rising }
 import ./leaves { Aim }
 import ./models { Model }
 import ./regions { Value }
-import ./slots { narrowed, renumbered_and_balanced, slot_of }
+import ./slots { asked_values, renumbered_and_balanced, slot_of }
 import ./trees { Tree, asks_known_fields, fits, only_field, score }
 
 // A plan only has the fields that some tree splits on, and numbers them by their slots in `asked`.
@@ -33,8 +33,8 @@ pub fn Plan.new(model: Model, aim: Aim) -> Plan {
     invariant every point: List<Value> {
       if point.size == model.fields.size {
         model.trees[..at].sum(each => aim.gain_of(each, point))
-          == group_gain(groups, aim, narrowed(point, asked))
-            + trees.sum(each => aim.gain_of(each, narrowed(point, asked)))
+          == group_gain(groups, aim, asked_values(point, asked))
+            + trees.sum(each => aim.gain_of(each, asked_values(point, asked)))
       }
     }
 
@@ -88,10 +88,10 @@ fn cards_of(groups: [List<read Tree>], aim: Aim) -> List<Card> {
 pub fn Plan.gain(self, fields: [Field], record: [Int]) -> i128 {
   proved require record.size == fields.size and every field in @asked { 0 <= field < fields.size }
   claim never panics except ["deep recursion"]
-  claim result == @gain_of(narrowed(point_of(fields, record), @asked))
+  claim result == @gain_of(asked_values(point_of(fields, record), @asked))
 
   point = @asked.map(field => fields[field].value_of(record[field]))
-  prove point == narrowed(point_of(fields, record), @asked)
+  prove point == asked_values(point_of(fields, record), @asked)
   var total: i128 = 0
   for slot, card in @cards {
     invariant is_small(total, @cards[..slot].sum(each => each.tree_count))
@@ -122,7 +122,7 @@ pub spec fn Plan.is_for(self, model: Model) -> Bool {
 
   (every field in @asked { 0 <= field < model.fields.size }) and every point: List<Value> {
     if point.size == model.fields.size {
-      @gain_of(narrowed(point, @asked)) == model.trees.sum(tree => @aim.gain_of(tree, point))
+      @gain_of(asked_values(point, @asked)) == model.trees.sum(tree => @aim.gain_of(tree, point))
     }
   }
 }

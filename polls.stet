@@ -1,4 +1,4 @@
-// The votes on a field whose domain has labels. Labels have no order, so each one's loss is
+// The votes on a slot whose domain has labels. Labels have no order, so each one's loss is
 // worked out.
 
 import ./cards { Peak, is_small }
@@ -124,7 +124,7 @@ fn label_loss(votes: [Vote], label: Int) -> i128 {
 // every vote. The region's bound is `slack` more than it needs to be.
 pub fn label_dispute(
   votes: [Vote],
-  field: Int,
+  slot: Int,
   domain: Domain,
   peak: Peak,
   slack: i128,
@@ -132,7 +132,7 @@ pub fn label_dispute(
   proved require not domain.labels.is_empty() and is_small(peak.gain, 1 << 56)
   claim never panics
   claim if result is some(dispute) {
-    dispute.condition.field == field and dispute.condition.divides(domain)
+    dispute.condition.slot == slot and dispute.condition.divides(domain)
   }
 
   labels = domain.labels.list()
@@ -141,14 +141,14 @@ pub fn label_dispute(
   best = labels[least]
   if votes.all(vote => vote.labels.has(best)) { return none }
 
-  // The smaller the share of the labels that's split off, the more splits the field will take.
+  // The smaller the share of the labels that's split off, the more splits the slot will take.
   heat = label_heat(votes, best) / F64(labels.size)
   if labels.size <= few_labels {
     // Every vote treats these as it does the best, so this settles all those votes at once.
     alike =
       labels.filter(label => votes.all(vote => vote.labels.has(label) == vote.labels.has(best)))
     share = F64(alike.size)
-    return dispute_on(field, domain, Labels.of(alike), heat * share)
+    return dispute_on(slot, domain, Labels.of(alike), heat * share)
   }
 
   // If most labels lose too much, one step rules them all out, and the later steps are far cheaper.
@@ -158,13 +158,13 @@ pub fn label_dispute(
   }
 
   if 2 * hopeful.size <= labels.size {
-    return dispute_on(field, domain, Labels.of(hopeful), F64.infinity())
+    return dispute_on(slot, domain, Labels.of(hopeful), F64.infinity())
   }
 
   // Splitting off a few at a time could take thousands of splits. This takes one for each vote.
   against = votes.filter(vote => not vote.labels.has(best))
   heaviest = try against.max_by(vote => vote.stake)
-  dispute_on(field, domain, domain.labels.difference(heaviest.labels), heat)
+  dispute_on(slot, domain, domain.labels.difference(heaviest.labels), heat)
 }
 
 fn label_heat(votes: [Vote], label: Int) -> F64 {
@@ -176,8 +176,8 @@ fn label_heat(votes: [Vote], label: Int) -> F64 {
   (F64(label_loss(votes, label)) + 1.0) * (pleased + 1.0)
 }
 
-fn dispute_on(field: Int, domain: Domain, take labels: Labels, heat: F64) -> Dispute? {
-  condition = Condition { field, cut: domain.high, side: :right, labels }
+fn dispute_on(slot: Int, domain: Domain, take labels: Labels, heat: F64) -> Dispute? {
+  condition = Condition { slot: slot, cut: domain.high, side: :right, labels }
   if condition.divides(domain) { Dispute { condition, heat } } else { none }
 }
 

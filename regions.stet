@@ -1,5 +1,5 @@
-// A region is a list with a domain for each field. It stands for all the records whose values are
-// in those domains.
+// A region is a list with a domain for each of a record's fields, or in a search, for each slot. It
+// stands for all the records whose values are in those domains.
 //
 // A search's claims are about points, which are records whose values say whether they're numbers or
 // labels. So the search needn't know which code or choices a field has.
@@ -41,16 +41,16 @@ pub table Side | outward: Int {
   right        | 1
 }
 
-// One side of a split. A number meets it by being at most the cut, or else above the cut. A label
-// meets it by being one of these.
-pub data Condition { field: Int, cut: Int, side: Side, labels: Labels = Labels.empty() }
+// One side of a split in a plan's tree. A number meets it by being at most the cut, or else above
+// the cut. A label meets it by being one of these.
+pub data Condition { slot: Int, cut: Int, side: Side, labels: Labels = Labels.empty() }
 
 // The condition that the rest of the region meets.
 pub fn Condition.opposite(self, region: [Domain]) -> Condition {
   proved require @is_about(region)
 
   side: Side = if @side is :left { :right } else { :left }
-  Condition { field: @field, cut: @cut, side, labels: region[@field].labels.difference(@labels) }
+  Condition { slot: @slot, cut: @cut, side, labels: region[@slot].labels.difference(@labels) }
 }
 
 // Whether one of the domain's numbers meets the condition.
@@ -63,13 +63,13 @@ pub fn Condition.divides_numbers(self, domain: Domain) -> Bool { domain.low <= @
 
 // Whether some record in the region meets the condition.
 pub inline fn Condition.is_possible(self, region: [Domain]) -> Bool {
-  domain = region[@field]
+  domain = region[@slot]
   @takes_numbers(domain) or domain.labels.overlaps(@labels)
 }
 
 // Whether some records in the region meet the condition, and some don't.
 pub inline fn Condition.is_open(self, region: [Domain]) -> Bool {
-  domain = region[@field]
+  domain = region[@slot]
   @divides_numbers(domain) or (not domain.labels.is_empty() and @divides(domain))
 }
 
@@ -79,21 +79,21 @@ pub fn Condition.divides(self, domain: Domain) -> Bool {
   @labels.overlaps(domain.labels) and (domain.has_numbers() or not @labels.has_all(domain.labels))
 }
 
-// Narrows a region to the records that meet a condition. Returns the field's previous domain, for
+// Narrows a region to the records that meet a condition. Returns the slot's previous domain, for
 // the caller to put back.
 pub inline fn narrow(edit region: List<Domain>, condition: Condition) -> Domain {
   proved require condition.is_about(region) and condition.is_open(region)
 
   claim region.size == old region.size and is_within(region, old region)
   claim condition.is_settled(region)
-  claim region.with_item_at(condition.field, result) == old region
+  claim region.with_item_at(condition.slot, result) == old region
   claim every point: List<Value> {
     covers(region, point) == (covers(old region, point) and condition.holds(point))
   }
 
-  previous = region[condition.field]
+  previous = region[condition.slot]
   labels = previous.labels.intersection(condition.labels)
-  region[condition.field] = match condition.side {
+  region[condition.slot] = match condition.side {
     _ if not condition.takes_numbers(previous) => Domain.of_labels(labels)
     :left => Domain { low: previous.low, high: min(previous.high, condition.cut), labels }
     :right => Domain { low: max(previous.low, condition.cut + 1), high: previous.high, labels }
@@ -106,7 +106,7 @@ pub inline fn narrow(edit region: List<Domain>, condition: Condition) -> Domain 
 pub fn nearest(region: [Domain], record: [Int]) -> List<Int> {
   claim contains(region, result)
 
-  List.filled_by(region.size, field => region[field].nearest(record[field]))
+  List.filled_by(region.size, at => region[at].nearest(record[at]))
 }
 
 pub fn Domain.nearest(self, value: Int) -> Int {
@@ -147,15 +147,15 @@ pub spec fn Domain.is_within(self, whole: Domain) -> Bool {
 }
 
 pub spec fn contains(region: [Domain], record: [Int]) -> Bool {
-  record.size == region.size and every field in 0..region.size { region[field].has(record[field]) }
+  record.size == region.size and every at in 0..region.size { region[at].has(record[at]) }
 }
 
 pub spec fn covers(region: [Domain], point: [Value]) -> Bool {
-  point.size == region.size and every field in 0..region.size { region[field].covers(point[field]) }
+  point.size == region.size and every at in 0..region.size { region[at].covers(point[at]) }
 }
 
 pub spec fn is_within(part: [Domain], whole: [Domain]) -> Bool {
-  part.size == whole.size and every field in 0..part.size { part[field].is_within(whole[field]) }
+  part.size == whole.size and every at in 0..part.size { part[at].is_within(whole[at]) }
 }
 
 // It shrinks whenever the region is narrowed.
@@ -164,7 +164,7 @@ pub spec fn extent(region: [Domain]) -> Int {
 }
 
 pub spec fn Condition.holds(self, point: [Value]) -> Bool {
-  value = point.get(@field) else return false
+  value = point.get(@slot) else return false
   match value {
     :number(number) => (number <= @cut) == (@side is :left)
     :label(label) => @labels.list().has(label)
@@ -176,17 +176,17 @@ pub spec fn Condition.is_met_in(self, domain: Domain) -> Bool {
   @takes_numbers(domain) or any label in @labels.list() { domain.labels.list().has(label) }
 }
 
-pub spec fn Condition.is_about(self, region: [Domain]) -> Bool { 0 <= @field < region.size }
+pub spec fn Condition.is_about(self, region: [Domain]) -> Bool { 0 <= @slot < region.size }
 
 // Whether every record in the region meets the condition.
 pub spec fn Condition.is_settled(self, region: [Domain]) -> Bool {
-  domain = region.get(@field) else return false
+  domain = region.get(@slot) else return false
   (domain.low > domain.high or if @side is :left { domain.high <= @cut } else { domain.low > @cut })
     and every label in domain.labels.list() { @labels.list().has(label) }
 }
 
 pub spec fn Condition.is_like(self, other: Condition) -> Bool {
-  @field == other.field and @side == other.side
+  @slot == other.slot and @side == other.side
 }
 
 // Whether every value that meets this condition meets the other.
@@ -198,7 +198,7 @@ pub spec fn Condition.implies(self, other: Condition) -> Bool {
 
 // Whether no value meets both conditions.
 pub spec fn Condition.clashes(self, other: Condition) -> Bool {
-  @field == other.field
+  @slot == other.slot
     and @side != other.side
     and (if @side is :left { @cut <= other.cut } else { @cut >= other.cut })
     and every label in @labels.list() { not other.labels.list().has(label) }

@@ -2,7 +2,7 @@ type Small = Int where 0 <= it <= 3
 
 fn labels_of(bits: [Bool; 3]) -> Labels { Labels.of([0, 1, 2].filter(label => bits[label])) }
 
-// The numbers and labels in a region of one field.
+// The numbers and labels in a region of one slot.
 fn members(region: [Domain]) -> (List<Int>, List<Int>) {
   domain = region[0]
   ([0, 1, 2, 3].filter(number => domain.low <= number <= domain.high), copy domain.labels.list())
@@ -18,7 +18,7 @@ test "a condition and its opposite divide a region" (
 ) {
   if low > high and not held.has(true) { return }  // A domain can't be empty.
   region: List<Domain> = [Domain { low, high, labels: labels_of(held) }]
-  condition = Condition { field: 0, cut, side, labels: labels_of(taken) }
+  condition = Condition { slot: 0, cut, side, labels: labels_of(taken) }
   (numbers, labels) = members(region)
   var has_both = true
   for (half, is_met) in [(condition, true), (condition.opposite(region), false)] {

@@ -17,7 +17,7 @@ import ./leaves {
 import ./models { Model, Verdict, has_point }
 import ./plans { Plan }
 import ./regions { Condition, Domain, Value, contains, covers, extent, is_within, narrow, nearest }
-import ./slots { narrowed }
+import ./slots { asked_values }
 
 // What all the searches for one reason have in common. A flip is a record that doesn't get this
 // verdict. A step is one region's bound, and each search may take max_steps of them.
@@ -60,28 +60,29 @@ pub fn Question.find_flip(self, region: [Domain], field: Int, domain: Domain) ->
   }
 
   // There may be very many other fields, so they're only visited to write out a flip.
-  domains = @plan.asked.map(each => if each == field { domain } else { region[each] })
-  near = @plan.asked.map(each => @record[each])
-  spec narrow_region = domains
+  domains = @plan.asked.map(asked => if asked == field { domain } else { region[asked] })
+  near = @plan.asked.map(asked => @record[asked])
+  spec asked_domains = domains
   part = search(@plan, @goal(), domains, near, @max_steps) else {
-    proof rules_out_flips(self, searched, narrow_region)
+    proof rules_out_flips(self, searched, asked_domains)
     return none
   }
 
   var flip = nearest(region, @record)
   flip[field] = domain.nearest(@record[field])
-  for slot, each in @plan.asked {
+  for slot, asked in @plan.asked {
     // No field has two slots, so the values that have been moved into the part stay there.
     invariant every earlier in 0..slot { part[earlier].has(flip[@plan.asked[earlier]]) }
 
-    flip[each] = part[slot].nearest(near[slot])
+    flip[asked] = part[slot].nearest(near[slot])
   }
 
-  proof is_a_flip(self, searched, narrow_region, part, flip)
+  proof is_a_flip(self, searched, asked_domains, part, flip)
   flip
 }
 
-// Returns a part of a region of the plan's fields where it gains the goal or more, if there is one.
+// Returns a part of the region where the plan gains the goal or more, if there is one. From here
+// on, a region has a domain for each slot, and not for each field.
 fn search(
   plan: Plan,
   goal: i128,
@@ -162,10 +163,10 @@ fn explore(
   edit steps_left: Size?,
 ) -> List<Domain>? fails OutOfSteps {
   proved require are_valid(forest, standings, region) and are_partitions(forest, region)
-  proved require ballot.field_count() == region.size and are_peaks(peaks, region)
+  proved require ballot.slot_count() == region.size and are_peaks(peaks, region)
   proved require is_small(goal, 1 << 58)
   claim never panics except ["deep recursion"]
-  claim ballot.field_count() == (old ballot).field_count()
+  claim ballot.slot_count() == (old ballot).slot_count()
   claim if succeeds and result is none { falls_short(forest, old peaks, old region, goal) }
   claim if succeeds and result is some(part) {
     is_within(part, old region) and reaches(forest, old peaks, part, goal)
@@ -191,14 +192,14 @@ fn explore(
     }
   }
 
-  field = favorite.field
+  slot = favorite.slot
   var favored = copy region, favored_peaks = copy peaks
   _ = narrow(edit favored, favorite)
   _ = narrow(edit region, favorite.opposite(region))
 
-  // The trees have to make up for whatever the field's peak has fallen by.
-  favored_goal = goal + lower_peak(edit favored_peaks, field, favored[field])
-  other_goal = goal + lower_peak(edit peaks, field, region[field])
+  // The trees have to make up for whatever the slot's peak has fallen by.
+  favored_goal = goal + lower_peak(edit favored_peaks, slot, favored[slot])
+  other_goal = goal + lower_peak(edit peaks, slot, region[slot])
 
   // allow(deep-input): each level settles one of the splits in the model.
   explore(
@@ -222,10 +223,10 @@ fn bound(
   edit ballot: Ballot,
 ) -> i128 {
   proved require are_valid(forest, standings, region) and are_partitions(forest, region)
-  proved require ballot.field_count() == region.size and are_peaks(peaks, region)
+  proved require ballot.slot_count() == region.size and are_peaks(peaks, region)
   claim never panics
   claim -(1 << 122) <= result <= 1 << 119
-  claim ballot.field_count() == region.size
+  claim ballot.slot_count() == region.size
   claim are_valid(forest, standings, region)
   claim falls_short(forest, peaks, region, result + 1)
 
@@ -289,7 +290,7 @@ fn cast_votes(leaves: [Leaf], standing: Standing, region: [Domain], edit ballot:
   proved require is_valid(leaves, standing, region) and is_current(leaves, standing, region)
   proved require is_partition(leaves, region)
 
-  // There are at most 2^56 trees. Each stakes under 2^65, and votes once on each side of a field.
+  // There are at most 2^56 trees. Each stakes under 2^65, and votes once on each side of a slot.
   proved require ballot.is_open_in(region) and ballot.stake() <= 1 << 121
   proved require every condition: Condition { ballot.votes_like(condition) <= 1 << 56 }
   claim never panics

@@ -24,7 +24,7 @@ pub fn renumbered_and_balanced(tree: Tree, asked: [Int]) -> Tree {
   claim fits(result, asked.size)
   claim every point: List<Value> {
     if fits(tree, point.size) {
-      score_of(result, narrowed(point, asked)) == score_of(tree, point)
+      score_of(result, asked_values(point, asked)) == score_of(tree, point)
     }
   }
 
@@ -70,8 +70,8 @@ simd fn balanced_split(split: Split, slot: Int, take left: Tree, take right: Tre
   })
 }
 
-// The point's values for just the asked fields.
-pub spec fn narrowed(point: [Value], asked: [Int]) -> [Value] {
+// The point's values for just the asked fields, so that it has one for each slot.
+pub spec fn asked_values(point: [Value], asked: [Int]) -> [Value] {
   claim result.size == asked.size
   claim every slot, field in asked {
     if 0 <= field < point.size { result[slot] == point[field] }

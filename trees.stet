@@ -5,9 +5,9 @@ import ./regions { Value }
 
 pub type Tree = leaf(Int) | split(Split)
 
-// A record goes left if its number for the field is at most the cut, and otherwise right. A field
-// is named by its position in the record.
+// A record goes left if its number for the field is at most the cut, and otherwise right.
 pub data Split {
+  // In a model, this is the field's position in the record.
   field: Int,
   cut: Int,
   left: Tree,
@@ -18,6 +18,9 @@ pub data Split {
   // such a field has no numbers.
   choices: Set<Int>? = none,
 }
+
+// A plan's own copies of the trees hold a slot in place of the field. Read it by this name there.
+internal fn Split.slot(self) -> Int { @field }
 
 internal fn Split.sends_left(self, value: Value) -> Bool {
   claim never panics

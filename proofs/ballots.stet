@@ -19,10 +19,10 @@ spec fn is_calm(tallies: [Tally], count: Int) -> Bool {
   }
 }
 
-proof fn has_small_fields(tallies: [List<Tally>], field: Int) {
-  require 0 <= field < tallies.size, every each in tallies { are_counts(each) }
-  claim 0 <= stake_of(tallies[..field])
-  claim stake_of(tallies[..field]) + field_stake(tallies[field]) <= stake_of(tallies)
+proof fn has_small_slots(tallies: [List<Tally>], slot: Int) {
+  require 0 <= slot < tallies.size, every each in tallies { are_counts(each) }
+  claim 0 <= stake_of(tallies[..slot])
+  claim stake_of(tallies[..slot]) + field_stake(tallies[slot]) <= stake_of(tallies)
 }
 
 // No sum is negative, and none is less than one of its terms.
@@ -87,19 +87,19 @@ proof fn changes_one_poll(
   tallies: [List<Tally>],
   before: [List<Vote>],
   after: [List<Vote>],
-  field: Int,
+  slot: Int,
   point: [Value],
   end: Int,
 ) {
-  require 0 <= field < tallies.size, 0 <= end <= tallies.size
+  require 0 <= slot < tallies.size, 0 <= end <= tallies.size
   require every other in 0..tallies.size {
-    other == field or identical(poll_at(after, other), poll_at(before, other))
+    other == slot or identical(poll_at(after, other), poll_at(before, other))
   }
 
   claim loss_before(tallies, after, end, point) - loss_before(tallies, before, end, point)
-    == if field < end {
-      value_loss(tallies[field], poll_at(after, field), point.get(field))
-        - value_loss(tallies[field], poll_at(before, field), point.get(field))
+    == if slot < end {
+      value_loss(tallies[slot], poll_at(after, slot), point.get(slot))
+        - value_loss(tallies[slot], poll_at(before, slot), point.get(slot))
     } else {
       0
     }
@@ -107,6 +107,6 @@ proof fn changes_one_poll(
   decreases end
 
   if end > 0 {
-    changes_one_poll(tallies, before, after, field, point, end - 1)
+    changes_one_poll(tallies, before, after, slot, point, end - 1)
   }
 }

@@ -93,15 +93,15 @@ spec fn gains_enough(plan: Plan, region: [Domain], goal: Int) -> Bool {
 }
 
 // Whether the domains are the region's for just the asked fields.
-spec fn is_narrowing(domains: [Domain], region: [Domain], asked: [Int]) -> Bool {
+spec fn are_asked_domains(domains: [Domain], region: [Domain], asked: [Int]) -> Bool {
   domains.size == asked.size and every slot, field in asked {
     0 <= field < region.size and identical(domains[slot], region[field])
   }
 }
 
-// The record's point among the plan's fields.
+// The record's point, with a value for each slot.
 spec fn Question.point_for(self, record: [Int]) -> [Value] {
-  narrowed(point_of(@model.fields, record), @plan.asked)
+  asked_values(point_of(@model.fields, record), @plan.asked)
 }
 
 proof fn flips_by_plan(question: Question, record: [Int]) {
@@ -115,7 +115,7 @@ proof fn flips_by_plan(question: Question, record: [Int]) {
 }
 
 proof fn rules_out_flips(question: Question, region: [Domain], domains: [Domain]) {
-  require question.model.encloses(region), is_narrowing(domains, region, question.plan.asked)
+  require question.model.encloses(region), are_asked_domains(domains, region, question.plan.asked)
   require gains_less(question.plan, domains, question.goal())
   claim question.is_safe(region)
 
@@ -134,7 +134,7 @@ proof fn is_a_flip(
   part: [Domain],
   record: [Int],
 ) {
-  require question.model.encloses(region), is_narrowing(domains, region, question.plan.asked)
+  require question.model.encloses(region), are_asked_domains(domains, region, question.plan.asked)
   require is_within(part, domains), gains_enough(question.plan, part, question.goal())
   require contains(region, record)
   require every slot, field in question.plan.asked { part[slot].has(record[field]) }

@@ -19,37 +19,37 @@ fn main() {
 }
 
 fn run_padded(edit rng: Rng) {
-  narrow = boosted(edit rng, binned_fields(30), 300, 4)
-  wide = Model.new(binned_fields(field_count), narrow.trees, narrow.threshold)
+  original = boosted(edit rng, binned_fields(30), 300, 4)
+  wide = Model.new(binned_fields(field_count), original.trees, original.threshold)
   for (fact_count, start) in [
     (23, "yes, because f2 is at most 20 and f4 is at least 9"),
     (25, "no, because f3 is at most 1 and f4 is at most 26"),
   ] {
-    record = random_record(edit rng, narrow.fields)
+    record = random_record(edit rng, original.fields)
     padded = record + List.filled(field_count - record.size, 0)
     reason = prompt_reason("30 of {field_count} fields", wide, padded)
     check_outline(reason, fact_count, start, "")
-    check_sentence(reason, "{explain(narrow, record)}")
+    check_sentence(reason, "{explain(original, record)}")
     check_examples(wide, reason)
   }
 }
 
 // Puts a model's fields at random places, in their order, among unused ones of every kind.
-fn run_scattered(edit rng: Rng, title: Str, narrow: Model) {
+fn run_scattered(edit rng: Rng, title: Str, original: Model) {
   var fields = List.filled_by(field_count, at => match at % 3 {
     0 => Field.with_choices("unused {at}", ["a", "b", "c"])
     1 => Field { name: "unused {at}", low: 0, high: 9, missing: -1 }
     else => Field { name: "unused {at}", low: 0, high: 9 }
   })
 
-  stride = field_count / narrow.fields.size
-  positions = List.filled_by(narrow.fields.size, at => at * stride + rng.below(stride))
-  for at, position in positions { fields[position] = narrow.fields[at] }
-  wide = Model.new(fields, narrow.trees.map(tree => moved(tree, positions)), narrow.threshold)
+  stride = field_count / original.fields.size
+  positions = List.filled_by(original.fields.size, at => at * stride + rng.below(stride))
+  for at, position in positions { fields[position] = original.fields[at] }
+  wide = Model.new(fields, original.trees.map(tree => moved(tree, positions)), original.threshold)
 
   record = random_record(edit rng, wide.fields)
   reason = prompt_reason("{title}, among {field_count} fields", wide, record)
-  check_sentence(reason, "{explain(narrow, positions.map(position => record[position]))}")
+  check_sentence(reason, "{explain(original, positions.map(position => record[position]))}")
   check_examples(wide, reason)
 }
 
