@@ -1,6 +1,7 @@
 // A group of scoring trees with its fields and threshold, and the verdict that it gives a record.
 
 import ./fields { Field, point_of }
+import ./labels { is_rising }
 import ./regions { Domain, contains, covers }
 import ./tree_faults {
   asks_by, has_real_choices, has_right_kinds, lists, mismatched_field, unknown_choice,
@@ -207,14 +208,21 @@ pub fn Model.verdict(self, record: [Int]) -> Verdict fails RecordError {
   if @score(record) >= @threshold { :yes } else { :no }
 }
 
-// For each field, whether some tree splits on it.
-internal fn Model.asked_fields(self) -> List<Bool> {
-  claim result.size == @fields.size
-  claim every field, is_asked in result { is_asked == @asks_about(field) }
+// The fields that some tree splits on, in their order.
+internal fn Model.asked_fields(self) -> List<Int> {
+  claim never panics except ["deep recursion"]
+  claim is_rising(result) and @asks_about_just(result)
 
   var is_asked = List.filled(@fields.size, false)
   for tree in @trees { mark_fields(tree, edit is_asked) }
-  is_asked
+  prove every field, is_marked in is_asked { is_marked == @asks_about(field) }
+
+  var asked = List<Int>()
+  for field, is_marked in is_asked {
+    if is_marked { asked.push(field) }
+  }
+
+  asked
 }
 
 // Whether every range has numbers, and every split is on one of the fields.
@@ -287,6 +295,15 @@ internal spec fn Model.encloses(self, region: [Domain]) -> Bool {
 // Whether some tree splits on the field.
 pub spec fn Model.asks_about(self, field: Int) -> Bool {
   any tree in @trees { asks(tree, field) }
+}
+
+// Whether these are just the fields that some tree splits on.
+pub spec fn Model.asks_about_just(self, asked: [Int]) -> Bool {
+  opaque
+
+  every field: Int {
+    asked.has(field) == (0 <= field < @fields.size and @asks_about(field))
+  }
 }
 
 // How many of the fields before `end` some tree splits on.

@@ -23,9 +23,9 @@ pub type Plan {
 
 pub fn Plan.new(model: Model, aim: Aim) -> Plan {
   claim never panics except ["deep recursion"]
-  claim result.aim == aim and result.is_for(model)
+  claim result.aim == aim and result.is_for(model) and model.asks_about_just(result.asked)
 
-  asked = asked_positions(model)
+  asked = model.asked_fields()
   var groups = List.filled(asked.size, List<read Tree>()), trees = List<Tree>()
   for at, tree in model.trees {
     invariant groups.size == asked.size and groups.sum(group => group.size) <= at
@@ -46,21 +46,6 @@ pub fn Plan.new(model: Model, aim: Aim) -> Plan {
   }
 
   Plan { aim, asked, cards: cards_of(groups, aim), trees }
-}
-
-fn asked_positions(model: Model) -> List<Int> {
-  claim never panics except ["deep recursion"]
-  claim is_rising(result)
-  claim every field: Int {
-    result.has(field) == (0 <= field < model.fields.size and model.asks_about(field))
-  }
-
-  var asked = List<Int>()
-  for field, is_asked in model.asked_fields() {
-    if is_asked { asked.push(field) }
-  }
-
-  asked
 }
 
 fn cards_of(groups: [List<read Tree>], aim: Aim) -> List<Card> {

@@ -245,13 +245,20 @@ fn free_fields(question: Question, edit region: List<Domain>) -> List<Evidence?>
   claim Question.find_flip.calls.size <= question.model.asked_count(region.size)
   claim not result.has(:undecided) or Question.find_flip failed _
 
-  var needs = List<Evidence?>()
-  for field, is_asked in question.model.asked_fields() {
+  asked = question.asked_fields()
+  var needs = List<Evidence?>(), slot = 0
+  for field in 0..question.record.size {
     invariant needs.size == field and is_freed(question, needs, region)
     invariant Question.find_flip.calls.size <= question.model.asked_count(field)
 
+    // The slot is that of the next field that's asked about.
+    invariant 0 <= slot <= asked.size and every at, each in asked { (each < field) == (at < slot) }
+
+    is_asked = asked.get(slot) == field
+    prove is_asked == question.model.asks_about(field)
     if is_asked {
       needs.push(try_to_free(question, edit region, field))
+      slot += 1
     } else {
       free_unasked(question, edit region, field)
       needs.push(none)

@@ -10,6 +10,7 @@ part proofs/search
 import ./ballots { Ballot }
 import ./cards { Peak, are_peaks, card_gain, is_small, lower_peak, peaks_of, shortfall }
 import ./fields { point_of }
+import ./labels { is_rising }
 import ./leaves {
   Aim, Leaf, are_apart, can_hold, is_in_bounds, is_out_of_reach, is_ranked, meets, next_reachable,
   paths_clash, ranked_leaves, settled_score,
@@ -29,10 +30,18 @@ pub type Question {
   plan: Plan,
 }
   claim @plan.is_for(@model) and (@plan.aim is :lower) == (@verdict is :yes)
+  claim @model.asks_about_just(@plan.asked)
 
 pub fn Question.new(model: Model, record: [Int], verdict: Verdict, max_steps: Size?) -> Question {
   plan = Plan.new(model, if verdict is :yes { :lower } else { :raise })
   Question { model, record, verdict, max_steps, plan }
+}
+
+// The fields that some tree splits on, in their order.
+pub fn Question.asked_fields(self) -> [Int] {
+  claim is_rising(result) and @model.asks_about_just(result)
+
+  @plan.asked
 }
 
 // The least gain of a flip. Reaching the threshold is enough to flip a no, but a yes has to fall
