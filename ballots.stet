@@ -6,6 +6,7 @@
 part proofs/ballots
 
 import ./cards { Peak, are_peaks, shortfall }
+import ./ceilings { max_shortfall }
 import ./polls {
   Dispute, Vote, least_label_loss, label_dispute, number_loss, poll_stake, stake_against,
   stake_against_numbers,
@@ -232,7 +233,7 @@ fn least_field_loss(tallies: [Tally], domain: Domain, peak: Peak) -> i128 {
   proved require domain.has_numbers() and peak.is_of(domain)
   proved require every tally in tallies { domain.low <= tally.cut < domain.high }
   claim never panics
-  claim 0 <= result <= field_stake(tallies) + (1 << 120)
+  claim 0 <= result <= field_stake(tallies) + max_shortfall
   claim every number in domain.low..=domain.high {
     result <= field_loss(tallies, number) + peak.loss(:number(number))
   }
@@ -249,7 +250,7 @@ fn least_field_loss(tallies: [Tally], domain: Domain, peak: Peak) -> i128 {
   proof is_past_cuts(tallies, 0, domain.low, cell_end(tallies, 0, domain))
   var least = loss + peak.least_loss(domain.low, cell_end(tallies, 0, domain))
   for at, tally in tallies {
-    invariant loss == loss_past(tallies, at) and 0 <= least <= field_stake(tallies) + (1 << 120)
+    invariant loss == loss_past(tallies, at) and 0 <= least <= field_stake(tallies) + max_shortfall
     invariant every number in domain.low..=cell_end(tallies, at, domain) {
       least <= field_loss(tallies, number) + peak.loss(:number(number))
     }

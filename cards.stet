@@ -2,14 +2,15 @@
 // field. However many of those there are, and however they're written, a search can then read off
 // the best that the field can do.
 
+import ./ceilings { could_gain, is_bounded, max_gain, max_leaf_gain, max_shortfall, max_trees }
 import ./labels { Labels }
 import ./leaves { Aim }
 import ./regions { Domain, Value }
 import ./trees { Tree }
 
 pub type Card { bands: List<Band>, labels: LabelGains, pub readonly tree_count: Size }
-  claim are_tiled(@bands, Int.max_value() + 1) and @labels.is_small(@tree_count)
-  claim every band in @bands { is_small(band.gain, @tree_count) }
+  claim are_tiled(@bands, Int.max_value() + 1) and @labels.could_come_from(@tree_count)
+  claim every band in @bands { could_gain(band.gain, @tree_count) }
 
 // The numbers from low to high, including both, all have this gain.
 data Band { low: Int, high: Int, gain: i128 }
@@ -34,11 +35,11 @@ pub fn Card.new(trees: [read Tree], aim: Aim) -> Card {
 
   var jumps = List<Jump>(), labels = LabelGains {}
   for at, tree in trees {
-    invariant are_small(jumps) and labels.is_small(at)
+    invariant are_small(jumps) and labels.could_come_from(at)
     invariant every number: Int {
       if is_int(number) {
         rise_to(jumps, number) == trees[..at].sum(each => aim.gain_for(each, :number(number)))
-          and is_small(rise_to(jumps, number), at)
+          and could_gain(rise_to(jumps, number), at)
       }
     }
 
@@ -107,7 +108,7 @@ fn bands_of(jumps: [Jump]) -> List<Band> {
   var bands = List<Band>(), low = Int.min_value(), gain: i128 = 0
   for at, jump in jumps {
     invariant are_tiled(bands, low) and every band in bands { agrees(band, jumps) }
-    invariant gain == jumps[..at].sum(each => each.rise) and is_small(gain, at)
+    invariant gain == jumps[..at].sum(each => each.rise) and is_bounded(gain, at * max_leaf_gain)
     invariant every earlier in 0..at { jumps[earlier].at <= low }
 
     if jump.at > low {
@@ -126,7 +127,7 @@ fn bands_of(jumps: [Jump]) -> List<Band> {
 // halves the stack that a deep tree takes.
 fn label_gains(tree: Tree, aim: Aim) -> Box<LabelGains> {
   claim never panics except ["deep recursion"]
-  claim result.is_small(1)
+  claim result.could_come_from(1)
   claim every label: Int {
     if is_int(label) { result.gain_of(label) == aim.gain_for(tree, :label(label)) }
   }
@@ -144,7 +145,7 @@ fn label_gains(tree: Tree, aim: Aim) -> Box<LabelGains> {
 }
 
 fn LabelGains.gain(self, label: Int) -> i128 {
-  proved require @is_small(1 << 56)
+  proved require @could_come_from(max_trees)
   claim never panics
   claim result == @gain_of(label)
 
@@ -153,9 +154,9 @@ fn LabelGains.gain(self, label: Int) -> i128 {
 
 // Gives the labels in the set the other's gains.
 fn LabelGains.replace(edit self, set: Set<Int>, other: LabelGains) {
-  proved require @is_small(1) and other.is_small(1)
+  proved require @could_come_from(1) and other.could_come_from(1)
   claim never panics
-  claim @is_small(1)
+  claim @could_come_from(1)
   claim every label: Int {
     @gain_of(label) == if set.has(label) { other.gain_of(label) } else { (old self).gain_of(label) }
   }
@@ -164,7 +165,7 @@ fn LabelGains.replace(edit self, set: Set<Int>, other: LabelGains) {
 }
 
 fn LabelGains.add(edit self, other: LabelGains) {
-  proved require @is_small(1 << 56) and other.is_small(1)
+  proved require @could_come_from(max_trees) and other.could_come_from(1)
   claim never panics
   claim @rest == old @rest + other.rest
   claim every label: Int {
@@ -177,7 +178,7 @@ fn LabelGains.add(edit self, other: LabelGains) {
 
 pub fn Card.gain(self, value: Value) -> i128 {
   claim never panics
-  claim result == @gain_of(value) and is_small(result, @tree_count)
+  claim result == @gain_of(value) and could_gain(result, @tree_count)
 
   match value {
     :number(number) => @best_band(number, number, number).gain
@@ -189,7 +190,7 @@ pub fn Card.gain(self, value: Value) -> i128 {
 fn Card.best_band(self, low: Int, high: Int, near: Int) -> Band {
   proved require low <= high
   claim never panics
-  claim max(low, result.low) <= min(high, result.high) and is_small(result.gain, @tree_count)
+  claim max(low, result.low) <= min(high, result.high) and could_gain(result.gain, @tree_count)
   claim every number in result.low..=result.high { gain_in(@bands, number) == result.gain }
   claim every number in low..=high { gain_in(@bands, number) <= result.gain }
 
@@ -255,9 +256,9 @@ pub fn peaks_of(cards: [Card], region: [Domain], near: [Int]) -> (List<Peak>, i1
   from cards
 
   proved require cards.size == region.size == near.size
-    and cards.sum(card => card.tree_count) <= 1 << 56
+    and cards.sum(card => card.tree_count) <= max_trees
   claim never panics
-  claim are_peaks(result.0, region) and is_small(result.1, 1 << 56)
+  claim are_peaks(result.0, region) and is_bounded(result.1, max_gain)
   claim every point: List<Value> {
     if point.size == cards.size {
       card_gain(cards, point) == result.1 - shortfall(result.0, cards.size, point)
@@ -267,7 +268,7 @@ pub fn peaks_of(cards: [Card], region: [Domain], near: [Int]) -> (List<Peak>, i1
   peaks = List.filled_by(cards.size, slot => cards[slot].peak(region[slot], near[slot]))
   var total: i128 = 0
   for slot, peak in peaks {
-    invariant is_small(total, cards[..slot].sum(card => card.tree_count))
+    invariant could_gain(total, cards[..slot].sum(card => card.tree_count))
     invariant every point: List<Value> {
       if point.size == cards.size {
         range_list(0, slot).sum(each => cards[each].gain_of(point[each]))
@@ -283,14 +284,14 @@ pub fn peaks_of(cards: [Card], region: [Domain], near: [Int]) -> (List<Peak>, i1
 
 // Finds a slot's peak again, in a narrower domain. Returns how far it fell.
 pub fn lower_peak(edit peaks: List<Peak>, slot: Int, domain: Domain) -> i128 {
-  proved require 0 <= slot < peaks.size and is_small(peaks[slot].gain, 1 << 56)
+  proved require 0 <= slot < peaks.size and is_bounded(peaks[slot].gain, max_gain)
   proved require every value: Value {
     if domain.covers(value) { peaks[slot].loss(value) >= 0 }
   }
 
   claim never panics
   claim identical(peaks, (old peaks).with_item_at(slot, peaks[slot])) and peaks[slot].is_of(domain)
-  claim result >= 0 and is_small(result, 1 << 57)
+  claim 0 <= result <= max_shortfall
   claim every point: List<Value> {
     if point.size == peaks.size {
       shortfall(peaks, peaks.size, point) == shortfall(old peaks, peaks.size, point) - result
@@ -314,19 +315,19 @@ pub fn lower_peak(edit peaks: List<Peak>, slot: Int, domain: Domain) -> i128 {
 
 // How far a label's gain falls short of the peak.
 pub fn Peak.label_loss(self, label: Int) -> i128 {
-  proved require is_small(@gain, 1 << 56)
+  proved require is_bounded(@gain, max_gain)
   claim never panics
-  claim result == @loss(:label(label)) and is_small(result, 1 << 57)
+  claim result == @loss(:label(label)) and is_bounded(result, max_shortfall)
 
   @gain - @card.labels.gain(label)
 }
 
 // The least that any number from low to high falls short of the peak.
 pub fn Peak.least_loss(self, low: Int, high: Int) -> i128 {
-  proved require low <= high and is_small(@gain, 1 << 56)
+  proved require low <= high and is_bounded(@gain, max_gain)
   proved require every number in low..=high { @loss(:number(number)) >= 0 }
   claim never panics
-  claim result >= 0 and is_small(result, 1 << 57)
+  claim 0 <= result <= max_shortfall
   claim every number in low..=high { result <= @loss(:number(number)) }
 
   band = @card.best_band(low, high, @near)
@@ -354,7 +355,7 @@ pub spec fn shortfall(peaks: [Peak], end: Int, point: [Value]) -> Int {
 
 pub spec fn Peak.is_of(self, domain: Domain) -> Bool {
   @place.is_within(domain)
-    and is_small(@gain, @card.tree_count)
+    and could_gain(@gain, @card.tree_count)
     and (every value: Value {
       if domain.covers(value) { @loss(value) >= 0 }
     })
@@ -367,19 +368,15 @@ pub spec fn are_peaks(peaks: [Peak], region: [Domain]) -> Bool {
   peaks.size == region.size and every slot in 0..peaks.size { peaks[slot].is_of(region[slot]) }
 }
 
-// Whether this many trees could add up to the gain.
-pub spec fn is_small(gain: Int, tree_count: Int) -> Bool {
-  -tree_count * (1 << 63) <= gain <= tree_count * (1 << 63)
-}
-
 spec fn is_int(number: Int) -> Bool { Int.min_value() <= number <= Int.max_value() }
 
 spec fn are_small(jumps: [Jump]) -> Bool {
-  every jump in jumps { is_small(jump.rise, 1) }
+  every jump in jumps { is_bounded(jump.rise, max_leaf_gain) }
 }
 
-spec fn LabelGains.is_small(self, tree_count: Int) -> Bool {
-  is_small(@rest, tree_count) and every label: Int { is_small(@gain_of(label), tree_count) }
+// Whether this many trees could add up to each of the gains.
+spec fn LabelGains.could_come_from(self, tree_count: Int) -> Bool {
+  could_gain(@rest, tree_count) and every label: Int { could_gain(@gain_of(label), tree_count) }
 }
 
 spec fn LabelGains.gain_of(self, label: Int) -> Int { @rest + (@extras.get(label) else 0) }

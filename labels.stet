@@ -38,7 +38,7 @@ fn Labels.of_bits(take bits: BitSet) -> Labels {
 }
 
 fn bits_of(labels: [Int]) -> BitSet {
-  proved require every label in labels { 0 <= label <= 1 << 56 }
+  proved require every label in labels { 0 <= label <= Size.largest() }
   claim every label: Int { result.has(label) == labels.has(label) }
 
   var bits = BitSet.new()

@@ -1,5 +1,6 @@
 // Lists the leaves of a plan's tree that the records in a region can reach, best first.
 
+import ./ceilings { is_bounded, max_leaf_gain }
 import ./regions { Condition, Domain, Side, Value, covers, narrow }
 import ./trees { Split, Tree, fits, goes_left, score_for, score_of }
 
@@ -235,7 +236,7 @@ pub spec fn Aim.gain_of(self, tree: Tree, point: [Value]) -> Int {
 }
 
 pub spec fn Aim.gain_for(self, tree: Tree, value: Value) -> Int {
-  claim -(1 << 63) <= result <= 1 << 63
+  claim is_bounded(result, max_leaf_gain)
 
   if self is :raise { score_for(tree, value) } else { -score_for(tree, value) }
 }

@@ -1,6 +1,7 @@
 // A model's trees, arranged once for all the searches that a reason takes.
 
-import ./cards { Card, card_gain, is_small }
+import ./cards { Card, card_gain }
+import ./ceilings { could_gain, max_trees }
 import ./fields { Field, point_of }
 import ./labels { is_rising }
 import ./leaves { Aim }
@@ -19,7 +20,7 @@ pub type Plan {
 }
   claim is_rising(@asked) and @cards.size == @asked.size
   claim every tree in @trees { fits(tree, @asked.size) }
-  claim @cards.sum(card => card.tree_count) <= 1 << 56
+  claim @cards.sum(card => card.tree_count) <= max_trees
 
 pub fn Plan.new(model: Model, aim: Aim) -> Plan {
   claim never panics except ["deep recursion"]
@@ -79,14 +80,14 @@ pub fn Plan.gain(self, fields: [Field], record: [Int]) -> i128 {
   prove point == asked_values(point_of(fields, record), @asked)
   var total: i128 = 0
   for slot, card in @cards {
-    invariant is_small(total, @cards[..slot].sum(each => each.tree_count))
+    invariant could_gain(total, @cards[..slot].sum(each => each.tree_count))
     invariant total == range_list(0, slot).sum(each => @cards[each].gain_of(point[each]))
 
     total += card.gain(point[slot])
   }
 
   for at, tree in @trees {
-    invariant is_small(total, (1 << 56) + at)
+    invariant could_gain(total, max_trees + at)
     invariant total
       == card_gain(@cards, point) + @trees[..at].sum(each => @aim.gain_of(each, point))
 

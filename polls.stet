@@ -1,7 +1,8 @@
 // The votes on a slot whose domain has labels. Labels have no order, so each one's loss is
 // worked out.
 
-import ./cards { Peak, is_small }
+import ./cards { Peak }
+import ./ceilings { is_bounded, max_gain, max_label_loss, max_lead, max_poll_stake }
 import ./labels { Labels }
 import ./regions { Condition, Domain }
 
@@ -30,7 +31,7 @@ pub fn number_loss(votes: [Vote]) -> i128 {
 
 // The least that any of the labels loses, in votes and by falling short of the peak.
 pub fn least_label_loss(votes: [Vote], labels: Labels, peak: Peak) -> i128 {
-  proved require not labels.is_empty() and is_small(peak.gain, 1 << 56)
+  proved require not labels.is_empty() and is_bounded(peak.gain, max_gain)
   claim never panics
   claim any label in labels.list() { result == full_loss(votes, peak, label) }
   claim every label in labels.list() { result <= full_loss(votes, peak, label) }
@@ -49,11 +50,11 @@ fn position_of_least(losses: [i128]) -> Int {
 
 // What each of the labels loses, in their order.
 fn label_losses(votes: [Vote], labels: Labels, peak: Peak) -> List<i128> {
-  proved require not labels.is_empty() and is_small(peak.gain, 1 << 56)
+  proved require not labels.is_empty() and is_bounded(peak.gain, max_gain)
   claim never panics
   claim result.size == labels.list().size
   claim every at, loss in result {
-    loss == full_loss(votes, peak, labels.list()[at]) and is_small(loss, 1 << 59)
+    loss == full_loss(votes, peak, labels.list()[at]) and is_bounded(loss, max_label_loss)
   }
 
   list = labels.list()
@@ -72,15 +73,16 @@ fn loss_table(votes: [Vote], labels: Labels, size: Size) -> List<i128> {
   claim never panics
   claim result.size == size
   claim every label in labels.list() {
-    result[label] == stake_against(votes, label) and is_small(result[label], 1 << 58)
+    result[label] == stake_against(votes, label) and is_bounded(result[label], max_poll_stake)
   }
 
   var losses = List.filled(size, i128(0)), shared: i128 = 0
   for at, vote in votes {
-    invariant losses.size == size and 0 <= shared <= at << 64
-    invariant every loss in losses { is_small(loss, 2 * at) }
+    invariant losses.size == size and 0 <= shared <= at * max_lead
+    invariant every loss in losses { is_bounded(loss, at * max_lead) }
     invariant every label in labels.list() {
       shared + losses[label] == stake_against(votes[..at], label)
+        and shared + losses[label] <= at * max_lead
     }
 
     if 2 * vote.labels.list().size < labels.list().size {
@@ -97,7 +99,8 @@ fn loss_table(votes: [Vote], labels: Labels, size: Size) -> List<i128> {
 
 fn add_to_each(edit losses: List<i128>, labels: Labels, amount: i128) {
   proved require every label in labels.list() { 0 <= label < losses.size }
-  proved require is_small(amount, 1 << 57) and every loss in losses { is_small(loss, 1 << 57) }
+  proved require is_bounded(amount, max_poll_stake)
+  proved require every loss in losses { is_bounded(loss, max_poll_stake) }
   claim never panics
   claim losses.size == old losses.size
   claim every label, loss in losses {
@@ -109,7 +112,7 @@ fn add_to_each(edit losses: List<i128>, labels: Labels, amount: i128) {
 
 fn label_loss(votes: [Vote], label: Int) -> i128 {
   claim never panics
-  claim result == stake_against(votes, label) and 0 <= result <= votes.size << 64
+  claim result == stake_against(votes, label) and 0 <= result <= votes.size * max_lead
 
   var loss: i128 = 0
   for vote in votes {
@@ -129,7 +132,7 @@ pub fn label_dispute(
   peak: Peak,
   slack: i128,
 ) -> Dispute? {
-  proved require not domain.labels.is_empty() and is_small(peak.gain, 1 << 56)
+  proved require not domain.labels.is_empty() and is_bounded(peak.gain, max_gain)
   claim never panics
   claim if result is some(dispute) {
     dispute.condition.slot == slot and dispute.condition.divides(domain)

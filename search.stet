@@ -8,7 +8,11 @@
 part proofs/search
 
 import ./ballots { Ballot }
-import ./cards { Peak, are_peaks, card_gain, is_small, lower_peak, peaks_of, shortfall }
+import ./cards { Peak, are_peaks, card_gain, lower_peak, peaks_of, shortfall }
+import ./ceilings {
+  could_gain, is_bounded, max_forest_stake, max_gain, max_goal, max_leaf_gain, max_tree_stake,
+  max_trees,
+}
 import ./fields { point_of }
 import ./labels { is_rising }
 import ./leaves {
@@ -99,7 +103,10 @@ fn search(
   near: [Int],
   max_steps: Size?,
 ) -> List<Domain>? fails OutOfSteps {
-  proved require region.size == near.size == plan.asked.size and is_small(goal, 2)
+  proved require region.size == near.size == plan.asked.size
+
+  // The goal is the threshold, which is an Int as a leaf's score is, or 1 beyond it.
+  proved require is_bounded(goal, max_leaf_gain + 1)
   claim never panics except ["deep recursion"]
   claim if succeeds and result is none { gains_less(plan, old region, goal) }
   claim if succeeds and result is some(part) {
@@ -114,7 +121,7 @@ fn search(
   // A tree that gives the whole region one score is left out of the search.
   var forest = List<List<Leaf>>(), settled: i128 = 0
   for at, tree in plan.trees {
-    invariant region == old region and -(at << 63) <= settled <= at << 63
+    invariant region == old region and could_gain(settled, at)
     invariant every point: List<Value> {
       if covers(region, point) {
         plan.trees[..at].sum(each => plan.aim.gain_of(each, point))
@@ -173,7 +180,7 @@ fn explore(
 ) -> List<Domain>? fails OutOfSteps {
   proved require are_valid(forest, standings, region) and are_partitions(forest, region)
   proved require ballot.slot_count() == region.size and are_peaks(peaks, region)
-  proved require is_small(goal, 1 << 58)
+  proved require is_bounded(goal, max_goal)
   claim never panics except ["deep recursion"]
   claim ballot.slot_count() == (old ballot).slot_count()
   claim if succeeds and result is none { falls_short(forest, old peaks, old region, goal) }
@@ -234,7 +241,7 @@ fn bound(
   proved require are_valid(forest, standings, region) and are_partitions(forest, region)
   proved require ballot.slot_count() == region.size and are_peaks(peaks, region)
   claim never panics
-  claim -(1 << 122) <= result <= 1 << 119
+  claim -max_gain - max_forest_stake <= result <= max_gain
   claim ballot.slot_count() == region.size
   claim are_valid(forest, standings, region)
   claim falls_short(forest, peaks, region, result + 1)
@@ -250,7 +257,7 @@ fn bound(
   ballot.clear()
   var total: i128 = 0
   for tree, leaves in forest {
-    invariant ballot.stake() <= tree << 65 and -(tree << 63) <= total <= tree << 63
+    invariant ballot.stake() <= tree * max_tree_stake and could_gain(total, tree)
     invariant every condition: Condition { ballot.votes_like(condition) <= tree }
     invariant every point: List<Value> {
       if meets_best(forest, standings, tree, point) { total == total_gain(forest[..tree], point) }
@@ -298,12 +305,12 @@ fn advanced(leaves: [Leaf], standing: Standing, region: [Domain]) -> Standing {
 fn cast_votes(leaves: [Leaf], standing: Standing, region: [Domain], edit ballot: Ballot) {
   proved require is_valid(leaves, standing, region) and is_current(leaves, standing, region)
   proved require is_partition(leaves, region)
+  proved require ballot.is_open_in(region) and ballot.stake() <= max_forest_stake
 
-  // There are at most 2^56 trees. Each stakes under 2^65, and votes once on each side of a slot.
-  proved require ballot.is_open_in(region) and ballot.stake() <= 1 << 121
-  proved require every condition: Condition { ballot.votes_like(condition) <= 1 << 56 }
+  // A tree votes at most once on each side of a slot.
+  proved require every condition: Condition { ballot.votes_like(condition) <= max_trees }
   claim never panics
-  claim ballot.is_open_in(region) and ballot.stake() <= (old ballot).stake() + (1 << 65)
+  claim ballot.is_open_in(region) and ballot.stake() <= (old ballot).stake() + max_tree_stake
   claim every condition: Condition {
     ballot.votes_like(condition) <= (old ballot).votes_like(condition) + 1
   }

@@ -57,7 +57,7 @@ proof fn gains_what_it_reaches(leaves: [Leaf], at: Int, point: [Value]) {
 }
 
 proof fn has_a_leaf_in_reach(leaves: [Leaf], region: [Domain]) {
-  require is_partition(leaves, region), region.size <= 1 << 48
+  require is_partition(leaves, region), region.size <= Size.max_items()
   claim any leaf in leaves { not is_out_of_reach(leaf, region) }
 
   lowest = region.map(domain => domain.sample())
@@ -105,7 +105,7 @@ spec fn Question.point_for(self, record: [Int]) -> [Value] {
 }
 
 proof fn flips_by_plan(question: Question, record: [Int]) {
-  require question.model.allows(record), record.size <= 1 << 48
+  require question.model.allows(record), record.size <= Size.max_items()
   claim question.flips(record)
     == (question.plan.gain_of(question.point_for(record)) >= question.goal())
 
