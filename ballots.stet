@@ -7,8 +7,9 @@ part proofs/ballots
 
 import ./cards { Peak, are_peaks, shortfall }
 import ./ceilings { max_shortfall }
+import ./disputes { Dispute }
 import ./polls {
-  Dispute, Vote, least_label_loss, label_dispute, number_loss, poll_stake, stake_against,
+  Vote, least_label_loss, label_dispute, number_loss, poll_stake, stake_against,
   stake_against_numbers,
 }
 import ./regions { Condition, Domain, Side, Value, covers }
@@ -282,7 +283,7 @@ pub fn Ballot.hottest_dispute(self, region: [Domain], peaks: [Peak], slack: i128
     proof has_small_slots(@tallies, slot)
     if tallies.is_empty() and @poll(slot).is_empty() { continue }
     dispute = dispute_in(tallies, @poll(slot), slot, region[slot], peaks[slot], slack) else continue
-    if hottest is some(earlier) and dispute.heat <= earlier.heat { continue }
+    if hottest is some(earlier) and not dispute.priority.outranks(earlier.priority) { continue }
     hottest = dispute
   }
 
@@ -356,7 +357,7 @@ fn hottest_cut(tallies: [Tally], slot: Int) -> Dispute? {
   }
 
   (cut, side) = try hottest
-  Dispute { condition: Condition { slot: slot, cut, side }, heat: most_heat }
+  Dispute { condition: Condition { slot: slot, cut, side }, priority: :heat(most_heat) }
 }
 
 // Whether the region has records on both sides of every cut that was voted on.

@@ -2,12 +2,13 @@
 
 import bitset { BitSet }
 
+const bits_per_word = 64
+
 // A set of labels. The search copies these all the time, and most are empty, so copies share their
 // members, and an empty set has none.
 pub type Labels { members: Frozen<Members>? }
 
-// The bits are the same labels, and are much quicker to compare. They're left out if they'd take
-// more room than the list, since a code can be any Int.
+// The bits are the same labels, and are much quicker to compare. Only dense labels have them.
 type Members { rising: List<Int>, bits: BitSet? }
   claim @rising.size > 0 and is_rising(@rising)
   claim if @bits is some(bits) {
@@ -21,9 +22,8 @@ pub fn Labels.of(take rising: List<Int>) -> Labels {
   claim never panics
   claim result.list() == old rising
 
-  highest = rising.last() else return Labels.empty()
-  is_dense = rising[0] >= 0 and highest / 64 < rising.size
-  bits = if is_dense { some(bits_of(rising)) } else { none }
+  if rising.is_empty() { return Labels.empty() }
+  bits = if are_dense(rising) { some(bits_of(rising)) } else { none }
   Labels { members: Frozen.of(Members { rising, bits }) }
 }
 
@@ -32,9 +32,15 @@ fn Labels.of_bits(take bits: BitSet) -> Labels {
   claim every label: Int { result.list().has(label) == (old bits).has(label) }
 
   rising = bits.list().map(label => Int(label))
-  highest = rising.last() else return Labels.empty()
-  if highest / 64 >= rising.size { return Labels.of(rising) }
+  if not are_dense(rising) { return Labels.of(rising) }
   Labels { members: Frozen.of(Members { rising, bits }) }
+}
+
+// Whether there are some labels, and a bit for each number from 0 to the highest would take no more
+// room than their list. A code can be any Int, so a table that's indexed by labels needs this too.
+pub fn are_dense(rising: [Int]) -> Bool {
+  highest = rising.last() else return false
+  rising[0] >= 0 and highest / bits_per_word < rising.size
 }
 
 fn bits_of(labels: [Int]) -> BitSet {

@@ -3,7 +3,8 @@
 
 import ./cards { Peak }
 import ./ceilings { is_bounded, max_gain, max_label_loss, max_lead, max_poll_stake }
-import ./labels { Labels }
+import ./disputes { Dispute, Priority }
+import ./labels { Labels, are_dense }
 import ./regions { Condition, Domain }
 
 // Up to this many labels, it's quickest to weigh each against every vote.
@@ -12,9 +13,6 @@ const few_labels = 64
 // It's pleased by these labels. `bars_numbers` says that it's pleased by none of the domain's
 // numbers.
 pub data Vote { labels: Labels, stake: u64, bars_numbers: Bool }
-
-// A condition to split a region on. The hotter it is, the more both sides have to lose.
-pub data Dispute { condition: Condition, heat: F64 }
 
 // The stakes of the votes that no number pleases.
 pub fn number_loss(votes: [Vote]) -> i128 {
@@ -58,7 +56,7 @@ fn label_losses(votes: [Vote], labels: Labels, peak: Peak) -> List<i128> {
   }
 
   list = labels.list()
-  if list.size <= few_labels or list[0] < 0 or list[list.size - 1] / 64 >= list.size {
+  if list.size <= few_labels or not are_dense(list) {
     return list.map(label => label_loss(votes, label) + peak.label_loss(label))
   }
 
@@ -123,8 +121,8 @@ fn label_loss(votes: [Vote], label: Int) -> i128 {
   loss
 }
 
-// Proposes to split off the best label, with some that are like it. Returns none if it pleases
-// every vote. The region's bound is `slack` more than it needs to be.
+// Proposes to split the labels, in one of three ways. Returns none if the best label pleases every
+// vote. The region's bound is `slack` more than it needs to be.
 pub fn label_dispute(
   votes: [Vote],
   slot: Int,
@@ -147,27 +145,47 @@ pub fn label_dispute(
   // The smaller the share of the labels that's split off, the more splits the slot will take.
   heat = label_heat(votes, best) / F64(labels.size)
   if labels.size <= few_labels {
-    // Every vote treats these as it does the best, so this settles all those votes at once.
-    alike =
-      labels.filter(label => votes.all(vote => vote.labels.has(label) == vote.labels.has(best)))
-    share = F64(alike.size)
-    return dispute_on(slot, domain, Labels.of(alike), heat * share)
+    alike = labels_like(best, domain.labels, votes)
+    priority: Priority = :heat(heat * F64(alike.list().size))
+    return dispute_on(slot, domain, alike, priority)
   }
 
-  // If most labels lose too much, one step rules them all out, and the later steps are far cheaper.
+  if few_hopeful_labels(domain.labels, losses, least, slack) is some(hopeful) {
+    return dispute_on(slot, domain, hopeful, :urgent)
+  }
+
+  dispute_on(slot, domain, try labels_against_heaviest(best, domain.labels, votes), :heat(heat))
+}
+
+// The labels that every vote treats as it does the best. Splitting those off settles all the votes
+// at once.
+fn labels_like(best: Int, labels: Labels, votes: [Vote]) -> Labels {
+  Labels.of(
+    labels.list()
+      .filter(label => votes.all(vote => vote.labels.has(label) == vote.labels.has(best)))
+  )
+}
+
+// The labels that lose no more than `slack` beyond the least loss, unless that's over half of them.
+// One step then rules out all the rest, and the later steps are far cheaper.
+fn few_hopeful_labels(labels: Labels, losses: [i128], least: Int, slack: i128) -> Labels? {
+  proved require losses.size == labels.list().size and 0 <= least < losses.size
+  proved require every loss in losses { is_bounded(loss, max_label_loss) }
+
   var hopeful = List<Int>()
-  for at, label in labels {
+  for at, label in labels.list() {
     if losses[at] - losses[least] <= slack { hopeful.push(label) }
   }
 
-  if 2 * hopeful.size <= labels.size {
-    return dispute_on(slot, domain, Labels.of(hopeful), F64.infinity())
-  }
+  if 2 * hopeful.size <= losses.size { Labels.of(hopeful) } else { none }
+}
 
-  // Splitting off a few at a time could take thousands of splits. This takes one for each vote.
+// The labels that go against the heaviest of the votes that the best one does. Splitting off a few
+// labels at a time could take thousands of splits, and this takes one for each vote.
+fn labels_against_heaviest(best: Int, labels: Labels, votes: [Vote]) -> Labels? {
   against = votes.filter(vote => not vote.labels.has(best))
   heaviest = try against.max_by(vote => vote.stake)
-  dispute_on(slot, domain, domain.labels.difference(heaviest.labels), heat)
+  labels.difference(heaviest.labels)
 }
 
 fn label_heat(votes: [Vote], label: Int) -> F64 {
@@ -179,9 +197,9 @@ fn label_heat(votes: [Vote], label: Int) -> F64 {
   (F64(label_loss(votes, label)) + 1.0) * (pleased + 1.0)
 }
 
-fn dispute_on(slot: Int, domain: Domain, take labels: Labels, heat: F64) -> Dispute? {
+fn dispute_on(slot: Int, domain: Domain, take labels: Labels, priority: Priority) -> Dispute? {
   condition = Condition { slot: slot, cut: domain.high, side: :right, labels }
-  if condition.divides(domain) { Dispute { condition, heat } } else { none }
+  if condition.divides(domain) { Dispute { condition, priority } } else { none }
 }
 
 pub spec fn full_loss(votes: [Vote], peak: Peak, label: Int) -> Int {
