@@ -6,41 +6,25 @@
 part proofs/ballots
 
 import ./cards { Peak, are_peaks, shortfall }
-import ./ceilings { max_shortfall }
+import ./ceilings { max_stake, max_votes }
 import ./disputes { Dispute }
 import ./polls {
   Vote, least_label_loss, label_dispute, number_loss, poll_stake, stake_against,
   stake_against_numbers,
 }
-import ./regions { Condition, Domain, Side, Value, covers }
+import ./regions { Condition, Domain, Value, covers }
+import ./tallies {
+  Tally, add_vote, are_counts, has_few_votes, have_rising_cuts, hottest_cut, is_voted,
+  least_number_loss, tally_loss, tally_stake, votes_for,
+}
 
-// Each slot has a tally for each cut that was voted on, in rising order of the cuts. A slot that
-// has labels also has a poll. The list of those only grows as they're needed, so that a model with
-// no labels doesn't pay for it.
+// Each slot has tallies for its numbers, and one that has labels also has a poll. The list of polls
+// only grows as they're needed, so that a model with no labels doesn't pay for it.
 pub type Ballot { tallies: List<List<Tally>>, polls: List<List<Vote>> = [] }
   claim every tallies in @tallies {
-    is_rising(tallies) and are_counts(tallies) and has_few_votes(tallies)
+    have_rising_cuts(tallies) and are_counts(tallies) and has_few_votes(tallies)
   }
   claim @polls.size <= @tallies.size and stake_of(@tallies) + stake_of_polls(@polls) <= max_stake
-
-// Within these, no sum overflows. A search is proved to stay below them, whatever the model.
-const max_stake: i128 = 1 << 126
-const max_votes = 1 << 62
-
-data Tally { cut: Int, left: Support = Support {}, right: Support = Support {} }
-
-data Support { votes: Int = 0, stake: i128 = 0 }
-
-fn Support.plus(self, other: Support) -> Support {
-  Support { votes: @votes + other.votes, stake: @stake + other.stake }
-}
-
-fn Support.minus(self, other: Support) -> Support {
-  Support { votes: @votes - other.votes, stake: @stake - other.stake }
-}
-
-// A vote with nothing at stake still has some weight.
-fn Support.weight(self) -> F64 { F64(@stake + @votes) }
 
 pub fn Ballot.new(slot_count: Size) -> Ballot {
   claim result.slot_count() == slot_count
@@ -48,7 +32,7 @@ pub fn Ballot.new(slot_count: Size) -> Ballot {
   tallies = List.filled(slot_count, List<Tally>())
 
   // The prover finds this by itself here, but not in a project that imports the package.
-  proof sum_bounds(tallies, each => field_stake(each), 0, 0)
+  proof sum_bounds(tallies, each => tally_stake(each), 0, 0)
   Ballot { tallies }
 }
 
@@ -142,37 +126,6 @@ fn Ballot.vote_in_poll(edit self, slot: Int, take vote: Vote) {
 
 fn Ballot.poll(self, slot: Int) -> [Vote] { @polls.get(slot) else return [] }
 
-fn add_vote(edit tallies: List<Tally>, condition: Condition, stake: u64) {
-  proved require is_rising(tallies) and are_counts(tallies)
-  proved require field_stake(tallies) + stake <= max_stake
-    and votes_for(tallies, condition.side) < max_votes
-  claim never panics
-  claim is_rising(tallies) and are_counts(tallies)
-  claim field_stake(tallies) == field_stake(old tallies) + stake
-  claim votes_for(tallies, :left) == votes_for(old tallies, :left) + Int(condition.side is :left)
-  claim votes_for(tallies, :right) == votes_for(old tallies, :right) + Int(condition.side is :right)
-  claim every other: Condition {
-    is_voted(tallies, other)
-      == (is_voted(old tallies, other)
-        or (other.cut == condition.cut and other.side == condition.side))
-  }
-
-  claim every number: Int {
-    field_loss(tallies, number)
-      == field_loss(old tallies, number)
-        + if (number <= condition.cut) == (condition.side is :left) { 0 } else { stake }
-  }
-
-  proof has_small_sums(tallies)
-  at = tallies.partition_point(tally => tally.cut < condition.cut)
-  if at == tallies.size or tallies[at].cut != condition.cut {
-    tallies.insert(at, Tally { cut: condition.cut })
-  }
-
-  edit support = if condition.side is :left { tallies[at].left } else { tallies[at].right }
-  support = support.plus(Support { votes: 1, stake })
-}
-
 // The least that any record loses, where a record loses the stakes of the votes that it goes
 // against, and whatever it falls short of the cards' peaks.
 pub fn Ballot.least_loss(self, region: [Domain], peaks: [Peak]) -> i128 {
@@ -203,13 +156,13 @@ pub fn Ballot.least_loss(self, region: [Domain], peaks: [Peak]) -> i128 {
 }
 
 fn least_value_loss(tallies: [Tally], votes: [Vote], domain: Domain, peak: Peak) -> i128 {
-  proved require is_rising(tallies)
+  proved require have_rising_cuts(tallies)
     and are_counts(tallies)
-    and field_stake(tallies) + poll_stake(votes) <= max_stake
+    and tally_stake(tallies) + poll_stake(votes) <= max_stake
   proved require peak.is_of(domain)
     and every tally in tallies { domain.low <= tally.cut < domain.high }
   claim never panics
-  claim 0 <= result <= field_stake(tallies) + poll_stake(votes) by {
+  claim 0 <= result <= tally_stake(tallies) + poll_stake(votes) by {
     loses_only_stakes(tallies, votes, peak)
   }
 
@@ -219,60 +172,19 @@ fn least_value_loss(tallies: [Tally], votes: [Vote], domain: Domain, peak: Peak)
     }
   }
 
-  if domain.labels.is_empty() { return least_field_loss(tallies, domain, peak) }
+  if domain.labels.is_empty() { return least_number_loss(tallies, domain, peak) }
   least = least_label_loss(votes, domain.labels, peak)
   if domain.has_numbers() {
-    min(least, least_field_loss(tallies, domain, peak) + number_loss(votes))
+    min(least, least_number_loss(tallies, domain, peak) + number_loss(votes))
   } else {
     least
   }
 }
 
-// Starts with the numbers that are left of every cut, and moves past one cut at a time.
-fn least_field_loss(tallies: [Tally], domain: Domain, peak: Peak) -> i128 {
-  proved require is_rising(tallies) and are_counts(tallies) and field_stake(tallies) <= max_stake
-  proved require domain.has_numbers() and peak.is_of(domain)
-  proved require every tally in tallies { domain.low <= tally.cut < domain.high }
-  claim never panics
-  claim 0 <= result <= field_stake(tallies) + max_shortfall
-  claim every number in domain.low..=domain.high {
-    result <= field_loss(tallies, number) + peak.loss(:number(number))
-  }
-
-  var loss: i128 = 0
-  for at, tally in tallies {
-    invariant loss == tallies[..at].sum(each => each.right.stake)
-
-    proof has_small_parts(tallies, at + 1)
-    loss += tally.right.stake
-  }
-
-  proof has_small_parts(tallies, 0)
-  proof is_past_cuts(tallies, 0, domain.low, cell_end(tallies, 0, domain))
-  var least = loss + peak.least_loss(domain.low, cell_end(tallies, 0, domain))
-  for at, tally in tallies {
-    invariant loss == loss_past(tallies, at) and 0 <= least <= field_stake(tallies) + max_shortfall
-    invariant every number in domain.low..=cell_end(tallies, at, domain) {
-      least <= field_loss(tallies, number) + peak.loss(:number(number))
-    }
-
-    (low, high) = (tally.cut + 1, cell_end(tallies, at + 1, domain))
-    proof has_small_parts(tallies, at + 1)
-    proof is_past_cuts(tallies, at + 1, low, high)
-    loss += tally.left.stake - tally.right.stake
-    least = min(least, loss + peak.least_loss(low, high))
-  }
-
-  least
-}
-
-// The highest of the domain's numbers that's to the right of just this many cuts.
-fn cell_end(tallies: [Tally], count: Int, domain: Domain) -> Int {
-  tallies.get(count)?.cut else domain.high
-}
-
-// Finds the split where the most is at stake on both sides, since splitting there lowers the bounds
-// of both halves. Returns its better supported side, or none if it finds no votes that clash.
+// Finds the dispute with the highest priority, which is usually where the most is at stake on both
+// sides, since splitting there lowers the bounds of both halves. Returns the side to try first, or
+// none if it finds no votes that clash. That's the better supported side of a cut, but for labels
+// it's the ones that label_dispute splits off.
 pub fn Ballot.hottest_dispute(self, region: [Domain], peaks: [Peak], slack: i128) -> Condition? {
   proved require @is_open_in(region) and are_peaks(peaks, region)
   claim never panics
@@ -298,8 +210,8 @@ fn dispute_in(
   peak: Peak,
   slack: i128,
 ) -> Dispute? {
-  proved require is_rising(tallies) and are_counts(tallies) and has_few_votes(tallies)
-  proved require field_stake(tallies) <= max_stake
+  proved require have_rising_cuts(tallies) and are_counts(tallies) and has_few_votes(tallies)
+  proved require tally_stake(tallies) <= max_stake
   proved require every tally in tallies { domain.low <= tally.cut < domain.high }
   proved require peak.is_of(domain)
   claim never panics
@@ -314,52 +226,6 @@ fn dispute_in(
   if votes.any(vote => vote.bars_numbers) { dispute } else { hottest_cut(tallies, slot) }
 }
 
-fn hottest_cut(tallies: [Tally], slot: Int) -> Dispute? {
-  proved require is_rising(tallies) and are_counts(tallies) and has_few_votes(tallies)
-  proved require field_stake(tallies) <= max_stake
-  claim never panics
-  claim if result is some(dispute) {
-    dispute.condition.slot == slot and any tally in tallies { tally.cut == dispute.condition.cut }
-  }
-
-  claim if result is none { is_calm(tallies, tallies.size) }
-
-  // These are the votes that need the value to be left of the current cut, and right of it.
-  var left = Support {}, right = Support {}
-  for at, tally in tallies {
-    invariant is_right_total(right, tallies[..at])
-
-    proof has_small_parts(tallies, at + 1)
-    right = right.plus(tally.right)
-  }
-
-  var hottest: (Int, Side)? = none, most_heat = 0.0
-  for at, tally in tallies {
-    invariant is_left_total(left, tallies[..at]) and is_right_total(right, tallies[at..])
-    invariant if hottest is some((cut, _)) {
-      any each in tallies { each.cut == cut }
-    }
-
-    invariant if hottest is none { is_calm(tallies, at) }
-
-    proof has_small_parts(tallies, at)
-    proof has_small_parts(tallies, at + 1)
-    left = left.plus(tally.left)
-    if left.votes > 0 and right.votes > 0 {
-      heat = left.weight() * right.weight()
-      if hottest is none or heat > most_heat {
-        side: Side = if left.stake > right.stake { :left } else { :right }
-        (hottest, most_heat) = ((tally.cut, side), heat)
-      }
-    }
-
-    right = right.minus(tally.right)
-  }
-
-  (cut, side) = try hottest
-  Dispute { condition: Condition { slot: slot, cut, side }, priority: :heat(most_heat) }
-}
-
 // Whether the region has records on both sides of every cut that was voted on.
 pub spec fn Ballot.is_open_in(self, region: [Domain]) -> Bool {
   region.size == @tallies.size and every slot, tallies in @tallies {
@@ -369,29 +235,16 @@ pub spec fn Ballot.is_open_in(self, region: [Domain]) -> Bool {
 
 pub spec fn Ballot.slot_count(self) -> Int { @tallies.size }
 
+// Whether this side of this cut has a vote. The claims on it say that a ballot has just the votes
+// that were cast since it was cleared, so that a search splits where its trees really clash.
 pub spec fn Ballot.has_vote(self, condition: Condition) -> Bool {
   0 <= condition.slot < @tallies.size and is_voted(@tallies[condition.slot], condition)
-}
-
-spec fn is_voted(tallies: [Tally], condition: Condition) -> Bool {
-  any tally in tallies {
-    tally.cut == condition.cut
-      and (if condition.side is :left { tally.left.votes } else { tally.right.votes }) > 0
-  }
 }
 
 // The number of votes for the same side of any cut in the same slot.
 pub spec fn Ballot.votes_like(self, condition: Condition) -> Int {
   tallies = @tallies.get(condition.slot) else return 0
   votes_for(tallies, condition.side)
-}
-
-spec fn votes_for(tallies: [Tally], side: Side) -> Int {
-  if side is :left {
-    tallies.sum(tally => tally.left.votes)
-  } else {
-    tallies.sum(tally => tally.right.votes)
-  }
 }
 
 // The stakes of all the votes.
@@ -403,24 +256,7 @@ spec fn stake_of_polls(polls: [List<Vote>]) -> Int {
   polls.sum(votes => poll_stake(votes))
 }
 
-spec fn stake_of(tallies: [List<Tally>]) -> Int { tallies.sum(each => field_stake(each)) }
-
-spec fn field_stake(tallies: [Tally]) -> Int {
-  tallies.sum(tally => tally.left.stake + tally.right.stake)
-}
-
-// Nothing is negative, and each cut has had a vote.
-spec fn are_counts(tallies: [Tally]) -> Bool {
-  every tally in tallies {
-    min(tally.left.votes, tally.right.votes) >= 0
-      and min(tally.left.stake, tally.right.stake) >= 0
-      and tally.left.votes + tally.right.votes > 0
-  }
-}
-
-spec fn has_few_votes(tallies: [Tally]) -> Bool {
-  votes_for(tallies, :left) <= max_votes and votes_for(tallies, :right) <= max_votes
-}
+spec fn stake_of(tallies: [List<Tally>]) -> Int { tallies.sum(each => tally_stake(each)) }
 
 // The stakes of all the votes that a record goes against.
 pub spec fn Ballot.loss(self, point: [Value]) -> Int {
@@ -438,25 +274,8 @@ spec fn poll_at(polls: [List<Vote>], slot: Int) -> [Vote] {
 
 spec fn value_loss(tallies: [Tally], votes: [Vote], value: Value?) -> Int {
   match value {
-    some(:number(number)) => field_loss(tallies, number) + stake_against_numbers(votes)
+    some(:number(number)) => tally_loss(tallies, number) + stake_against_numbers(votes)
     some(:label(label)) => stake_against(votes, label)
     none => 0
-  }
-}
-
-spec fn field_loss(tallies: [Tally], number: Int) -> Int {
-  tallies.sum(tally => if number <= tally.cut { tally.right.stake } else { tally.left.stake })
-}
-
-// The loss of a value that's to the right of just this many cuts.
-spec fn loss_past(tallies: [Tally], count: Int) -> Int {
-  require 0 <= count <= tallies.size
-
-  tallies[..count].sum(tally => tally.left.stake) + tallies[count..].sum(tally => tally.right.stake)
-}
-
-spec fn is_rising(tallies: [Tally]) -> Bool {
-  every j in 0..tallies.size {
-    every i in 0..j { tallies[i].cut < tallies[j].cut }
   }
 }

@@ -1,5 +1,6 @@
 import ./cards { Card }
 import ./labels { Labels }
+import ./regions { Side }
 
 type Small = Int where 0 <= it <= 2
 data CutVote { slot: Small, cut: Small, side: Side, stake: u8 }

@@ -1,4 +1,4 @@
-// How large a search's sums can get. No model is refused for these. Each follows from the ones
+// How large a search's sums can get. No model is refused for these. Most follow from the ones
 // above it, and they're all far inside an i128, which is how the proofs show that nothing
 // overflows.
 
@@ -31,6 +31,11 @@ pub const max_tree_stake: i128 = 2 * max_lead
 
 // What all of a model's trees can stake together. It's 2^121.
 pub const max_forest_stake: i128 = max_trees * max_tree_stake
+
+// A ballot has room for this much stake, and this many votes for one side of a slot's cuts. That's
+// more than a search casts, and little enough that no sum of stakes and votes overflows.
+pub const max_stake: i128 = 1 << 126
+pub const max_votes = 1 << 62
 
 // Whether the amount is no further from 0 than the ceiling.
 pub spec fn is_bounded(amount: Int, ceiling: Int) -> Bool { -ceiling <= amount <= ceiling }

@@ -1,4 +1,4 @@
-// The votes on a slot whose domain has labels. Labels have no order, so each one's loss is
+// The votes on a slot's labels. Labels have no order, so each one's loss is
 // worked out.
 
 import ./cards { Peak }
