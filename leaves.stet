@@ -144,7 +144,7 @@ simd fn descend(
   }
 
   condition = side_of(split, side, region[split.slot()])
-  _ = narrow(edit region, condition)
+  narrow(edit region, condition)
   extended(path, condition)
 }
 

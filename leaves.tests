@@ -35,7 +35,7 @@ test "narrowing a region puts leaves out of reach" {
   var region = digits()
   leaves = ranked_leaves(sample(), :raise, edit region)
   expect next_reachable(leaves, 0, region) == 0
-  _ = narrow(edit region, Condition { slot: 0, cut: 4, side: :left })
+  narrow(edit region, Condition { slot: 0, cut: 4, side: :left })
   expect next_reachable(leaves, 0, region) == 1
   expect next_reachable(leaves, 2, region) == leaves.size
 }

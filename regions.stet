@@ -79,14 +79,13 @@ pub fn Condition.divides(self, domain: Domain) -> Bool {
   @labels.overlaps(domain.labels) and (domain.has_numbers() or not @labels.has_all(domain.labels))
 }
 
-// Narrows a region to the records that meet a condition. Returns the slot's previous domain, for
-// the caller to put back.
-pub inline fn narrow(edit region: List<Domain>, condition: Condition) -> Domain {
+// Narrows a region to the records that meet a condition.
+pub inline fn narrow(edit region: List<Domain>, condition: Condition) {
   proved require condition.is_about(region) and condition.is_open(region)
 
   claim region.size == old region.size and is_within(region, old region)
   claim condition.is_settled(region)
-  claim region.with_item_at(condition.slot, result) == old region
+  claim region == (old region).with_item_at(condition.slot, region[condition.slot])
   claim every point: List<Value> {
     covers(region, point) == (covers(old region, point) and condition.holds(point))
   }
@@ -98,8 +97,6 @@ pub inline fn narrow(edit region: List<Domain>, condition: Condition) -> Domain 
     :left => Domain { low: previous.low, high: min(previous.high, condition.cut), labels }
     :right => Domain { low: max(previous.low, condition.cut + 1), high: previous.high, labels }
   }
-
-  previous
 }
 
 // The record in the region that's closest to the given one.

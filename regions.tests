@@ -28,7 +28,7 @@ test "a condition and its opposite divide a region" (
     if not half.is_possible(region) { has_both = false }
     if half.is_open(region) {
       var narrowed = copy region
-      expect narrow(edit narrowed, half) == region[0]
+      narrow(edit narrowed, half)
       expect members(narrowed) == (its_numbers, its_labels)
     }
   }

@@ -210,8 +210,8 @@ fn explore(
 
   slot = favorite.slot
   var favored = copy region, favored_peaks = copy peaks
-  _ = narrow(edit favored, favorite)
-  _ = narrow(edit region, favorite.opposite(region))
+  narrow(edit favored, favorite)
+  narrow(edit region, favorite.opposite(region))
 
   // The trees have to make up for whatever the slot's peak has fallen by.
   favored_goal = goal + lower_peak(edit favored_peaks, slot, favored[slot])
@@ -392,7 +392,7 @@ fn common_ground(
       invariant every earlier in 0..tree { is_sure(best_path(forest, standings, earlier), part) }
 
       if not condition.is_possible(part) { return :blocked(condition) }
-      if condition.is_open(part) { _ = narrow(edit part, condition) }
+      if condition.is_open(part) { narrow(edit part, condition) }
     }
   }
 
