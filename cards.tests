@@ -3,7 +3,7 @@ import ./reasons { Model, leaf, split }
 import ./trees { only_field }
 import ./worlds { every_value, plain_score, random_domain, random_record, small_scorecard }
 
-fn values_of(domain: Domain) -> List<Int> {
+fn domain_values(domain: Domain) -> List<Int> {
   numbers = List.filled_by(max(domain.high - domain.low + 1, 0), at => domain.low + at)
   numbers + copy domain.labels.list()
 }
@@ -26,9 +26,9 @@ test "a card and its peak agree with scoring every value" (seed: u64, aim: Aim) 
 
   domain = random_domain(edit rng, field)
   peak = card.peak(domain, near: rng.below(5) - 2)
-  expect peak.gain == values_of(domain).map(value => gains[value]).max()
-  expect values_of(peak.place)
-    .all(value => values_of(domain).has(value) and gains[value] == peak.gain)
+  expect peak.gain == domain_values(domain).map(value => gains[value]).max()
+  expect domain_values(peak.place)
+    .all(value => domain_values(domain).has(value) and gains[value] == peak.gain)
 }
 
 test "a card's cuts and scores may be at the ends of Int" {

@@ -15,7 +15,7 @@ fn label_evidence(fact: Fact) -> List<(Int, Evidence?)> {
   List.filled_by(fact.choices.size, at => (Int(at), fact.choices[at].against))
 }
 
-fn check_reason(model: Model, record: [Int], reason: Reason) {
+fn check_by_every_record(model: Model, record: [Int], reason: Reason) {
   expect reason.verdict == plain_verdict(model, record)
   flips = every_record(model).filter(other => plain_verdict(model, other) != reason.verdict)
   expect not flips.any(other => is_within(reason.facts, other))
@@ -67,7 +67,7 @@ test "a reason is enough, all of it is needed, and no range could be wider" (see
   model = small_model(edit rng, has_labels: each(false, true))
   record = random_record(edit rng, model)
   reason = explain(model, record)
-  check_reason(model, record, reason)
+  check_by_every_record(model, record, reason)
   for fact in reason.facts {
     expect fact.without != :undecided and fact.below != :undecided and fact.above != :undecided
     expect label_evidence(fact).all(((_, against)) => against != :undecided)
@@ -79,7 +79,7 @@ test "a reason is still enough when searches give up" (seed: u64) {
   model = small_model(edit rng, has_labels: each(false, true))
   record = random_record(edit rng, model)
   for max_steps in 0..5 {
-    check_reason(model, record, explain(model, record, max_steps))
+    check_by_every_record(model, record, explain(model, record, max_steps))
   }
 }
 
@@ -116,7 +116,7 @@ fn try_values(flips: [List<Int>], edit allowed: List<List<Int>>, at: Int, more: 
   true
 }
 
-fn values_of(range: Range) -> List<Int> {
+fn range_values(range: Range) -> List<Int> {
   List.filled_by(range.high - range.low + 1, at => range.low + at) + range.also
 }
 
@@ -124,7 +124,7 @@ test "fields are freed, and then widened, in their order" (seed: u64) {
   var rng = random.new(seed)
   model = small_model(edit rng, has_labels: each(false, true))
   record = random_record(edit rng, model)
-  expect explain(model, record).ranges.map(range => values_of(range).sorted())
+  expect explain(model, record).ranges.map(range => range_values(range).sorted())
     == plain_values(model, record).map(values => values.sorted())
 }
 
@@ -156,7 +156,7 @@ test "a scorecard takes one step for each search, however its trees are written"
   record = random_record(edit rng, scorecard)
   for model in [scorecard, with_a_tree_for_each_leaf(scorecard)] {
     reason = explain(model, record, max_steps: 1)
-    check_reason(model, record, reason)
+    check_by_every_record(model, record, reason)
     expect reason == explain(model, record)
   }
 }

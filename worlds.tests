@@ -5,6 +5,7 @@ import random { Rng }
 import ./labels { Labels }
 import ./reasons { Field, Model, Split, Tree, Verdict, among, leaf, split }
 import ./regions { Domain }
+import ./test/shapes { moved }
 
 pub fn between(edit rng: Rng, low: Int, high: Int) -> Int { low + rng.below(high - low + 1) }
 
@@ -132,12 +133,6 @@ pub fn with_unused_fields(edit rng: Rng, model: Model, record: [Int]) -> (Model,
   }
 
   (Model.new(fields, model.trees.map(tree => moved(tree, positions)), model.threshold), values)
-}
-
-fn moved(tree: Tree, positions: [Int]) -> Tree {
-  :split(fork) = tree else return tree
-  (left, right) = (moved(fork.left, positions), moved(fork.right, positions))
-  :split(Split { ..fork, field: positions[fork.field], left, right })
 }
 
 fn random_value(edit rng: Rng, field: Field) -> Int {

@@ -1,10 +1,11 @@
-// Checks a reason under a model that's far too large to try every record.
+// Checks and times reasons under models that are far too large to try every record, and reads
+// refusals.
 
 import random { Rng }
-import reasons { Evidence, Model, Range, Reason, explain }
+import reasons { Evidence, Field, Model, Range, Reason, Tree, explain }
 
 // Checks every example, and samples the reason's corners.
-pub fn check_reason(model: Model, reason: Reason, edit rng: Rng) {
+pub fn check_by_sampling(model: Model, reason: Reason, edit rng: Rng) {
   for _ in 0..200 {
     corner = reason.ranges.map(range => random_corner(edit rng, range))
     if model.verdict(corner) != reason.verdict { panic("a reason isn't enough") }
@@ -59,4 +60,10 @@ pub fn check_outline(reason: Reason, fact_count: Int, start: Str, end: Str) {
       or not sentence.ends_with(end) {
     panic("expected {fact_count} facts, \"{start} … {end}\", and got \"{sentence}\"")
   }
+}
+
+// The words that a model is refused with.
+pub fn refusal(take fields: List<Field>, take trees: List<Tree>) -> Text {
+  _ = Model.new(fields, trees, 1) catch error { return "{error}" }
+  "accepted"
 }

@@ -3,7 +3,7 @@
 import random { Rng }
 import reasons { Field, Model, Tree, among, leaf, split }
 import ./training { random_record }
-import ./checking { check_outline, check_reason, check_sentence, prompt_reason }
+import ./checking { check_by_sampling, check_outline, check_sentence, prompt_reason }
 
 fn main() {
   var rng = random.new(1)
@@ -48,7 +48,7 @@ fn run_postal_codes(edit rng: Rng) {
   )
   left_out = reason.facts[0].choices.count(choice => choice.against is not none)
   if left_out != 44 { panic("{left_out} choices were left out") }
-  check_reason(model, reason, edit rng)
+  check_by_sampling(model, reason, edit rng)
 }
 
 // Draws a model like that one, with the choices at this position among the fields.
@@ -65,7 +65,8 @@ fn run_drawn_codes(edit rng: Rng, set_size: Int, position: Int) {
 
   model = Model.new(fields, trees, 0)
   title = "40000 choices as field {position}, in sets of up to {set_size}"
-  check_reason(model, prompt_reason(title, model, random_record(edit rng, model.fields)), edit rng)
+  reason = prompt_reason(title, model, random_record(edit rng, model.fields))
+  check_by_sampling(model, reason, edit rng)
 }
 
 // One tree that gives each choice of the first field its points.

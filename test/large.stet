@@ -3,7 +3,7 @@
 
 import random { Rng }
 import reasons { Field, Model, among, explain, leaf, split }
-import ./checking { check_reason }
+import ./checking { check_by_sampling }
 import ./shapes { with_idle_cut }
 import ./training { binned_fields, boosted, mixed_fields, random_record }
 
@@ -148,7 +148,7 @@ fn run(title: Str, model: Model, records: [List<Int>], edit rng: Rng, max_steps:
     reason = explain(model, record, max_steps)
     times.push(Clock.monotonic() - start)
     if not reason.matches(record) { panic("a reason doesn't match its own record") }
-    check_reason(model, reason, edit rng)
+    check_by_sampling(model, reason, edit rng)
   }
 
   Console.print("{title}: {times.sorted().map(time => time.ms())} ms")

@@ -2,7 +2,7 @@
 
 import random { Rng }
 import reasons { Field, Model, Tree, leaf, split }
-import ./checking { check_outline, check_reason, check_sentence, prompt_reason }
+import ./checking { check_by_sampling, check_outline, check_sentence, prompt_reason }
 import ./training { random_record }
 
 fn main() {
@@ -62,7 +62,7 @@ fn run_bands(edit rng: Rng) {
     }
 
     check_sentence(reason, sentence)
-    check_reason(model, reason, edit rng)
+    check_by_sampling(model, reason, edit rng)
   }
 }
 
@@ -87,7 +87,7 @@ fn run_stumps(edit rng: Rng) {
     "yes, because f5 is from 40 to 99 and f6 is from 80 to 129 and ",
     " and f297 is from 50 to 69 and f299 is from 60 to 89",
   )
-  check_reason(model, reason, edit rng)
+  check_by_sampling(model, reason, edit rng)
 }
 
 // Draws a scorecard and writes it in three ways, which all have to give one sentence. Every other
@@ -128,7 +128,7 @@ fn run_drawn(edit rng: Rng, field_count: Int, band_count: Int, bonus_count: Int)
     model = Model.new(copy fields, trees + copy bonuses, threshold)
     title = "{field_count} fields of {band_count} {form}, and {bonus_count} bonuses"
     reason = prompt_reason(title, model, record)
-    check_reason(model, reason, edit rng)
+    check_by_sampling(model, reason, edit rng)
     sentences.add("{reason}")
   }
 

@@ -1,8 +1,9 @@
 // Checks that fields that no tree uses don't hold a reason up.
 
 import random { Rng }
-import reasons { Field, Model, Split, Tree, among, explain, leaf, split }
+import reasons { Field, Model, among, explain, leaf, split }
 import ./checking { check_examples, check_outline, check_sentence, prompt_reason }
+import ./shapes { moved }
 import ./training { binned_fields, boosted, mixed_fields, random_record }
 
 const field_count = 262_144
@@ -51,10 +52,4 @@ fn run_scattered(edit rng: Rng, title: Str, original: Model) {
   reason = prompt_reason("{title}, among {field_count} fields", wide, record)
   check_sentence(reason, "{explain(original, positions.map(position => record[position]))}")
   check_examples(wide, reason)
-}
-
-fn moved(tree: Tree, positions: [Int]) -> Tree {
-  :split(fork) = tree else return tree
-  (left, right) = (moved(fork.left, positions), moved(fork.right, positions))
-  :split(Split { ..fork, field: positions[fork.field], left, right })
 }

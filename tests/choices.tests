@@ -1,5 +1,6 @@
 import reasons { Evidence, Field, Model, ModelError, Range, Tree, among, explain, leaf, split }
-import /test/shapes { with_idle_cut }
+import /test/checking { refusal }
+import /test/shapes { seesaw, with_idle_cut }
 
 fn purpose() -> Field {
   Field.with_choices("purpose", ["car", "home", "travel", "study", "boat", "other"])
@@ -88,11 +89,6 @@ test "a field may have thousands of choices" {
   expect "{explain(model, [17])}" == "no, because branch is b17 or b4999"
 }
 
-fn refusal(take fields: List<Field>, take trees: List<Tree>) -> Text {
-  _ = Model.new(fields, trees, 1) catch error { return "{error}" }
-  "accepted"
-}
-
 test "a split has to suit its field" {
   fields: List<Field> = [purpose(), income()]
   expect refusal(fields, [leaf(0), cutting(0)]) == "tree 1 has the wrong kind of split for purpose"
@@ -160,19 +156,13 @@ test "a record has to give a choice's position" {
   expect record_refusal([0, -2]) == "income has to be from 0 to 99, or -1 for missing"
 }
 
-// These two trees always add up to 1, but it takes a search more than one step to see that.
-fn seesaw() -> List<Tree> {
-  (rising, falling) = (split(1, 0, leaf(0), leaf(1)), split(1, 0, leaf(1), leaf(0)))
-  [split(0, 0, falling, rising), split(0, 0, rising, falling)]
-}
-
 fn after_two_bits(take field: Field, take trees: List<Tree>) -> Model {
   bits = ["x", "y"].map(name => Field { name, low: 0, high: 1 })
   Model.new(bits + [field], trees, 1)
 }
 
 test "a needed fact notes a choice that the search gave up on" {
-  trees = seesaw().map(tree => among(2, [1], tree, among(2, [0], leaf(1), leaf(-9))))
+  trees = seesaw(0, 1, cut: 0).map(tree => among(2, [1], tree, among(2, [0], leaf(1), leaf(-9))))
   model = after_two_bits(purpose(), trees)
   expect "{explain(model, [0, 0, 0], max_steps: 1)}"
     == "yes, because purpose is car (other choices may be enough)"
@@ -180,7 +170,7 @@ test "a needed fact notes a choice that the search gave up on" {
 }
 
 test "a needed fact notes that the search gave up on missing" {
-  trees = seesaw().map(tree => split(2, 99, split(2, 30, leaf(-9), leaf(1)), tree))
+  trees = seesaw(0, 1, cut: 0).map(tree => split(2, 99, split(2, 30, leaf(-9), leaf(1)), tree))
   model = after_two_bits(income(), trees)
   expect "{explain(model, [0, 0, 50], max_steps: 1)}"
     == "yes, because income is at least 31 (missing may be enough)"

@@ -1,5 +1,5 @@
 import reasons { Field, Model, Tree, explain, leaf, split }
-import /test/shapes { with_idle_cut }
+import /test/shapes { seesaw, with_idle_cut }
 
 fn digits(take trees: List<Tree>, threshold: Int) -> Model {
   Model.new(["x", "y", "z"].map(name => Field { name, low: 0, high: 9 }), trees, threshold)
@@ -132,31 +132,23 @@ test "a fact that may not be needed has no note on its ends" {
   expect "{reason}" == "yes, because years is 7 (which may not be needed)"
 }
 
-// One tree scores high if x and y are on the same side of 4, and the other if they aren't. So the
-// total never changes, but no single bound shows that.
-fn seesaw(low: Int, high: Int, threshold: Int) -> Model {
-  rising = split(1, 4, leaf(low), leaf(high))
-  falling = split(1, 4, leaf(high), leaf(low))
-  digits([split(0, 4, falling, rising), split(0, 4, rising, falling)], threshold)
-}
-
 test "trees with the widest scores cancel exactly" {
-  model = seesaw(Int.min_value(), Int.max_value(), each(-1, 0))
+  model = digits(seesaw(0, 1, cut: 4, low: Int.min_value(), high: Int.max_value()), each(-1, 0))
   expect explain(model, [1, 1, 1]).facts.is_empty()
 }
 
 test "a range that's too hard to check whole is widened part of the way" {
-  fact = explain(seesaw(0, 1, 1), [1, 1, 1], max_steps: 1).facts[0]
+  fact = explain(digits(seesaw(0, 1, cut: 4), 1), [1, 1, 1], max_steps: 1).facts[0]
   expect (fact.name, fact.low, fact.high) == ("y", 0, 3)
   expect fact.below is none and fact.above == :undecided
 }
 
 test "an undecided fact is dropped if widening covers its whole field" {
-  expect explain(seesaw(0, 1, 1), [1, 4, 1], max_steps: 1).facts.is_empty()
+  expect explain(digits(seesaw(0, 1, cut: 4), 1), [1, 4, 1], max_steps: 1).facts.is_empty()
 }
 
 test "a search that gives up doesn't cost a later fact its examples" {
-  model = digits(seesaw(0, 1, 1).trees + [split(2, 4, leaf(-9), leaf(0))], 1)
+  model = digits(seesaw(0, 1, cut: 4) + [split(2, 4, leaf(-9), leaf(0))], 1)
   facts = explain(model, [1, 1, 7], max_steps: 2).facts
   expect facts.map(fact => fact.name) == ["y", "z"] and facts[0].without == :undecided
   expect facts[1].without is :flips([_, 1, 4]) and facts[1].below is some(:flips([_, _, 4]))
@@ -176,11 +168,7 @@ test "an end is decided if a flip turns up after a search of more values gave up
 // splits on all the other fields but one, on every branch, and so takes 4^count - 1 steps.
 fn seesaws(count: Int) -> Model {
   var trees: List<Tree> = [split(2 * count, 0, leaf(count), leaf(0))]
-  for x in 0..2 * count by 2 {
-    rising = split(x + 1, 0, leaf(0), leaf(1))
-    falling = split(x + 1, 0, leaf(1), leaf(0))
-    trees.extend([split(x, 0, falling, rising), split(x, 0, rising, falling)])
-  }
+  for x in 0..2 * count by 2 { trees.append(seesaw(x, x + 1, cut: 0)) }
 
   bits = List.filled_by(2 * count + 1, at => Field { name: "bit {at}", low: 0, high: 1 })
   Model.new(bits, trees, count)

@@ -1,4 +1,5 @@
 import reasons { Field, Model, Tree, among, explain, leaf, split }
+import /test/checking { refusal }
 
 fn income(unit: Int = 1000) -> Field { Field { name: "income", low: 0, high: 500_000, unit } }
 
@@ -106,11 +107,6 @@ test "ends and units may be at the ends of Int" {
   expect sentence(widest, above(0), most) == "yes, because x is {most}"
   expect sentence(widest, above(-1), least) == "no, because x is at most {-most}"
   expect sentence(widest, band(least, most - 1), 0) == "yes, because x is from {-most} to 0"
-}
-
-fn refusal(take fields: List<Field>, take trees: List<Tree>) -> Text {
-  _ = Model.new(fields, trees, 1) catch error { return "{error}" }
-  "accepted"
 }
 
 test "the first unit that's below 1 is refused, even if no tree uses its field" {
