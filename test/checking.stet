@@ -35,17 +35,21 @@ fn random_corner(edit rng: Rng, range: Range) -> Int {
 // Explains a record with no limit and with 500 steps, and checks that neither keeps its caller
 // waiting. Returns the reason with no limit.
 pub fn prompt_reason(title: Str, model: Model, record: [Int]) -> Reason {
-  _ = timed_reason("{title}, 500 steps", model, record, 500)
-  timed_reason(title, model, record, none)
+  _ = reason_in_time("{title}, 500 steps", model, record, 500)
+  reason_in_time(title, model, record, none)
 }
 
-fn timed_reason(title: Str, model: Model, record: [Int], max_steps: Size?) -> Reason {
-  start = Clock.monotonic()
-  reason = explain(model, record, max_steps)
-  time = Clock.monotonic() - start
+fn reason_in_time(title: Str, model: Model, record: [Int], max_steps: Size?) -> Reason {
+  (reason, time) = timed_reason(model, record, max_steps)
   Console.print("{title}: {time.ms()} ms")
   if time > 10s { panic("{title} took {time}") }
   reason
+}
+
+pub fn timed_reason(model: Model, record: [Int], max_steps: Size?) -> (Reason, Duration) {
+  start = Clock.monotonic()
+  reason = explain(model, record, max_steps)
+  (reason, Clock.monotonic() - start)
 }
 
 pub fn check_sentence(reason: Reason, expected: Str) {

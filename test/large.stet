@@ -2,13 +2,39 @@
 // each took. It checks every example, and samples the corners of each reason.
 
 import random { Rng }
-import reasons { Field, Model, among, explain, leaf, split }
-import ./checking { check_by_sampling }
+import reasons { Field, Model, Tree, among, explain, leaf, split }
+import ./checking { check_by_sampling, check_sentence, refusal, timed_reason }
 import ./shapes { with_idle_cut }
 import ./training { binned_fields, boosted, mixed_fields, random_record }
 
+// The cases draw from one generator, so their order decides which models the README's times are
+// for.
 fn main() {
   var rng = random.new(1)
+  run_boosted(edit rng)
+  run_many_fields(edit rng)
+  run_many_cuts(edit rng)
+  run_deep_cards(edit rng)
+  run_million_fields()
+  run_boosted_labels(edit rng)
+  run_many_choices(edit rng)
+  run_many_cuts_with_code(edit rng)
+  run_deep_search(edit rng)
+}
+
+fn run(title: Str, model: Model, records: [List<Int>], edit rng: Rng, max_steps: Size? = none) {
+  var times = List<Duration>()
+  for record in records {
+    (reason, time) = timed_reason(model, record, max_steps)
+    times.push(time)
+    if not reason.matches(record) { panic("a reason doesn't match its own record") }
+    check_by_sampling(model, reason, edit rng)
+  }
+
+  Console.print("{title}: {times.sorted().map(time => time.ms())} ms")
+}
+
+fn run_boosted(edit rng: Rng) {
   for (field_count, tree_count, depth) in [
     (20, 100, 4),
     (30, 300, 4),
@@ -21,50 +47,11 @@ fn main() {
   }
 
   hard = boosted(edit rng, binned_fields(50), 500, 6)
-  run(
-    "500 trees of depth 6, 50 fields, 500 steps",
-    hard,
-    [random_record(edit rng, hard.fields)],
-    edit rng,
-    500,
-  )
-
-  votes = List.filled_by(1000, field => split(field, 15, leaf(-1), leaf(1)))
-  run(
-    "1000 fields",
-    Model.new(binned_fields(1000), votes, 0),
-    [random_record(edit rng, binned_fields(1000))],
-    edit rng,
-  )
-
-  line: List<Field> = [Field { name: "amount", low: 0, high: 1 << 60 }]
-  stairs = List.filled_by(20_000, at => split(0, at * 7919 % 20_000, leaf(0), leaf(1)))
-  run("20000 cuts on one field", Model.new(line, stairs, 10_000), [[3], [19_000]], edit rng)
-
-  var chain = leaf(5000)
-  for cut in reverse 0..5000 { chain = split(0, cut, leaf(cut), chain) }
-  run("a tree of depth 5000", Model.new(line, [chain], 2500), [[3], [9000]], edit rng)
-
-  // The proofs don't cover running out of stack, so these try the depth that the README promises.
-  var rising = leaf(100_000), falling = leaf(0)
-  for cut in 0..100_000 {
-    rising = split(0, 99_999 - cut, leaf(99_999 - cut), rising)
-    falling = split(0, cut, falling, leaf(cut + 1))
-  }
-
-  deep = Model.new(copy line, [rising, falling], 100_000)
-  run("2 trees of depth 100000", deep, [[3], [200_000]], edit rng)
-
-  run_million_names()
-  run_million_units()
-  run_labels(edit rng)
-
-  searched = deep.trees.map(tree => with_idle_cut(tree, 1))
-  two = Model.new(line + [Field { name: "spare", low: 0, high: 9 }], searched, 100_000)
-  run("2 trees of depth 100000, on 2 fields", two, [[3, 0], [200_000, 0]], edit rng)
+  record = random_record(edit rng, hard.fields)
+  run("500 trees of depth 6, 50 fields, 500 steps", hard, [record], edit rng, max_steps: 500)
 }
 
-fn run_labels(edit rng: Rng) {
+fn run_boosted_labels(edit rng: Rng) {
   mixes: List<(List<Int>, Size?)> = [
     ([6], none),
     ([12], none),
@@ -75,81 +62,111 @@ fn run_labels(edit rng: Rng) {
     model = boosted(edit rng, mixed_fields(choice_counts), 100, 4)
     records = List.filled_by(10, _ => random_record(edit rng, model.fields))
     limit: Text = if max_steps is some(steps) { ", {steps} steps" } else { "" }
-    run(
-      "100 trees of depth 4, with codes and {choice_counts} choices{limit}",
-      model,
-      records,
-      edit rng,
-      max_steps,
-    )
+    title = "100 trees of depth 4, with codes and {choice_counts} choices{limit}"
+    run(title, model, records, edit rng, max_steps)
   }
+}
 
+fn run_many_fields(edit rng: Rng) {
+  votes = List.filled_by(1000, field => split(field, 15, leaf(-1), leaf(1)))
+  model = Model.new(binned_fields(1000), votes, 0)
+  run("1000 fields", model, [random_record(edit rng, model.fields)], edit rng)
+}
+
+fn amount() -> Field { Field { name: "amount", low: 0, high: 1 << 60 } }
+
+// A stump for each cut from 0 to 19,999, out of order. Missing goes left at every other one.
+fn stairs() -> List<Tree> {
+  List.filled_by(20_000, at => split(0, at * 7919 % 20_000, leaf(0), leaf(1), at % 2 == 0))
+}
+
+fn run_many_cuts(edit rng: Rng) {
+  run("20000 cuts on one field", Model.new([amount()], stairs(), 10_000), [[3], [19_000]], edit rng)
+
+  var chain = leaf(5000)
+  for cut in reverse 0..5000 { chain = split(0, cut, leaf(cut), chain) }
+  run("a tree of depth 5000", Model.new([amount()], [chain], 2500), [[3], [9000]], edit rng)
+}
+
+fn run_many_cuts_with_code(edit rng: Rng) {
+  model = Model.new([Field { ..amount(), missing: -1 }], stairs(), 10_000)
+  run("20000 cuts on a field with a code", model, [[3], [-1]], edit rng)
+}
+
+fn run_many_choices(edit rng: Rng) {
   branch = Field.with_choices("branch", List.filled_by(5000, at => "b{at}"))
-  run(
-    "5000 choices",
-    Model.new([branch], [among(0, [17, 4999], leaf(0), leaf(1))], 1),
-    [[0], [17]],
-    edit rng,
-  )
+  listing = among(0, [17, 4999], leaf(0), leaf(1))
+  run("5000 choices", Model.new([branch], [listing], 1), [[0], [17]], edit rng)
 
   var chain = leaf(5000)
   for choice in reverse 0..5000 { chain = among(0, [choice], leaf(choice), chain) }
   run("5000 choices, with a split for each", Model.new([branch], [chain], 2500), [[3]], edit rng)
-
-  line: List<Field> = [Field { name: "amount", low: 0, high: 1 << 60, missing: -1 }]
-  stairs = List.filled_by(20_000, at => split(0, at * 7919 % 20_000, leaf(0), leaf(1), at % 2 == 0))
-  run("20000 cuts on a field with a code", Model.new(line, stairs, 10_000), [[3], [-1]], edit rng)
 }
 
-// Comparing every pair of these names would take hours.
-fn run_million_names() {
+// The proofs don't cover running out of stack, so these have the depth that the README promises.
+fn deep_trees() -> List<Tree> {
+  var rising = leaf(100_000), falling = leaf(0)
+  for cut in 0..100_000 {
+    rising = split(0, 99_999 - cut, leaf(99_999 - cut), rising)
+    falling = split(0, cut, falling, leaf(cut + 1))
+  }
+
+  [rising, falling]
+}
+
+fn run_deep_cards(edit rng: Rng) {
+  model = Model.new([amount()], deep_trees(), 100_000)
+  run("2 trees of depth 100000", model, [[3], [200_000]], edit rng)
+}
+
+fn run_deep_search(edit rng: Rng) {
+  spare = Field { name: "spare", low: 0, high: 9 }
+  model = Model.new([amount(), spare], deep_trees().map(tree => with_idle_cut(tree, 1)), 100_000)
+  run("2 trees of depth 100000, on 2 fields", model, [[3, 0], [200_000, 0]], edit rng)
+}
+
+fn run_million_fields() {
+  // Comparing every pair of these names would take hours.
+  digits = List.filled_by(1_000_000, at => Field { name: "f{at}", low: 0, high: 9 })
+  accept_then_refuse(
+    "1000000 fields",
+    digits,
+    split(0, 4, leaf(0), leaf(1)),
+    value: 9,
+    sentence: "yes, because f0 is at least 5",
+    spoil: field => Field { ..field, name: "f0" },
+    words: "fields 0 and 999999 are both named f0",
+  )
+
+  rounded = List.filled_by(1_000_000, at => Field { ..amount(), name: "f{at}", unit: at + 1 })
+  accept_then_refuse(
+    "1000000 units",
+    rounded,
+    split(999_999, 4, leaf(0), leaf(1)),
+    value: 1 << 59,
+    sentence: "yes, because f999999 is at least 1000000",
+    spoil: field => Field { ..field, unit: 0 },
+    words: "f999999 has a unit of 0, which is less than 1",
+  )
+}
+
+// Checks the sentence for a record that has this value in every field. Then it spoils the last
+// field, and checks the words that the model is refused with.
+fn accept_then_refuse(
+  title: Str,
+  take fields: List<Field>,
+  tree: Tree,
+  value: Int,
+  sentence: Str,
+  spoil: fn(Field) -> Field,
+  words: Str,
+) {
   start = Clock.monotonic()
-  var fields = List.filled_by(1_000_000, at => Field { name: "f{at}", low: 0, high: 9 })
-  tree = split(0, 4, leaf(0), leaf(1))
-  reason = explain(Model.new(fields, [tree], 1), List.filled(fields.size, 9))
-  if "{reason}" != "yes, because f0 is at least 5" { panic("a million fields gave {reason}") }
+  check_sentence(explain(Model.new(fields, [tree], 1), List.filled(fields.size, value)), sentence)
 
-  fields[999_999].name = "f0"
-  _ = Model.new(fields, [tree], 1) catch error {
-    if "{error}" != "fields 0 and 999999 are both named f0" { panic("a repeat gave {error}") }
-    Console.print(
-      "1000000 fields, accepted and then refused: {(Clock.monotonic() - start).ms()} ms"
-    )
-    return
-  }
-
-  panic("a repeated name was accepted")
-}
-
-fn run_million_units() {
-  start = Clock.monotonic()
-  var fields =
-    List.filled_by(1_000_000, at => Field { name: "f{at}", low: 0, high: 1 << 60, unit: at + 1 })
-  tree = split(999_999, 4, leaf(0), leaf(1))
-  reason = explain(Model.new(fields, [tree], 1), List.filled(fields.size, 1 << 59))
-  if "{reason}" != "yes, because f999999 is at least 1000000" {
-    panic("a million units gave {reason}")
-  }
-
-  fields[999_999].unit = 0
-  _ = Model.new(fields, [tree], 1) catch error {
-    if error != :unit_below_one("f999999", 0) { panic("a unit of 0 gave {error}") }
-    Console.print("1000000 units, accepted and then refused: {(Clock.monotonic() - start).ms()} ms")
-    return
-  }
-
-  panic("a unit of 0 was accepted")
-}
-
-fn run(title: Str, model: Model, records: [List<Int>], edit rng: Rng, max_steps: Size? = none) {
-  var times = List<Duration>()
-  for record in records {
-    start = Clock.monotonic()
-    reason = explain(model, record, max_steps)
-    times.push(Clock.monotonic() - start)
-    if not reason.matches(record) { panic("a reason doesn't match its own record") }
-    check_by_sampling(model, reason, edit rng)
-  }
-
-  Console.print("{title}: {times.sorted().map(time => time.ms())} ms")
+  last = fields.size - 1
+  fields[last] = spoil(fields[last])
+  found = refusal(fields, [tree])
+  if found != words { panic("expected \"{words}\", and got \"{found}\"") }
+  Console.print("{title}, accepted and then refused: {(Clock.monotonic() - start).ms()} ms")
 }
