@@ -1,15 +1,21 @@
 # reasons
 
-A Stet package that tells someone which facts settled an automatic verdict.
+This Stet package tells someone which facts settled an automatic verdict, as in "yes, because income
+is at least 30001 and debt is at most 15000".
 
-You give it decision trees whose whole-number scores are added and compared with a threshold, the
-range or the choices of each field, and one record. It returns a minimal set of that record's facts
-that guarantees the verdict, whatever the other facts might be. Each fact is widened into a range or
-a set of choices, and comes with an example that flips the verdict without it.
+You give it a *model*, which has some fields, some decision trees and a threshold. Each tree gives a
+record a whole-number score, and the verdict is yes if the scores add up to the threshold or more.
+For any record, the package finds a *reason*, which is a minimal set of that record's facts.
 
-## Using it
+**Every possible record that has those facts gets the same verdict, whatever its other facts are.**
+That promise is proved. Each fact is widened into a range or a set of choices, and comes with an
+example that gets the other verdict without it.
 
-Add this folder to your project with `stet add DIR local/reasons`.
+## Getting a reason
+
+Add this folder to your project with `stet add DIR local/reasons`. Then build a model, and pass it
+to `explain` with a record. A record is a list with one value for each field, in the fields' order.
+This program prints the three lines below it.
 
 ```stet
 import local/reasons { Field, Model, explain, leaf, split }
@@ -41,7 +47,104 @@ income matters: see [25, 30000, 4000]
 debt matters: see [25, 62000, 15001]
 ```
 
-A field may have named choices, and a number may be missing:
+Age isn't in the reason, because this income and debt get a yes at any age. Each example keeps the
+other fact's value, and gets a no.
+
+A record can have several minimal reasons, and this one needn't be the shortest. The package tries
+to *free* each field in turn, by letting it take any value, and then widens the facts that are left
+in the same order. So list first the fields that you'd rather leave out.
+
+Values and scores are whole numbers, so you have to scale any fractions. There's a longer example in
+demo/main.stet, which you can run with `stet build demo/main.stet -o tmp/demo && tmp/demo`.
+
+## What's proved
+
+The compiler proves these for every model and record, and none of them rests on a check at run time.
+Some mention `max_steps`, an optional limit that lets a search give up and mark its part of the
+answer as undecided. The sections below explain that, and choices, missing values and units.
+
+**A reason is enough.** The verdict is yes exactly when the trees' scores add up to the threshold or
+more. Every possible record that has the stated facts gets the same verdict, whichever choices it
+has and whichever values it lacks, even with `max_steps`. `reason.matches` accepts exactly those
+records.
+
+**A reason is true of your record.** Each fact has the record's own value, and allows it. A fact
+whose value is missing allows nothing else. Each fact's name belongs to its own field, and to no
+other.
+
+**All of a reason is needed.** Each fact has an example that gets the other verdict without it. Each
+end of its range is the field's own, or has such an example just beyond it. Each choice or missing
+value that it leaves out has one too, which fits the other facts. The only exceptions are marked as
+undecided, and without `max_steps` there are none. Then no fact could be left out, and none could
+take in a wider range, another choice or missing. That's true of the exact range, before a unit
+rounds its words.
+
+**Earlier fields go first.** A fact's example has the record's value for every later field. The
+example for an end, a choice or missing has it for every later fact. So without `max_steps`, no
+field is kept to free a later one, and no fact is cut short to widen a later one.
+
+**The sentence is faithful.** It's true of the record, and every possible record that fits it gets
+the same verdict, whatever the units are. It has the verdict and every fact. Its ends are rounded
+just as "Units" describes, and it only leaves out an end that's the field's own. It lists the
+choices that are allowed, or the rest if they're fewer, and it says "or missing" just when a range
+allows that. A fact has a note just when something about it is undecided, and it's the note that
+"Limiting the search" gives.
+
+**A refusal is deserved.** A model or a record is refused just in the cases that "Reference" lists,
+and the error names a field, tree or size that's really at fault. An empty range or an unknown field
+is reported first, then the first repeated field name, then a fault to do with choices or codes, and
+then the first unit below 1.
+
+**The work is limited.** No search takes more than `max_steps`, or gives up before it has taken them
+all, and nothing is undecided unless one gives up. A reason takes at most 161 searches for each
+field that a tree splits on, however many cuts or numbers it has, and one for each of its choices or
+its code. Other fields add no searches.
+
+**It doesn't hang or crash.** `explain` never runs forever. No call of it panics, unless it runs out
+of stack or memory, and the same goes for panics in `Field.with_choices`, `leaf`, `split`, `among`,
+`Model.new`, scoring, matching and printing.
+
+The claims are on `explain` in reasons.stet, on `find_flip` in search.stet, and in models.stet and
+facts.stet.
+
+### Where the proofs stop
+
+- Searches and their steps are counted, but nothing is proved about time or memory. Large trees and
+  long lists of choices make each step slower, so `max_steps` doesn't limit a call's time.
+- A `Field` that you write out with choices panics if you also give it a code, a unit or another
+  range. That happens before `Model.new` could refuse it, so use `Field.with_choices`.
+- The sentence's proof is for a reason as `explain` returns it, and doesn't cover how a name reads.
+  Any text is a name, for a field or a choice, and is printed as given. So one choice named "student
+  or retired" is printed just as the two choices "student" and "retired" are.
+- Trees and searches are walked by recursion, and the proofs don't cover the stack. A search goes
+  one level deeper for each split that it settles.
+
+## What's only tested
+
+- A unit changes nothing in a reason but `fact.unit` and the words. The claims above hold for every
+  unit, but they don't compare one model's reason with another's.
+- Without `max_steps`, the sentence is the same however the scores are divided among trees. With or
+  without it, adding fields that no tree uses doesn't change the sentence.
+- A limit that no search reaches changes nothing, and a search that gives up doesn't discard the
+  examples that others find.
+- With `max_steps`, a range that's too hard to check whole is still widened part of the way.
+- The example that shows a fact's need also settles the choice, or the missing value, that it has.
+- A refusal is worded properly. An empty range is reported before an unknown field, and of the
+  faults to do with choices or codes, the first is reported.
+- A *scorecard*, where no tree splits on two fields, takes one step for each search. So it's fully
+  decided with `max_steps: 1`.
+- The models in the table of scorecards, unused fields and choices below take under 10 s. Their
+  memory is measured by hand.
+- A model with a million fields takes under a second to build, and a tree that's 100,000 levels deep
+  works in a native program.
+
+The tests also compare reasons on small random models with trying every record, in the fields'
+order, and they read the printed sentences back to see which records they cover.
+
+## Choices and missing values
+
+A field may have named choices in place of numbers. A number field may have a *code*, which is a
+value that means that the number is missing.
 
 ```stet
 import local/reasons { Field, Model, among, explain, leaf, split }
@@ -88,7 +191,9 @@ not boat: see [4, 62000]
 not missing: see [1, -1]
 ```
 
-A number field may have a unit, so that its sentences have round numbers:
+## Units
+
+A number field may have a unit, so that its sentences have round numbers.
 
 ```stet
 import local/reasons { Field, Model, explain, leaf, split }
@@ -118,7 +223,32 @@ words may leave out a few numbers that would be enough. An end stays exact if it
 or if rounding would take it past the record's own value. Ends that meet are printed as one number.
 The unit is 1 unless you give it, and a field with choices has none.
 
-demo/main.stet is a longer example: `stet build demo/main.stet -o tmp/demo && tmp/demo`.
+## Limiting the search
+
+`explain(model, record, max_steps: 500)` makes each of its searches give up after 500 steps, each of
+which is one pass over the trees. The reason still guarantees the verdict. But it may keep a fact
+that isn't needed, or leave out values that would be enough, and the evidence there is `:undecided`
+in place of `:flips(example)`. The sentence follows such a fact with a note:
+
+| Undecided | Note |
+|-|-|
+| `without`, whatever else is | (which may not be needed) |
+| Only `below` | (the range may reach lower) |
+| Only `above` | (the range may reach higher) |
+| `below` and `above` | (the range may reach lower or higher) |
+| Missing | (missing may be enough), after any note on the range |
+| Any choice | (other choices may be enough) |
+
+With very few steps, a note can doubt an end that the fact's own example settles. For instance,
+`max_steps: 1` can give "a is 1 (the range may reach lower)", though the example in `fact.without`
+already shows that 0 gets the other verdict.
+
+There's no budget for a whole reason. One call makes at most 161 searches for each field that a tree
+splits on, and one more for each choice or code of such a field. Each takes at most `max_steps`
+steps. With 50 such fields, no choices or codes, and `max_steps: 500`, that's 4,025,000. Each search
+also ranks the trees' leaves once, before its first step.
+
+## Reference
 
 | Name | What it is |
 |-|-|
@@ -134,13 +264,7 @@ demo/main.stet is a longer example: `stet build demo/main.stet -o tmp/demo && tm
 | `fact.choices` | Each of the field's choices, with its `name`. Its `against` is none if the fact allows it. Otherwise it's `:flips(example)`, which has that choice and fits all the other facts. |
 | `fact.missing` | The field's `code`, if it has one, with an `against` of the same kind. |
 
-Scale fractions to whole numbers. Any text is a name, for a field or a choice, and is printed as
-given.
-
-A record can have several minimal reasons, and this one needn't be the shortest. Fields are freed,
-and then widened, in their order, so list first the ones that you'd rather leave out.
-
-## Large models
+## Time and memory
 
 The search is exact, so at worst its time is exponential in the number of fields. **The times here
 are examples, and not limits.** Another model of the same size, or another record, can take far
@@ -176,29 +300,11 @@ searches. These are from test/scorecards.stet, test/unused.stet and test/choices
 | One field with 40,000 choices, two small number fields and 100 trees of depth 2 | 0.4 to 1 s |
 | A lookup table of 30,000 choices | 10 ms, or up to 1 s inside a tree that splits on another field |
 
-`explain(model, record, max_steps: 500)` makes each of its searches give up after 500 steps, each of
-which is one pass over the trees. The reason still guarantees the verdict. But it may keep a fact
-that isn't needed, or leave out values that would be enough, and the evidence there is `:undecided`
-in place of `:flips(example)`. The sentence follows such a fact with a note:
-
-| Undecided | Note |
-|-|-|
-| `without`, whatever else is | (which may not be needed) |
-| Only `below` | (the range may reach lower) |
-| Only `above` | (the range may reach higher) |
-| `below` and `above` | (the range may reach lower or higher) |
-| Missing | (missing may be enough), after any note on the range |
-| Any choice | (other choices may be enough) |
-
-There's no budget for a whole reason. One call makes at most 161 searches for each field that a tree
-splits on, and one more for each choice or code of such a field. Each takes at most `max_steps`
-steps. With 50 such fields, no choices or codes, and `max_steps: 500`, that's 4,025,000. Each search
-also ranks the trees' leaves once, before its first step.
-
 These can still be slow or large:
 - **Trees that split on several fields,** when there's no limit. One record took 94 s under another
   model with 300 trees of depth 4. Giving such a model's fields a code for missing took one from 6 s
-  to 162 s. 25 pairs of fields that each earn one point for agreeing took minutes.
+  to 162 s. 25 pairs of fields that each earn one point for agreeing took minutes. The scores' scale
+  matters there. Doubling them and the threshold keeps every verdict, and makes that model quick.
 - **Many cuts on one field in such trees.** Without a limit, time can grow with the square of their
   number, and two trees that cancel over 40,000 cuts take about 10 s. Memory grows with the number
   of trees times the depth of a search.
@@ -208,81 +314,33 @@ These can still be slow or large:
   3,000 and 1,500 choices in 50 trained trees took 4 to 7 s. 100 random trees of depth 3, with large
   sets of 40,000 choices, took 1 to 20 s.
 - **Examples.** Each has a value for every field, used or not, which is 2 MB with 262,144 fields. A
-  fact has up to three, and one more for each choice or code that it leaves out. So hundreds of facts
-  or choices take gigabytes in a model that wide.
+  fact has up to three, and one more for each choice or code that it leaves out. So hundreds of
+  facts or choices take gigabytes in a model that wide.
 
 A tree of any depth is accepted, but one that's too deep panics when the stack runs out. In a native
 program, 650,000 levels worked and 700,000 ran out. A browser or another language's host has far
 less stack.
 
-## What's proved
+## Working on the package
 
-These hold for every model and record. The claims are on `explain` in reasons.stet, on `find_flip`
-in search.stet, and in models.stet and facts.stet. None of them rests on a check at run time.
+Run `stet test` as you work. Before a change lands, `stet prove --thorough` and
+`stet test --thorough --scripts` have to pass. NOTES.md has the rules that a change must keep.
 
-- The verdict is yes exactly when the trees' scores add up to the threshold or more.
-- Every possible record that has the stated facts gets the same verdict, whichever choices it has
-  and whichever values it lacks, even with `max_steps`. `matches` accepts exactly those records.
-- Each fact has the record's own value, and allows it. One whose value is missing allows nothing
-  else.
-- Unless it's marked `:undecided`, each fact has an example that flips the verdict without it, and
-  each end of its range is the field's own or has such an example just beyond it.
-- Unless it's marked `:undecided`, each choice that a fact leaves out has a possible record that has
-  it, fits the other facts and gets the other verdict. So does missing, where a range leaves it out.
-- Without `max_steps`, nothing is undecided. So no fact could be left out, no range could be wider
-  or take in missing, and no fact could have another choice. That's the exact range, before a unit
-  rounds its words.
-- Earlier fields go first. A fact's example has the record's value for every later field, and the
-  example for an end, a choice or missing has it for every later fact. So without `max_steps`, no
-  field is kept to free a later one, and no fact is cut short to widen a later one.
-- Every search has the caller's `max_steps`. It never takes more, and only gives up once it has
-  taken them all. Unless one gives up, nothing is undecided.
-- A reason takes at most 161 searches for each field that a tree splits on, however many cuts or
-  numbers it has, and one for each of its choices or its code. Other fields add no searches.
-- The printed sentence has the verdict and every fact. It only leaves out an end of a range that's
-  the field's own. It lists just the choices that are allowed, or just the rest if they're fewer,
-  and says "or missing" just when a range allows that.
-- A fact in the sentence has a note just when something about it is undecided, and it's the note
-  that the table above gives.
-- The ends in the sentence are rounded as described above, and no further. Whatever the units are,
-  the sentence is true of the record, and every possible record that fits it gets the same verdict.
-- Each fact's name belongs to its own field, and to no other.
-- A model or a record is refused just in the cases listed under "Using it", and the error names a
-  field, tree or size that's really at fault.
-- A model's faults are reported in this order: an empty range or an unknown field, the first
-  repeated field name, a fault to do with choices or codes, and the first unit below 1.
-- `explain` never runs forever. It never panics, unless it runs out of stack or memory. Nor do
-  `Field.with_choices`, `leaf`, `split`, `among`, `Model.new`, scoring, matching or printing.
+A proof can pass here and fail in a project that imports the package. slow/importing.sh makes such a
+project, runs the examples above in it and proves the claims. The gate doesn't run it, so run it
+after you change a proof or an example.
 
-**Where the proofs stop.**
-- Searches and their steps are counted, but nothing is proved about time or memory. Large trees and
-  long lists of choices make each step slower, so `max_steps` doesn't limit a call's time.
-- A `Field` that you write out with choices panics if you also give it a code, a unit or another
-  range. That happens before `Model.new` could refuse it, so use `Field.with_choices`.
-- The sentence's proof is for a reason as `explain` returns it, and doesn't cover how a name reads.
-  One choice named "student or retired" is printed just as the two choices "student" and "retired"
-  are.
-- Trees and searches are walked by recursion, and the stack isn't covered. A tree that's 100,000
-  levels deep is tested in a native program. A search goes one level deeper for each split that it
-  settles.
+| Files | What they do |
+|-|-|
+| reasons, promises, widening | `explain` frees the fields and widens the facts. Its claims are written in the terms that promises.stet defines. |
+| facts | It holds what a reason says, and prints the sentence. |
+| models, fields, trees, tree_faults | They define a model, refuse a bad one, and score a record. |
+| plans, slots, chains, cards | They arrange the trees once for each reason. Each field that's used gets a *slot*, and the trees that split on just that field are added up on its *card*. |
+| search, leaves, regions, labels | They search a region of records for one that gets the other verdict. A *label* is a choice or a code. |
+| ballots, tallies, polls, disputes | They work out what trees that disagree have to lose, and where to split a region. Tallies are for numbers, and polls for labels. |
+| ceilings | It says how large each sum can get. |
+| proofs/ | It has the lemmas, and the proofs that took long to find. |
+| x.tests, tests/, test/ | They test one module, the package as a user sees it, and large models. |
 
-It's **only tested** that:
-- A unit changes nothing in a reason but `fact.unit` and the words. The claims above hold for every
-  unit, but they don't compare one model's reason with another's.
-- Without `max_steps`, the sentence is the same however the scores are divided among trees. With or
-  without it, adding fields that no tree uses doesn't change the sentence.
-- A scorecard takes one step for each search, and the models in the table of scorecards, unused
-  fields and choices take under 10 s. Their memory is measured by hand.
-- A limit that no search reaches changes nothing, and a search that gives up doesn't discard the
-  examples that others find.
-- With `max_steps`, a range that's too hard to check whole is still widened part of the way.
-- The example that shows a fact's need also settles the choice, or the missing value, that it has.
-- A refusal is worded properly, an empty range is reported before an unknown field, and of the
-  faults to do with choices or codes, the first is reported.
-- A model with a million fields is quick to build. It takes under a second.
-
-The tests also compare reasons on small random models with trying every record, in the fields'
-order, and read the printed sentences back to see which records they cover.
-
-slow/importing.sh runs the examples above, and proves the claims, in a project that imports the
-package. The gate doesn't run it, so run it after you change a proof.
+Spec functions, and the plain models in the tests, look like the code that they check. Keep them
+apart from it, so that one slip can't change both.
