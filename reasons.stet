@@ -7,6 +7,7 @@ part promises, proofs/reasons
 
 import ./facts { has_names, high_for, is_allowed, is_decided, knows_field, low_for, sentence_for }
 import ./fields { is_whole }
+import ./labels { is_rising }
 import ./models { keeps_verdict }
 import ./regions { Domain, Value, contains }
 import ./search { OutOfSteps, Question }
@@ -250,13 +251,11 @@ fn free_fields(question: Question, edit region: List<Domain>) -> List<Evidence?>
   for field in 0..question.record.size {
     invariant needs.size == field and is_freed(question, needs, region)
     invariant Question.find_flip.calls.size <= question.model.asked_count(field)
+    invariant is_next_slot(question.model, asked, slot, field)
 
-    // The slot is that of the next field that's asked about.
-    invariant 0 <= slot <= asked.size and every at, each in asked { (each < field) == (at < slot) }
-
-    is_asked = asked.get(slot) == field
-    prove is_asked == question.model.asks_about(field)
-    if is_asked {
+    // Without this step, the proof that the region stays freed is slow and unsteady.
+    proof passes_field(question.model, asked, slot, field)
+    if asked.get(slot) == field {
       needs.push(try_to_free(question, edit region, field))
       slot += 1
     } else {
@@ -324,6 +323,9 @@ fn widen_facts(question: Question, needs: [Evidence?], edit region: List<Domain>
 
     without = need else continue
     spec before = region
+
+    // explain's limit on searches has to hold partway through a field too.
+    proof is_counted(question.model, field)
     fact = widen_fact(question, edit region, field, without)
     proof is_found_early(question, needs, field, widened, before, region, fact)
     prove every earlier in widened { is_finished(question, needs, earlier, region) } by {

@@ -112,6 +112,31 @@ spec fn is_whole_range(range: Range, field: Field) -> Bool {
   every value: Int { range.has(value) == field.has(value) }
 }
 
+// Whether the slot is that of the first asked field, from this field on.
+spec fn is_next_slot(model: Model, asked: [Int], slot: Int, field: Int) -> Bool {
+  opaque
+
+  is_rising(asked)
+    and model.asks_about_just(asked)
+    and 0 <= slot <= asked.size
+    and every at, each in asked { (each < field) == (at < slot) }
+}
+
+// A field is asked about just if it has the next slot, and then the slot after that is next.
+proof fn passes_field(model: Model, asked: [Int], slot: Int, field: Int) {
+  require is_next_slot(model, asked, slot, field), 0 <= field < model.fields.size
+  claim 0 <= slot <= asked.size and (asked.get(slot) == field) == model.asks_about(field)
+  claim is_next_slot(model, asked, slot + Int(model.asks_about(field)), field + 1)
+}
+
+// An asked field, and its labels, are in the model's totals along with all the earlier ones.
+proof fn is_counted(model: Model, field: Int) {
+  require 0 <= field < model.fields.size, model.asks_about(field)
+  claim model.asked_count(field) + 1 <= model.asked_count(model.fields.size)
+  claim model.asked_labels(field) + model.fields[field].label_count()
+    <= model.asked_labels(model.fields.size)
+}
+
 // Widening a later field leaves an earlier fact's examples inside the region.
 proof fn stays_grounded(question: Question, fact: Fact, before: [Domain], after: [Domain]) {
   require is_grounded(question, fact, before), regions.is_within(before, after)
