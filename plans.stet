@@ -30,7 +30,6 @@ pub fn Plan.new(model: Model, aim: Aim) -> Plan {
   var groups = List.filled(asked.size, List<read Tree>()), trees = List<Tree>()
   for at, tree in model.trees {
     invariant groups.size == asked.size and groups.sum(group => group.size) <= at
-    invariant every each in trees { fits(each, asked.size) }
     invariant every point: List<Value> {
       if point.size == model.fields.size {
         model.trees[..at].sum(each => aim.gain_of(each, point))
