@@ -1,6 +1,5 @@
-// How large a search's sums can get. No model is refused for these. Most follow from the ones
-// above it, and they're all far inside an i128, which is how the proofs show that nothing
-// overflows.
+// How large a search's sums can get. These ceilings are all inside an i128, which is how the proofs
+// show that nothing overflows. They hold for every model, so none is refused because of them.
 
 // A model's trees are in a list, whose size is a Size. It's 2^56.
 pub const max_trees: Int = Size.largest()

@@ -180,8 +180,8 @@ fn few_hopeful_labels(labels: Labels, losses: [i128], least: Int, slack: i128) -
   if 2 * hopeful.size <= losses.size { Labels.of(hopeful) } else { none }
 }
 
-// The labels that go against the heaviest of the votes that the best one does. Splitting off a few
-// labels at a time could take thousands of splits, and this takes one for each vote.
+// Finds the heaviest vote that the best label goes against, and returns all the labels that do.
+// Splitting off a few at a time could take thousands of splits, and this takes one for each vote.
 fn labels_against_heaviest(best: Int, labels: Labels, votes: [Vote]) -> Labels? {
   against = votes.filter(vote => not vote.labels.has(best))
   heaviest = try against.max_by(vote => vote.stake)
